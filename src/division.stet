@@ -18,6 +18,11 @@ pub spec fn is_not_ahead(amount: Int, weight: Int, other: Int, other_weight: Int
   (amount - 1) * other_weight < (other + 1) * weight
 }
 
+// Whether `amount` is less than a credit away from a fraction.
+pub spec fn is_rounded(amount: Int, above: Int, below: Int) -> Bool {
+  (amount - 1) * below < above < (amount + 1) * below
+}
+
 // Returns an amount for each bid.
 pub fn divide(total: Credits, bids: [Bid]) -> List<Credits> {
   proved require bids.sum(bid => bid.least) <= total <= bids.sum(bid => bid.most)
@@ -48,6 +53,17 @@ pub fn divide(total: Credits, bids: [Bid]) -> List<Credits> {
   }
 
   amounts
+}
+
+// Divides with no bounds.
+pub fn divide_by_weight(total: Credits, weights: [Weight]) -> List<Credits> {
+  proved require not weights.is_empty()
+
+  claim result.size == weights.size
+  claim result.sum() == total
+  claim every i, weight in weights { is_rounded(result[i], total * weight, weights.sum()) }
+
+  round(total, weights.map(weight => i128(total) * weight), weights.sum())
 }
 
 type Denominator = Int where it >= 1
@@ -159,9 +175,7 @@ fn round(total: Credits, numerators: [i128], denominator: Denominator) -> List<C
 
   claim result.size == numerators.size
   claim result.sum() == total
-  claim every i, n in numerators {
-    (result[i] - 1) * denominator < n < (result[i] + 1) * denominator
-  }
+  claim every i, n in numerators { is_rounded(result[i], n, denominator) }
 
   var amounts = numerators.map(n => Credits(n / denominator))
   var order = List.filled_by(numerators.size, i => i).filter(i => numerators[i] % denominator > 0)
@@ -175,9 +189,7 @@ fn round(total: Credits, numerators: [i128], denominator: Denominator) -> List<C
       amounts[order[k]] == numerators[order[k]] / denominator
     }
 
-    invariant every i, n in numerators {
-      (amounts[i] - 1) * denominator < n < (amounts[i] + 1) * denominator
-    }
+    invariant every i, n in numerators { is_rounded(amounts[i], n, denominator) }
 
     amounts[order[done]] += 1
   }

@@ -1,0 +1,71 @@
+// The university as a tree, in which each branch knows the totals of the projects inside it.
+import ./division { Credits, Weight }
+
+// A row of the plan. It stays the same when its lab or project moves.
+pub type Id = Size
+
+pub type Level = university | faculty | lab
+pub type Role = branch(Level) | project(Needs)
+
+pub data Needs { request: Credits, minimum: Credits = 0, ceiling: Credits? = none }
+  where minimum <= (ceiling else minimum)
+
+// A guarantee doesn't force credit on a project that asked for less.
+pub fn Needs.guaranteed(self) -> Credits { min(@minimum, @request) }
+
+pub fn Needs.capacity(self) -> Credits { min(@request, @ceiling else @request) }
+
+pub type Node {
+  pub readonly id: Id,
+  pub readonly weight: Weight,
+  pub readonly role: Role,
+  pub readonly children: List<Frozen<Node>>,
+  pub readonly requested: Credits,
+  // The least that it has to get.
+  pub readonly guaranteed: Credits,
+  // The most that it can accept.
+  pub readonly capacity: Credits,
+}
+  claim @guaranteed <= @capacity <= @requested
+
+  claim if @role is :project(needs) {
+    @children.is_empty()
+      and @requested == needs.request
+      and @guaranteed == needs.guaranteed()
+      and @capacity == needs.capacity()
+  }
+
+  claim if @role is :branch(_) {
+    @requested == @children.sum(child => child.requested)
+      and @guaranteed == @children.sum(child => child.guaranteed)
+      and @capacity == @children.sum(child => child.capacity)
+  }
+
+pub fn Node.project(id: Id, weight: Weight, needs: Needs) -> Node {
+  Node {
+    id,
+    weight,
+    role: :project(needs),
+    children: [],
+    requested: needs.request,
+    guaranteed: needs.guaranteed(),
+    capacity: needs.capacity(),
+  }
+}
+
+pub fn Node.branch(
+  id: Id,
+  weight: Weight,
+  level: Level,
+  take children: List<Frozen<Node>>,
+) -> Node {
+  Node {
+    id,
+    weight,
+    role: :branch(level),
+    requested: children.sum(child => child.requested),
+    guaranteed: children.sum(child => child.guaranteed),
+    capacity: children.sum(child => child.capacity),
+    children,
+  }
+}
