@@ -1,0 +1,122 @@
+// What the university has agreed: its credits, and who sits under whom with what weight and needs.
+import ./allocation { Account, allocate }
+import ./division { Credits, Weight }
+import ./tree { Id, Level, Node, Role }
+
+// The university, a faculty, a lab or a project.
+pub data Unit { name: Text, role: Role, weight: Weight, parent: Id? }
+
+// The level that a unit's parent has to be at.
+pub table parent_level(role: Role) -> Level? {
+  :branch(:university) => none
+  :branch(:faculty)    => :university
+  :branch(:lab)        => :faculty
+  :project(_)          => :lab
+}
+
+// Whether there's one unit with no parent, and every other is one level below its parent. That
+// leaves no room for a cycle or an orphan.
+fn is_one_tree(units: [Unit], university: Id) -> Bool {
+  university < units.size
+    and units[university].role is :branch(:university)
+    and every id, unit in units {
+      match unit.parent {
+        some(parent) => parent < units.size and can_hold(units[parent].role, unit.role)
+        none => id == university
+      }
+    }
+}
+
+fn can_hold(parent: Role, child: Role) -> Bool {
+  parent is :branch(level) and parent_level(child) == level
+}
+
+pub type Plan {
+  pub readonly credits: Credits,
+  pub readonly units: List<Unit>,
+  pub readonly university: Id,
+}
+  claim is_one_tree(@units, @university)
+
+pub type Unaffordable = guarantees(total: Credits, credits: Credits) | requests
+
+pub fn Plan.new(credits: Credits, take units: List<Unit>, university: Id) -> Plan {
+  require is_one_tree(units, university)
+
+  var requested = 0, guaranteed = 0
+  for unit in units {
+    :project(needs) = unit.role else continue
+    requested = requested.checked_add(needs.request) else fail Unaffordable.requests
+    guaranteed += needs.guaranteed()
+  }
+
+  if guaranteed > credits { fail Unaffordable.guarantees(guaranteed, credits) }
+
+  Plan { credits, units, university }
+}
+
+pub fn Plan.ids(self) -> List<Id> { List.filled_by(@units.size, id => id) }
+
+// Returns the university's account, which holds all the others.
+pub fn Plan.accounts(self) -> Account {
+  claim is_tree_of(result.node, @units) and result.node.id == @university
+  claim result.award == min(@credits, result.node.capacity)
+
+  allocate(grow(@units, families(@units), @university), @credits)
+}
+
+// Whether each node from here down has its unit's figures, and exactly its unit's children.
+spec fn is_tree_of(node: Node, units: [Unit]) -> Bool {
+  node.id < units.size
+    and node.weight == units[node.id].weight
+    and node.role == units[node.id].role
+    and (node.role is :project(_)
+      or node.children.map(child => child.id) == children_of(node.id, units))
+    and every child in node.children { is_tree_of(child, units) }
+}
+
+spec fn children_of(parent: Int, units: [Unit]) -> [Int] {
+  range_list(0, units.size).filter(id => units[id].parent is some(found) and found == parent)
+}
+
+// Returns the children of each unit, in the plan's order.
+fn families(units: [Unit]) -> List<List<Id>> {
+  claim result.size == units.size
+  claim every parent, children in result { children == children_of(parent, units) }
+
+  var lists = List.filled(units.size, List<Id>())
+  for id, unit in units {
+    invariant lists.size == units.size
+    invariant every parent, children in lists {
+      children
+        == range_list(0, id).filter(each => units[each].parent is some(found) and found == parent)
+    }
+
+    if unit.parent is some(parent) { lists[parent].push(id) }
+  }
+
+  lists
+}
+
+fn grow(units: [Unit], child_lists: [List<Id>], id: Id) -> Frozen<Node> {
+  proved require child_lists.size == units.size
+  proved require every parent, children in child_lists { children == children_of(parent, units) }
+
+  claim is_tree_of(result, units) and result.id == id
+
+  unit = units[id]
+  Frozen.of(match unit.role {
+    :project(needs) => Node.project(id, unit.weight, needs)
+    :branch(level) => {
+      var children = List<Frozen<Node>>()
+      for done, child in child_lists[id] {
+        invariant children.map(each => each.id) == child_lists[id][..done]
+        invariant every each in children { is_tree_of(each, units) }
+
+        children.push(grow(units, child_lists, child))
+      }
+
+      Node.branch(id, unit.weight, level, children)
+    }
+  })
+}
