@@ -7,6 +7,13 @@ pub type Id = Size
 pub type Level = university | faculty | lab
 pub type Role = branch(Level) | project(Needs)
 
+pub fn Role.kind(self) -> Text {
+  match self {
+    :branch(level) => level.name
+    :project(_) => "project"
+  }
+}
+
 pub data Needs { request: Credits, minimum: Credits = 0, ceiling: Credits? = none }
   where minimum <= (ceiling else minimum)
 
