@@ -27,6 +27,8 @@ pub type Node {
   pub readonly weight: Weight,
   pub readonly role: Role,
   pub readonly children: List<Frozen<Node>>,
+  // The sum of its children's weights.
+  pub readonly total_weight: Size,
   pub readonly requested: Credits,
   // The least that it has to get.
   pub readonly guaranteed: Credits,
@@ -34,6 +36,7 @@ pub type Node {
   pub readonly capacity: Credits,
 }
   claim @guaranteed <= @capacity <= @requested
+  claim @total_weight == @children.sum(child => child.weight)
 
   claim if @role is :project(needs) {
     @children.is_empty()
@@ -54,6 +57,7 @@ pub fn Node.project(id: Id, weight: Weight, needs: Needs) -> Node {
     weight,
     role: :project(needs),
     children: [],
+    total_weight: 0,
     requested: needs.request,
     guaranteed: needs.guaranteed(),
     capacity: needs.capacity(),
@@ -70,6 +74,7 @@ pub fn Node.branch(
     id,
     weight,
     role: :branch(level),
+    total_weight: children.sum(child => child.weight),
     requested: children.sum(child => child.requested),
     guaranteed: children.sum(child => child.guaranteed),
     capacity: children.sum(child => child.capacity),

@@ -36,10 +36,12 @@ test "the tree shows each unit's share, what flows in or out, and its award" {
     """)
 }
 
-test "the arrows select a row" {
+test "the arrows select a row, and the panel explains it" {
   var desk = Desk.new()
-  _ = desk.press(down.repeat(3))
+  screen = desk.press(down.repeat(3))
   expect ui.highlighted_text(desk.frame()).contains("Coral Genomes")
+  expect screen.contains("Coral Genomes (project, asks for 4,000)")
+  expect screen.contains("-6,000 passed on, as it wasn't asked for")
 }
 
 test "a wide screen adds bars, and a narrow one keeps the awards" {

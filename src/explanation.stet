@@ -1,0 +1,92 @@
+// Says in words why a unit gets its award. The screen and the statement both use these.
+import ./allocation { Account }
+import ./outcome { Outcome }
+import ./tree { Id, Level, Needs }
+import ./wording { signed }
+
+type Reason = weight | guarantees | passed_on | received(Level)
+data Step { reason: Reason, credits: Int }
+
+// The steps from nothing to the award. The first is by weight, and the rest are never 0.
+fn steps(account: Account) -> List<Step> {
+  claim result.sum(step => step.credits) == account.award
+
+  adjustments = [
+    Step { reason: :guarantees, credits: account.share - account.by_weight },
+    Step { reason: :passed_on, credits: -account.unused() },
+    Step { reason: :received(:lab), credits: account.received.lab },
+    Step { reason: :received(:faculty), credits: account.received.faculty },
+    Step { reason: :received(:university), credits: account.received.university },
+  ]
+
+  var found: List<Step> = [Step { reason: :weight, credits: account.by_weight }]
+  found.extend(adjustments.filter(step => step.credits != 0))
+  found
+}
+
+// A column of figures, each with its reason, and then their total.
+pub fn working(outcome: Outcome, id: Id) -> List<Text> {
+  account = outcome.account(id)
+  width = signed(outcome.plan.credits).size + 2
+  var lines = steps(account).map(step => {
+    figure = if step.reason is :weight { step.credits.with_commas() } else { signed(step.credits) }
+    "{figure.pad_start(width)}  {describe(outcome, account, step)}"
+  })
+
+  lines.push("= {account.award.with_commas().pad_start(width - 2)}  awarded, {verdict(account)}")
+  lines
+}
+
+fn describe(outcome: Outcome, account: Account, step: Step) -> Text {
+  node = account.node
+  match step.reason {
+    :weight => {
+      parent = outcome.account(outcome.plan.units[node.id].parent else return "to divide")
+      part = "{node.weight.with_commas()} of {parent.node.total_weight.with_commas()}"
+      "by weight, {part} parts of the {parent.by_weight.with_commas()} for {outcome.name(parent.node.id)}"
+    }
+    :guarantees if step.credits < 0 => "paid toward relatives' guarantees"
+    :guarantees if node.role is :project(_) => "added to meet its guarantee"
+    :guarantees => "added to meet its projects' guarantees"
+    :passed_on => match node.role {
+      :project(needs) if needs.capacity() < needs.request => "passed on, as it's above the ceiling"
+      :project(_) => "passed on, as it wasn't asked for"
+      :branch(:university) => "kept back, as no project can accept more"
+      :branch(_) => "passed on, as nothing inside can accept more"
+    }
+    :received(:lab) => "unused by other projects in its lab"
+    :received(:faculty) => "unused by other labs in its faculty"
+    :received(:university) => "unused by other faculties"
+  }
+}
+
+fn verdict(account: Account) -> Text {
+  short = account.node.requested - account.award
+  if short == 0 { return "all that was asked for" }
+
+  cause = if account.award < account.node.capacity {
+    "no more credit reaches it"
+  } else if account.node.role is :project(_) {
+    "it's at its ceiling"
+  } else {
+    "the rest is above ceilings"
+  }
+
+  "{short.with_commas()} short: {cause}"
+}
+
+// As in "asks for 12,000, minimum 9,000".
+fn terms(needs: Needs) -> Text {
+  var text = "asks for {needs.request.with_commas()}"
+  if needs.minimum > 0 { text.add(", minimum {needs.minimum.with_commas()}") }
+  if needs.ceiling is some(ceiling) { text.add(", ceiling {ceiling.with_commas()}") }
+  text
+}
+
+pub fn heading(outcome: Outcome, id: Id) -> Text {
+  unit = outcome.plan.units[id]
+  match unit.role {
+    :project(needs) => "{unit.name} (project, {terms(needs)})"
+    :branch(level) => "{unit.name} ({level.name})"
+  }
+}

@@ -1,0 +1,39 @@
+import ./plan_file
+import ./samples { header, id_of, northfield }
+
+fn working_for(outcome: Outcome, name: Str) -> Text {
+  working(outcome, id_of(outcome.plan, name)).join("\n")
+}
+
+test "a project that pays for a guarantee and gains from distant relatives" {
+  expect working_for(Outcome.new(northfield()), "Drone Swarms") == """
+        15,000  by weight, 3 of 4 parts of the 20,000 for Robotics
+        -4,000  paid toward relatives' guarantees
+        +4,000  unused by other labs in its faculty
+        +3,200  unused by other faculties
+    =   18,200  awarded, 11,800 short: no more credit reaches it
+    """
+}
+
+test "each reason has its own words" {
+  outcome = Outcome.new(northfield())
+  expect working_for(outcome, "Surgical Arm").contains("+4,000  added to meet its guarantee")
+  expect working_for(outcome, "Whale Song").contains("+3,000  unused by other projects in its lab")
+  expect working_for(outcome, "Whale Song").ends_with("13,000  awarded, all that was asked for")
+  expect working_for(outcome, "Coral Genomes").contains("-6,000  passed on, as it wasn't asked for")
+  expect working_for(outcome, "Pulsar Timing").ends_with("14,000 short: it's at its ceiling")
+  expect working_for(outcome, "Humanities")
+    .contains("-8,000  passed on, as nothing inside can accept more")
+}
+
+test "credit that a ceiling turns away is kept back if nobody else wants it" {
+  rows = "university,U,,,,,,100\nfaculty,F,U,1,,,,\nlab,L,F,1,,,,\nproject,P,L,1,90,5,30,\n"
+  outcome = Outcome.new(plan_file.parse(header + rows))
+  expect heading(outcome, 3) == "P (project, asks for 90, minimum 5, ceiling 30)"
+  expect working_for(outcome, "P").contains("-70  passed on, as it's above the ceiling")
+  expect working_for(outcome, "U") == """
+       100  to divide
+       -70  kept back, as no project can accept more
+    =   30  awarded, 60 short: the rest is above ceilings
+    """
+}
