@@ -3,6 +3,7 @@ import extra/term_ui as ui
 import extra/tui { Style }
 import ./app { App }
 import ./explanation
+import ./flows
 import ./tree_view
 
 const panel_height = 10
@@ -26,6 +27,9 @@ fn why_panel(app: App) {
     // The id is in the name so that each unit's text starts at the top.
     ui.scroll("why {id}", () => {
       for line in explanation.working(app.outcome, id) { ui.text(line) }
+      for line in flows.inside(app.outcome, id) + flows.around(app.outcome, id) {
+        ui.text(line, Style { color: :cyan })
+      }
     })
   })
 }

@@ -42,6 +42,7 @@ test "the arrows select a row, and the panel explains it" {
   expect ui.highlighted_text(desk.frame()).contains("Coral Genomes")
   expect screen.contains("Coral Genomes (project, asks for 4,000)")
   expect screen.contains("-6,000 passed on, as it wasn't asked for")
+  expect screen.contains("3,000 from Marine Biology → 3,000 to Astrophysics")
 }
 
 test "a wide screen adds bars, and a narrow one keeps the awards" {

@@ -1,0 +1,46 @@
+import ./plan_file
+import ./samples { header, id_of, northfield }
+
+fn around_in_northfield(name: Str) -> List<Text> {
+  outcome = Outcome.new(northfield())
+  around(outcome, id_of(outcome.plan, name))
+}
+
+test "unused credit is followed up the tree until it's all taken" {
+  expect around_in_northfield("Coral Genomes") == [
+    "Unused in Marine Biology: 6,000 from Coral Genomes → 3,000 to Whale Song, 3,000 up to Science",
+    "Unused in Science: 3,000 from Marine Biology → 3,000 to Astrophysics",
+  ]
+}
+
+test "a project that gains is shown each source, and only those" {
+  expect around_in_northfield("Drone Swarms") == [
+    "Guarantees in Robotics: 4,000 from Drone Swarms → 4,000 to Surgical Arm",
+    "Unused in Engineering: 4,000 from Materials → 4,000 to Robotics",
+    "Unused in Northfield University: 8,000 from Humanities → 4,800 to Science, 3,200 to Engineering",
+  ]
+  expect around_in_northfield("Surgical Arm").size == 1
+}
+
+test "a guarantee that a lab can't cover is followed outside it" {
+  outcome = Outcome.new(
+    plan_file.parse(
+      "{header}university,U,,,,,,100\nfaculty,F,U,1,,,,\nlab,L,F,1,,,,\nlab,M,F,1,,,,\n"
+        + "project,P,L,1,70,70,,\nproject,Q,M,1,70,,,\n"
+    )
+  )
+  expect around(outcome, id_of(outcome.plan, "P"))
+    == ["Guarantees in L: 20 from outside → 20 to P", "Guarantees in F: 20 from M → 20 to L"]
+  expect inside(outcome, id_of(outcome.plan, "M"))
+    == ["Guarantees in M: 20 from Q → 20 to guarantees outside"]
+}
+
+test "a long list is summed up, and what nobody takes is kept back" {
+  var text = "{header}university,U,,,,,,150\nfaculty,F,U,1,,,,\nlab,L,F,1,,,,\n"
+  for weight in 1..=5 { text.add("project,P{weight},L,{weight},0,,,\n") }
+
+  outcome = Outcome.new(plan_file.parse(text))
+  expect inside(outcome, 2)
+    == ["Unused in L: 50 from P5, 40 from P4, 30 from P3, 30 from 2 others → 150 up to F"]
+  expect inside(outcome, 0) == ["Unused in U: 150 from F → 150 kept back"]
+}
