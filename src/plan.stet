@@ -57,6 +57,24 @@ pub fn Plan.new(credits: Credits, take units: List<Unit>, university: Id) -> Pla
 
 pub fn Plan.ids(self) -> List<Id> { List.filled_by(@units.size, id => id) }
 
+// The units that this one could move to, in the plan's order.
+pub fn Plan.destinations(self, id: Id) -> List<Id> {
+  unit = @units[id]
+  @ids().filter(other => can_hold(@units[other].role, unit.role) and unit.parent != other)
+}
+
+pub fn Plan.moved(self, id: Id, parent: Id) -> Plan {
+  require id < @units.size, parent < @units.size, can_hold(@units[parent].role, @units[id].role)
+
+  // One parent changes, and nothing else.
+  claim result.units == @units.with_item_at(id, Unit { ..@units[id], parent })
+  claim result.credits == @credits and result.university == @university
+
+  var units = @units
+  units[id].parent = parent
+  Plan { credits: @credits, units, university: @university }
+}
+
 // Returns the university's account, which holds all the others.
 pub fn Plan.accounts(self) -> Account {
   claim is_tree_of(result.node, @units) and result.node.id == @university

@@ -1,3 +1,4 @@
+import ./samples { id_of, northfield }
 import ./tree { Needs }
 
 // The projects come before their lab, and the university comes last.
@@ -29,4 +30,16 @@ test "requests may add up to the largest number, and no more" {
   (huge, one) = (Needs { request: Int.max_value() - 1 }, Needs { request: 1 })
   expect plan_with(Int.max_value(), huge, one).accounts().award == Int.max_value()
   expect plan_with(100, huge, Needs { request: 2 }) fails Unaffordable.requests
+}
+
+test "a project can go to any other lab, and a lab to any other faculty" {
+  plan = northfield()
+  expect destination_names(plan, "Whale Song")
+    == ["Astrophysics", "Robotics", "Materials", "Digital Archives"]
+  expect destination_names(plan, "Robotics") == ["Science", "Humanities"]
+  expect destination_names(plan, each("Science", "Northfield University")).is_empty()
+}
+
+fn destination_names(plan: Plan, name: Str) -> List<Text> {
+  plan.destinations(id_of(plan, name)).map(id => plan.units[id].name)
 }

@@ -1,0 +1,49 @@
+import ./samples { id_of, northfield }
+
+fn move_in_northfield(unit: Str, to: Str) -> (Outcome, Move) {
+  plan = northfield()
+  make(Outcome.new(plan), id_of(plan, unit), id_of(plan, to))
+}
+
+fn named(outcome: Outcome, changes: [Change]) -> Text {
+  changes.map(change => "{outcome.name(change.id)} {change.gain()}").join(", ")
+}
+
+test "a project that moves beside unused credit takes it from distant relatives" {
+  // Digital Archives keeps its 8,000. Engineering then has 40,000, of which Robotics gets 24,000.
+  // Astrophysics falls to 43,000, which is split 3 to 1.
+  (after, move) = move_in_northfield("Surgical Arm", "Digital Archives")
+  expect named(after, move.winners) == "Drone Swarms 5800"
+  expect named(after, move.losers)
+    == "Dark Matter Map -4550, Oral Histories -1000, Pulsar Timing -250"
+  expect move.gains[id_of(after.plan, "Humanities")] == 8_000
+}
+
+test "a lab takes its projects and its weight with it" {
+  // Humanities' 20,000 is split 2 to 1. Science can use only 17,000, and passes on 43,000, of which
+  // Engineering can accept 18,000.
+  (after, move) = move_in_northfield("Astrophysics", "Humanities")
+  expect named(after, move.winners) == "Drone Swarms 11800, Surgical Arm 3000"
+  expect named(after, move.losers) == "Dark Matter Map -12050, Pulsar Timing -2750"
+  expect move.route(after) == "Astrophysics from Science to Humanities"
+}
+
+test "winners gain what losers lose, and undoing restores every account" (choices: List<(u8, u8)>) {
+  var before = Outcome.new(northfield())
+  for (which, where_to) in choices.first_items(8) {
+    unit = which % before.plan.units.size
+    destinations = before.plan.destinations(unit)
+    if destinations.is_empty() { continue }
+
+    (after, move) = make(before, unit, destinations[where_to % destinations.size])
+    listed = move.winners + move.losers
+    expect listed.sum(change => change.gain()) == 0
+    for id, each in after.plan.units {
+      has_changed = each.role is :project(_) and after.award(id) != before.award(id)
+      expect listed.count(change => change.id == id) == if has_changed { 1 } else { 0 }
+    }
+
+    expect move.undo(after) == before
+    before = after
+  }
+}
