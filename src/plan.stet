@@ -70,7 +70,7 @@ pub fn Plan.moved(self, id: Id, parent: Id) -> Plan {
   claim result.units == @units.with_item_at(id, Unit { ..@units[id], parent })
   claim result.credits == @credits and result.university == @university
 
-  var units = @units
+  var units = copy @units
   units[id].parent = parent
   Plan { credits: @credits, units, university: @university }
 }

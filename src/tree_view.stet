@@ -6,8 +6,14 @@ import ./app { App }
 import ./outline { Row }
 import ./wording { signed }
 
-pub const passed_style = Style { color: :yellow }
-pub const received_style = Style { color: :cyan }
+pub const name = "tree"
+
+const passed_style = Style { color: :yellow }
+const received_style = Style { color: :cyan }
+
+pub fn change_style(gain: Int) -> Style {
+  Style { color: if gain > 0 { :green } else { :red } }
+}
 
 table Column | title: Str {
   unit       | "Faculty, lab or project"
@@ -16,11 +22,12 @@ table Column | title: Str {
   share      | "Share"
   flow       | "Flow"
   award      | "Award"
+  change     | "Change"
   bar        | "█ kept ▓ received ░ passed on"
 }
 
 const bar_width = 30
-const name_width = 26
+const name_width = 24
 
 pub fn show(edit app: App) {
   ui.with_size((screen_width, _) => {
@@ -31,18 +38,18 @@ pub fn show(edit app: App) {
       align: if column is :unit | :bar { :left } else { :right },
     })
 
-    app.select_row(
-      ui.table_list("tree", headings, app.rows.size, app.selected_row, (row, column) => {
-        show_cell(app, app.rows[row], columns[column])
-      })
-    )
+    app.select_row(ui.table_list(name, headings, app.rows.size, app.selected_row, (row, column) => {
+      show_cell(app, app.rows[row], columns[column])
+    }))
   })
 }
 
 // A number is never cut short to make room. The columns that matter least are left out instead.
 fn columns_that_fit(app: App, screen_width: Size) -> List<Column> {
   var columns = copy Column.all[..]
-  for spare in [Column.bar, :weight, :request, :share, :flow] {
+  if app.shown_move() is none { columns.retain(column => column != :change) }
+
+  for spare in [Column.bar, :weight, :request, :share, :flow, :change] {
     if columns.sum(column => width_of(column, app) + 1) <= screen_width { break }
     columns.retain(column => column != spare)
   }
@@ -58,21 +65,22 @@ fn width_of(column: Column, app: App) -> Size {
     :weight => app.largest_weight.with_commas()
     :request => app.outcome.university.node.requested.with_commas()
     :share | :award => credits.with_commas()
-    :flow => signed(credits)
+    :flow | :change => signed(credits)
   }
 
   max(widest.size, column.title.size)
 }
 
 fn show_cell(app: App, row: Row, column: Column) {
-  account = app.outcome.account(row.id)
+  outcome = app.shown_outcome()
+  account = outcome.account(row.id)
   style = Style { bold: account.node.role is :branch(_) }
   flow = account.award - account.share
   match column {
     :unit => ui.styled_text(
       [
         Run { text: row.guide, style: Style { dim: true } },
-        Run { text: app.outcome.name(row.id), style },
+        Run { text: outcome.name(row.id), style },
       ],
       wraps: false,
     )
@@ -85,6 +93,9 @@ fn show_cell(app: App, row: Row, column: Column) {
       show_number(signed(flow), if flow > 0 { received_style } else { passed_style })
     }
     :award => show_number(account.award.with_commas(), style)
+    :change => if app.shown_move() is some(move) and move.gains[row.id] != 0 {
+      show_number(signed(move.gains[row.id]), change_style(move.gains[row.id]))
+    }
     :bar => ui.styled_text(bar(account), wraps: false)
   }
 }

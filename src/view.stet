@@ -2,34 +2,56 @@
 import extra/term_ui as ui
 import extra/tui { Style }
 import ./app { App }
-import ./explanation
-import ./flows
+import ./panels
 import ./tree_view
 
 const panel_height = 10
 
 pub fn show(edit app: App) {
-  ui.label(summary(app), Style { bold: true })
+  // A notice lasts until the next key.
+  ui.intercept_keys(_ => {
+    app.notice = none
+    false
+  })
+
+  headline(app)
   tree_view.show(edit app)
-  why_panel(app)
-  if ui.is_pressed(:char('q'), help: "quit") { ui.quit() }
+  ui.column(height: :fixed(panel_height), () => panels.show(edit app))
+  if app.panel is :preview(_) { preview_keys(edit app) } else { browsing_keys(edit app) }
   ui.key_help()
 }
 
-fn summary(app: App) -> Text {
+fn headline(app: App) {
+  if app.notice is some(notice) {
+    return ui.text(notice.text, Style {
+      color: if notice.is_problem { :red } else { :green },
+      bold: true,
+    })
+  }
+
   university = app.outcome.university
-  "{university.award.with_commas()} of {university.share.with_noun("credit")} awarded"
+  var text = "{university.award.with_commas()} of {university.share.with_noun("credit")} awarded"
+  if not app.history.is_empty() { text.add(" · {app.history.size.with_noun("move")}") }
+  if app.panel is :preview(_) { text.add(" · preview") }
+  ui.row(gap: 2, () => {
+    ui.label(text, Style { bold: true })
+    ui.label("↑↓ select  tab switch pane", Style { dim: true }, align: :right, width: :fill)
+  })
 }
 
-fn why_panel(app: App) {
-  id = app.selected()
-  ui.panel(explanation.heading(app.outcome, id), height: :fixed(panel_height), () => {
-    // The id is in the name so that each unit's text starts at the top.
-    ui.scroll("why {id}", () => {
-      for line in explanation.working(app.outcome, id) { ui.text(line) }
-      for line in flows.inside(app.outcome, id) + flows.around(app.outcome, id) {
-        ui.text(line, Style { color: :cyan })
-      }
-    })
-  })
+fn browsing_keys(edit app: App) {
+  if ui.is_pressed(:char('m'), help: "move") {
+    app.start_move()
+    if app.panel is :preview(_) { ui.focus(panels.destination_list) }
+  }
+
+  if ui.is_pressed(:char('u'), help: "undo") { app.undo() }
+  if ui.is_pressed(:char('l'), help: "last move") { app.toggle_last_move() }
+  if ui.is_pressed(:char('q'), help: "quit") { ui.quit() }
+}
+
+fn preview_keys(edit app: App) {
+  if ui.is_pressed(:enter, help: "move here") { app.confirm_move() }
+  if ui.is_pressed(:escape, help: "cancel") { app.cancel_move() }
+  if app.panel is not :preview(_) { ui.focus(tree_view.name) }
 }

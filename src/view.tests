@@ -1,7 +1,13 @@
 // A Session runs the view with no terminal.
-import ./samples { northfield }
+import ./plan_file
+import ./samples { header, northfield }
 
+const up = "\x1b[A"
 const down = "\x1b[B"
+const escape = "\x1b"
+
+// Selects Surgical Arm, and previews moving it to Digital Archives.
+const try_arm = "{down.repeat(11)}m{down.repeat(3)}"
 
 type Desk { app: App, session: ui.Session }
 
@@ -50,6 +56,65 @@ test "a wide screen adds bars, and a narrow one keeps the awards" {
   expect screen_after("", (46, 40)).contains("Coral Genomes -6,000 4,000")
 }
 
+test "a preview shows the winners and losers, and Escape leaves everything as it was" {
+  var desk = Desk.new()
+  before = desk.press(down.repeat(11))
+  screen = desk.press("m{down.repeat(3)}")
+  expect screen.contains("Move Surgical Arm from Robotics to Digital Archives?")
+  expect screen.contains("1 winner 3 losers")
+  expect screen.contains("+5,800 Drone Swarms -4,550 Dark Matter Map")
+  expect screen.contains("└ Humanities 1 24,000 20,000 20,000 +8,000")
+  expect desk.press(escape) == before and desk.app.outcome.plan == northfield()
+}
+
+test "Enter makes the move that was previewed, and its effects can be shown again" {
+  var desk = Desk.new()
+  expect desk.press("{try_arm}\r").contains("Moved Surgical Arm from Robotics to Digital Archives")
+  expect ui.highlighted_text(desk.frame()).contains("Surgical Arm")
+  expect desk.press(down).contains("Medieval Scripts (project")
+  expect desk.press("l").contains("+5,800 Drone Swarms")
+  expect desk.press("l").contains("Medieval Scripts (project")
+}
+
+test "moves are undone one at a time" {
+  var desk = Desk.new()
+  _ = desk.press("{try_arm}\r")
+  after_first = desk.app.outcome.plan
+  expect desk.press("{up}m\r").contains("Moved Digital Archives from Humanities to Science")
+  expect desk.press("u").contains("Undid the move of Digital Archives")
+  expect desk.app.outcome.plan == after_first
+  expect desk.press("uu").contains("There's no move to undo.")
+  expect desk.app.outcome.plan == northfield()
+  expect desk.press(down).contains("120,000 of 120,000 credits awarded")
+}
+
+test "a key that can't be acted on says why" {
+  expect screen_after(each("m", "{down}m")).contains("Select a project or a lab to move.")
+  expect screen_after("l").contains("Nothing has been moved yet.")
+
+  var desk = Desk.new()
+  desk.app =
+    App.new(plan_file.parse("{header}university,U,,,,,,9\nfaculty,F,U,1,,,,\nlab,L,F,1,,,,\n"))
+  expect desk.press("{down}{down}m").contains("There's nowhere else for it to go.")
+}
+
+test "after any keys and clicks, the plan is the first one with the history's moves" (
+  choices: List<u8>,
+) {
+  var desk = Desk.new()
+  _ = desk.press("{try_arm}\r")
+  for choice in choices.first_items(40) {
+    events = desk.session.active_events()
+    desk.session.send_event(events[choice % events.size])
+    _ = desk.frame()
+
+    var units = copy northfield().units
+    for move in desk.app.history { units[move.unit].parent = move.to }
+    expect desk.app.outcome.plan.units == units
+  }
+}
+
 test "a screen of any size can be drawn" (columns: u8, rows: u8) {
-  _ = screen_after(down, (Int(columns), Int(rows)))
+  var desk = Desk.new((Int(columns), Int(rows)))
+  for keys in [try_arm[..], "\r", down] { _ = desk.press(keys) }
 }

@@ -1,0 +1,79 @@
+// The panels that go below the tree.
+import extra/term_ui as ui
+import extra/tui { Style }
+import ./app { App, Preview }
+import ./explanation
+import ./flows
+import ./moves { Change, Move }
+import ./outcome { Outcome }
+import ./tree { Id }
+import ./tree_view { change_style }
+import ./wording { signed }
+
+pub const destination_list = "destinations"
+
+pub fn show(edit app: App) {
+  match app.panel {
+    :why => why(app.outcome, app.selected())
+    :last_move => {
+      move = app.history.last() else panic("this panel only opens after a move")
+      ui.panel("Moved {move.route(app.outcome)}", height: :fill, () => effects(app.outcome, move))
+    }
+    :preview(preview) => app.try_destination(choose_destination(preview))
+  }
+}
+
+fn why(outcome: Outcome, id: Id) {
+  // The id is in the name so that each unit's text starts at the top.
+  ui.panel(explanation.heading(outcome, id), height: :fill, () => ui.scroll("why {id}", () => {
+    for line in explanation.working(outcome, id) { ui.text(line) }
+    for line in flows.inside(outcome, id) + flows.around(outcome, id) {
+      ui.text(line, Style { color: :cyan })
+    }
+  }))
+}
+
+// Returns the position of the destination that's selected.
+fn choose_destination(preview: Preview) -> Size {
+  outcome = preview.outcome
+  var position = preview.position
+  ui.panel("Move {preview.move.route(outcome)}?", height: :fill, () => ui.row(gap: 2, () => {
+    ui.column(width: :percent(24), () => {
+      ui.label("Move to", Style { bold: true })
+      position = ui.list(destination_list, preview.destinations.size, position, item => {
+        ui.label(outcome.name(preview.destinations[item]))
+      })
+    })
+
+    effects(outcome, preview.move)
+  }))
+
+  position
+}
+
+// The winners and the losers, side by side.
+fn effects(outcome: Outcome, move: Move) {
+  ui.column(width: :fill, () => {
+    if move.winners.is_empty() { return ui.text("No project's award changes.") }
+
+    ui.row(gap: 2, () => {
+      ui.label(move.winners.size.with_noun("winner"), Style { bold: true }, width: :fill)
+      ui.label(move.losers.size.with_noun("loser"), Style { bold: true }, width: :fill)
+    })
+
+    ui.scroll_list(
+      "effects",
+      max(move.winners.size, move.losers.size),
+      item => ui.row(gap: 2, () => {
+        change_cell(outcome, move.winners, item)
+        change_cell(outcome, move.losers, item)
+      }),
+    )
+  })
+}
+
+fn change_cell(outcome: Outcome, changes: [Change], item: Size) {
+  change = changes.get(item) else return ui.label("", width: :fill)
+  figure = signed(change.gain()).pad_start(signed(changes[0].gain()).size)
+  ui.label("{figure} {outcome.name(change.id)}", change_style(change.gain()), width: :fill)
+}
