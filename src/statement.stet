@@ -1,0 +1,77 @@
+// The award statement: plain text that explains every amount, and the moves that led to it.
+import unicode
+import ./explanation
+import ./flows
+import ./moves { Change, Move }
+import ./outcome { Outcome }
+import ./outline { Row }
+import ./tree { Id }
+import ./wording { signed }
+
+const method = """
+  Credits are divided among faculties, then labs, then projects, by weight. Fractions of a credit go
+  to the largest remainders. A guarantee that the weights don't cover is paid by the nearest
+  relatives. Credit that a project can't accept is offered to its lab, then to its faculty, and then
+  to the other faculties. It goes first to those that have least for their weight.
+  """
+
+pub fn write(outcome: Outcome, history: [Frozen<Move>]) -> Text {
+  rows = outline.rows(outcome.university.node)
+  var text = "AWARD STATEMENT\n{outcome.name(outcome.plan.university)}\n\n{totals(outcome)}\n"
+  text.add("{method}\n\nAWARDS\n\n{awards(outcome, rows)}\nEXPLANATIONS\n")
+  for row in rows { text.add("\n{entry(outcome, row.id)}") }
+
+  if not history.is_empty() { text.add("\nMOVES IN THIS SESSION\n") }
+  for position, move in history { text.add("\n{position + 1}. {move_entry(outcome, move)}") }
+
+  text
+}
+
+fn totals(outcome: Outcome) -> Text {
+  university = outcome.university
+  unicode.format_table(
+    [
+      ["Available", university.share.with_commas()],
+      ["Requested", university.node.requested.with_commas()],
+      ["Awarded", university.award.with_commas()],
+      ["Kept back", university.unused().with_commas()],
+    ],
+    [:left, :right],
+  )
+}
+
+fn awards(outcome: Outcome, rows: [Row]) -> Text {
+  var lines: List<List<Text>> = [["", "Request", "Award"]]
+  for row in rows {
+    account = outcome.account(row.id)
+    lines.push([
+      row.guide + outcome.name(row.id),
+      account.node.requested.with_commas(),
+      account.award.with_commas(),
+    ])
+  }
+
+  unicode.format_table(lines, [:left, :right, :right])
+}
+
+fn entry(outcome: Outcome, id: Id) -> Text {
+  var text = "{explanation.heading(outcome, id)}\n"
+  for line in explanation.working(outcome, id) + flows.inside(outcome, id) {
+    text.add("  {line}\n")
+  }
+
+  text
+}
+
+fn move_entry(outcome: Outcome, move: Move) -> Text {
+  heading = "Moved {move.route(outcome)}\n"
+  if move.winners.is_empty() { return heading + "  No project's award changed.\n" }
+
+  lines = (move.winners + move.losers).map(change => change_cells(outcome, change))
+  heading + unicode.format_table(lines, [:left, :right, :right, :left, :right])
+}
+
+fn change_cells(outcome: Outcome, change: Change) -> List<Text> {
+  name = "  {outcome.name(change.id)}"
+  [name, signed(change.gain()), change.before.with_commas(), "→", change.after.with_commas()]
+}

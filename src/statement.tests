@@ -1,0 +1,105 @@
+import ./plan_file
+import ./samples { header, id_of, northfield }
+
+test "a whole statement" {
+  rows = "university,U,,,,,,100\nfaculty,F,U,1,,,,\nlab,L,F,1,,,,\nproject,P,L,1,90,,,\nproject,Q,L,3,5,,,\n"
+  expect write(Outcome.new(plan_file.parse(header + rows)), []) == """
+    AWARD STATEMENT
+    U
+
+    Available  100
+    Requested   95
+    Awarded     95
+    Kept back    5
+
+    {method}
+
+    AWARDS
+
+             Request  Award
+    U             95     95
+    └ F           95     95
+      └ L         95     95
+        ├ P       90     90
+        └ Q        5      5
+
+    EXPLANATIONS
+
+    U (university)
+         100  to divide
+          -5  kept back, as no project can accept more
+      =   95  awarded, all that was asked for
+      Unused in U: 5 from F → 5 kept back
+
+    F (faculty)
+         100  by weight, 1 of 1 parts of the 100 for U
+          -5  passed on, as nothing inside can accept more
+      =   95  awarded, all that was asked for
+      Unused in F: 5 from L → 5 up to U
+
+    L (lab)
+         100  by weight, 1 of 1 parts of the 100 for F
+          -5  passed on, as nothing inside can accept more
+      =   95  awarded, all that was asked for
+      Unused in L: 70 from Q → 65 to P, 5 up to F
+
+    P (project, asks for 90)
+          25  by weight, 1 of 4 parts of the 100 for L
+         +65  unused by other projects in its lab
+      =   90  awarded, all that was asked for
+
+    Q (project, asks for 5)
+          75  by weight, 3 of 4 parts of the 100 for L
+         -70  passed on, as it wasn't asked for
+      =    5  awarded, all that was asked for
+
+    """
+}
+
+test "each move is listed with its winners and losers" {
+  plan = northfield()
+  (middle, first) =
+    moves.make(Outcome.new(plan), id_of(plan, "Surgical Arm"), id_of(plan, "Digital Archives"))
+  (last, second) = moves.make(middle, id_of(plan, "Coral Genomes"), id_of(plan, "Materials"))
+  text = write(last, [Frozen.of(first), Frozen.of(second)])
+  expect text.contains("""
+    1. Moved Surgical Arm from Robotics to Digital Archives
+      Drone Swarms     +5,800  18,200  →  24,000
+      Dark Matter Map  -4,550  36,800  →  32,250
+      Oral Histories   -1,000   7,000  →   6,000
+      Pulsar Timing      -250  11,000  →  10,750
+
+    2. Moved Coral Genomes from Marine Biology to Materials
+    """)
+}
+
+data DrawnProject { lab: u8, weight: u8, request: u16, minimum: u8, room: u16? }
+
+fn figure(line: Str) -> Int? {
+  (try line.trim_chars(ascii_set(" =")).words().first()).replace(",", "").to_int()
+}
+
+test "every project's printed figures add up to its printed award" (
+  projects: List<DrawnProject>,
+  spare: u16,
+) {
+  credits = projects.sum(project => project.minimum) + spare
+  var text = "{header}university,U,,,,,,{credits}\nfaculty,F0,U,2,,,,\nfaculty,F1,U,3,,,,\n"
+  for lab in 0..5 { text.add("lab,L{lab},F{lab % 2},{lab + 1},,,,\n") }
+  for number, p in projects {
+    ceiling = if p.room is some(room) { "{Int(p.minimum) + room}" } else { "" }
+    text.add(
+      "project,P{number},L{p.lab % 5},{Int(p.weight) + 1},{p.request},{p.minimum},{ceiling},\n"
+    )
+  }
+
+  outcome = Outcome.new(plan_file.parse(text))
+  entries = write(outcome, []).split_text("\n\n").map(each => Text(each))
+  for number in 0..projects.size {
+    [own] =
+      entries.filter(each => each.starts_with("P{number} (project")) else panic("one entry each")
+    figures = own.lines()[1..].map(line => figure(line) else panic("a line begins with a figure"))
+    award = outcome.award(id_of(outcome.plan, "P{number}"))
+    expect figures[..figures.size - 1].sum() == award and figures.last() == award
+  }
+}
