@@ -16,6 +16,8 @@ pub data Preview {
 // What's below the tree.
 pub type Panel = why | last_move | preview(Preview)
 
+pub type Question = replace_statement(file_name: Text)
+
 pub data Notice { text: Text, is_problem: Bool }
 
 // The event loop copies this for every key, so whatever grows with the plan is frozen.
@@ -29,6 +31,7 @@ pub type App {
   pub readonly selected_row: Size = 0,
   pub readonly largest_weight: Size,
   pub notice: Notice? = none,
+  pub question: Question? = none,
 }
 
 pub fn App.new(take plan: Plan) -> App {

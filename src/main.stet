@@ -1,4 +1,4 @@
-// credit-shares PLAN
+// credit-shares PLAN [--statement FILE]
 //
 // Shows how a university's computing credits are divided among its faculties, labs and projects.
 import cli
@@ -9,10 +9,14 @@ import terminal
 import extra/term_ui as ui
 import ./app { App }
 import ./plan_file
+import ./saving { Files }
 import ./view
 
 // Divides computing credits among the faculties, labs and projects in PLAN, a CSV file.
-data Options { plan: cli.File }
+data Options {
+  plan: cli.File,
+  statement: cli.File?,  // where s saves the award statement (default: award-statement.txt)
+}
 
 Options is cli.Cli { plan as "PLAN" }
 
@@ -20,10 +24,10 @@ Options is cli.Cli { plan as "PLAN" }
 const time_to_stop = 5s
 
 // Takes over the terminal, runs the view until it ends, and then puts the terminal back.
-fn run_on_screen(edit app: App) -> ui.Ending {
+fn run_on_screen(edit app: App, files: Files) -> ui.Ending {
   (ending, received) = terminal.full_screen(time_to_stop, screen => with ScreenIo = screen.io() {
     ui.run(edit app, (edit draft, edit provider) => with ui.View = edit provider {
-      view.show(edit draft)
+      if view.show(edit draft) is some(request) { saving.carry_out(request, files, edit draft) }
     })
   })
 
@@ -34,13 +38,18 @@ fn run_on_screen(edit app: App) -> ui.Ending {
 
 fn main() -> u8 {
   options = cli.read<Options>("credit-shares") catch e { return cli.report(e) }
-  text = io.read_text(options.plan.path()) catch e { return io.report(1, "credit-shares: {e}") }
+  files = Files {
+    plan: options.plan.path(),
+    statement: if options.statement is some(file) { file.path() } else { "award-statement.txt" },
+  }
+
+  text = io.read_text(files.plan) catch e { return io.report(1, "credit-shares: {e}") }
   plan = plan_file.parse(text) catch e {
     return io.report(1, "credit-shares: {options.plan}: {unquoted_line(e.message)}")
   }
 
   var app = App.new(plan)
-  ending = run_on_screen(edit app) catch e {
+  ending = run_on_screen(edit app, files) catch e {
     return io.report(1, "credit-shares: can't use the terminal: {e}")
   }
 

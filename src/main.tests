@@ -18,6 +18,18 @@ with Env = FakeEnv { vars: Map(), arguments: ["plan.csv"] },
   Stdout, Console = FakeStdout.new(),
   Terminal = FakeTerminal.new()
 
+// Selects Surgical Arm, and moves it to Digital Archives.
+const move_arm = "{"\x1b[B".repeat(11)}m\x1b[F\r"
+
+// Runs the program, and types each group of keys a second after the one before it.
+fn run_typing(groups: [Str]) -> u8 {
+  run_as_written()  // If a key were lost, the program would rightly keep running.
+  for position, keys in groups { Stdin.after(1s * (position + 1), keys) }
+  main()
+}
+
+fn file(name: Str) -> Text { Fs.files[name].utf8_lossy() }
+
 test "q quits, and the terminal is put back" {
   // If the q were lost, the program would rightly keep running.
   run_as_written()
@@ -53,4 +65,31 @@ test "a plan that's missing or has a mistake is reported before the screen opens
   _ = Fs.files.swap_remove("plan.csv")
   expect main() == 1 and Log.lines.last()?.contains("no such file") == true
   expect Stdout.out.is_empty()
+}
+
+test "s saves a statement of the tree as it now is" {
+  expect run_typing([move_arm, "s", "q"]) == 0
+  expect file("award-statement.txt")
+    .contains("Moved Surgical Arm from Robotics to Digital Archives")
+  expect file("award-statement.txt").contains("=   24,000  awarded, 6,000 short")
+  expect file("plan.csv") == northfield_csv
+}
+
+test "an earlier statement is replaced only after y" {
+  Env.arguments = ["plan.csv", "--statement", "old.txt"]
+  Fs.files["old.txt"] = copy "last year".bytes
+  expect run_typing(["s", "\x1b", "q"]) == 0 and file("old.txt") == "last year"
+  expect run_typing(["s", "y", "q"]) == 0 and file("old.txt").starts_with("AWARD STATEMENT")
+}
+
+test "a statement never replaces the plan" {
+  Env.arguments = ["plan.csv", "--statement", "./plan.csv"]
+  expect run_typing(["s", "y", "q"]) == 0 and file("plan.csv") == northfield_csv
+  expect Stdout.out.contains("is the plan itself")
+}
+
+test "a statement that can't be saved is reported, and the program carries on" {
+  Fs.free_bytes = 0
+  expect run_typing(["s", "q"]) == 0 and not Fs.files.has("award-statement.txt")
+  expect Stdout.out.contains("The statement wasn't saved")
 }

@@ -1,13 +1,15 @@
 // What the screen shows, and what each key does.
 import extra/term_ui as ui
 import extra/tui { Style }
-import ./app { App }
+import ./app { App, Question }
 import ./panels
+import ./saving { Request }
 import ./tree_view
 
 const panel_height = 10
 
-pub fn show(edit app: App) {
+// Returns what the key asked to have saved, if anything.
+pub fn show(edit app: App) -> Request? {
   // A notice lasts until the next key.
   ui.intercept_keys(_ => {
     app.notice = none
@@ -17,8 +19,12 @@ pub fn show(edit app: App) {
   headline(app)
   tree_view.show(edit app)
   ui.column(height: :fixed(panel_height), () => panels.show(edit app))
-  if app.panel is :preview(_) { preview_keys(edit app) } else { browsing_keys(edit app) }
+
+  var request: Request? = none
+  if app.panel is :preview(_) { preview_keys(edit app) } else { request = browsing_keys(edit app) }
   ui.key_help()
+  if app.question is some(question) { request = ask(edit app, question) }
+  request
 }
 
 fn headline(app: App) {
@@ -39,7 +45,8 @@ fn headline(app: App) {
   })
 }
 
-fn browsing_keys(edit app: App) {
+fn browsing_keys(edit app: App) -> Request? {
+  var request: Request? = none
   if ui.is_pressed(:char('m'), help: "move") {
     app.start_move()
     if app.panel is :preview(_) { ui.focus(panels.destination_list) }
@@ -47,11 +54,35 @@ fn browsing_keys(edit app: App) {
 
   if ui.is_pressed(:char('u'), help: "undo") { app.undo() }
   if ui.is_pressed(:char('l'), help: "last move") { app.toggle_last_move() }
+  if ui.is_pressed(:char('s'), help: "save statement") { request = :statement }
   if ui.is_pressed(:char('q'), help: "quit") { ui.quit() }
+  request
 }
 
 fn preview_keys(edit app: App) {
   if ui.is_pressed(:enter, help: "move here") { app.confirm_move() }
   if ui.is_pressed(:escape, help: "cancel") { app.cancel_move() }
   if app.panel is not :preview(_) { ui.focus(tree_view.name) }
+}
+
+fn ask(edit app: App, question: Question) -> Request? {
+  var request: Request? = none
+  match question {
+    :replace_statement(file_name) => ui.dialog("replace", "Replace the statement?", () => {
+      ui.text("{file_name} is already there.")
+      if is_answered(edit app, :char('y'), "replace it") { request = :replace_statement }
+      _ = is_answered(edit app, :escape, "keep it")
+      ui.key_help()
+    })
+  }
+
+  request
+}
+
+// Any answer closes the question.
+fn is_answered(edit app: App, key: tui.Key, help: Str) -> Bool {
+  if not ui.is_pressed(key, help: help) { return false }
+
+  app.question = none
+  true
 }

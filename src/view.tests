@@ -16,7 +16,7 @@ fn Desk.new(size: (Int, Int) = (80, 40)) -> Desk {
 }
 
 fn Desk.frame(edit self) -> tui.Frame {
-  @session.render((edit provider) => with ui.View = edit provider { show(edit @app) })
+  @session.render((edit provider) => with ui.View = edit provider { _ = show(edit @app) })
 }
 
 // Types the keys, and returns the screen with each run of spaces as one.
