@@ -16,13 +16,15 @@ pub data Preview {
 // What's below the tree.
 pub type Panel = why | last_move | preview(Preview)
 
-pub type Question = replace_statement(file_name: Text)
+pub type Question = replace_statement(file_name: Text) | quit_unsaved
 
 pub data Notice { text: Text, is_problem: Bool }
 
 // The event loop copies this for every key, so whatever grows with the plan is frozen.
 pub type App {
   pub readonly outcome: Frozen<Outcome>,
+  // The plan that the file holds.
+  pub readonly saved: Frozen<Plan>,
   // The moves that led to `outcome`, oldest first.
   pub readonly history: List<Frozen<Move>> = [],
   pub readonly panel: Panel = :why,
@@ -37,7 +39,12 @@ pub type App {
 pub fn App.new(take plan: Plan) -> App {
   largest_weight = plan.units.map(unit => unit.weight).max() else panic("a plan has a university")
   outcome = Frozen.of(Outcome.new(plan))
-  App { outcome, rows: Frozen.of(outline.rows(outcome.university.node)), largest_weight }
+  App {
+    outcome,
+    saved: Frozen.of(plan),
+    rows: Frozen.of(outline.rows(outcome.university.node)),
+    largest_weight,
+  }
 }
 
 pub fn App.tell(edit self, text: Str) { @notice = Notice { text, is_problem: false } }
@@ -122,3 +129,10 @@ pub fn App.toggle_last_move(edit self) {
 
   @panel = if @panel is :last_move { :why } else { :last_move }
 }
+
+// The units whose parent isn't the one in the file.
+pub fn App.unsaved(self) -> List<Id> {
+  @saved.ids().filter(id => @outcome.plan.units[id].parent != @saved.units[id].parent)
+}
+
+pub fn App.mark_saved(edit self) { @saved = Frozen.of(@outcome.plan) }

@@ -27,13 +27,24 @@ const time_to_stop = 5s
 fn run_on_screen(edit app: App, files: Files) -> ui.Ending {
   (ending, received) = terminal.full_screen(time_to_stop, screen => with ScreenIo = screen.io() {
     ui.run(edit app, (edit draft, edit provider) => with ui.View = edit provider {
-      if view.show(edit draft) is some(request) { saving.carry_out(request, files, edit draft) }
+      request = view.show(edit draft) else return
+      saving.carry_out(request, files, edit draft)
+      if request is :plan_and_quit and draft.unsaved().is_empty() { ui.quit() }
     })
   })
 
   // If a signal stopped the program, it exits by that signal once main has returned.
   if received is some(signal) { Signals.exit_with_signal(signal) }
   ending
+}
+
+// Moves may be experiments, so they're never saved unasked. This lets her make them again.
+fn list_unsaved(app: App) {
+  for id in app.unsaved() {
+    parent = app.outcome.plan.units[id].parent else panic("the university isn't moved")
+    route = "{app.outcome.name(id)} to {app.outcome.name(parent)}"
+    Log.line("Not saved: the move of {unquoted_line(route)}")
+  }
 }
 
 fn main() -> u8 {
@@ -53,6 +64,7 @@ fn main() -> u8 {
     return io.report(1, "credit-shares: can't use the terminal: {e}")
   }
 
+  list_unsaved(app)
   match ending {
     :quit => 0
     :interrupted => 130  // as a shell reports Ctrl-C

@@ -1,6 +1,7 @@
 // These tests run the real main on a fake terminal. Time is simulated, so waiting takes no time.
 import sockets { FakeSignals }
 import system { FakeDisk, FakeEnv, FakeLog, FakeStdin, FakeStdout }
+import tasks
 import unix { FakeTerminal }
 import ./samples { northfield_csv }
 
@@ -68,7 +69,7 @@ test "a plan that's missing or has a mistake is reported before the screen opens
 }
 
 test "s saves a statement of the tree as it now is" {
-  expect run_typing([move_arm, "s", "q"]) == 0
+  expect run_typing([move_arm, "s", "qd"]) == 0
   expect file("award-statement.txt")
     .contains("Moved Surgical Arm from Robotics to Digital Archives")
   expect file("award-statement.txt").contains("=   24,000  awarded, 6,000 short")
@@ -92,4 +93,42 @@ test "a statement that can't be saved is reported, and the program carries on" {
   Fs.free_bytes = 0
   expect run_typing(["s", "q"]) == 0 and not Fs.files.has("award-statement.txt")
   expect Stdout.out.contains("The statement wasn't saved")
+}
+
+const with_arm_moved = northfield_csv.replace("Arm,Robotics", "Arm,Digital Archives")
+
+test "w writes the moves into the plan, and an undo after that can be written too" {
+  expect run_typing([move_arm, "w", "q"]) == 0 and file("plan.csv") == with_arm_moved
+
+  Fs.files["plan.csv"] = copy northfield_csv.bytes
+  expect run_typing([move_arm, "w", "u", "w", "q"]) == 0 and file("plan.csv") == northfield_csv
+}
+
+test "q asks about unsaved moves" {
+  expect run_typing([move_arm, "q", "\x1b", "q", "d"]) == 0 and file("plan.csv") == northfield_csv
+  expect run_typing([move_arm, "u", "q"]) == 0
+  expect run_typing([move_arm, "q", "w"]) == 0 and file("plan.csv") == with_arm_moved
+}
+
+test "Ctrl-C saves nothing, and lists the moves" {
+  expect run_typing([move_arm, "\x03"]) == 130 and file("plan.csv") == northfield_csv
+  expect Log.lines.last() == "Not saved: the move of Surgical Arm to Digital Archives"
+}
+
+test "the program stays open if the moves can't be written" {
+  Fs.free_bytes = 0
+  expect run_typing([move_arm, "q", "w", "\x03"]) == 130 and file("plan.csv") == northfield_csv
+  expect Stdout.out.contains("The moves weren't saved")
+}
+
+test "a plan that somebody else has changed isn't overwritten" {
+  theirs = northfield_csv.replace("13000", "14000")
+  _ = tasks.all(
+    () => run_typing([move_arm, "w", "qd"]),
+    () => {
+      _ = tasks.sleep(1500ms)
+      io.save("plan.csv", theirs)
+    },
+  )
+  expect file("plan.csv") == theirs and Stdout.out.contains("changed elsewhere")
 }

@@ -36,6 +36,29 @@ pub fn parse(text: Str) -> Plan {
   }
 }
 
+// Returns the text with the parents that `moved` has, and everything else byte for byte as it was.
+// `saved` is the plan before the moves. It returns none if the text doesn't hold that plan.
+pub fn with_moves(text: Str, saved: Plan, moved: Plan) -> Text? {
+  found = parse(text) catch Mistake(_) { return none }
+  if found != saved { return none }
+
+  edit_parents(text, saved, moved) catch _ {
+    panic("the text has just been read without a mistake")
+  }
+}
+
+fn edit_parents(text: Str, saved: Plan, moved: Plan) -> Text {
+  column = open(text).names.find("parent") else panic("open checked that every column is there")
+  var changes = List<csv.Change>()
+  for id, row in read_rows(text) {
+    if moved.units[id].parent is some(parent) and saved.units[id].parent != parent {
+      changes.push(:set(row.number, column, moved.units[parent].name))
+    }
+  }
+
+  csv.with_changes(text, csv.Writer.for_programs(csv.guess_separator(text)), changes)
+}
+
 fn mistake(row_number: Size, message: Str) -> Mistake {
   Mistake { message: "row {row_number}: {message}" }
 }

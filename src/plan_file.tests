@@ -77,3 +77,27 @@ test "a damaged file is refused or allocated, and never panics" (edits: List<(u1
   plan = parse(bytes.utf8_lossy()) catch _ { return }
   expect plan.accounts().award <= plan.credits
 }
+
+test "saving moves changes only the parents' cells" {
+  text = "\u{feff}Kind;Name;Parent;Weight;Request;Minimum;Ceiling;Credits;Note\r\n"
+    + "university;U;;;;;;9;\"two\nlines\"\r\n\r\n;;;;;;;;\r\nfaculty;F;u;1;;;;;\r\n"
+    + "lab;L;F;1;;;;;\r\nlab;\"M; N\";F;1;;;;;\r\nproject;P;L;01;5;;;;kept"
+  plan = parse(text)
+  expect with_moves(text, plan, plan) == text
+  expect with_moves(text, plan, plan.moved(4, 3)) == text.replace("P;L;", `P;"M; N";`)
+}
+
+test "a plan reads back the same after any moves are saved" (choices: List<(u8, u8)>) {
+  var plan = northfield()
+  for (which, where_to) in choices {
+    unit = which % plan.units.size
+    if plan.destinations(unit).get(where_to % 4) is some(to) { plan = plan.moved(unit, to) }
+  }
+
+  expect parse(with_moves(northfield_csv, northfield(), plan) else panic("it's unchanged")) == plan
+}
+
+test "moves aren't saved into a text that holds another plan, or none" {
+  text = each(northfield_csv.replace("13000", "14000"), "shopping list")
+  expect with_moves(text, northfield(), northfield()) is none
+}

@@ -1,9 +1,10 @@
 // Saves what the administrator asks for, and tells her how it went.
 import io
 import ./app { App }
+import ./plan_file
 import ./statement
 
-pub type Request = statement | replace_statement
+pub type Request = statement | replace_statement | plan | plan_and_quit
 
 pub data Files { plan: Path, statement: Path }
 
@@ -11,6 +12,7 @@ pub fn carry_out(request: Request, files: Files, edit app: App) {
   match request {
     :statement => save_statement(files, edit app, may_replace: false)
     :replace_statement => save_statement(files, edit app, may_replace: true)
+    :plan | :plan_and_quit => save_plan(files.plan, edit app)
   }
 }
 
@@ -34,4 +36,26 @@ fn save_statement(files: Files, edit app: App, may_replace: Bool) {
   }
 
   app.tell("Saved the statement in {name}.")
+}
+
+type ChangedElsewhere {}
+
+// The file is read again first, so that nothing that somebody else put in it is overwritten.
+fn save_plan(path: Path, edit app: App) {
+  if app.unsaved().is_empty() { return app.tell("There are no moves to save.") }
+
+  io.update(path, contents => {
+    text = contents?.utf8() else fail ChangedElsewhere {}
+    edited = plan_file.with_moves(text, app.saved, app.outcome.plan) else fail ChangedElsewhere {}
+    edited.into_bytes()
+  }) catch e {
+    return app.warn(match e {
+      ChangedElsewhere(_) =>
+        "The moves weren't saved, since {path.display()} was changed elsewhere."
+      io.Error(reason) => "The moves weren't saved: {reason}"
+    })
+  }
+
+  app.mark_saved()
+  app.tell("Saved the moves in {path.display()}.")
 }

@@ -37,7 +37,7 @@ fn headline(app: App) {
 
   university = app.outcome.university
   var text = "{university.award.with_commas()} of {university.share.with_noun("credit")} awarded"
-  if not app.history.is_empty() { text.add(" · {app.history.size.with_noun("move")}") }
+  if not app.unsaved().is_empty() { text.add(" · unsaved") }
   if app.panel is :preview(_) { text.add(" · preview") }
   ui.row(gap: 2, () => {
     ui.label(text, Style { bold: true })
@@ -55,7 +55,11 @@ fn browsing_keys(edit app: App) -> Request? {
   if ui.is_pressed(:char('u'), help: "undo") { app.undo() }
   if ui.is_pressed(:char('l'), help: "last move") { app.toggle_last_move() }
   if ui.is_pressed(:char('s'), help: "save statement") { request = :statement }
-  if ui.is_pressed(:char('q'), help: "quit") { ui.quit() }
+  if ui.is_pressed(:char('w'), help: "write plan") { request = :plan }
+  if ui.is_pressed(:char('q'), help: "quit") {
+    if app.unsaved().is_empty() { ui.quit() } else { app.question = :quit_unsaved }
+  }
+
   request
 }
 
@@ -72,6 +76,13 @@ fn ask(edit app: App, question: Question) -> Request? {
       ui.text("{file_name} is already there.")
       if is_answered(edit app, :char('y'), "replace it") { request = :replace_statement }
       _ = is_answered(edit app, :escape, "keep it")
+      ui.key_help()
+    })
+    :quit_unsaved => ui.dialog("quit", "Quit?", () => {
+      ui.text("Your moves aren't in the plan's file.")
+      if is_answered(edit app, :char('w'), "write them") { request = :plan_and_quit }
+      if is_answered(edit app, :char('d'), "discard them") { ui.quit() }
+      _ = is_answered(edit app, :escape, "stay")
       ui.key_help()
     })
   }
