@@ -1,4 +1,5 @@
-// Types into the built program, PROGRAM, on a terminal of its own, and checks what it draws.
+// Types into the built program, PROGRAM, on a terminal of its own, and checks what it draws and
+// saves. It does that for the example, and for a plan far larger than any university's.
 import exec
 import io
 import net
@@ -7,16 +8,13 @@ import tasks
 import extra/tui
 
 const northfield_csv: Str = embed "../examples/northfield.csv"
+const down = "\x1b[B"
+const end = "\x1b[F"
 
-// Plays the program's output on `screen`, which is a terminal emulator, until that shows `text`.
-fn wait_for(terminal: net.Conn, edit screen: tui.Pane, text: Str) {
-  while not screen.frame(0).text().contains(text) {
-    output = tasks.limit_waits(10s, () => terminal.next()) catch _ { none }
-    _ = screen.push(output else panic("it didn't show {text}, but {screen.frame(0).text()}"))
-  }
-}
-
-fn main() {
+// Runs the program on a plan. Each step has keys to type, and then some text to wait for.
+fn play(plan: Str, steps: [(Str, Str)]) {
+  io.save("plan.csv", plan)
+  io.remove("award-statement.txt")
   program = settings.program("PROGRAM") else panic("PROGRAM isn't set")
   options = exec.Start {
     input: :terminal,
@@ -26,14 +24,75 @@ fn main() {
     input_permit: exec.any_input(),
   }
 
-  io.save("plan.csv", northfield_csv)
   :started(child) = exec.start("{program} plan.csv", options) else panic("it didn't start")
   terminal = Exec.stream(child, :input) else panic("it has no terminal")
   var screen = tui.Pane.new(80, 24, 0)
-  wait_for(terminal, edit screen, "Coral Genomes")
+  wait_for(terminal, edit screen, "credits awarded")
+  for (keys, expected) in steps {
+    terminal.add(keys.bytes)
+    wait_for(terminal, edit screen, expected)
+  }
+
   terminal.add("q".bytes)
 
   // Read to the end, since it can't end while the terminal's buffer is full.
-  while tasks.limit_waits(10s, () => terminal.next()) is not none {}
+  while tasks.limit_waits(30s, () => terminal.next()) is not none {}
   if not exec.wait_for_end(child) is :exited(0) { panic("it didn't end cleanly") }
+}
+
+// Plays the program's output on `screen`, which is a terminal emulator, until that shows `text`.
+fn wait_for(terminal: net.Conn, edit screen: tui.Pane, text: Str) {
+  while not screen.frame(0).text().contains(text) {
+    output = tasks.limit_waits(30s, () => terminal.next()) catch _ { none }
+    _ = screen.push(output else panic("it didn't show {text}, but {screen.frame(0).text()}"))
+  }
+}
+
+fn check_file(path: Path, text: Str) {
+  if not io.read_text(path).contains(text) { panic("{path} doesn't have {text}") }
+}
+
+fn play_example() {
+  play(northfield_csv, [
+    (down.repeat(11), "added to meet its guarantee"),
+    ("m{end}", "+5,800 Drone Swarms"),
+    ("\r", "Moved Surgical Arm"),
+    ("s", "Saved the statement"),
+    ("w", "Saved the moves"),
+  ])
+  check_file("award-statement.txt", "1. Moved Surgical Arm from Robotics to Digital Archives")
+  check_file("plan.csv", "project,Surgical Arm,Digital Archives,1,12000,9000,,\n")
+}
+
+// Half of the 100,000 projects are in one lab, and the rest are spread over 2,000.
+fn play_large_plan() {
+  var plan = "kind,name,parent,weight,request,minimum,ceiling,credits\n"
+  plan.add("university,U,,,,,,4000000000000000000\n")
+  for n in 0..20 { plan.add("faculty,F{n},U,{1_000_000_000 - n},,,,\n") }
+  for n in 0..2_000 { plan.add("lab,L{n},F{n % 20},{n % 7 + 1},,,,\n") }
+  for n in 0..100_000 {
+    lab = if n % 2 == 0 { 0 } else { n / 2 % 2_000 }
+    request = n * 7_919 % 100_003 * 1_500_000_001
+    plan.add("project,P{n},L{lab},{n * 9_973 + 1},{request},{n % 3 * 1_000_000_000_000},,\n")
+  }
+
+  play(plan, [
+    (end, "P99999 (project"),
+    ("m", "Move P99999 from L1999 to L0?"),
+    ("\r", "Moved P99999"),
+    ("s", "Saved the statement"),
+    ("w", "Saved the moves"),
+    ("u", "Undid the move"),
+    ("w", "Saved the moves"),
+  ])
+  if io.read_text("award-statement.txt").count(" (project, ") != 100_000 {
+    panic("the statement doesn't explain every project")
+  }
+
+  if io.read_text("plan.csv") != plan { panic("the undone plan isn't the original") }
+}
+
+fn main() {
+  play_example()
+  play_large_plan()
 }
