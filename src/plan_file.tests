@@ -101,3 +101,7 @@ test "moves aren't saved into a text that holds another plan, or none" {
   text = each(northfield_csv.replace("13000", "14000"), "shopping list")
   expect with_moves(text, northfield(), northfield()) is none
 }
+
+test "empty columns at the end of a spreadsheet's rows are ignored" {
+  expect parse(northfield_csv.replace("\n", ",,\n")) == northfield()
+}
