@@ -14,3 +14,16 @@
 5. Relatives share by their agreed weights, to within a credit of rounding.
 6. A move changes one parent and nothing else, and the winners and losers that I'm shown are the real ones.
 7. The statement explains every project, and each explanation adds up to the award.
+
+## Other rules
+- Rounding is by largest remainder, and a tie goes to the earlier row of the plan. So a move can change a bystander's award by a few credits through rounding alone.
+- Credit is offered in a lab, then in its faculty, then in the university, and each offer is rounded by itself. A later offer never takes back what an earlier one gave.
+- Unused credit goes first to the siblings that have least for their weight. So it repays those who paid for a guarantee before the guaranteed project gets more.
+- A project or a lab keeps its weight when it moves. A lab or a faculty that's left empty keeps its weight too, and passes on its whole share.
+- A weight is a whole number from 1 to 1,000,000,000. Credits, and the total of all requests, have to fit in a signed 64-bit number. Numbers are written in digits alone.
+- Two units of one kind can't have the same name, ignoring case. A name can't hold a line break or a control character.
+- A plan is refused, with exit code 1, if a minimum is above its ceiling, or if a cell that doesn't apply is filled in, such as a lab's ceiling.
+- Moves reach the plan's file only by w, which changes just the `parent` cells. It refuses if the units or figures in the file have been changed by somebody else since.
+- q asks about unsaved moves, and Ctrl-C and signals don't. Either way, moves that weren't saved are listed on standard error.
+- The statement describes the tree on the screen, whether or not its moves are saved, and lists this session's moves. It asks before it replaces a file, and never replaces the plan.
+- On a narrow screen, columns are left out so that no number is cut short. Award is the last to stay.
