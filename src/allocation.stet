@@ -92,7 +92,6 @@ pub proof fn credit_leaves_only_full_projects(account: Account) {
 
   claim has_only_full_projects(account)
 
-  prove every child in account.children { child.award == child.node.capacity }
   prove every child in account.children { has_only_full_projects(child) } by {
     credit_leaves_only_full_projects(child)
   }

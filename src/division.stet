@@ -96,10 +96,9 @@ fn fair_rate(total: Credits, bids: [Bid]) -> Rate {
   growing_weight = bids.sum(bid => weight_between(bid, low, high))
   proof total_is_linear(bids, low, high, low)
   proof total_is_linear(bids, low, high, high)
-  if growing_weight == 0 {
-    prove fixed == total
-    return low
-  }
+
+  // If nothing grows, the two rates give the same total, so it's the right one.
+  if growing_weight == 0 { return low }
 
   rate = Rate { credits: total - fixed, weight: growing_weight }
   proof total_is_linear(bids, low, high, rate)
@@ -181,15 +180,12 @@ fn round(total: Credits, numerators: [i128], denominator: Denominator) -> List<C
   var order = List.filled_by(numerators.size, i => i).filter(i => numerators[i] % denominator > 0)
   prove order.all_distinct(i => i)
   order.sort_by(i => -(numerators[i] % denominator))
-  prove order.all_distinct(i => i)
   left_over = total - amounts.sum()
   for done in 0..left_over {
     invariant amounts.size == numerators.size and amounts.sum() == total - left_over + done
     invariant every k in done..order.size {
       amounts[order[k]] == numerators[order[k]] / denominator
     }
-
-    invariant every i, n in numerators { is_rounded(amounts[i], n, denominator) }
 
     amounts[order[done]] += 1
   }

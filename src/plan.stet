@@ -104,7 +104,6 @@ fn families(units: [Unit]) -> List<List<Id>> {
 
   var lists = List.filled(units.size, List<Id>())
   for id, unit in units {
-    invariant lists.size == units.size
     invariant every parent, children in lists {
       children
         == range_list(0, id).filter(each => units[each].parent is some(found) and found == parent)

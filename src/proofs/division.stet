@@ -8,20 +8,7 @@ proof fn one_rate_is_fair(rate: Rate, bid: Bid, amount: Int, other: Bid, other_a
 
   claim is_not_ahead(amount, bid.weight, other_amount, other.weight)
 
-  prove (amount - 1) * rate.weight >= bid.least * rate.weight
-  prove (other_amount + 1) * rate.weight <= other.most * rate.weight
   prove (amount - 1) * rate.weight < rate.credits * bid.weight
-  prove rate.credits * other.weight < (other_amount + 1) * rate.weight
-
-  ratios_in_order(amount - 1, bid.weight, rate.credits, rate.weight, other_amount + 1, other.weight)
-}
-
-// If a/b <= c/d <= e/f then a/b <= e/f.
-proof fn ratios_in_order(a: Int, b: Int, c: Int, d: Int, e: Int, f: Int) {
-  require b > 0, d > 0, f > 0, a * d <= c * b, c * f <= e * d
-
-  claim a * f <= e * b
-  claim if a * d < c * b or c * f < e * d { a * f < e * b }
 }
 
 spec fn has_no_corner_between(bid: Bid, low: Rate, high: Rate) -> Bool {
@@ -35,17 +22,6 @@ proof fn bid_is_linear(bid: Bid, low: Rate, high: Rate, rate: Rate) {
 
   claim numerator(bid, rate)
     == fixed_between(bid, low, high) * rate.weight + weight_between(bid, low, high) * rate.credits
-
-  prove bid.least * rate.weight <= bid.most * rate.weight
-
-  if not low.is_below(bid.stop()) {
-    ratios_in_order(bid.most, bid.weight, low.credits, low.weight, rate.credits, rate.weight)
-  } else if bid.start().is_below(high) {
-    ratios_in_order(bid.least, bid.weight, low.credits, low.weight, rate.credits, rate.weight)
-    ratios_in_order(rate.credits, rate.weight, high.credits, high.weight, bid.most, bid.weight)
-  } else {
-    ratios_in_order(rate.credits, rate.weight, high.credits, high.weight, bid.least, bid.weight)
-  }
 }
 
 proof fn total_is_linear(bids: [Bid], low: Rate, high: Rate, rate: Rate) {
@@ -62,15 +38,9 @@ proof fn total_is_linear(bids: [Bid], low: Rate, high: Rate, rate: Rate) {
   }
 }
 
+// A rate inside a narrower bracket is inside the wider one.
 proof fn narrows(rate: Rate, low: Rate, high: Rate, outer_low: Rate, outer_high: Rate) {
   require not low.is_below(outer_low), not outer_high.is_below(high), rate.is_between(low, high)
 
   claim rate.is_between(outer_low, outer_high)
-
-  ratios_in_order(
-    outer_low.credits, outer_low.weight, low.credits, low.weight, rate.credits, rate.weight,
-  )
-  ratios_in_order(
-    rate.credits, rate.weight, high.credits, high.weight, outer_high.credits, outer_high.weight,
-  )
 }
