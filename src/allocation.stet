@@ -156,7 +156,13 @@ fn settle_all(nodes: [Frozen<Node>], by_weight: Credits, share: Credits) -> List
   })
 
   shares = divide(share, bids)
-  List.filled_by(nodes.size, i => settle(nodes[i], weighted[i], shares[i]))
+  accounts = List.filled_by(nodes.size, i => settle(nodes[i], weighted[i], shares[i]))
+
+  // These keep the proofs of the two sums short.
+  prove accounts.map(account => account.by_weight) == weighted
+  prove accounts.map(account => account.share) == shares
+
+  accounts
 }
 
 // Raises an award with unused credit that a branch at the level `source` is offering.
