@@ -1,4 +1,5 @@
-import ./samples { id_of, northfield }
+import ./plan { Plan, Unit }
+import ./samples { Sketch, accounts_in, id_of, northfield, pick_move }
 
 fn move_in_northfield(unit: Str, to: Str) -> (Outcome, Move) {
   plan = northfield()
@@ -44,6 +45,39 @@ test "winners gain what losers lose, and undoing restores every account" (choice
     }
 
     expect move.undo(after) == before
+    before = after
+  }
+}
+
+// Every unit's award, by its id, for a plan that's made afresh from these units.
+fn fresh_awards(plan: Plan, units: [Unit]) -> List<Int> {
+  university = Plan.new(plan.credits, units, plan.university).accounts()
+  accounts_in(university).sorted_by(account => account.node.id).map(account => account.award)
+}
+
+test "in any plan, a move lists the difference between two fresh allocations, and can be undone" (
+  sketch: Sketch,
+  choices: (u16, u16, u16),
+) {
+  var before = Outcome.new(sketch.plan())
+  for choice in [choices.0, choices.1, choices.2] {
+    (unit, to) = pick_move(before.plan, choice) else return
+    var units = copy before.plan.units
+    was = fresh_awards(before.plan, units)
+    units[unit].parent = to
+    now = fresh_awards(before.plan, units)
+
+    var changes = List<Change>()
+    for id, each in units {
+      if each.role is :project(_) { changes.push(Change { id, before: was[id], after: now[id] }) }
+    }
+
+    changes.sort_by(change => -(change.after - change.before).abs())
+    (after, move) = make(before, unit, to)
+    expect move.winners == changes.filter(change => change.after > change.before)
+    expect move.losers == changes.filter(change => change.after < change.before)
+    expect move.gains == List.filled_by(units.size, id => now[id] - was[id])
+    expect after.plan.units == units and move.undo(after) == before
     before = after
   }
 }
