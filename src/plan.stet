@@ -1,18 +1,10 @@
 // What the university has agreed: its credits, and who sits under whom with what weight and needs.
 import ./allocation { Account, allocate }
 import ./division { Credits, Weight }
-import ./tree { Id, Level, Node, Role }
+import ./tree { Id, Node, Role, can_hold }
 
 // The university, a faculty, a lab or a project.
 pub data Unit { name: Text, role: Role, weight: Weight, parent: Id? }
-
-// The level that a unit's parent has to be at.
-pub table parent_level(role: Role) -> Level? {
-  :branch(:university) => none
-  :branch(:faculty)    => :university
-  :branch(:lab)        => :faculty
-  :project(_)          => :lab
-}
 
 // Whether there's one unit with no parent, and every other is one level below its parent. That
 // leaves no room for a cycle or an orphan.
@@ -25,10 +17,6 @@ fn is_one_tree(units: [Unit], university: Id) -> Bool {
         none => id == university
       }
     }
-}
-
-fn can_hold(parent: Role, child: Role) -> Bool {
-  parent is :branch(level) and parent_level(child) == level
 }
 
 pub type Plan {
@@ -83,6 +71,12 @@ pub fn Plan.accounts(self) -> Account {
   allocate(grow(@units, families(@units), @university), @credits)
 }
 
+spec fn is_well_placed(unit: Unit, units: [Unit]) -> Bool {
+  if unit.parent is some(parent) {
+    parent < units.size and can_hold(units[parent].role, unit.role)
+  }
+}
+
 // Whether each node from here down has its unit's figures, and exactly its unit's children.
 spec fn is_tree_of(node: Node, units: [Unit]) -> Bool {
   node.id < units.size
@@ -116,6 +110,7 @@ fn families(units: [Unit]) -> List<List<Id>> {
 }
 
 fn grow(units: [Unit], child_lists: [List<Id>], id: Id) -> Frozen<Node> {
+  proved require every unit in units { is_well_placed(unit, units) }
   proved require child_lists.size == units.size
   proved require every parent, children in child_lists { children == children_of(parent, units) }
 
@@ -127,6 +122,7 @@ fn grow(units: [Unit], child_lists: [List<Id>], id: Id) -> Frozen<Node> {
     :branch(level) => {
       var children = List<Frozen<Node>>()
       for done, child in child_lists[id] {
+        invariant every each in children { can_hold(unit.role, each.role) }
         invariant children.map(each => each.id) == child_lists[id][..done]
         invariant every each in children { is_tree_of(each, units) }
 

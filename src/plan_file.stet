@@ -2,8 +2,8 @@
 import csv
 import unicode
 import ./division { Credits, Weight, max_weight }
-import ./plan { Plan, Unaffordable, Unit, parent_level }
-import ./tree { Id, Level, Needs, Role }
+import ./plan { Plan, Unaffordable, Unit }
+import ./tree { Id, Level, Needs, Role, parent_level }
 
 // Every column has to be there, so that a misspelled heading can't drop a ceiling or a guarantee.
 const columns: [Str] = [

@@ -14,6 +14,30 @@ pub fn Role.kind(self) -> Text {
   }
 }
 
+// The level that a unit's parent has to be at.
+pub table parent_level(role: Role) -> Level? {
+  :branch(:university) => none
+  :branch(:faculty)    => :university
+  :branch(:lab)        => :faculty
+  :project(_)          => :lab
+}
+
+pub fn can_hold(parent: Role, child: Role) -> Bool {
+  claim result == (depth(child) == depth(parent) + 1)
+
+  parent is :branch(level) and parent_level(child) == level
+}
+
+// How many units are above one that has this role.
+pub spec fn depth(role: Role) -> Int {
+  match role {
+    :branch(:university) => 0
+    :branch(:faculty) => 1
+    :branch(:lab) => 2
+    :project(_) => 3
+  }
+}
+
 pub data Needs { request: Credits, minimum: Credits = 0, ceiling: Credits? = none }
   where minimum <= (ceiling else minimum)
 
@@ -37,6 +61,7 @@ pub type Node {
 }
   claim @guaranteed <= @capacity <= @requested
   claim @total_weight == @children.sum(child => child.weight)
+  claim every child in @children { can_hold(@role, child.role) }
 
   claim if @role is :project(needs) {
     @children.is_empty()
@@ -70,6 +95,8 @@ pub fn Node.branch(
   level: Level,
   take children: List<Frozen<Node>>,
 ) -> Node {
+  proved require every child in children { can_hold(:branch(level), child.role) }
+
   Node {
     id,
     weight,
