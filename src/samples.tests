@@ -1,7 +1,7 @@
 // Plans that several modules' tests use.
 import random
 import ./allocation { Account }
-import ./division { Weight }
+import ./division { max_weight }
 import ./plan { Plan }
 import ./plan_file
 import ./tree { Id }
@@ -18,38 +18,40 @@ pub fn id_of(plan: Plan, name: Str) -> Id {
   plan.units.find_where(unit => unit.name == name) else panic("there's no {name}")
 }
 
-// A plan of any shape, for tests to generate. A `parent` is counted round the units of its kind.
-pub data Sketch {
-  faculties: Some<Weight>,
-  labs: Some<DrawnLab>,
-  projects: Many<DrawnProject>,
-  // How far the credits are from the guarantees toward the requests. They may be beyond them.
-  plenty: u8,
-  shuffle: u64,
-}
-
-pub type Some<T> = List<T> where 1 <= it.size <= 5
-pub type Many<T> = List<T> where it.size <= 16
-pub data DrawnLab { parent: u8, weight: Weight }
-pub data DrawnProject { parent: u8, weight: Weight, request: u16, minimum: u8, room: u16? }
+// A plan of any shape, for tests to generate. It's drawn from a seed, since generated lists and
+// numbers are mostly so small or so extreme that a move would change few awards.
+pub data Sketch { seed: u64 }
 
 // The rows are shuffled, so a unit may come before its parent, and siblings needn't be together.
 pub fn Sketch.csv(self) -> Text {
-  guaranteed = @projects.sum(project => min(Int(project.minimum), project.request))
-  wanted = @projects.sum(project => Int(project.request)) - guaranteed
-  var rows: List<Text> = ["university,U,,,,,,{guaranteed + (wanted + 9) * @plenty / 211}\n"]
-  for number, weight in @faculties { rows.push("faculty,F{number},U,{weight},,,,\n") }
-  for number, lab in @labs {
-    rows.push("lab,L{number},F{lab.parent % @faculties.size},{lab.weight},,,,\n")
+  var rng = random.new(@seed), rows = List<Text>()
+
+  // Small figures make ties and zeros, and large ones come near the limits.
+  heaviest = [1, 4, 4, max_weight][rng.below(4)]
+  largest = [4, 100, 10_000, Int.max_value() / 100][rng.below(4)]
+  (faculties, labs) = (1 + rng.below(4), 1 + rng.below(7))
+  for number in 0..faculties {
+    rows.push("faculty,F{number},U,{1 + rng.below(heaviest)},,,,\n")
   }
 
-  for number, p in @projects {
-    ceiling = if p.room is some(room) { "{Int(p.minimum) + room}" } else { "" }
-    figures = "{p.weight},{p.request},{p.minimum},{ceiling}"
-    rows.push("project,P{number},L{p.parent % @labs.size},{figures},\n")
+  for number in 0..labs {
+    rows.push("lab,L{number},F{rng.below(faculties)},{1 + rng.below(heaviest)},,,,\n")
   }
 
-  var rng = random.new(@shuffle)
+  var guaranteed = 0, requested = 0
+  for number in 0..rng.below(25) {
+    request = rng.below(largest)
+    minimum = if rng.below(4) == 0 { rng.below(largest) } else { 0 }
+    ceiling = if rng.below(4) == 0 { "{minimum + rng.below(largest)}" } else { "" }
+    figures = "{1 + rng.below(heaviest)},{request},{minimum},{ceiling}"
+    rows.push("project,P{number},L{rng.below(labs)},{figures},\n")
+    guaranteed += min(minimum, request)
+    requested += request
+  }
+
+  // The credits run from just the guarantees to more than all the requests.
+  credits = guaranteed + ((requested - guaranteed) / 8 + 1) * rng.below(10)
+  rows.push("university,U,,,,,,{credits}\n")
   rng.shuffle(edit rows)
   header + rows.join("")
 }
