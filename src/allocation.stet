@@ -2,8 +2,10 @@
 //
 // Shares go down the tree, by weight and with guarantees met. Then what's unused comes back up, and
 // each branch offers it to everything inside before passing the rest to its parent.
+part proofs/allocation
+
 import ./division { Bid, Credits, divide, divide_by_weight, is_not_ahead, is_rounded }
-import ./tree { Level, Node }
+import ./tree { Level, Node, depth }
 
 // Credit that relatives didn't use, by the level of the branch that offered it.
 pub data Received { lab: Credits = 0, faculty: Credits = 0, university: Credits = 0 }
@@ -59,6 +61,42 @@ pub type Account {
   claim are_in_proportion(@children, @node.children, @by_weight)
   claim are_fair(@children)
 
+  // **Credit comes from the relatives that it's said to.** Only a branch above can have offered it.
+  claim if @node.role is :branch(level) { @received.has_none_within(level) }
+  claim if @node.role is :branch(level) and not @children.is_empty() {
+    is_handed_down(@children, level, @received, max(@share - @node.capacity, 0))
+  }
+  claim are_offers_fair(@children)
+
+// Whether nothing came from a branch at this level, or at a lower one.
+spec fn Received.has_none_within(self, level: Level) -> Bool {
+  @lab == 0 and (level is :lab or @faculty == 0) and (level is not :university or @university == 0)
+}
+
+// Whether nothing came from a branch at this level, or at a higher one.
+spec fn Received.awaits(self, level: Level) -> Bool {
+  @university == 0 and (level is :university or @faculty == 0) and (level is not :lab or @lab == 0)
+}
+
+// A branch offers its children just what they left unused, less what it passes on. What it received
+// from above reaches them under the same name.
+spec fn is_handed_down(
+  children: [Account],
+  level: Level,
+  received: Received,
+  passed_on: Int,
+) -> Bool {
+  offered = children.sum(child => child.unused()) - passed_on
+  lab = children.sum(child => child.received.lab)
+  faculty = children.sum(child => child.received.faculty)
+  university = children.sum(child => child.received.university)
+  match level {
+    :lab => lab == offered and faculty == received.faculty and university == received.university
+    :faculty => faculty == offered and university == received.university
+    :university => university == offered
+  }
+}
+
 spec fn are_in_proportion(accounts: [Account], nodes: [Frozen<Node>], total: Int) -> Bool {
   every account in accounts {
     is_rounded(account.by_weight, total * account.node.weight, nodes.sum(node => node.weight))
@@ -84,6 +122,33 @@ spec fn is_fair_to(one: Account, other: Account) -> Bool {
     or is_not_ahead(one.award, one.node.weight, other.award, other.node.weight)
 
   is_share_fair and is_award_fair
+}
+
+spec fn are_offers_fair(siblings: [Account]) -> Bool {
+  every one in siblings {
+    every other in siblings {
+      is_offer_fair(one, other, :lab)
+        and is_offer_fair(one, other, :faculty)
+        and is_offer_fair(one, other, :university)
+    }
+  }
+}
+
+// If `one` got some of an offer, then after that offer `other` was full or had kept up.
+spec fn is_offer_fair(one: Account, other: Account, source: Level) -> Bool {
+  (held, other_held) = (one.held_after(source), other.held_after(source))
+  one.received.within(source) == 0
+    or other_held == other.node.capacity
+    or is_not_ahead(held, one.node.weight, other_held, other.node.weight)
+}
+
+// The nearest relatives make their offer first.
+spec fn Account.held_after(self, source: Level) -> Int {
+  match source {
+    :lab => @award - @received.university - @received.faculty
+    :faculty => @award - @received.university
+    :university => @award
+  }
 }
 
 // A branch that gets less than its share has no project, at any depth, that could accept more.
@@ -123,12 +188,15 @@ fn settle(node: Frozen<Node>, by_weight: Credits, share: Credits) -> Account {
 
   claim identical(result.node, node)
   claim result.by_weight == by_weight and result.share == share
-  claim result.award == min(share, node.capacity)
+  claim result.award == min(share, node.capacity) and result.received == Received {}
 
   award = min(share, node.capacity)
   var children = List<Account>()
   if node.role is :branch(level) and not node.children.is_empty() {
-    children = top_up_all(settle_all(node.children, by_weight, share), award, level)
+    settled = settle_all(node.children, by_weight, share)
+    children = top_up_all(settled, award, level)
+    proof unused_is_what_was_not_awarded(settled)
+    proof rises_add_up(children, settled, level)
   }
 
   Account { node, by_weight, share, received: Received {}, award, children }
@@ -143,6 +211,7 @@ fn settle_all(nodes: [Frozen<Node>], by_weight: Credits, share: Credits) -> List
   claim result.size == nodes.size
   claim every i, account in result { identical(account.node, nodes[i]) }
   claim every account in result { account.award == min(account.share, account.node.capacity) }
+  claim every account in result { account.received == Received {} }
   claim result.sum(account => account.by_weight) == by_weight
   claim result.sum(account => account.share) == share
   claim are_in_proportion(result, nodes, by_weight)
@@ -168,8 +237,10 @@ fn settle_all(nodes: [Frozen<Node>], by_weight: Credits, share: Credits) -> List
 // Raises an award with unused credit that a branch at the level `source` is offering.
 fn top_up(take account: Account, award: Credits, source: Level) -> Account {
   proved require account.award <= award <= account.node.capacity
+  proved require account.is_open_to(source)
 
   claim result.award == award and is_same_share(result, account)
+  claim is_raised_by(result, account, source)
 
   if award == account.award { return account }
 
@@ -180,6 +251,8 @@ fn top_up(take account: Account, award: Credits, source: Level) -> Account {
   } else {
     []
   }
+
+  proof rises_add_up(children, account.children, source)
 
   Account {
     node: account.node,
@@ -195,12 +268,15 @@ fn top_up(take account: Account, award: Credits, source: Level) -> Account {
 fn top_up_all(accounts: [Account], total: Credits, source: Level) -> List<Account> {
   proved require accounts.sum(account => account.award) <= total
   proved require total <= accounts.sum(account => account.node.capacity)
-  proved require are_fair(accounts)
+  proved require are_fair(accounts), are_offers_fair(accounts)
+  proved require every account in accounts { account.is_open_to(source) }
 
   claim result.size == accounts.size
   claim every i, account in accounts { is_same_share(result[i], account) }
+  claim every i, account in accounts { is_raised_by(result[i], account, source) }
   claim result.sum(account => account.award) == total
   claim are_fair(result)
+  claim are_offers_fair(result)
 
   bids = accounts.map(account => Bid {
     weight: account.node.weight,
@@ -208,10 +284,15 @@ fn top_up_all(accounts: [Account], total: Credits, source: Level) -> List<Accoun
     most: account.node.capacity,
   })
 
-  awards = divide(total, bids)
-  List.filled_by(accounts.size, i => top_up(accounts[i], awards[i], source))
-}
+  // These keep the proofs about sums short.
+  prove bids.map(bid => bid.least) == accounts.map(account => account.award)
+  prove bids.map(bid => bid.most) == accounts.map(account => account.node.capacity)
 
-spec fn is_same_share(a: Account, b: Account) -> Bool {
-  identical(a.node, b.node) and a.by_weight == b.by_weight and a.share == b.share
+  awards = divide(total, bids)
+  raised = List.filled_by(accounts.size, i => top_up(accounts[i], awards[i], source))
+
+  // So does this.
+  prove raised.map(account => account.award) == awards
+
+  raised
 }

@@ -11,6 +11,12 @@ data Step { reason: Reason, credits: Int }
 fn steps(account: Account) -> List<Step> {
   claim result.sum(step => step.credits) == account.award
 
+  // Each figure is given under its own reason, and none is left out.
+  claim every step in result { step.credits == figure_for(step.reason, account) }
+  claim every reason: Reason {
+    figure_for(reason, account) == 0 or result.any(step => step.reason == reason)
+  }
+
   adjustments = [
     Step { reason: :guarantees, credits: account.share - account.by_weight },
     Step { reason: :passed_on, credits: -account.unused() },
@@ -22,6 +28,15 @@ fn steps(account: Account) -> List<Step> {
   var found: List<Step> = [Step { reason: :weight, credits: account.by_weight }]
   found.extend(adjustments.filter(step => step.credits != 0))
   found
+}
+
+spec fn figure_for(reason: Reason, account: Account) -> Int {
+  match reason {
+    :weight => account.by_weight
+    :guarantees => account.share - account.by_weight
+    :passed_on => min(account.node.capacity - account.share, 0)
+    :received(level) => account.received.within(level)
+  }
 }
 
 // A column of figures, each with its reason, and then their total.
