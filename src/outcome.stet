@@ -1,21 +1,41 @@
 // A plan together with the awards that it leads to.
+part proofs/outcome
+
 import ./allocation { Account }
 import ./division { Credits }
-import ./plan { Plan }
-import ./tree { Id }
+import ./plan { Plan, Unit, children_of, is_tree_of }
+import ./tree { Id, depth }
 
 pub type Outcome { pub readonly plan: Plan, pub readonly university: Account }
   // The awards are never left over from another plan.
   claim identical(@university, @plan.accounts())
+  claim is_tree_of(@university.node, @plan.units) and @university.node.id == @plan.university
 
 pub fn Outcome.new(take plan: Plan) -> Outcome { Outcome { university: plan.accounts(), plan } }
 
 pub fn Outcome.account(self, id: Id) -> read Account {
+  require id < @plan.units.size
+
+  // It's always found, and it's the one that the tree holds for this unit, with the unit's figures.
+  claim never panics except ["deep recursion"]
+  claim result.node.id == id and is_tree_of(result.node, @plan.units)
+  claim identical(result, @account_of(id))
+
   parent = @plan.units[id].parent else return @university
 
   // Siblings are in the plan's order.
   siblings = @account(parent).children
+  proof is_among_siblings(@account_of(parent), @plan.units, id)
   siblings[siblings.partition_point(sibling => sibling.node.id < id)]
+}
+
+// The account that's reached by going down the tree through the unit's ancestors.
+pub spec fn Outcome.account_of(self, id: Int) -> Account {
+  require 0 <= id < @plan.units.size
+  decreases depth(@plan.units[id].role)
+
+  parent = @plan.units[id].parent else return @university
+  @account_of(parent).children.first_where(child => child.node.id == id) else @university
 }
 
 pub fn Outcome.award(self, id: Id) -> Credits { @account(id).award }

@@ -78,7 +78,7 @@ spec fn is_well_placed(unit: Unit, units: [Unit]) -> Bool {
 }
 
 // Whether each node from here down has its unit's figures, and exactly its unit's children.
-spec fn is_tree_of(node: Node, units: [Unit]) -> Bool {
+pub spec fn is_tree_of(node: Node, units: [Unit]) -> Bool {
   node.id < units.size
     and node.weight == units[node.id].weight
     and node.role == units[node.id].role
@@ -87,7 +87,7 @@ spec fn is_tree_of(node: Node, units: [Unit]) -> Bool {
     and every child in node.children { is_tree_of(child, units) }
 }
 
-spec fn children_of(parent: Int, units: [Unit]) -> [Int] {
+pub spec fn children_of(parent: Int, units: [Unit]) -> [Int] {
   range_list(0, units.size).filter(id => units[id].parent is some(found) and found == parent)
 }
 
