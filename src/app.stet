@@ -39,12 +39,7 @@ pub type App {
 pub fn App.new(take plan: Plan) -> App {
   largest_weight = plan.units.map(unit => unit.weight).max() else panic("a plan has a university")
   outcome = Frozen.of(Outcome.new(plan))
-  App {
-    outcome,
-    saved: Frozen.of(plan),
-    rows: Frozen.of(outline.rows(outcome.university.node)),
-    largest_weight,
-  }
+  App { outcome, saved: Frozen.of(plan), rows: Frozen.of(outline.rows(outcome)), largest_weight }
 }
 
 pub fn App.tell(edit self, text: Str) { @notice = Notice { text, is_problem: false } }
@@ -74,7 +69,7 @@ pub fn App.select_row(edit self, row: Size) {
 
 // Lays the rows out again, and selects a unit wherever it now is.
 fn App.reveal_unit(edit self, id: Id) {
-  @rows = Frozen.of(outline.rows(@shown_outcome().university.node))
+  @rows = Frozen.of(outline.rows(@shown_outcome()))
   @selected_row = @rows.find_where(row => row.id == id) else panic("every unit has a row")
 }
 

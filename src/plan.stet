@@ -1,7 +1,9 @@
 // What the university has agreed: its credits, and who sits under whom with what weight and needs.
+part proofs/plan
+
 import ./allocation { Account, allocate }
 import ./division { Credits, Weight }
-import ./tree { Id, Node, Role, can_hold }
+import ./tree { Id, Node, Role, can_hold, depth }
 
 // The university, a faculty, a lab or a project.
 pub data Unit { name: Text, role: Role, weight: Weight, parent: Id? }
@@ -69,6 +71,15 @@ pub fn Plan.accounts(self) -> Account {
   claim result.award == min(@credits, result.node.capacity)
 
   allocate(grow(@units, families(@units), @university), @credits)
+}
+
+// The tree has every unit of the plan once, and nothing else.
+pub proof fn has_each_unit_once(university: Node, plan: Plan) {
+  require is_tree_of(university, plan.units) and university.id == plan.university
+
+  claim is_permutation(university.ids(), range_list(0, plan.units.size))
+
+  holds_all(university, plan.units)
 }
 
 spec fn is_well_placed(unit: Unit, units: [Unit]) -> Bool {

@@ -16,7 +16,7 @@ const method = """
   """
 
 pub fn write(outcome: Outcome, history: [Frozen<Move>]) -> Text {
-  rows = outline.rows(outcome.university.node)
+  rows = outline.rows(outcome)
   var text = "AWARD STATEMENT\n{outcome.name(outcome.plan.university)}\n\n{totals(outcome)}\n"
   text.add("{method}\n\nAWARDS\n\n{awards(outcome, rows)}\nEXPLANATIONS\n")
   for row in rows { text.add("\n{entry(outcome, row.id)}") }

@@ -76,6 +76,9 @@ pub type Node {
       and @capacity == @children.sum(child => child.capacity)
   }
 
+// The ids of a node and of all those inside it, with each parent before its children.
+pub spec fn Node.ids(self) -> [Int] { [@id] + @children.flat_map(child => child.ids()) }
+
 pub fn Node.project(id: Id, weight: Weight, needs: Needs) -> Node {
   Node {
     id,
