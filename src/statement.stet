@@ -16,10 +16,17 @@ const method = """
   """
 
 pub fn write(outcome: Outcome, history: [Frozen<Move>]) -> Text {
+  // No unit is left unexplained.
+  claim every id in 0..outcome.plan.units.size { result.contains(entry(outcome, id)) }
+
   rows = outline.rows(outcome)
   var text = "AWARD STATEMENT\n{outcome.name(outcome.plan.university)}\n\n{totals(outcome)}\n"
   text.add("{method}\n\nAWARDS\n\n{awards(outcome, rows)}\nEXPLANATIONS\n")
-  for row in rows { text.add("\n{entry(outcome, row.id)}") }
+  for done, row in rows {
+    invariant every each in rows[..done] { text.contains(entry(outcome, each.id)) }
+
+    text.add("\n{entry(outcome, row.id)}")
+  }
 
   if not history.is_empty() { text.add("\nMOVES IN THIS SESSION\n") }
   for position, move in history { text.add("\n{position + 1}. {move_entry(outcome, move)}") }

@@ -1,5 +1,5 @@
 import ./plan_file
-import ./samples { header, id_of, northfield }
+import ./samples { Sketch, accounts_in, header, id_of, northfield }
 
 test "a whole statement" {
   rows = "university,U,,,,,,100\nfaculty,F,U,1,,,,\nlab,L,F,1,,,,\nproject,P,L,1,90,,,\nproject,Q,L,3,5,,,\n"
@@ -101,5 +101,26 @@ test "every project's printed figures add up to its printed award" (
     figures = own.lines()[1..].map(line => figure(line) else panic("a line begins with a figure"))
     award = outcome.award(id_of(outcome.plan, "P{number}"))
     expect figures[..figures.size - 1].sum() == award and figures.last() == award
+  }
+}
+
+test "in any plan, each unit has one line of the table and one entry, with its own figures" (
+  sketch: Sketch,
+) {
+  outcome = Outcome.new(sketch.plan())
+  sections = write(outcome, []).split_text("\n\n").map(each => Text(each))
+  table_at = sections.find("AWARDS") else panic("there's a table")
+  lines = sections[table_at + 1].lines()[1..]
+  entries = sections[table_at + 3..]
+  expect lines.size == outcome.plan.units.size and entries.size == outcome.plan.units.size
+
+  for position, account in accounts_in(outcome.university) {
+    unit = outcome.plan.units[account.node.id]
+    expect lines[position].words().list().last_items(3).join(" ")
+      == "{unit.name} {account.node.requested.with_commas()} {account.award.with_commas()}"
+    expect entries[position].starts_with("{unit.name} ({unit.role.kind()}")
+
+    figures = entries[position].lines()[1..].filter_map(line => figure(line))
+    expect figures[..figures.size - 1].sum() == account.award and figures.last() == account.award
   }
 }
