@@ -173,7 +173,7 @@ spec fn has_only_full_projects(account: Account) -> Bool {
 pub fn Account.unused(self) -> Credits { max(@share - @node.capacity, 0) }
 
 pub fn allocate(university: Frozen<Node>, credits: Credits) -> Account {
-  require university.guaranteed <= credits
+  proved require university.guaranteed <= credits
 
   claim identical(result.node, university)
   claim result.by_weight == credits and result.share == credits

@@ -3,7 +3,7 @@ part proofs/plan
 
 import ./allocation { Account, allocate }
 import ./division { Credits, Weight }
-import ./tree { Id, Node, Role, can_hold, depth }
+import ./tree { Id, Node, Role, can_hold, depth, figure_at }
 
 // The university, a faculty, a lab or a project.
 pub data Unit { name: Text, role: Role, weight: Weight, parent: Id? }
@@ -28,13 +28,44 @@ pub type Plan {
 }
   claim is_one_tree(@units, @university)
 
+  // Every guarantee can be met at once, and the total of the requests fits in an Int.
+  claim @units.sum(unit => guaranteed_to(unit.role)) <= @credits
+  claim @units.sum(unit => requested_by(unit.role)) <= Int.max_value()
+
+// A project's minimum, or its whole request if that's less.
+spec fn guaranteed_to(role: Role) -> Int {
+  if role is :project(needs) { min(needs.minimum, needs.request) } else { 0 }
+}
+
+spec fn requested_by(role: Role) -> Int {
+  if role is :project(needs) { needs.request } else { 0 }
+}
+
+spec fn acceptable_to(role: Role) -> Int {
+  if role is :project(needs) { min(needs.request, needs.ceiling else needs.request) } else { 0 }
+}
+
+// The most that all the projects can accept, wherever they sit.
+pub spec fn Plan.capacity(self) -> Int { @units.sum(unit => acceptable_to(unit.role)) }
+
 pub type Unaffordable = guarantees(total: Credits, credits: Credits) | requests
 
 pub fn Plan.new(credits: Credits, take units: List<Unit>, university: Id) -> Plan {
   require is_one_tree(units, university)
 
+  // Nothing else is refused.
+  claim fails
+    == (units.sum(unit => guaranteed_to(unit.role)) > credits
+      or units.sum(unit => requested_by(unit.role)) > Int.max_value())
+  claim if succeeds {
+    result.credits == credits and result.units == units and result.university == university
+  }
+
   var requested = 0, guaranteed = 0
-  for unit in units {
+  for done, unit in units {
+    invariant requested == units[..done].sum(each => requested_by(each.role))
+    invariant guaranteed == units[..done].sum(each => guaranteed_to(each.role))
+
     :project(needs) = unit.role else continue
     requested = requested.checked_add(needs.request) else fail Unaffordable.requests
     guaranteed += needs.guaranteed()
@@ -49,6 +80,14 @@ pub fn Plan.ids(self) -> List<Id> { List.filled_by(@units.size, id => id) }
 
 // The units that this one could move to, in the plan's order.
 pub fn Plan.destinations(self, id: Id) -> List<Id> {
+  // They're all the units one level up, apart from its parent.
+  claim every other in 0..@units.size {
+    result.has(other)
+      == (depth(@units[other].role) == depth(@units[id].role) - 1 and @units[id].parent != other)
+  }
+
+  claim every other in result { other < @units.size }
+
   unit = @units[id]
   @ids().filter(other => can_hold(@units[other].role, unit.role) and unit.parent != other)
 }
@@ -69,8 +108,11 @@ pub fn Plan.moved(self, id: Id, parent: Id) -> Plan {
 pub fn Plan.accounts(self) -> Account {
   claim is_tree_of(result.node, @units) and result.node.id == @university
   claim result.award == min(@credits, result.node.capacity)
+  claim result.node.capacity == @capacity() and result.share == @credits
 
-  allocate(grow(@units, families(@units), @university), @credits)
+  university = grow(@units, families(@units), @university)
+  proof has_the_same_totals(university, self)
+  allocate(university, @credits)
 }
 
 // The tree has every unit of the plan once, and nothing else.
@@ -80,6 +122,18 @@ pub proof fn has_each_unit_once(university: Node, plan: Plan) {
   claim is_permutation(university.ids(), range_list(0, plan.units.size))
 
   holds_all(university, plan.units)
+}
+
+// So a figure for each unit adds up to the same, whether by the tree or by the plan's order.
+pub proof fn adds_up_by_tree(university: Node, plan: Plan, figures: [Int]) {
+  require is_tree_of(university, plan.units) and university.id == plan.university
+  require figures.size == plan.units.size
+
+  claim university.total(figures) == figures.sum()
+
+  has_each_unit_once(university, plan)
+  total_is_a_sum(university, figures)
+  permutation_sum(university.ids(), range_list(0, figures.size), id => figure_at(figures, id))
 }
 
 spec fn is_well_placed(unit: Unit, units: [Unit]) -> Bool {

@@ -79,6 +79,15 @@ pub type Node {
 // The ids of a node and of all those inside it, with each parent before its children.
 pub spec fn Node.ids(self) -> [Int] { [@id] + @children.flat_map(child => child.ids()) }
 
+// Given a figure for each id, the total for a node and all those inside it.
+pub spec fn Node.total(self, figures: [Int]) -> Int {
+  figure_at(figures, @id) + @children.sum(child => child.total(figures))
+}
+
+pub spec fn figure_at(figures: [Int], id: Int) -> Int {
+  if 0 <= id < figures.size { figures[id] } else { 0 }
+}
+
 pub fn Node.project(id: Id, weight: Weight, needs: Needs) -> Node {
   Node {
     id,

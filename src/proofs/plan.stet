@@ -105,3 +105,47 @@ proof fn is_one_child(parent: Int, units: [Unit], id: Int) {
   prove children_of(parent, units).sum(each => Int(each == id))
     == children_of(parent, units).count_of(id)
 }
+
+proof fn has_the_same_totals(university: Node, plan: Plan) {
+  require is_tree_of(university, plan.units) and university.id == plan.university
+
+  claim university.guaranteed == plan.units.sum(unit => guaranteed_to(unit.role))
+  claim university.capacity == plan.capacity()
+
+  guarantees = plan.units.map(unit => guaranteed_to(unit.role))
+  capacities = plan.units.map(unit => acceptable_to(unit.role))
+  totals_are_those_inside(university, plan.units, guarantees, capacities)
+  adds_up_by_tree(university, plan, guarantees)
+  adds_up_by_tree(university, plan, capacities)
+}
+
+proof fn totals_are_those_inside(node: Node, units: [Unit], guarantees: [Int], capacities: [Int]) {
+  require is_tree_of(node, units)
+  require guarantees == units.map(unit => guaranteed_to(unit.role))
+  require capacities == units.map(unit => acceptable_to(unit.role))
+
+  claim node.guaranteed == node.total(guarantees) and node.capacity == node.total(capacities)
+
+  prove every child in node.children {
+    child.guaranteed == child.total(guarantees) and child.capacity == child.total(capacities)
+  } by {
+    totals_are_those_inside(child, units, guarantees, capacities)
+  }
+}
+
+proof fn total_is_a_sum(node: Node, figures: [Int]) {
+  claim node.total(figures) == node.ids().sum(id => figure_at(figures, id))
+
+  prove every child in node.children {
+    child.total(figures) == child.ids().sum(id => figure_at(figures, id))
+  } by {
+    total_is_a_sum(child, figures)
+  }
+
+  sums_add_up(node.children, figures)
+}
+
+proof fn sums_add_up(nodes: [Frozen<Node>], figures: [Int]) {
+  claim nodes.flat_map(node => node.ids()).sum(id => figure_at(figures, id))
+    == nodes.sum(node => node.ids().sum(id => figure_at(figures, id)))
+}
