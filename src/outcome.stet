@@ -38,6 +38,14 @@ pub spec fn Outcome.account_of(self, id: Int) -> Account {
   @account_of(parent).children.first_where(child => child.node.id == id) else @university
 }
 
-pub fn Outcome.award(self, id: Id) -> Credits { @account(id).award }
+pub spec fn Outcome.award_of(self, id: Int) -> Int {
+  if 0 <= id < @plan.units.size { @account_of(id).award } else { 0 }
+}
+
+pub fn Outcome.award(self, id: Id) -> Credits {
+  claim result == @award_of(id)
+
+  @account(id).award
+}
 
 pub fn Outcome.name(self, id: Id) -> Str { @plan.units[id].name }
