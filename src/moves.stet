@@ -2,7 +2,7 @@
 part proofs/moves
 
 import ./division { Credits }
-import ./outcome { Outcome }
+import ./outcome { Outcome, projects_get_everything }
 import ./plan { Plan, Unit }
 import ./tree { Id }
 
@@ -74,6 +74,11 @@ pub fn make(before: Outcome, unit: Id, to: Id) -> (Outcome, Move) {
   claim result.1.unit == unit and result.1.to == to
   claim result.1.is_between(before, result.0)
 
+  // The winners gain exactly what the losers lose, so there's never one list without the other.
+  claim result.1.winners.sum(change => change.gain())
+    == -result.1.losers.sum(change => change.gain())
+  claim result.1.winners.is_empty() == result.1.losers.is_empty()
+
   from = before.plan.units[unit].parent else panic("the university isn't moved")
   after = Outcome.new(before.plan.moved(unit, to))
   changes =
@@ -90,11 +95,19 @@ pub fn make(before: Outcome, unit: Id, to: Id) -> (Outcome, Move) {
 
   proof is_complete(move.winners, :up, changes, projects, before, after)
   proof is_complete(move.losers, :down, changes, projects, before, after)
+  proof gains_cancel_out(changes, projects, before, after)
+  proof splits_by_sign(projects, move.winners, move.losers)
   (after, move)
 }
 
 // Returns the outcome before the move, given the one after it.
-pub fn Move.undo(self, after: Outcome) -> Outcome { Outcome.new(after.plan.moved(@unit, @from)) }
+pub fn Move.undo(self, after: Outcome) -> Outcome {
+  claim every before: Outcome {
+    if @is_between(before, after) { identical(result, before) }
+  }
+
+  Outcome.new(after.plan.moved(@unit, @from))
+}
 
 // As in "Kelp from Botany to Marine Biology".
 pub fn Move.route(self, outcome: Outcome) -> Text {

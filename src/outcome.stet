@@ -3,13 +3,14 @@ part proofs/outcome
 
 import ./allocation { Account }
 import ./division { Credits }
-import ./plan { Plan, Unit, children_of, is_tree_of }
+import ./plan { Plan, Unit, adds_up_by_tree, children_of, is_tree_of }
 import ./tree { Id, depth }
 
 pub type Outcome { pub readonly plan: Plan, pub readonly university: Account }
   // The awards are never left over from another plan.
   claim identical(@university, @plan.accounts())
   claim is_tree_of(@university.node, @plan.units) and @university.node.id == @plan.university
+  claim @university.award == min(@plan.credits, @plan.capacity())
 
 pub fn Outcome.new(take plan: Plan) -> Outcome { Outcome { university: plan.accounts(), plan } }
 
@@ -46,6 +47,20 @@ pub fn Outcome.award(self, id: Id) -> Credits {
   claim result == @award_of(id)
 
   @account(id).award
+}
+
+// The projects get all the credits between them, or all that they can accept, wherever they sit.
+pub proof fn projects_get_everything(outcome: Outcome) {
+  claim outcome.project_awards().sum() == min(outcome.plan.credits, outcome.plan.capacity())
+
+  award_is_that_of_projects(outcome, outcome.university)
+  adds_up_by_tree(outcome.university.node, outcome.plan, outcome.project_awards())
+}
+
+// Each project's award by its id, with 0 for the other units.
+pub spec fn Outcome.project_awards(self) -> [Int] {
+  range_list(0, @plan.units.size)
+    .map(id => if @plan.units[id].role is :project(_) { @award_of(id) } else { 0 })
 }
 
 pub fn Outcome.name(self, id: Id) -> Str { @plan.units[id].name }

@@ -15,3 +15,33 @@ proof fn is_among_siblings(parent: Account, units: [Unit], id: Int) {
   prove parent.children.map(child => child.node.id) == children_of(parent.node.id, units)
   prove children_of(parent.node.id, units).has(id)
 }
+
+proof fn award_is_that_of_projects(outcome: Outcome, account: Account) {
+  require is_tree_of(account.node, outcome.plan.units)
+  require identical(account, outcome.account_of(account.node.id))
+
+  claim account.award == account.node.total(outcome.project_awards())
+
+  prove every child in account.children {
+    child.award == child.node.total(outcome.project_awards())
+  } by {
+    is_found(outcome, account, child)
+    award_is_that_of_projects(outcome, child)
+  }
+
+  prove account.children.map(child => child.award)
+    == account.node.children.map(child => child.total(outcome.project_awards()))
+}
+
+proof fn is_found(outcome: Outcome, parent: Account, child: Account) {
+  require is_tree_of(parent.node, outcome.plan.units)
+  require identical(parent, outcome.account_of(parent.node.id))
+  require any each in parent.children { identical(each, child) }
+
+  claim is_tree_of(child.node, outcome.plan.units)
+  claim identical(child, outcome.account_of(child.node.id))
+
+  prove children_of(parent.node.id, outcome.plan.units).has(child.node.id)
+
+  is_among_siblings(parent, outcome.plan.units, child.node.id)
+}
