@@ -1,7 +1,7 @@
 // The state of the interface, and what the administrator can do to it. It uses no ports.
 import ./moves { Move }
 import ./outcome { Outcome }
-import ./outline { Row }
+import ./outline { Row, ids_of }
 import ./plan { Plan }
 import ./tree { Id }
 
@@ -27,6 +27,8 @@ pub type App {
   pub readonly saved: Frozen<Plan>,
   // The moves that led to `outcome`, oldest first.
   pub readonly history: List<Frozen<Move>> = [],
+  // The outcome before each of those moves.
+  earlier: ProofOnly<List<Frozen<Outcome>>> = proof_only([]),
   pub readonly panel: Panel = :why,
   // The rows of the outcome that's shown, which may be a preview's.
   pub readonly rows: Frozen<List<Row>>,
@@ -35,6 +37,22 @@ pub type App {
   pub notice: Notice? = none,
   pub question: Question? = none,
 }
+  // A preview is of a move from the outcome as it now is, to the destination that's selected.
+  claim if @panel is :preview(preview) {
+    preview.move.is_between(@outcome, preview.outcome)
+      and preview.destinations.get(preview.position) == preview.move.to
+  }
+
+  // The history tells the truth about every move that led here.
+  claim @earlier.size == @history.size
+  claim every i, move in @history {
+    move.is_between(@earlier[i], if i + 1 < @earlier.size { @earlier[i + 1] } else { @outcome })
+  }
+
+  // The rows are never left over from another tree.
+  claim ids_of(@rows)
+    == (if @panel is :preview(preview) { preview.outcome } else { @outcome }).university.node.ids()
+  claim @selected_row < @rows.size
 
 pub fn App.new(take plan: Plan) -> App {
   largest_weight = plan.units.map(unit => unit.weight).max() else panic("a plan has a university")
@@ -67,13 +85,16 @@ pub fn App.select_row(edit self, row: Size) {
   @panel = :why
 }
 
-// Lays the rows out again, and selects a unit wherever it now is.
-fn App.reveal_unit(edit self, id: Id) {
-  @rows = Frozen.of(outline.rows(@shown_outcome()))
-  @selected_row = @rows.find_where(row => row.id == id) else panic("every unit has a row")
+// Lays the rows out again, and finds a unit wherever it now is.
+fn rows_and_position(outcome: Outcome, id: Id) -> (Frozen<List<Row>>, Size) {
+  rows = outline.rows(outcome)
+  position = rows.find_where(row => row.id == id) else panic("every unit has a row")
+  (Frozen.of(rows), position)
 }
 
 pub fn App.start_move(edit self) {
+  claim identical(@outcome, old @outcome)
+
   unit = @selected()
   if @outcome.plan.units[unit].role is :branch(:university | :faculty) {
     return @warn("Select a project or a lab to move.")
@@ -86,6 +107,8 @@ pub fn App.start_move(edit self) {
 }
 
 pub fn App.try_destination(edit self, position: Size) {
+  claim identical(@outcome, old @outcome)
+
   if @panel is :preview(preview) and preview.position != position {
     @preview(preview.move.unit, preview.destinations, position)
   }
@@ -93,33 +116,46 @@ pub fn App.try_destination(edit self, position: Size) {
 
 fn App.preview(edit self, unit: Id, take destinations: Frozen<List<Id>>, position: Size) {
   (outcome, move) = moves.make(@outcome, unit, destinations[position])
+  (@rows, @selected_row) = rows_and_position(outcome, unit)
   @panel =
     :preview(Preview { destinations, position, outcome: Frozen.of(outcome), move: Frozen.of(move) })
-  @reveal_unit(unit)
 }
 
 pub fn App.confirm_move(edit self) {
+  // The move that's made is the one that was previewed.
+  claim if old @panel is :preview(shown) {
+    identical(@outcome, shown.outcome) and identical(@history, old @history + [shown.move])
+  }
+
   :preview(preview) = @panel else return
+  @earlier = proof_only(@earlier + [@outcome])
   @outcome = preview.outcome
   @history.push(preview.move)
   @panel = :last_move
 }
 
 pub fn App.cancel_move(edit self) {
-  unit = @selected()
+  claim identical(@outcome, old @outcome)
+
+  (@rows, @selected_row) = rows_and_position(@outcome, @selected())
   @panel = :why
-  @reveal_unit(unit)
 }
 
 pub fn App.undo(edit self) {
+  // Everything is as it was before the last move.
+  claim identical(@outcome, (old @earlier).last() else old @outcome)
+
   move = @history.pop() else return @warn("There's no move to undo.")
   @outcome = Frozen.of(move.undo(@outcome))
+  @earlier = proof_only(@earlier[..@history.size])
   @panel = :why
-  @reveal_unit(move.unit)
+  (@rows, @selected_row) = rows_and_position(@outcome, move.unit)
   @tell("Undid the move of {move.route(@outcome)}.")
 }
 
+// A preview has rows of its own, so it has to be confirmed or canceled first.
 pub fn App.toggle_last_move(edit self) {
+  if @panel is :preview(_) { return }
   if @history.is_empty() { return @warn("Nothing has been moved yet.") }
 
   @panel = if @panel is :last_move { :why } else { :last_move }

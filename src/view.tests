@@ -67,6 +67,14 @@ test "a preview shows the winners and losers, and Escape leaves everything as it
   expect desk.press(escape) == before and desk.app.outcome.plan == northfield()
 }
 
+test "the last move can't take the place of a preview, whose rows are showing" {
+  var desk = Desk.new()
+  screen = desk.press("{try_arm}\rm")
+  expect desk.press("l") == screen and desk.app.panel is :preview(_)
+  desk.app.toggle_last_move()
+  expect desk.press("") == screen
+}
+
 test "Enter makes the move that was previewed, and its effects can be shown again" {
   var desk = Desk.new()
   expect desk.press("{try_arm}\r").contains("Moved Surgical Arm from Robotics to Digital Archives")
