@@ -1,5 +1,5 @@
 import ./plan_file
-import ./samples { header, id_of, northfield }
+import ./samples { Sketch, header, id_of, northfield }
 
 fn around_in_northfield(name: Str) -> List<Text> {
   outcome = Outcome.new(northfield())
@@ -43,4 +43,48 @@ test "a long list is summed up, and what nobody takes is kept back" {
   expect inside(outcome, 2)
     == ["Unused in L: 50 from P5, 40 from P4, 30 from P3, 30 from 2 others → 150 up to F"]
   expect inside(outcome, 0) == ["Unused in U: 150 from F → 150 kept back"]
+}
+
+// The total of a list such as "1,200 from Kelp, 30 from 2 others".
+fn total_of(side: Str) -> Int {
+  side.split_text(", ")
+    .map(
+      phrase => phrase.cut(' ').0.replace(",", "").to_int()
+        else panic("a phrase begins with a figure")
+    )
+    .sum()
+}
+
+test "in any plan, each pool gives out what went into it" (sketch: Sketch) {
+  outcome = Outcome.new(sketch.plan())
+  for id in outcome.plan.ids() {
+    for line in inside(outcome, id) {
+      (subject, some(pool)) = line.cut_text(": ") else panic("a sentence has a subject")
+      (givers, some(takers)) = pool.cut_text(" → ") else panic("a pool has two sides")
+      expect subject.ends_with(" in {outcome.name(id)}")
+      expect total_of(givers) == total_of(takers) and total_of(givers) > 0
+    }
+  }
+}
+
+test "in any plan, a unit is shown the pool of each relative that it received from" (
+  sketch: Sketch,
+) {
+  outcome = Outcome.new(sketch.plan())
+  for id in outcome.plan.ids() {
+    received = outcome.account(id).received
+    var current = id
+    while outcome.plan.units[current].parent is some(parent) {
+      amount = match outcome.plan.units[parent].role {
+        :branch(:lab) => received.lab
+        :branch(:faculty) => received.faculty
+        else => received.university
+      }
+
+      is_shown =
+        around(outcome, id).any(line => line.starts_with("Unused in {outcome.name(parent)}: "))
+      if outcome.account(id).unused() == 0 { expect is_shown == (amount > 0) }
+      current = parent
+    }
+  }
 }

@@ -124,3 +124,11 @@ test "in any plan, each unit has one line of the table and one entry, with its o
     expect figures[..figures.size - 1].sum() == account.award and figures.last() == account.award
   }
 }
+
+test "a move that changes no award says so" {
+  rows =
+    "university,U,,,,,,9\nfaculty,F,U,1,,,,\nlab,L,F,1,,,,\nlab,M,F,1,,,,\nproject,P,L,1,5,,,\n"
+  (after, move) = moves.make(Outcome.new(plan_file.parse(header + rows)), 4, 3)
+  expect write(after, [Frozen.of(move)])
+    .ends_with("1. Moved P from L to M\n  No project's award changed.\n")
+}

@@ -1,6 +1,9 @@
 // A Session runs the view with no terminal.
+import ./moves { Change }
+import ./outcome { Outcome }
 import ./plan_file
-import ./samples { header, northfield }
+import ./samples { Sketch, accounts_in, header, northfield }
+import ./wording { signed }
 
 const up = "\x1b[A"
 const down = "\x1b[B"
@@ -125,4 +128,66 @@ test "after any keys and clicks, the plan is the first one with the history's mo
 test "a screen of any size can be drawn" (columns: u8, rows: u8) {
   var desk = Desk.new((Int(columns), Int(rows)))
   for keys in [try_arm[..], "\r", down] { _ = desk.press(keys) }
+}
+
+test "a move that changes no award says so" {
+  rows =
+    "university,U,,,,,,9\nfaculty,F,U,1,,,,\nlab,L,F,1,,,,\nlab,M,F,1,,,,\nproject,P,L,1,5,,,\n"
+  var desk = Desk.new()
+  desk.app = App.new(plan_file.parse(header + rows))
+  expect desk.press("{down.repeat(3)}m").contains("No project's award changes.")
+}
+
+// Checks the tree's figures and the top of the two lists against these outcomes.
+fn expect_shows_move(screen: Str, before: Outcome, after: Outcome) {
+  lines = screen.lines()
+  var winners = List<Change>(), losers = List<Change>()
+  for position, account in accounts_in(after.university) {
+    (id, node) = (account.node.id, account.node)
+    change = Change { id, before: before.award(id), after: account.award }
+    var cells: List<Text> = [after.name(id)]
+    if id != after.plan.university { cells.push(node.weight.with_commas()) }
+    cells.extend([node.requested.with_commas(), account.share.with_commas()])
+    if account.award != account.share { cells.push(signed(account.award - account.share)) }
+    cells.push(account.award.with_commas())
+    if change.gain() != 0 { cells.push(signed(change.gain())) }
+    expect lines[position + 2].words().filter(word => word.bytes.is_ascii()).join(" ")
+      == cells.join(" ")
+
+    if node.role is :project(_) and change.gain() > 0 { winners.push(change) }
+    if node.role is :project(_) and change.gain() < 0 { losers.push(change) }
+  }
+
+  if winners.is_empty() {
+    expect screen.contains("No project's award changes.")
+  } else {
+    heading = "{winners.size.with_noun("winner")} {losers.size.with_noun("loser")}"
+    top = (lines.find_where(line => line.contains(heading)) else panic("the lists have headings"))
+      + 1
+    for list in [winners, losers] {
+      for position, change in list.sorted_by(each => (-each.gain().abs(), each.id)).first_items(6) {
+        expect lines[top + position].contains("{signed(change.gain())} {after.name(change.id)} ")
+      }
+    }
+  }
+}
+
+test "in any plan, the screen shows a move's real figures, in its preview and once it's made" (
+  sketch: Sketch,
+  row: u8,
+  destination: u8,
+) {
+  before = Outcome.new(sketch.plan())
+  var desk = Desk.new((220, 52))
+  desk.app = App.new(before.plan)
+  _ = desk.frame()
+  desk.app.select_row(row % desk.app.rows.size)
+  unit = desk.app.selected()
+  destinations = before.plan.destinations(unit)
+  if destinations.is_empty() { return }
+
+  position = destination % destinations.size
+  after = Outcome.new(before.plan.moved(unit, destinations[position]))
+  expect_shows_move(desk.press("m{down.repeat(position)}"), before, after)
+  expect_shows_move(desk.press("\r"), before, after)
 }
