@@ -132,3 +132,15 @@ test "a plan that somebody else has changed isn't overwritten" {
   )
   expect file("plan.csv") == theirs and Stdout.out.contains("changed elsewhere")
 }
+
+test "a plan that has been removed isn't written again, and w with no moves writes nothing" {
+  _ = tasks.all(
+    () => run_typing(["w", move_arm, "w", "qd"]),
+    () => {
+      _ = tasks.sleep(2500ms)
+      io.remove("plan.csv")
+    },
+  )
+  expect not Fs.files.has("plan.csv") and Stdout.out.contains("changed elsewhere")
+  expect Stdout.out.contains("There are no moves to save.")
+}

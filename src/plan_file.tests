@@ -1,4 +1,4 @@
-import ./samples { header, id_of, northfield, northfield_csv }
+import ./samples { Sketch, header, id_of, northfield, northfield_csv, pick_move }
 
 const top = "university,U,,,,,,100\nfaculty,F,U,1,,,,\nlab,L,F,1,,,,\n"
 
@@ -61,6 +61,11 @@ test "guarantees that can't be met are refused" {
     == "the guarantees come to 1,001, but the university has only 100"
 }
 
+test "requests that add up to too much are refused" {
+  expect problem_with("project,P,L,1,{Int.max_value()},,,\nproject,Q,L,1,1,,,")
+    == "the requests add up to more than 9,223,372,036,854,775,807"
+}
+
 test "a missing column or a short row is refused" {
   expect problem(header.replace("ceiling", "cieling") + top)
     == `the first row has no column called "ceiling"`
@@ -95,6 +100,25 @@ test "a plan reads back the same after any moves are saved" (choices: List<(u8, 
   }
 
   expect parse(with_moves(northfield_csv, northfield(), plan) else panic("it's unchanged")) == plan
+}
+
+test "any plan reads back the same after its moves are saved, however its labs are named" (
+  sketch: Sketch,
+  choices: (u16, u16),
+) {
+  separator = each(",", ";", "\t")
+  var text = sketch.csv().replace(",", separator)
+  for number, name in [`"a, b; c"`, `"say ""hi"""`, "=1+1", "École", "12"] {
+    text = text.replace("L{number}", name)
+  }
+
+  saved = parse(text)
+  var plan = saved
+  for choice in [choices.0, choices.1] {
+    if pick_move(plan, choice) is some((unit, to)) { plan = plan.moved(unit, to) }
+  }
+
+  expect parse(with_moves(text, saved, plan) else panic("it's unchanged")) == plan
 }
 
 test "moves aren't saved into a text that holds another plan, or none" {

@@ -9,6 +9,11 @@ pub type Request = statement | replace_statement | plan | plan_and_quit
 pub data Files { plan: Path, statement: Path }
 
 pub fn carry_out(request: Request, files: Files, edit app: App) {
+  // The plan is written only when she asks for that, and a file is replaced only once she's agreed.
+  claim before io.update(_, _) { request is :plan | :plan_and_quit }
+  claim before io.save(_, _) { request is :replace_statement }
+  claim never uses files except [io.is_same_file, io.save, io.save_new, io.update]
+
   match request {
     :statement => save_statement(files, edit app, may_replace: false)
     :replace_statement => save_statement(files, edit app, may_replace: true)
@@ -18,6 +23,9 @@ pub fn carry_out(request: Request, files: Files, edit app: App) {
 
 // An earlier statement may be the record of another year's awards, so she's asked before it goes.
 fn save_statement(files: Files, edit app: App, may_replace: Bool) {
+  // A statement never replaces the plan.
+  claim before io.save(_, _) { io.is_same_file(files.statement, files.plan) returned false }
+
   name = files.statement.display()
   {
     if io.is_same_file(files.statement, files.plan) {

@@ -1,0 +1,67 @@
+import system { FakeDisk }
+import tasks
+import ./samples { id_of, northfield, northfield_csv }
+
+fn disk_with_files() -> FakeDisk {
+  var disk = FakeDisk.new()
+  disk.files["plan.csv"] = copy northfield_csv.bytes
+  disk.files["old.txt"] = copy "last year".bytes
+  disk
+}
+
+with Fs, Disk, FileInfo, FileControl = disk_with_files()
+
+fn files() -> Files { Files { plan: "plan.csv", statement: "old.txt" } }
+
+fn file(name: Str) -> Text { Fs.files[name].utf8_lossy() }
+
+// Moves a project to the first other lab, which for these tests is Marine Biology.
+fn app_having_moved(project: Str) -> App {
+  var app = App.new(northfield())
+  id = id_of(app.outcome.plan, project)
+  app.select_row(app.rows.find_where(row => row.id == id) else panic("it has a row"))
+  app.start_move()
+  app.confirm_move()
+  app
+}
+
+const with_arm_moved = northfield_csv.replace("Arm,Robotics", "Arm,Marine Biology")
+
+test "a power cut leaves the old plan or the new one, and the new one if it was said to be saved" {
+  var app = app_having_moved("Surgical Arm")
+  Disk.power_loss_after = each(0..10)
+  carry_out(:plan, files(), edit app)
+  Disk.restart(each(0..10))
+  expect file("plan.csv") == with_arm_moved
+    or (file("plan.csv") == northfield_csv and not app.unsaved().is_empty())
+}
+
+test "a power cut leaves the old statement or the whole new one" {
+  var app = app_having_moved("Surgical Arm")
+  Disk.power_loss_after = each(0..10)
+  carry_out(:replace_statement, files(), edit app)
+  Disk.restart(each(0..10))
+  expect file("old.txt") == statement.write(app.outcome, app.history)
+    or (file("old.txt") == "last year" and app.notice?.is_problem == true)
+}
+
+fn saves_move_of(project: Str) -> Bool {
+  var app = app_having_moved(project)
+  carry_out(:plan, files(), edit app)
+  app.unsaved().is_empty()
+}
+
+test "of two administrators who write at once, one succeeds and the other is refused" {
+  (arm, drones) = simulate(
+    only: [],
+    () => tasks.all(() => saves_move_of("Surgical Arm"), () => saves_move_of("Drone Swarms")),
+  )
+
+  expect arm != drones
+  expect file("plan.csv")
+    == if arm {
+      with_arm_moved
+    } else {
+      northfield_csv.replace("Swarms,Robotics", "Swarms,Marine Biology")
+    }
+}
