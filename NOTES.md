@@ -24,6 +24,7 @@
 - Two units of one kind can't have the same name, ignoring case. A name can't hold a line break or a control character.
 - A plan is refused, with exit code 1, if a minimum is above its ceiling, or if a cell that doesn't apply is filled in, such as a lab's ceiling.
 - Moves reach the plan's file only by w, which changes just the `parent` cells. It refuses if the units or figures in the file have been changed by somebody else since.
+- A write that fails may still have replaced the file. So until w succeeds, those moves count as unsaved even if they're undone, and w accepts the file with or without them.
 - q asks about unsaved moves, and Ctrl-C and signals don't. Either way, moves that weren't saved are listed on standard error.
 - The statement describes the tree on the screen, whether or not its moves are saved, and lists this session's moves. It asks before it replaces a file, and never replaces the plan.
 - On a narrow screen, columns are left out so that no number is cut short. Award is the last to stay.

@@ -25,6 +25,8 @@ pub type App {
   pub readonly outcome: Frozen<Outcome>,
   // The plan that the file holds.
   pub readonly saved: Frozen<Plan>,
+  // The plans of writes that have failed since. A write can fail after it has replaced the file.
+  pub readonly in_doubt: List<Frozen<Plan>> = [],
   // The moves that led to `outcome`, oldest first.
   pub readonly history: List<Frozen<Move>> = [],
   // The outcome before each of those moves.
@@ -161,9 +163,19 @@ pub fn App.toggle_last_move(edit self) {
   @panel = if @panel is :last_move { :why } else { :last_move }
 }
 
-// The units whose parent isn't the one in the file.
+// What the file may hold, if nobody else has changed it.
+pub fn App.plans_on_disk(self) -> List<Frozen<Plan>> { [@saved] + @in_doubt }
+
+// The units whose parent isn't known to be the one in the file.
 pub fn App.unsaved(self) -> List<Id> {
-  @saved.ids().filter(id => @outcome.plan.units[id].parent != @saved.units[id].parent)
+  plans = @plans_on_disk()
+  @saved.ids()
+    .filter(id => plans.any(plan => plan.units[id].parent != @outcome.plan.units[id].parent))
 }
 
-pub fn App.mark_saved(edit self) { @saved = Frozen.of(@outcome.plan) }
+pub fn App.mark_saved(edit self) {
+  @saved = Frozen.of(@outcome.plan)
+  @in_doubt.clear()
+}
+
+pub fn App.mark_in_doubt(edit self) { @in_doubt.push_unique(Frozen.of(@outcome.plan)) }

@@ -54,9 +54,15 @@ fn save_plan(path: Path, edit app: App) {
 
   io.update(path, contents => {
     text = contents?.utf8() else fail ChangedElsewhere {}
-    edited = plan_file.with_moves(text, app.saved, app.outcome.plan) else fail ChangedElsewhere {}
-    edited.into_bytes()
+    for plan in app.plans_on_disk() {
+      if plan_file.with_moves(text, plan, app.outcome.plan) is some(edited) {
+        return edited.into_bytes()
+      }
+    }
+
+    fail ChangedElsewhere {}
   }) catch e {
+    if e is io.Error(_) { app.mark_in_doubt() }
     return app.warn(match e {
       ChangedElsewhere(_) =>
         "The moves weren't saved, since {path.display()} was changed elsewhere."

@@ -45,6 +45,28 @@ test "a power cut leaves the old statement or the whole new one" {
     or (file("old.txt") == "last year" and app.notice?.is_problem == true)
 }
 
+// One of these failures comes after the file has been replaced.
+test "after a disk's failure, writing the moves again succeeds" {
+  var app = app_having_moved("Surgical Arm")
+  Fs.failing_changes = [each(0..10)]
+  carry_out(:plan, files(), edit app)
+  Fs.failing_changes = []
+  carry_out(:plan, files(), edit app)
+  Disk.restart(each(0..10))
+  expect file("plan.csv") == with_arm_moved and app.unsaved().is_empty()
+}
+
+test "a move that's undone after a failed write isn't left in the file unnoticed" {
+  var app = app_having_moved("Surgical Arm")
+  Fs.failing_changes = [each(0..10)]
+  carry_out(:plan, files(), edit app)
+  Fs.failing_changes = []
+  app.undo()
+  expect file("plan.csv") == northfield_csv or not app.unsaved().is_empty()
+  carry_out(:plan, files(), edit app)
+  expect file("plan.csv") == northfield_csv and app.unsaved().is_empty()
+}
+
 fn saves_move_of(project: Str) -> Bool {
   var app = app_having_moved(project)
   carry_out(:plan, files(), edit app)
