@@ -96,6 +96,9 @@ fn rows_and_position(outcome: Outcome, id: Id) -> (Frozen<List<Row>>, Size) {
 
 pub fn App.start_move(edit self) {
   claim identical(@outcome, old @outcome)
+  claim if old @panel is not :preview(_) and @panel is :preview(now) {
+    now.move.unit == (old self).selected()
+  }
 
   unit = @selected()
   if @outcome.plan.units[unit].role is :branch(:university | :faculty) {
@@ -110,6 +113,9 @@ pub fn App.start_move(edit self) {
 
 pub fn App.try_destination(edit self, position: Size) {
   claim identical(@outcome, old @outcome)
+  claim if old @panel is :preview(shown) {
+    @panel is :preview(now) and now.position == position and now.move.unit == shown.move.unit
+  }
 
   if @panel is :preview(preview) and preview.position != position {
     @preview(preview.move.unit, preview.destinations, position)
@@ -137,7 +143,7 @@ pub fn App.confirm_move(edit self) {
 }
 
 pub fn App.cancel_move(edit self) {
-  claim identical(@outcome, old @outcome)
+  claim identical(@outcome, old @outcome) and @panel is :why
 
   (@rows, @selected_row) = rows_and_position(@outcome, @selected())
   @panel = :why

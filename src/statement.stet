@@ -25,7 +25,7 @@ pub fn write(outcome: Outcome, history: [Frozen<Move>]) -> Text {
   for done, row in rows {
     invariant every each in rows[..done] { text.contains(entry(outcome, each.id)) }
 
-    text.add("\n{entry(outcome, row.id)}")
+    add_between(edit text, "\n", entry(outcome, row.id), "")
   }
 
   if not history.is_empty() { text.add("\nMOVES IN THIS SESSION\n") }
@@ -62,12 +62,27 @@ fn awards(outcome: Outcome, rows: [Row]) -> Text {
 }
 
 fn entry(outcome: Outcome, id: Id) -> Text {
+  claim result.starts_with(explanation.heading(outcome, id))
+  claim every line in explanation.working(outcome, id) { result.contains(line) }
+
   var text = "{explanation.heading(outcome, id)}\n"
-  for line in explanation.working(outcome, id) + flows.inside(outcome, id) {
-    text.add("  {line}\n")
+  lines = explanation.working(outcome, id) + flows.inside(outcome, id)
+  for done, line in lines {
+    invariant every each in lines[..done] { text.contains(each) }
+
+    add_between(edit text, "  ", line, "\n")
   }
 
   text
+}
+
+fn add_between(edit text: Text, before: Str, piece: Str, after: Str) {
+  claim text.contains(piece) and text.starts_with(old text)
+  claim every earlier: Text {
+    if (old text).contains(earlier) { text.contains(earlier) }
+  }
+
+  text.add("{before}{piece}{after}")
 }
 
 fn move_entry(outcome: Outcome, move: Move) -> Text {
