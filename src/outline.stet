@@ -24,9 +24,6 @@ fn add_children(edit found: List<Row>, parent: Node, indent: Str) {
   claim ids_of(found) == ids_of(old found) + parent.children.flat_map(child => child.ids())
 
   for position, child in parent.children {
-    invariant ids_of(found)
-      == ids_of(old found) + parent.children[..position].flat_map(each => each.ids())
-
     is_last = position == parent.children.size - 1
     found.push(Row { id: child.id, guide: indent + if is_last { "└ " } else { "├ " } })
     add_children(edit found, child, indent + if is_last { "  " } else { "│ " })

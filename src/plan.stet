@@ -62,10 +62,7 @@ pub fn Plan.new(credits: Credits, take units: List<Unit>, university: Id) -> Pla
   }
 
   var requested = 0, guaranteed = 0
-  for done, unit in units {
-    invariant requested == units[..done].sum(each => requested_by(each.role))
-    invariant guaranteed == units[..done].sum(each => guaranteed_to(each.role))
-
+  for unit in units {
     :project(needs) = unit.role else continue
     requested = requested.checked_add(needs.request) else fail Unaffordable.requests
     guaranteed += needs.guaranteed()
@@ -133,7 +130,6 @@ pub proof fn adds_up_by_tree(university: Node, plan: Plan, figures: [Int]) {
 
   has_each_unit_once(university, plan)
   total_is_a_sum(university, figures)
-  permutation_sum(university.ids(), range_list(0, figures.size), id => figure_at(figures, id))
 }
 
 spec fn is_well_placed(unit: Unit, units: [Unit]) -> Bool {

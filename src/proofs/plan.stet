@@ -12,9 +12,7 @@ proof fn holds_all(university: Node, units: [Unit]) {
     times_in_is_a_count(university, id)
   }
 
-  prove every id in 0..units.size { range_list(0, units.size).count_of(id) == 1 } by {
-    is_once_in_range(id, units.size)
-  }
+  prove every id in 0..units.size { range_list(0, units.size).count_of(id) == 1 }
 }
 
 proof fn has_only_units(node: Node, units: [Unit]) {
