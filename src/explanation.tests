@@ -1,5 +1,5 @@
 import ./plan_file
-import ./samples { header, id_of, northfield }
+import ./samples { Sketch, header, id_of, northfield }
 
 fn working_for(outcome: Outcome, name: Str) -> Text {
   working(outcome, id_of(outcome.plan, name)).join("\n")
@@ -36,4 +36,18 @@ test "credit that a ceiling turns away is kept back if nobody else wants it" {
        -70  kept back, as no project can accept more
     =   30  awarded, 60 short: the rest is above ceilings
     """
+}
+
+test "in any plan, the first step is the fraction that its words give, rounded" (sketch: Sketch) {
+  outcome = Outcome.new(sketch.plan())
+  for id, unit in outcome.plan.units {
+    parent = unit.parent else continue
+    line = working(outcome, id)[0].replace(",", "")
+    [credits, weight, parts, whole] =
+      line.words().filter_map(word => word.to_int()) else panic("it has four figures")
+    expect weight == unit.weight and line.ends_with(" for {outcome.name(parent)}")
+    expect parts
+      == outcome.plan.units.filter(other => other.parent == parent).sum(other => other.weight)
+    expect (i128(credits) - 1) * parts < i128(whole) * weight < (i128(credits) + 1) * parts
+  }
 }

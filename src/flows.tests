@@ -33,6 +33,10 @@ test "a guarantee that a lab can't cover is followed outside it" {
     == ["Guarantees in L: 20 from outside → 20 to P", "Guarantees in F: 20 from M → 20 to L"]
   expect inside(outcome, id_of(outcome.plan, "M"))
     == ["Guarantees in M: 20 from Q → 20 to guarantees outside"]
+  expect around(outcome, id_of(outcome.plan, "Q")) == [
+    "Guarantees in M: 20 from Q → 20 to guarantees outside",
+    "Guarantees in F: 20 from M → 20 to L",
+  ]
 }
 
 test "a long list is summed up, and what nobody takes is kept back" {

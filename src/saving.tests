@@ -27,6 +27,15 @@ fn app_having_moved(project: Str) -> App {
 
 const with_arm_moved = northfield_csv.replace("Arm,Robotics", "Arm,Marine Biology")
 
+test "the saved statement lists all of the session's moves" {
+  var app = app_having_moved("Surgical Arm")
+  app.start_move()
+  app.confirm_move()
+  carry_out(:replace_statement, files(), edit app)
+  expect file("old.txt").contains("1. Moved Surgical Arm from Robotics to Marine Biology")
+  expect file("old.txt").contains("2. Moved Surgical Arm from Marine Biology to Astrophysics")
+}
+
 test "a power cut leaves the old plan or the new one, and the new one if it was said to be saved" {
   var app = app_having_moved("Surgical Arm")
   Disk.power_loss_after = each(0..10)

@@ -132,3 +132,15 @@ test "a move that changes no award says so" {
   expect write(after, [Frozen.of(move)])
     .ends_with("1. Moved P from L to M\n  No project's award changed.\n")
 }
+
+test "the totals tell apart what's available, requested, awarded and kept back" {
+  credits = each(20, 100)
+  rows = "university,U,,,,,,{credits}\nfaculty,F,U,1,,,,\nlab,L,F,1,,,,\nproject,P,L,1,90,,30,\n"
+  lines = totals(Outcome.new(plan_file.parse(header + rows))).lines()
+  expect lines.map(line => line.words().list().join(" ")) == [
+    "Available {credits}",
+    "Requested 90",
+    "Awarded {min(credits, 30)}",
+    "Kept back {max(credits - 30, 0)}",
+  ]
+}

@@ -135,7 +135,9 @@ test "a move that changes no award says so" {
     "university,U,,,,,,9\nfaculty,F,U,1,,,,\nlab,L,F,1,,,,\nlab,M,F,1,,,,\nproject,P,L,1,5,,,\n"
   var desk = Desk.new()
   desk.app = App.new(plan_file.parse(header + rows))
-  expect desk.press("{down.repeat(3)}m").contains("No project's award changes.")
+  screen = desk.press("{down.repeat(3)}m")
+  expect screen.contains("No project's award changes.")
+    and screen.contains("5 of 9 credits awarded")
 }
 
 // Checks the tree's figures and the top of the two lists against these outcomes.
