@@ -36,10 +36,10 @@ A plan is a UTF-8 CSV file with these columns. Rows and columns can be in any or
 The awards:
 - Awards are whole, and each parent's is the sum of its children's. The university awards all its credits, or all that its projects can accept.
 - No project gets more than its request or its ceiling, or less than its minimum, unless it asked for less.
-- A plan's guarantees can all be met, before and after any move. Its totals are refused only if they can't be, or if the requests don't fit in 64 bits.
+- A plan's guarantees can all be met, before and after any move. A plan is refused for its totals exactly when the guarantees exceed the credits, or the requests don't fit in 64 bits.
 - A branch gets less than its share only if every project in it has reached its request or its ceiling.
 - Each split by weight is less than a credit from the exact fraction. Only its own guarantee lifts a share above that.
-- A unit that receives unused credit is never ahead, for its weight, of a sibling that could accept more, apart from a credit of rounding on each side. That holds after the lab's offer, the faculty's and the university's.
+- A unit that receives unused credit is never ahead, for its weight, of a sibling that could accept more, apart from a credit of rounding on each side. That also holds for each offer by itself: the lab's, the faculty's and the university's.
 - Credit comes from the relatives that it's said to. What's received within a lab, a faculty or the university is exactly what its own children left unused, less what it passed on.
 
 The moves:

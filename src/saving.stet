@@ -24,7 +24,7 @@ pub fn carry_out(request: Request, files: Files, edit app: App) {
 // An earlier statement may be the record of another year's awards, so she's asked before it goes.
 fn save_statement(files: Files, edit app: App, may_replace: Bool) {
   // A statement never replaces the plan.
-  claim before io.save(_, _) { io.is_same_file(files.statement, files.plan) returned false }
+  claim before io.save(path, _) { io.is_same_file(path, files.plan) returned false }
 
   name = files.statement.display()
   {
