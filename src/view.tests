@@ -193,3 +193,27 @@ test "in any plan, the screen shows a move's real figures, in its preview and on
   expect_shows_move(desk.press("m{down.repeat(position)}"), before, after)
   expect_shows_move(desk.press("\r"), before, after)
 }
+
+const tab = "\t"
+const back_tab = "\x1b[Z"
+const end = "\x1b[F"
+
+// Four labs of 20 hungry projects, so that a move has more winners than the panel has room for.
+fn crowded_desk() -> Desk {
+  var text = "{header}university,U,,,,,,1000000\nfaculty,F,U,1,,,,\n"
+  for lab in 0..4 { text.add("lab,L{lab},F,1,,,,\n") }
+  for n in 0..80 {
+    text.add("project,P{n},L{n / 20},{30 - n % 20},1000000,,,\n")
+  }
+
+  var desk = Desk.new((80, 24))
+  desk.app = App.new(plan_file.parse(text))
+  desk
+}
+
+test "the next destination's lists start at the top, though the last one's were scrolled" {
+  var desk = crowded_desk()
+  expect desk.press("{down.repeat(3)}m").contains("+1,396 P1 ")
+  expect not desk.press("{tab}{end}").contains("+1,396 P1 ")
+  expect desk.press("{back_tab}{down}").contains("+1,396 P1 ")
+}
