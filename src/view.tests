@@ -1,4 +1,5 @@
 // A Session runs the view with no terminal.
+import random
 import ./moves { Change }
 import ./outcome { Outcome }
 import ./plan_file
@@ -216,4 +217,22 @@ test "the next destination's lists start at the top, though the last one's were 
   expect desk.press("{down.repeat(3)}m").contains("+1,396 P1 ")
   expect not desk.press("{tab}{end}").contains("+1,396 P1 ")
   expect desk.press("{back_tab}{down}").contains("+1,396 P1 ")
+}
+
+test "after any keys, a move that has just come into the panel shows its largest changes" (
+  seed: u64,
+) {
+  var desk = crowded_desk(), rng = random.new(seed)
+  _ = desk.press("{down.repeat(3)}m")
+  keys: [Str] = [up, down, tab, back_tab, end, "\r", "m", "u", "l"]
+  for _ in 0..20 {
+    earlier = desk.app.shown_move().map(move => (move.unit, move.from, move.to))
+    screen = desk.press(keys[rng.below(keys.size)])
+    move = desk.app.shown_move() else continue
+    if desk.app.panel is :why or earlier == (move.unit, move.from, move.to) { continue }
+
+    for change in [move.winners[0], move.losers[0]] {
+      expect screen.contains("{signed(change.gain())} {desk.app.outcome.name(change.id)} ")
+    }
+  }
 }
