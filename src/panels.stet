@@ -61,8 +61,9 @@ fn effects(outcome: Outcome, move: Move) {
       ui.label(move.losers.size.with_noun("loser"), Style { bold: true }, width: :fill)
     })
 
+    // The move is in the name so that each one's lists start at the top.
     ui.scroll_list(
-      "effects",
+      "effects {move.unit} {move.to}",
       max(move.winners.size, move.losers.size),
       item => ui.row(gap: 2, () => {
         change_cell(outcome, move.winners, item)
