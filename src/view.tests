@@ -3,7 +3,7 @@ import random
 import ./moves { Change }
 import ./outcome { Outcome }
 import ./plan_file
-import ./samples { Sketch, accounts_in, header, northfield }
+import ./samples { Sketch, accounts_in, header, northfield, northfield_csv }
 import ./wording { signed }
 
 const up = "\x1b[A"
@@ -235,4 +235,23 @@ test "after any keys, a move that has just come into the panel shows its largest
       expect screen.contains("{signed(change.gain())} {desk.app.outcome.name(change.id)} ")
     }
   }
+}
+
+// What's in the panel, without its border, as one line.
+fn panel_text(screen: Str) -> Text {
+  (_, some(panel)) = screen.cut_text("╭") else panic("there's a panel")
+  var text = Text(panel)
+  for mark in ["│", "─", "╮", "┃"] { text = text.replace(mark, " ") }
+  text.words().list().join(" ")
+}
+
+test "long names hide neither a project's ceiling nor where it's about to go" {
+  text = northfield_csv
+    .replace("Pulsar Timing", "Pulsar Timing Arrays for Gravitational Waves")
+    .replace("Marine Biology", "Laboratory for Computational Biology")
+    .replace("Robotics", "Laboratory for Computational Robotics")
+  var desk = Desk.new((80, 24))
+  desk.app = App.new(plan_file.parse(text))
+  expect panel_text(desk.press(down.repeat(7))).contains("ceiling 11,000")
+  expect panel_text(desk.press("m{down}")).contains("to Laboratory for Computational Robotics?")
 }
