@@ -1,5 +1,6 @@
 // A Session runs the view with no terminal.
 import random
+import ./explanation
 import ./moves { Change }
 import ./outcome { Outcome }
 import ./plan_file
@@ -254,4 +255,28 @@ test "long names hide neither a project's ceiling nor where it's about to go" {
   desk.app = App.new(plan_file.parse(text))
   expect panel_text(desk.press(down.repeat(7))).contains("ceiling 11,000")
   expect panel_text(desk.press("m{down}")).contains("to Laboratory for Computational Robotics?")
+}
+
+test "in any plan, the panel tells apart names that differ only at the end" (sketch: Sketch) {
+  var rng = random.new(sketch.seed)
+  prefix = ["Research ", "計算科学 "][rng.below(2)].repeat(rng.below(7))
+  var text = sketch.csv()
+  for letter in ["F", "L", "P"] { text = text.replace(",{letter}", ",{prefix}{letter}") }
+
+  var desk = Desk.new((60 + rng.below(60), 24))
+  desk.app = App.new(plan_file.parse(text))
+  outcome = desk.app.outcome
+  why = panel_text(desk.press(down.repeat(rng.below(desk.app.rows.size))))
+  expect why.contains(explanation.heading(outcome, desk.app.selected()))
+
+  for keys in ["m", "\r"] {
+    panel = panel_text(desk.press(keys))
+    move = desk.app.shown_move() else return
+    expect panel.contains(move.route(outcome))
+
+    lists = panel.replace(move.route(outcome), "")
+    for change in move.winners.first_items(1) + move.losers.first_items(1) {
+      expect lists.contains(" {outcome.name(change.id).trim_prefix(prefix)} ")
+    }
+  }
 }
