@@ -17,15 +17,32 @@ pub fn show(edit app: App) {
     :why => why(app.outcome, app.selected())
     :last_move => {
       move = app.history.last() else panic("this panel only opens after a move")
-      ui.panel("Moved {move.route(app.outcome)}", height: :fill, () => effects(app.outcome, move))
+      titled_panel("Moved {move.route(app.outcome)}", () => effects(app.outcome, move))
     }
     :preview(preview) => app.try_destination(choose_destination(preview))
   }
 }
 
+// A title that's too long for the border wraps below it, since its end has a project's terms or a
+// move's destination. It may take up to half of the panel.
+fn titled_panel(title: Str, children: fn()) {
+  ui.with_size((columns, rows) => {
+    fits = tui.display_width("╭ {title} ╮") <= columns
+    ui.panel(if fits { title } else { "" }, height: :fill, () => {
+      if not fits {
+        ui.column(height: :at_most(max(rows / 2 - 1, 1)), () => ui.text(title, Style {
+          bold: true,
+        }))
+      }
+
+      children()
+    })
+  })
+}
+
 fn why(outcome: Outcome, id: Id) {
   // The id is in the name so that each unit's text starts at the top.
-  ui.panel(explanation.heading(outcome, id), height: :fill, () => ui.scroll("why {id}", () => {
+  titled_panel(explanation.heading(outcome, id), () => ui.scroll("why {id}", () => {
     for line in explanation.working(outcome, id) { ui.text(line) }
     for line in flows.inside(outcome, id) + flows.around(outcome, id) {
       ui.text(line, Style { color: :cyan })
@@ -37,7 +54,7 @@ fn why(outcome: Outcome, id: Id) {
 fn choose_destination(preview: Preview) -> Size {
   outcome = preview.outcome
   var position = preview.position
-  ui.panel("Move {preview.move.route(outcome)}?", height: :fill, () => ui.row(gap: 2, () => {
+  titled_panel("Move {preview.move.route(outcome)}?", () => ui.row(gap: 2, () => {
     ui.column(width: :percent(24), () => {
       ui.label("Move to", Style { bold: true })
       position = ui.list(destination_list, preview.destinations.size, position, item => {
@@ -76,5 +93,9 @@ fn effects(outcome: Outcome, move: Move) {
 fn change_cell(outcome: Outcome, changes: [Change], item: Size) {
   change = changes.get(item) else return ui.label("", width: :fill)
   figure = signed(change.gain()).pad_start(signed(changes[0].gain()).size)
-  ui.label("{figure} {outcome.name(change.id)}", change_style(change.gain()), width: :fill)
+  style = change_style(change.gain())
+  ui.row(width: :fill, gap: 1, () => {
+    ui.label(figure, style)
+    ui.text(outcome.name(change.id), style, width: :fill)
+  })
 }
