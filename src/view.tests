@@ -280,3 +280,7 @@ test "in any plan, the panel tells apart names that differ only at the end" (ske
     }
   }
 }
+
+test "a terminal of 12 rows still shows the tree" {
+  expect screen_after(down, (80, 12)).contains("├ Science 3 102,000")
+}
