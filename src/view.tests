@@ -284,3 +284,12 @@ test "in any plan, the panel tells apart names that differ only at the end" (ske
 test "a terminal of 12 rows still shows the tree" {
   expect screen_after(down, (80, 12)).contains("├ Science 3 102,000")
 }
+
+test "at any height from 10 rows, both the selected row and a move's largest changes show" {
+  var desk = Desk.new((80, each(10..=30)))
+  for keys in [try_arm[..], "\r"] {
+    screen = desk.press(keys)
+    expect screen.contains("├ Surgical Arm 1 12,000")
+    expect screen.contains("+5,800 Drone Swarms -4,550 Dark Matter Map")
+  }
+}
