@@ -6,7 +6,7 @@ import ./panels
 import ./saving { Request }
 import ./tree_view
 
-const panel_height = 10
+const max_panel_height = 10
 
 // Returns what the key asked to have saved, if anything.
 pub fn show(edit app: App) -> Request? {
@@ -17,8 +17,10 @@ pub fn show(edit app: App) -> Request? {
   })
 
   headline(app)
-  tree_view.show(edit app)
-  ui.column(height: :fixed(panel_height), () => panels.show(edit app))
+  ui.with_size((_, rows) => {
+    tree_view.show(edit app)
+    ui.column(height: :fixed(min(rows / 2, max_panel_height)), () => panels.show(edit app))
+  })
 
   var request: Request? = none
   if app.panel is :preview(_) { preview_keys(edit app) } else { request = browsing_keys(edit app) }
