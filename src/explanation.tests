@@ -51,3 +51,12 @@ test "in any plan, the first step is the fraction that its words give, rounded" 
     expect (i128(credits) - 1) * parts < i128(whole) * weight < (i128(credits) + 1) * parts
   }
 }
+
+test "what a ceiling rules out isn't blamed on a lack of credit" {
+  rows = "university,U,,,,,,29\nfaculty,F,U,1,,,,\nlab,L,F,1,,,,\nproject,P,L,1,90,,30,\n"
+  outcome = Outcome.new(plan_file.parse(header + rows))
+  expect working_for(outcome, "P")
+    .ends_with("61 short: 60 above its ceiling, 1 as no more credit reaches it")
+  expect working_for(outcome, "L")
+    .ends_with("61 short: 60 above ceilings, 1 as no more credit reaches it")
+}
