@@ -1,3 +1,4 @@
+import ./plan { Plan }
 import ./plan_file
 import ./samples { Sketch, header, id_of, northfield }
 
@@ -59,4 +60,22 @@ test "what a ceiling rules out isn't blamed on a lack of credit" {
     .ends_with("61 short: 60 above its ceiling, 1 as no more credit reaches it")
   expect working_for(outcome, "L")
     .ends_with("61 short: 60 above ceilings, 1 as no more credit reaches it")
+}
+
+test "in any plan, what's blamed on a lack of credit is what ample credit would add" (
+  sketch: Sketch,
+) {
+  plan = sketch.plan()
+  outcome = Outcome.new(plan)
+  ample = Outcome.new(Plan.new(Int.max_value(), plan.units, plan.university))
+  for id in plan.ids() {
+    line = working(outcome, id).last() else panic("the working ends with its total")
+    figures = line.replace(",", "").words().filter_map(word => word.to_int())
+    blamed = if line.ends_with("no more credit reaches it") { figures.last() } else { 0 }
+    expect blamed == ample.award(id) - outcome.award(id)
+
+    // The award and the shortfall come first, and then the shortfall's parts if it has two.
+    expect figures.first_items(2).sum() == outcome.account(id).node.requested
+    if figures.size > 2 { expect figures[2..].sum() == figures[1] }
+  }
 }
