@@ -79,8 +79,13 @@ fn verdict(account: Account) -> Text {
   short = account.node.requested - account.award
   if short == 0 { return "all that was asked for" }
 
-  cause = if account.award < account.node.capacity {
+  unfunded = account.node.capacity - account.award
+  cause: Text = if unfunded == short {
     "no more credit reaches it"
+  } else if unfunded > 0 {
+    ceilings = if account.node.role is :project(_) { "its ceiling" } else { "ceilings" }
+    ruled_out = "{(short - unfunded).with_commas()} above {ceilings}"
+    "{ruled_out}, {unfunded.with_commas()} as no more credit reaches it"
   } else if account.node.role is :project(_) {
     "it's at its ceiling"
   } else {
