@@ -92,7 +92,21 @@ fn play_large_plan() {
   if io.read_text("plan.csv") != plan { panic("the undone plan isn't the original") }
 }
 
+// The requests for each unit of weight are too close for a float to tell apart. They rise and then
+// fall, so the middle one in the plan's order is always the largest.
+fn play_close_rates() {
+  var plan = "kind,name,parent,weight,request,minimum,ceiling,credits\n"
+  plan.add("university,U,,,,,,0\nfaculty,F,U,1,,,,\nlab,L,F,1,,,,\n")
+  for n in 0..200_000 {
+    weight = 1_000_000_000 - min(n, 200_000 - n)
+    plan.add("project,P{n},L,{weight},{weight * 10_000 + 1},,,\n")
+  }
+
+  play(plan, [(end, "P199999 (project")])
+}
+
 fn main() {
   play_example()
   play_large_plan()
+  play_close_rates()
 }
