@@ -131,8 +131,8 @@ fn bracket(total: Credits, bids: [Bid]) -> (Rate, Rate) {
   var corners = bids.map(bid => bid.start()) + bids.map(bid => bid.stop())
   corners.retain(corner => corner.is_between(low, high))
 
-  // The order only makes the search quick, so it needn't be exact.
-  corners.sort_by(corner => F64(corner.credits) / F64(corner.weight))
+  // The order only makes the search quick, by letting each step rule out half.
+  corners.sort_with((one, other) => one.is_below(other))
   while not corners.is_empty() {
     invariant low.is_below(high)
     invariant bids.sum(bid => numerator(bid, low)) <= total * low.weight
