@@ -3,7 +3,7 @@ import ./moves { Move }
 import ./outcome { Outcome }
 import ./outline { Row, ids_of }
 import ./plan { Plan }
-import ./tree { Id }
+import ./tree { Id, depth }
 
 // A move that's being tried out. Nothing has changed until it's confirmed.
 pub data Preview {
@@ -97,8 +97,11 @@ fn rows_and_position(outcome: Outcome, id: Id) -> (Frozen<List<Row>>, Size) {
 pub fn App.start_move(edit self) {
   claim identical(@outcome, old @outcome)
   claim if old @panel is not :preview(_) and @panel is :preview(now) {
-    now.move.unit == (old self).selected()
+    now.move.unit == old @rows[@selected_row].id
   }
+
+  // Whatever has somewhere else to go can be moved.
+  claim if (old self).has_destination() { @panel is :preview(_) }
 
   unit = @selected()
   if @outcome.plan.units[unit].role is :branch(:university | :faculty) {
@@ -109,6 +112,14 @@ pub fn App.start_move(edit self) {
   if destinations.is_empty() { return @warn("There's nowhere else for it to go.") }
 
   @preview(unit, Frozen.of(destinations), 0)
+}
+
+// Whether there's a unit one level above the selected one, other than its parent.
+spec fn App.has_destination(self) -> Bool {
+  unit = @outcome.plan.units.get(@rows[@selected_row].id) else return false
+  any id, other in @outcome.plan.units {
+    depth(other.role) == depth(unit.role) - 1 and unit.parent != id
+  }
 }
 
 pub fn App.try_destination(edit self, position: Size) {
@@ -174,9 +185,20 @@ pub fn App.plans_on_disk(self) -> List<Frozen<Plan>> { [@saved] + @in_doubt }
 
 // The units whose parent isn't known to be the one in the file.
 pub fn App.unsaved(self) -> List<Id> {
+  // No move is taken for saved while the file may lack it.
+  claim every id in 0..@saved.units.size {
+    if @differs_from(@saved, id) or any plan in @in_doubt { @differs_from(plan, id) } {
+      result.has(id)
+    }
+  }
+
   plans = @plans_on_disk()
   @saved.ids()
     .filter(id => plans.any(plan => plan.units[id].parent != @outcome.plan.units[id].parent))
+}
+
+spec fn App.differs_from(self, plan: Plan, id: Int) -> Bool {
+  plan.units.get(id)?.parent != @outcome.plan.units.get(id)?.parent
 }
 
 pub fn App.mark_saved(edit self) {

@@ -14,6 +14,14 @@ pub fn carry_out(request: Request, files: Files, edit app: App) {
   claim before io.save(_, _) { request is :replace_statement }
   claim never uses files except [io.is_same_file, io.save, io.save_new, io.update]
 
+  // Each goes to its own file.
+  claim before io.update(path, _) { identical(path, files.plan) }
+  claim before io.save(path, _) { identical(path, files.statement) }
+  claim before io.save_new(path, _) { identical(path, files.statement) and request is :statement }
+
+  // Moves count as saved only once they've been written.
+  claim before App.mark_saved(_) { io.update returned _ }
+
   match request {
     :statement => save_statement(files, edit app, may_replace: false)
     :replace_statement => save_statement(files, edit app, may_replace: true)
