@@ -37,7 +37,7 @@ The awards:
 - Awards are whole, and each parent's is the sum of its children's. The university awards all its credits, or all that its projects can accept.
 - No project gets more than its request or its ceiling, or less than its minimum, unless it asked for less.
 - A plan's guarantees can all be met, before and after any move. A plan is refused for its totals exactly when the guarantees exceed the credits, or the requests don't fit in 64 bits.
-- A branch gets less than its share only if every project in it has reached its request or its ceiling.
+- A branch gets less than its share only if every project in it has reached its request or its ceiling. Its share is what's left after paying toward relatives' guarantees, so a branch that wants more can still get less than the weights alone would give it.
 - Each split by weight is less than a credit from the exact fraction. Only its own guarantee lifts a share above that.
 - A unit that receives unused credit is never ahead, for its weight, of a sibling that could accept more, apart from a credit of rounding on each side. That also holds for each offer by itself: the lab's, the faculty's and the university's.
 - Credit comes from the relatives that it's said to. What's received within a lab, a faculty or the university is exactly what its own children left unused, less what it passed on.
@@ -46,6 +46,7 @@ The moves:
 - A move changes one parent and nothing else, and leaves one tree of faculties, labs and projects.
 - Its winners are exactly the projects whose awards rose, and its losers those whose awards fell. Each is listed once, with its real awards before and after, and the largest change is first. Every unit's *Change* is real too.
 - The winners gain exactly what the losers lose.
+- Any project or lab that has somewhere else to go gets a preview when a move is started.
 - A preview is of the selected unit and destination, and changes nothing until it's confirmed. The move that's then made is the one that was previewed. Undoing it restores the plan and every account.
 - The awards that are kept with a plan are always that plan's, and the rows are always those of the tree that's shown.
 
@@ -53,7 +54,8 @@ The explanations and the files:
 - Looking a unit up always finds that unit's own account.
 - Every unit has exactly one row in the tree. The statement has an entry for every unit, with its heading and its working.
 - The steps that explain an award add up to it, and each figure is under its own reason.
-- Saving writes the plan only when it's asked to, and replaces a statement only when it's asked to replace one, having found that it isn't the plan.
+- Saving writes the plan only when it's asked to, and replaces a statement only when it's asked to replace one, having found that it isn't the plan. Each is written to its own path.
+- Moves are marked as saved only after a write has succeeded. A unit counts as unsaved if its parent differs from that in the plan that's recorded as saved, or in one that's recorded for a failed write. Recording the right plans is only tested.
 
 ### Where the proofs stop
 They start from the units and figures that were read, and end at the figures and lists that are handed to the screen and the statement. They assume that the code returns, and doesn't run out of memory or stack.
@@ -63,7 +65,7 @@ These are checked at run time, and would panic: that the units read from a file 
 ### Only tested
 - Reading the CSV, and writing moves back into it. Saving is tested with power cuts, a failing disk and two writers at once.
 - Who gets the odd credit in rounding.
-- Turning figures into words and cells, on the screen and in the statement. That includes the sentences that name who gave credit to whom, and that no entry is printed twice.
+- Turning figures into words and cells, on the screen and in the statement. That includes the sentences that name who gave credit to whom, the reasons for a shortfall, and that no entry is printed twice.
 - Which key does what, and the questions that are asked before replacing a file or quitting.
 
 The tests compare the division with two slow models. They read the screen and the statement back for drawn plans of up to 36 units in any order, and run the built program on 100,000 projects.

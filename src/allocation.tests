@@ -78,6 +78,23 @@ test "unused credit first repays those who paid for a guarantee" {
   expect awards(allocated(90, [faculty([lab(projects)])])) == [60, 30, 0]
 }
 
+// This is the example in NOTES.md's first question.
+test "another faculty's unused credit goes by weight, though a lab has paid for a guarantee" {
+  university = allocated(300, [
+    faculty([lab([project(1, 70, minimum: 70)]), lab([project(1, 999)])]),
+    faculty([lab([project(1, 80)])]),
+    faculty([lab([project(1, 999)])]),
+  ])
+  expect awards(university) == [70, 40, 80, 110]
+}
+
+test "a credit that was rounded up and then paid toward a guarantee may not come back" {
+  projects = [project(3, 99), project(1, 99), project(1, 2, minimum: 2), project(1, 0)]
+  university = allocated(8, [faculty([lab(projects)])])
+  expect projects_in(university).map(each => each.by_weight) == [4, 2, 1, 1]
+  expect awards(university) == [5, 1, 2, 0]
+}
+
 test "an empty branch passes on its whole share" {
   university = allocated(100, [faculty([]), faculty([lab([]), lab([project(1, 999)])])])
   expect awards(university) == [100] and university.children[0].unused() == 50
