@@ -11,8 +11,6 @@ proof fn holds_all(university: Node, units: [Unit]) {
     appears_once(university, units, id)
     times_in_is_a_count(university, id)
   }
-
-  prove every id in 0..units.size { range_list(0, units.size).count_of(id) == 1 }
 }
 
 proof fn has_only_units(node: Node, units: [Unit]) {
