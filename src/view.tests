@@ -257,6 +257,11 @@ test "long names hide neither a project's ceiling nor where it's about to go" {
   expect panel_text(desk.press("m{down}")).contains("to Laboratory for Computational Robotics?")
 }
 
+// Japanese may wrap between any two characters, so the end of a row needn't stand for a space.
+fn has_wrapped(panel: Str, text: Str) -> Bool {
+  panel.replace(" ", "").contains(text.replace(" ", ""))
+}
+
 test "in any plan, the panel tells apart names that differ only at the end" (sketch: Sketch) {
   var rng = random.new(sketch.seed)
   prefix = ["Research ", "計算科学 "][rng.below(2)].repeat(rng.below(7))
@@ -267,14 +272,14 @@ test "in any plan, the panel tells apart names that differ only at the end" (ske
   desk.app = App.new(plan_file.parse(text))
   outcome = desk.app.outcome
   why = panel_text(desk.press(down.repeat(rng.below(desk.app.rows.size))))
-  expect why.contains(explanation.heading(outcome, desk.app.selected()))
+  expect has_wrapped(why, explanation.heading(outcome, desk.app.selected()))
 
   for keys in ["m", "\r"] {
     panel = panel_text(desk.press(keys))
     move = desk.app.shown_move() else return
-    expect panel.contains(move.route(outcome))
+    expect has_wrapped(panel, move.route(outcome))
 
-    lists = panel.replace(move.route(outcome), "")
+    lists = panel.cut_text(" loser").1 else ""
     for change in move.winners.first_items(1) + move.losers.first_items(1) {
       expect lists.contains(" {outcome.name(change.id).trim_prefix(prefix)} ")
     }
