@@ -298,3 +298,15 @@ test "at any height from 10 rows, both the selected row and a move's largest cha
     expect screen.contains("+5,800 Drone Swarms -4,550 Dark Matter Map")
   }
 }
+
+test "a screen that's too narrow for two lists still has whole figures, and names" {
+  var desk = Desk.new((60, 24))
+  desk.app = App.new(
+    plan_file.parse(
+      northfield_csv.replace("000\n", "000000000000000\n").replace("000,", "000000000000000,")
+    )
+  )
+  screen = desk.press(try_arm)
+  expect screen.contains("+5,800,000,000,000,000 Drone Swarms")
+  expect screen.contains("-4,550,000,000,000,000 Dark Matter Map")
+}
