@@ -30,5 +30,5 @@
 - q asks about unsaved moves, and Ctrl-C and signals don't. Either way, moves that weren't saved are listed on standard error.
 - The statement describes the tree on the screen, whether or not its moves are saved, and lists this session's moves. It asks before it replaces a file, and never replaces the plan.
 - On a narrow screen, the tree leaves columns out so that none of its numbers is cut short. Award is the last to stay.
-- The panel takes at most half of a short screen. A long title wraps, over at most half of the panel, and the names of winners and losers wrap too.
+- The panel takes at most half of a short screen. A long title wraps, over at most half of the panel, and the names of winners and losers wrap too. If there's no room for two lists, winners and losers take turns in one.
 - During a preview, the tree stays on the unit that's being moved, and can't be scrolled. Tab reaches the winners and losers, which start at the top for each move.

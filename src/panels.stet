@@ -12,6 +12,9 @@ import ./wording { signed }
 
 pub const destination_list = "destinations"
 
+// The room that a winner's or a loser's name needs, with the gaps on either side of it.
+const min_name_width = 14
+
 pub fn show(edit app: App) {
   match app.panel {
     :why => why(app.outcome, app.selected())
@@ -68,9 +71,9 @@ fn choose_destination(preview: Preview) -> Size {
   position
 }
 
-// The winners and the losers, side by side.
+// The winners and the losers, side by side, or taking turns in one list if there's no room for two.
 fn effects(outcome: Outcome, move: Move) {
-  ui.column(width: :fill, () => {
+  ui.with_size((columns, _) => {
     if move.winners.is_empty() { return ui.text("No project's award changes.") }
 
     ui.row(gap: 2, () => {
@@ -78,24 +81,33 @@ fn effects(outcome: Outcome, move: Move) {
       ui.label(move.losers.size.with_noun("loser"), Style { bold: true }, width: :fill)
     })
 
+    widest_figure = max(figure_width(move.winners), figure_width(move.losers))
+    has_room_for_two = widest_figure + min_name_width <= columns / 2
+
     // The move is in the name so that each one's lists start at the top.
-    ui.scroll_list(
-      "effects {move.unit} {move.to}",
-      max(move.winners.size, move.losers.size),
-      item => ui.row(gap: 2, () => {
+    name = "effects {move.unit} {move.to}"
+    ui.scroll_list(name, max(move.winners.size, move.losers.size), item => {
+      if has_room_for_two {
+        ui.row(gap: 2, () => {
+          ui.column(width: :fill, () => change_cell(outcome, move.winners, item))
+          ui.column(width: :fill, () => change_cell(outcome, move.losers, item))
+        })
+      } else {
         change_cell(outcome, move.winners, item)
         change_cell(outcome, move.losers, item)
-      }),
-    )
+      }
+    })
   })
 }
 
+// The largest change is first.
+fn figure_width(changes: [Change]) -> Size { signed(changes[0].gain()).size }
+
 fn change_cell(outcome: Outcome, changes: [Change], item: Size) {
-  change = changes.get(item) else return ui.label("", width: :fill)
-  figure = signed(change.gain()).pad_start(signed(changes[0].gain()).size)
+  change = changes.get(item) else return
   style = change_style(change.gain())
-  ui.row(width: :fill, gap: 1, () => {
-    ui.label(figure, style)
+  ui.row(gap: 1, () => {
+    ui.label(signed(change.gain()).pad_start(figure_width(changes)), style)
     ui.text(outcome.name(change.id), style, width: :fill)
   })
 }

@@ -198,6 +198,7 @@ test "in any plan, the screen shows a move's real figures, in its preview and on
 
 const tab = "\t"
 const back_tab = "\x1b[Z"
+const home = "\x1b[H"
 const end = "\x1b[F"
 
 // Four labs of 20 hungry projects, so that a move has more winners than the panel has room for.
@@ -278,9 +279,15 @@ test "in any plan, the panel tells apart names that differ only at the end" (ske
     panel = panel_text(desk.press(keys))
     move = desk.app.shown_move() else return
     expect has_wrapped(panel, move.route(outcome))
+    if move.winners.is_empty() { continue }
 
-    lists = panel.cut_text(" loser").1 else ""
+    var lists = ""
+    for key in ["{tab}{home}"] + List.filled(16, Text(down)) {
+      lists.add(panel_text(desk.press(key)).cut_text(" loser").1 else "")
+    }
+
     for change in move.winners.first_items(1) + move.losers.first_items(1) {
+      expect lists.contains(" {signed(change.gain())} ")
       expect lists.contains(" {outcome.name(change.id).trim_prefix(prefix)} ")
     }
   }
