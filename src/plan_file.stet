@@ -1,16 +1,15 @@
 // A plan as a CSV file, with a row for the university and for each faculty, lab and project.
 import csv
 import unicode
-import ./division { Credits, Weight, max_weight }
-import ./plan { Plan, Unaffordable, Unit }
-import ./tree { Id, Level, Needs, Role, parent_level }
+import ./cells { Mistake }
+import ./division { Credits, Weight }
+import ./plan { Plan, Unit }
+import ./tree { Id, Level, Role, parent_level }
 
 // Every column has to be there, so that a misspelled heading can't drop a ceiling or a guarantee.
 const columns: [Str] = [
   "kind", "name", "parent", "weight", "request", "minimum", "ceiling", "credits",
 ]
-
-pub data Mistake { message: Text }
 
 // `number` is the one that a spreadsheet shows beside the row.
 data Row { number: Size, name: Text, parent: Text, role: Role, weight: Weight, credits: Credits? }
@@ -26,14 +25,7 @@ pub fn parse(text: Str) -> Plan {
   })
 
   (university, credits) = find_university(rows)
-  Plan.new(credits, units, university) catch reason {
-    fail Mistake {
-      message: match reason {
-        :guarantees(total, _) => "the guarantees come to {total.with_commas()}, but the university has only {credits.with_commas()}"
-        :requests => "the requests add up to more than {Int.max_value().with_commas()}"
-      },
-    }
-  }
+  Plan.new(credits, units, university) catch reason { fail cells.explain(reason) }
 }
 
 // Returns the text with the parents that `moved` has, and everything else byte for byte as it was.
@@ -103,7 +95,9 @@ fn read_rows(text: Str) -> List<Row> {
   {
     var reader = open(text), rows = List<Row>()
     while reader.next() {
-      if not reader.row.all(each => each.is_blank()) { rows.push(read_row(reader)) }
+      if reader.row.all(each => each.is_blank()) { continue }
+
+      rows.push(read_row(reader) catch e { fail mistake(reader.row_number, e.message) })
     }
 
     rows
@@ -134,72 +128,34 @@ fn read_row(reader: csv.Reader) -> Row {
   role = read_role(reader)
   for column in unused_columns(role) {
     if not cell(reader, column).is_empty() {
-      fail mistake(reader.row_number, "leave \"{column}\" empty for a {role.kind()}")
+      fail Mistake { message: "leave \"{column}\" empty for a {role.kind()}" }
     }
   }
 
   number = reader.row_number
-  name = read_name(reader, "name")
+  name = cells.read_name("name", cell(reader, "name"))
   if role is :branch(:university) {
-    return Row {
-      number,
-      name,
-      parent: "",
-      role,
-      weight: 1,
-      credits: read_number(reader, "credits"),
-    }
+    credits = cells.read_number("credits", cell(reader, "credits"))
+    return Row { number, name, parent: "", role, weight: 1, credits }
   }
 
-  weight = Weight.of(read_number(reader, "weight"))
-    else fail mistake(number, "\"weight\" has to be from 1 to {max_weight.with_commas()}")
-  Row { number, name, parent: read_name(reader, "parent"), role, weight, credits: none }
+  weight = cells.read_weight(cell(reader, "weight"))
+  parent = cells.read_name("parent", cell(reader, "parent"))
+  Row { number, name, parent, role, weight, credits: none }
 }
 
 fn read_role(reader: csv.Reader) -> Role {
   kind = cell(reader, "kind").lower_ascii()
   if Level.from_name(kind) is some(level) { return :branch(level) }
   if kind != "project" {
-    fail mistake(reader.row_number, "\"kind\" has to be university, faculty, lab or project")
+    fail Mistake { message: "\"kind\" has to be university, faculty, lab or project" }
   }
 
-  request = read_number(reader, "request")
-  minimum = read_optional_number(reader, "minimum") else 0
-  ceiling = read_optional_number(reader, "ceiling")
-  if ceiling is some(most) and minimum > most {
-    fail mistake(reader.row_number, "the minimum is above the ceiling")
-  }
-
-  :project(Needs { request, minimum, ceiling })
+  :project(
+    cells.read_needs(cell(reader, "request"), cell(reader, "minimum"), cell(reader, "ceiling"))
+  )
 }
 
 fn cell(reader: csv.Reader, column: Str) -> Str {
   unicode.trim(reader.get(column) else panic("open checked that every column is there"))
-}
-
-fn read_name(reader: csv.Reader, column: Str) -> Text {
-  name = cell(reader, column)
-  if name.is_empty() { fail mistake(reader.row_number, "\"{column}\" is empty") }
-
-  // A line break could forge a line of the statement.
-  if name.chars.any(char => char.is_unsafe_to_print()) {
-    fail mistake(reader.row_number, "\"{column}\" has a line break or a control character")
-  }
-
-  name
-}
-
-fn read_number(reader: csv.Reader, column: Str) -> Credits {
-  read_optional_number(reader, column) else fail mistake(reader.row_number, "\"{column}\" is empty")
-}
-
-fn read_optional_number(reader: csv.Reader, column: Str) -> Credits? {
-  digits = cell(reader, column)
-  if digits.is_empty() { return none }
-  if not digits.bytes.all(byte => byte.is_digit()) {
-    fail mistake(reader.row_number, "\"{column}\" has to be a whole number, in digits alone")
-  }
-
-  number = digits.to_int() else fail mistake(reader.row_number, "\"{column}\" is too large")
-  Credits(number)
 }
