@@ -1,3 +1,4 @@
+import ./effects { Change }
 import ./plan { Plan, Unit }
 import ./samples { Sketch, accounts_in, id_of, northfield, pick_move }
 
@@ -6,26 +7,26 @@ fn move_in_northfield(unit: Str, to: Str) -> (Outcome, Move) {
   make(Outcome.new(plan), id_of(plan, unit), id_of(plan, to))
 }
 
-fn named(outcome: Outcome, changes: [Change]) -> Text {
-  changes.map(change => "{outcome.name(change.id)} {change.gain()}").join(", ")
+fn named(changes: [Change]) -> Text {
+  changes.map(change => "{change.name} {change.gain()}").join(", ")
 }
 
 test "a project that moves beside unused credit takes it from distant relatives" {
   // Digital Archives keeps its 8,000. Engineering then has 40,000, of which Robotics gets 24,000.
   // Astrophysics falls to 43,000, which is split 3 to 1.
   (after, move) = move_in_northfield("Surgical Arm", "Digital Archives")
-  expect named(after, move.winners) == "Drone Swarms 5800"
-  expect named(after, move.losers)
+  expect named(move.effect.winners) == "Drone Swarms 5800"
+  expect named(move.effect.losers)
     == "Dark Matter Map -4550, Oral Histories -1000, Pulsar Timing -250"
-  expect move.gains[id_of(after.plan, "Humanities")] == 8_000
+  expect move.effect.gains[id_of(after.plan, "Humanities")] == 8_000
 }
 
 test "a lab takes its projects and its weight with it" {
   // Humanities' 20,000 is split 2 to 1. Science can use only 17,000, and passes on 43,000, of which
   // Engineering can accept 18,000.
   (after, move) = move_in_northfield("Astrophysics", "Humanities")
-  expect named(after, move.winners) == "Drone Swarms 11800, Surgical Arm 3000"
-  expect named(after, move.losers) == "Dark Matter Map -12050, Pulsar Timing -2750"
+  expect named(move.effect.winners) == "Drone Swarms 11800, Surgical Arm 3000"
+  expect named(move.effect.losers) == "Dark Matter Map -12050, Pulsar Timing -2750"
   expect move.route(after) == "Astrophysics from Science to Humanities"
 }
 
@@ -37,11 +38,11 @@ test "winners gain what losers lose, and undoing restores every account" (choice
     if destinations.is_empty() { continue }
 
     (after, move) = make(before, unit, destinations[where_to % destinations.size])
-    listed = move.winners + move.losers
+    listed = move.effect.winners + move.effect.losers
     expect listed.sum(change => change.gain()) == 0
     for id, each in after.plan.units {
       has_changed = each.role is :project(_) and after.award(id) != before.award(id)
-      expect listed.count(change => change.id == id) == if has_changed { 1 } else { 0 }
+      expect listed.count(change => change.now == id) == if has_changed { 1 } else { 0 }
     }
 
     expect move.undo(after) == before
@@ -69,14 +70,16 @@ test "in any plan, a move lists the difference between two fresh allocations, an
 
     var changes = List<Change>()
     for id, each in units {
-      if each.role is :project(_) { changes.push(Change { id, before: was[id], after: now[id] }) }
+      if each.role is :project(_) {
+        changes.push(Change { name: each.name, was: id, now: id, before: was[id], after: now[id] })
+      }
     }
 
     changes.sort_by(change => -(change.after - change.before).abs())
     (after, move) = make(before, unit, to)
-    expect move.winners == changes.filter(change => change.after > change.before)
-    expect move.losers == changes.filter(change => change.after < change.before)
-    expect move.gains == List.filled_by(units.size, id => now[id] - was[id])
+    expect move.effect.winners == changes.filter(change => change.after > change.before)
+    expect move.effect.losers == changes.filter(change => change.after < change.before)
+    expect move.effect.gains == List.filled_by(units.size, id => now[id] - was[id])
     expect after.plan.units == units and move.undo(after) == before
     before = after
   }

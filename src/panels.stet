@@ -2,9 +2,9 @@
 import extra/term_ui as ui
 import extra/tui { Style }
 import ./app { App, Preview }
+import ./effects { Change, Effect }
 import ./explanation
 import ./flows
-import ./moves { Change, Move }
 import ./outcome { Outcome }
 import ./tree { Id }
 import ./tree_view { change_style }
@@ -20,7 +20,8 @@ pub fn show(edit app: App) {
     :why => why(app.outcome, app.selected())
     :last_move => {
       move = app.history.last() else panic("this panel only opens after a move")
-      titled_panel("Moved {move.route(app.outcome)}", () => effects(app.outcome, move))
+      route = move.route(app.outcome)
+      titled_panel("Moved {route}", () => winners_and_losers(route, move.effect))
     }
     :preview(preview) => app.try_destination(choose_destination(preview))
   }
@@ -65,36 +66,35 @@ fn choose_destination(preview: Preview) -> Size {
       })
     })
 
-    effects(outcome, preview.move)
+    winners_and_losers(preview.move.route(outcome), preview.move.effect)
   }))
 
   position
 }
 
 // The winners and the losers, side by side, or taking turns in one list if there's no room for two.
-fn effects(outcome: Outcome, move: Move) {
+fn winners_and_losers(cause: Str, effect: Effect) {
   ui.with_size((columns, _) => {
-    if move.winners.is_empty() { return ui.text("No project's award changes.") }
+    if effect.is_empty() { return ui.text("No project's award changes.") }
 
     ui.row(gap: 2, () => {
-      ui.label(move.winners.size.with_noun("winner"), Style { bold: true }, width: :fill)
-      ui.label(move.losers.size.with_noun("loser"), Style { bold: true }, width: :fill)
+      ui.label(effect.winners.size.with_noun("winner"), Style { bold: true }, width: :fill)
+      ui.label(effect.losers.size.with_noun("loser"), Style { bold: true }, width: :fill)
     })
 
-    widest_figure = max(figure_width(move.winners), figure_width(move.losers))
+    widest_figure = max(figure_width(effect.winners), figure_width(effect.losers))
     has_room_for_two = widest_figure + min_name_width <= columns / 2
 
-    // The move is in the name so that each one's lists start at the top.
-    name = "effects {move.unit} {move.to}"
-    ui.scroll_list(name, max(move.winners.size, move.losers.size), item => {
+    // The cause is in the name so that each one's lists start at the top.
+    ui.scroll_list("effects {cause}", max(effect.winners.size, effect.losers.size), item => {
       if has_room_for_two {
         ui.row(gap: 2, () => {
-          ui.column(width: :fill, () => change_cell(outcome, move.winners, item))
-          ui.column(width: :fill, () => change_cell(outcome, move.losers, item))
+          ui.column(width: :fill, () => change_cell(effect.winners, item))
+          ui.column(width: :fill, () => change_cell(effect.losers, item))
         })
       } else {
-        change_cell(outcome, move.winners, item)
-        change_cell(outcome, move.losers, item)
+        change_cell(effect.winners, item)
+        change_cell(effect.losers, item)
       }
     })
   })
@@ -103,11 +103,11 @@ fn effects(outcome: Outcome, move: Move) {
 // The largest change is first.
 fn figure_width(changes: [Change]) -> Size { signed(changes[0].gain()).size }
 
-fn change_cell(outcome: Outcome, changes: [Change], item: Size) {
+fn change_cell(changes: [Change], item: Size) {
   change = changes.get(item) else return
   style = change_style(change.gain())
   ui.row(gap: 1, () => {
     ui.label(signed(change.gain()).pad_start(figure_width(changes)), style)
-    ui.text(outcome.name(change.id), style, width: :fill)
+    ui.text(change.name, style, width: :fill)
   })
 }

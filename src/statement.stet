@@ -1,8 +1,9 @@
 // The award statement: plain text that explains every amount, and the moves that led to it.
 import unicode
+import ./effects { Change }
 import ./explanation
 import ./flows
-import ./moves { Change, Move }
+import ./moves { Move }
 import ./outcome { Outcome }
 import ./outline { Row }
 import ./tree { Id }
@@ -87,13 +88,13 @@ fn add_between(edit text: Text, before: Str, piece: Str, after: Str) {
 
 fn move_entry(outcome: Outcome, move: Move) -> Text {
   heading = "Moved {move.route(outcome)}\n"
-  if move.winners.is_empty() { return heading + "  No project's award changed.\n" }
+  if move.effect.is_empty() { return heading + "  No project's award changed.\n" }
 
-  lines = (move.winners + move.losers).map(change => change_cells(outcome, change))
+  lines = (move.effect.winners + move.effect.losers).map(change => change_cells(change))
   heading + unicode.format_table(lines, [:left, :right, :right, :left, :right])
 }
 
-fn change_cells(outcome: Outcome, change: Change) -> List<Text> {
-  name = "  {outcome.name(change.id)}"
+fn change_cells(change: Change) -> List<Text> {
+  name = "  {change.name}"
   [name, signed(change.gain()), change.before.with_commas(), "→", change.after.with_commas()]
 }

@@ -93,8 +93,8 @@ fn show_cell(app: App, row: Row, column: Column) {
       show_number(signed(flow), if flow > 0 { received_style } else { passed_style })
     }
     :award => show_number(account.award.with_commas(), style)
-    :change => if app.shown_move() is some(move) and move.gains[row.id] != 0 {
-      show_number(signed(move.gains[row.id]), change_style(move.gains[row.id]))
+    :change => if app.shown_move() is some(move) and move.effect.gains[row.id] != 0 {
+      show_number(signed(move.effect.gains[row.id]), change_style(move.effect.gains[row.id]))
     }
     :bar => ui.styled_text(bar(account), wraps: false)
   }

@@ -1,7 +1,7 @@
 // A Session runs the view with no terminal.
 import random
+import ./effects { Change }
 import ./explanation
-import ./moves { Change }
 import ./outcome { Outcome }
 import ./plan_file
 import ./samples { Sketch, accounts_in, header, northfield, northfield_csv }
@@ -148,7 +148,14 @@ fn expect_shows_move(screen: Str, before: Outcome, after: Outcome) {
   var winners = List<Change>(), losers = List<Change>()
   for position, account in accounts_in(after.university) {
     (id, node) = (account.node.id, account.node)
-    change = Change { id, before: before.award(id), after: account.award }
+    change = Change {
+      name: after.name(id),
+      was: id,
+      now: id,
+      before: before.award(id),
+      after: account.award,
+    }
+
     var cells: List<Text> = [after.name(id)]
     if id != after.plan.university { cells.push(node.weight.with_commas()) }
     cells.extend([node.requested.with_commas(), account.share.with_commas()])
@@ -169,8 +176,10 @@ fn expect_shows_move(screen: Str, before: Outcome, after: Outcome) {
     top = (lines.find_where(line => line.contains(heading)) else panic("the lists have headings"))
       + 1
     for list in [winners, losers] {
-      for position, change in list.sorted_by(each => (-each.gain().abs(), each.id)).first_items(6) {
-        expect lines[top + position].contains("{signed(change.gain())} {after.name(change.id)} ")
+      for position, change in list
+          .sorted_by(each => (-each.gain().abs(), each.now else 0))
+          .first_items(6) {
+        expect lines[top + position].contains("{signed(change.gain())} {change.name} ")
       }
     }
   }
@@ -233,8 +242,8 @@ test "after any keys, a move that has just come into the panel shows its largest
     move = desk.app.shown_move() else continue
     if desk.app.panel is :why or earlier == (move.unit, move.from, move.to) { continue }
 
-    for change in [move.winners[0], move.losers[0]] {
-      expect screen.contains("{signed(change.gain())} {desk.app.outcome.name(change.id)} ")
+    for change in [move.effect.winners[0], move.effect.losers[0]] {
+      expect screen.contains("{signed(change.gain())} {change.name} ")
     }
   }
 }
@@ -279,16 +288,16 @@ test "in any plan, the panel tells apart names that differ only at the end" (ske
     panel = panel_text(desk.press(keys))
     move = desk.app.shown_move() else return
     expect has_wrapped(panel, move.route(outcome))
-    if move.winners.is_empty() { continue }
+    if move.effect.winners.is_empty() { continue }
 
     var lists = ""
     for key in ["{tab}{home}"] + List.filled(16, Text(down)) {
       lists.add(panel_text(desk.press(key)).cut_text(" loser").1 else "")
     }
 
-    for change in move.winners.first_items(1) + move.losers.first_items(1) {
+    for change in move.effect.winners.first_items(1) + move.effect.losers.first_items(1) {
       expect lists.contains(" {signed(change.gain())} ")
-      expect lists.contains(" {outcome.name(change.id).trim_prefix(prefix)} ")
+      expect lists.contains(" {change.name.trim_prefix(prefix)} ")
     }
   }
 }
