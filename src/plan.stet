@@ -1,12 +1,27 @@
 // What the university has agreed: its credits, and who sits under whom with what weight and needs.
 part proofs/plan
 
+import unicode
 import ./allocation { Account, allocate }
 import ./division { Credits, Weight }
 import ./tree { Id, Node, Role, can_hold, depth, figure_at }
 
+// Tells a row from every other in a session. Unlike an id, it stays when an earlier row goes.
+pub type Serial = Size
+
 // The university, a faculty, a lab or a project.
-pub data Unit { name: Text, role: Role, weight: Weight, parent: Id? }
+pub data Unit { serial: Serial, name: Text, role: Role, weight: Weight, parent: Id? }
+
+// A parent's kind is always known, so a name only has to be unique among its own kind.
+pub fn key_of(role: Role, name: Str) -> (Text, Text) { (role.kind(), unicode.name_key(name)) }
+
+pub fn Unit.key(self) -> (Text, Text) { key_of(@role, @name) }
+
+pub spec fn has_distinct_names(units: [Unit]) -> Bool {
+  every id, unit in units {
+    every other in 0..id { units[other].key() != unit.key() }
+  }
+}
 
 // Whether there's one unit with no parent, and every other is one level below its parent. That
 // leaves no room for a cycle or an orphan.
@@ -27,6 +42,7 @@ pub type Plan {
   pub readonly university: Id,
 }
   claim is_one_tree(@units, @university)
+  claim has_distinct_names(@units)
 
   // Every guarantee can be met at once, and the total of the requests fits in an Int.
   claim @units.sum(unit => guaranteed_to(unit.role)) <= @credits
@@ -52,6 +68,7 @@ pub type Unaffordable = guarantees(total: Credits, credits: Credits) | requests
 
 pub fn Plan.new(credits: Credits, take units: List<Unit>, university: Id) -> Plan {
   require is_one_tree(units, university)
+  proved require has_distinct_names(units)
 
   // Nothing else is refused.
   claim fails
@@ -99,6 +116,93 @@ pub fn Plan.moved(self, id: Id, parent: Id) -> Plan {
   var units = copy @units
   units[id].parent = parent
   Plan { credits: @credits, units, university: @university }
+}
+
+pub fn Plan.with_credits(self, credits: Credits) -> Plan {
+  claim fails == (@units.sum(unit => guaranteed_to(unit.role)) > credits)
+  claim if succeeds {
+    result.credits == credits and result.units == @units and result.university == @university
+  }
+
+  Plan.new(credits, @units, @university)
+}
+
+// A project's needs are in its role.
+pub fn Plan.with_figures(self, id: Id, weight: Weight, role: Role) -> Plan {
+  require id < @units.size, role.kind() == @units[id].role.kind()
+
+  claim if succeeds {
+    result.units == @units.with_item_at(id, Unit { ..@units[id], weight, role })
+      and result.credits == @credits
+      and result.university == @university
+  }
+
+  var units = copy @units
+  units[id].weight = weight
+  units[id].role = role
+  Plan.new(@credits, units, @university)
+}
+
+// `name` is as the plan has it.
+pub data NameTaken { name: Text }
+
+// Puts a project in at this id. Its parent is an id of the plan that's returned.
+pub fn Plan.with_project(self, id: Id, take project: Unit) -> Plan {
+  require id <= @units.size, project.role is :project(_)
+
+  claim if succeeds {
+    result.has_one_more(self, id) and result.units[id] == project
+  }
+
+  key = project.key()
+  if @units.first_where(unit => unit.key() == key) is some(namesake) {
+    fail NameTaken { name: namesake.name }
+  }
+
+  var units = @units.map(unit => Unit { ..unit, parent: unit.parent.map(each => past(id, each)) })
+  units.insert(id, project)
+  Plan.new(@credits, units, past(id, @university))
+}
+
+pub fn Plan.without_project(self, id: Id) -> Plan {
+  require id < @units.size, @units[id].role is :project(_)
+
+  claim @has_one_more(result, id)
+
+  var units = copy @units
+  _ = units.remove(id)
+  for edit unit in units { unit.parent = unit.parent.map(each => closing(id, each)) }
+  Plan { credits: @credits, units, university: closing(id, @university) }
+}
+
+// What an id becomes when a row is put in at `gap`.
+pub fn past(gap: Id, id: Id) -> Id {
+  if id < gap { id } else { id + 1 }
+}
+
+// What an id becomes when the row at `gap` is taken out.
+pub fn closing(gap: Id, id: Id) -> Id {
+  if id <= gap { id } else { id - 1 }
+}
+
+// Whether it's the smaller plan with a project at `gap`. Every other unit is the same, in the same
+// order and under the same parent.
+pub spec fn Plan.has_one_more(self, smaller: Plan, gap: Int) -> Bool {
+  @units.size == smaller.units.size + 1
+    and 0 <= gap < @units.size
+    and @units[gap].role is :project(_)
+    and @credits == smaller.credits
+    and @university == shifted(gap, smaller.university)
+    and every id, unit in smaller.units { is_shifted(@units[shifted(gap, id)], unit, gap) }
+}
+
+spec fn shifted(gap: Int, id: Int) -> Int { id + Int(id >= gap) }
+
+spec fn is_shifted(unit: Unit, original: Unit, gap: Int) -> Bool {
+  Unit { ..unit, parent: original.parent } == original and match original.parent {
+    some(was) => unit.parent is some(now) and now == shifted(gap, was)
+    none => unit.parent is none
+  }
 }
 
 // Returns the university's account, which holds all the others.

@@ -1,14 +1,14 @@
-import ./samples { id_of, northfield }
+import ./samples { Sketch, id_of, northfield }
 import ./tree { Needs }
 
 // The projects come before their lab, and the university comes last.
 fn plan_with(credits: Credits, first: Needs, second: Needs) -> Plan {
   units: List<Unit> = [
-    Unit { name: "Coral", role: :project(first), weight: 3, parent: 2 },
-    Unit { name: "Kelp", role: :project(second), weight: 1, parent: 2 },
-    Unit { name: "Marine", role: :branch(:lab), weight: 1, parent: 3 },
-    Unit { name: "Science", role: :branch(:faculty), weight: 1, parent: 4 },
-    Unit { name: "Northfield", role: :branch(:university), weight: 1, parent: none },
+    Unit { serial: 0, name: "Coral", role: :project(first), weight: 3, parent: 2 },
+    Unit { serial: 1, name: "Kelp", role: :project(second), weight: 1, parent: 2 },
+    Unit { serial: 2, name: "Marine", role: :branch(:lab), weight: 1, parent: 3 },
+    Unit { serial: 3, name: "Science", role: :branch(:faculty), weight: 1, parent: 4 },
+    Unit { serial: 4, name: "Northfield", role: :branch(:university), weight: 1, parent: none },
   ]
 
   Plan.new(credits, units, 4)
@@ -42,4 +42,55 @@ test "a project can go to any other lab, and a lab to any other faculty" {
 
 fn destination_names(plan: Plan, name: Str) -> List<Text> {
   plan.destinations(id_of(plan, name)).map(id => plan.units[id].name)
+}
+
+test "new credits or figures have to leave the guarantees affordable" {
+  plan = plan_with(100, Needs { request: 90, minimum: 70 }, Needs { request: 50 })
+  expect plan.with_credits(70).credits == 70
+  expect plan.with_credits(69) fails Unaffordable.guarantees(70, 69)
+  expect plan.with_figures(1, 2, :project(Needs { request: 50, minimum: 30 })).units[1].weight == 2
+  expect plan.with_figures(1, 2, :project(Needs {
+    request: 50,
+    minimum: 31,
+  })) fails Unaffordable.guarantees(101, 100)
+}
+
+fn newcomer(name: Str, needs: Needs) -> Unit {
+  Unit { serial: 5, name, role: :project(needs), weight: 1, parent: 2 }
+}
+
+test "a new project needs a name of its own among projects, and room in the totals" {
+  plan = plan_with(100, Needs { request: 90, minimum: 70 }, Needs { request: 50 })
+  expect plan.with_project(5, newcomer("Marine", Needs { request: 1 })).units.size == 6
+  expect plan.with_project(5, newcomer("KELP", Needs { request: 1 })) fails NameTaken {
+    name: "Kelp",
+  }
+
+  expect plan.with_project(5, newcomer("Eels", Needs {
+    request: 31,
+    minimum: 31,
+  })) fails Unaffordable.guarantees(101, 100)
+
+  expect plan.with_project(5, newcomer("Eels", Needs {
+    request: Int.max_value(),
+  })) fails Unaffordable.requests
+}
+
+fn parents_by_name(plan: Plan) -> List<(Text, Text?)> {
+  plan.units.map(unit => (unit.name, unit.parent.map(id => plan.units[id].name)))
+}
+
+test "in any plan, a project can be taken out and put back, and the others keep their parents" (
+  sketch: Sketch,
+) {
+  plan = sketch.plan()
+  for id, unit in plan.units {
+    if unit.role is not :project(_) { continue }
+
+    smaller = plan.without_project(id)
+    expect parents_by_name(smaller)
+      == parents_by_name(plan).filter(((name, _)) => name != unit.name)
+    expect smaller.units[smaller.university].name == "U"
+    expect smaller.with_project(id, unit) == plan
+  }
 }

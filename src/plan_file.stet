@@ -3,7 +3,7 @@ import csv
 import unicode
 import ./cells { Mistake }
 import ./division { Credits, Weight }
-import ./plan { Plan, Unit }
+import ./plan { Plan, Unit, key_of }
 import ./tree { Id, Level, Role, parent_level }
 
 // Every column has to be there, so that a misspelled heading can't drop a ceiling or a guarantee.
@@ -17,12 +17,11 @@ data Row { number: Size, name: Text, parent: Text, role: Role, weight: Weight, c
 pub fn parse(text: Str) -> Plan {
   rows = read_rows(text)
   ids = ids_by_name(rows)
-  units = rows.map(row => Unit {
-    name: row.name,
-    role: row.role,
-    weight: row.weight,
-    parent: find_parent(row, ids),
-  })
+  var units = List<Unit>()
+  for serial, row in rows {
+    parent = find_parent(row, ids)
+    units.push(Unit { serial, name: row.name, role: row.role, weight: row.weight, parent })
+  }
 
   (university, credits) = find_university(rows)
   Plan.new(credits, units, university) catch reason { fail cells.explain(reason) }
@@ -66,11 +65,10 @@ fn find_university(rows: [Row]) -> (Id, Credits) {
   found else fail Mistake { message: "there's no row for the university" }
 }
 
-// A parent's kind is always known, so a name only has to be unique among its own kind.
 fn ids_by_name(rows: [Row]) -> Map<(Text, Text), Id> {
   var ids = Map<(Text, Text), Id>()
   for id, row in rows {
-    key = (row.role.kind(), unicode.name_key(row.name))
+    key = key_of(row.role, row.name)
     if ids.get(key) is some(first) {
       fail mistake(
         row.number,
@@ -85,9 +83,9 @@ fn ids_by_name(rows: [Row]) -> Map<(Text, Text), Id> {
 }
 
 fn find_parent(row: Row, ids: Map<(Text, Text), Id>) -> Id? {
-  kind = Role.branch(try parent_level(row.role)).kind()
-  id = ids.get((kind, unicode.name_key(row.parent)))
-    else fail mistake(row.number, "there's no {kind} called \"{row.parent}\"")
+  role = Role.branch(try parent_level(row.role))
+  id = ids.get(key_of(role, row.parent))
+    else fail mistake(row.number, "there's no {role.kind()} called \"{row.parent}\"")
   id
 }
 

@@ -1,4 +1,5 @@
 import ./samples { Sketch, header, id_of, northfield, northfield_csv, pick_move }
+import ./tree { Needs }
 
 const top = "university,U,,,,,,100\nfaculty,F,U,1,,,,\nlab,L,F,1,,,,\n"
 
@@ -14,8 +15,9 @@ test "the example is read" {
   plan = northfield()
   expect plan.credits == 120_000 and plan.units.size == 18
   expect plan.units[id_of(plan, "Surgical Arm")] == Unit {
+    serial: 14,
     name: "Surgical Arm",
-    role: :project(tree.Needs { request: 12_000, minimum: 9_000 }),
+    role: :project(Needs { request: 12_000, minimum: 9_000 }),
     weight: 1,
     parent: id_of(plan, "Robotics"),
   }
@@ -29,7 +31,7 @@ test "a spreadsheet's habits are accepted" {
   )
   expect plan.units.map(unit => unit.parent) == [1, 2, 3, none]
   expect plan.units[0].name == "Maps, old"
-  expect plan.units[0].role == :project(tree.Needs { request: 50, ceiling: 0 })
+  expect plan.units[0].role == :project(Needs { request: 50, ceiling: 0 })
 }
 
 test "a bad cell is refused, with its row" {

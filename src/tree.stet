@@ -1,7 +1,7 @@
 // The university as a tree, in which each branch knows the totals of the projects inside it.
 import ./division { Credits, Weight }
 
-// A row of the plan. It stays the same when its lab or project moves.
+// A row's position in the plan. It stays the same when its lab or project moves.
 pub type Id = Size
 
 pub type Level = university | faculty | lab
