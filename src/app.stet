@@ -1,8 +1,8 @@
 // The state of the interface, and what the administrator can do to it. It uses no ports.
-import ./moves { Move }
 import ./outcome { Outcome }
 import ./outline { Row, ids_of }
 import ./plan { Plan }
+import ./steps { Step }
 import ./tree { Id, depth }
 
 // A move that's being tried out. Nothing has changed until it's confirmed.
@@ -10,11 +10,11 @@ pub data Preview {
   destinations: Frozen<List<Id>>,
   position: Size,
   outcome: Frozen<Outcome>,
-  move: Frozen<Move>,
+  step: Frozen<Step>,
 }
 
 // What's below the tree.
-pub type Panel = why | last_move | preview(Preview)
+pub type Panel = why | last_step | preview(Preview)
 
 pub type Question = replace_statement(file_name: Text) | quit_unsaved
 
@@ -27,9 +27,9 @@ pub type App {
   pub readonly saved: Frozen<Plan>,
   // The plans of writes that have failed since. A write can fail after it has replaced the file.
   pub readonly in_doubt: List<Frozen<Plan>> = [],
-  // The moves that led to `outcome`, oldest first.
-  pub readonly history: List<Frozen<Move>> = [],
-  // The outcome before each of those moves.
+  // The steps that led to `outcome`, oldest first.
+  pub readonly history: List<Frozen<Step>> = [],
+  // The outcome before each of those steps.
   earlier: ProofOnly<List<Frozen<Outcome>>> = proof_only([]),
   pub readonly panel: Panel = :why,
   // The rows of the outcome that's shown, which may be a preview's.
@@ -41,14 +41,15 @@ pub type App {
 }
   // A preview is of a move from the outcome as it now is, to the destination that's selected.
   claim if @panel is :preview(preview) {
-    preview.move.is_between(@outcome, preview.outcome)
-      and preview.destinations.get(preview.position) == preview.move.to
+    preview.step.is_between(@outcome, preview.outcome)
+      and preview.step.action is :move(_, to)
+      and preview.destinations.get(preview.position) == to
   }
 
-  // The history tells the truth about every move that led here.
+  // The history tells the truth about every step that led here.
   claim @earlier.size == @history.size
-  claim every i, move in @history {
-    move.is_between(@earlier[i], if i + 1 < @earlier.size { @earlier[i + 1] } else { @outcome })
+  claim every i, step in @history {
+    step.is_between(@earlier[i], if i + 1 < @earlier.size { @earlier[i + 1] } else { @outcome })
   }
 
   // The rows are never left over from another tree.
@@ -70,9 +71,9 @@ pub fn App.shown_outcome(self) -> Frozen<Outcome> {
   if @panel is :preview(preview) { preview.outcome } else { @outcome }
 }
 
-// The move whose gains and losses the tree shows.
-pub fn App.shown_move(self) -> Frozen<Move>? {
-  if @panel is :preview(preview) { preview.move } else { @history.last() }
+// The step whose gains and losses the tree shows.
+pub fn App.shown_step(self) -> Frozen<Step>? {
+  if @panel is :preview(preview) { preview.step } else { @history.last() }
 }
 
 pub fn App.selected(self) -> Id { @rows[@selected_row].id }
@@ -97,7 +98,7 @@ fn rows_and_position(outcome: Outcome, id: Id) -> (Frozen<List<Row>>, Size) {
 pub fn App.start_move(edit self) {
   claim identical(@outcome, old @outcome)
   claim if old @panel is not :preview(_) and @panel is :preview(now) {
-    now.move.unit == old @rows[@selected_row].id
+    now.step.action.unit(@outcome.plan) == old @rows[@selected_row].id
   }
 
   // Whatever has somewhere else to go can be moved.
@@ -125,32 +126,37 @@ spec fn App.has_destination(self) -> Bool {
 pub fn App.try_destination(edit self, position: Size) {
   claim identical(@outcome, old @outcome)
   claim if old @panel is :preview(shown) {
-    @panel is :preview(now) and now.position == position and now.move.unit == shown.move.unit
+    @panel is :preview(now)
+      and now.position == position
+      and now.step.action.unit(@outcome.plan) == shown.step.action.unit(@outcome.plan)
   }
 
   if @panel is :preview(preview) and preview.position != position {
-    @preview(preview.move.unit, preview.destinations, position)
+    @preview(preview.step.action.unit(@outcome.plan), preview.destinations, position)
   }
 }
 
 fn App.preview(edit self, unit: Id, take destinations: Frozen<List<Id>>, position: Size) {
-  (outcome, move) = moves.make(@outcome, unit, destinations[position])
+  (outcome, step) = steps.make(@outcome, :move(unit, destinations[position])) catch _ {
+    panic("a move is never refused")
+  }
+
   (@rows, @selected_row) = rows_and_position(outcome, unit)
   @panel =
-    :preview(Preview { destinations, position, outcome: Frozen.of(outcome), move: Frozen.of(move) })
+    :preview(Preview { destinations, position, outcome: Frozen.of(outcome), step: Frozen.of(step) })
 }
 
 pub fn App.confirm_move(edit self) {
   // The move that's made is the one that was previewed.
   claim if old @panel is :preview(shown) {
-    identical(@outcome, shown.outcome) and identical(@history, old @history + [shown.move])
+    identical(@outcome, shown.outcome) and identical(@history, old @history + [shown.step])
   }
 
   :preview(preview) = @panel else return
   @earlier = proof_only(@earlier + [@outcome])
   @outcome = preview.outcome
-  @history.push(preview.move)
-  @panel = :last_move
+  @history.push(preview.step)
+  @panel = :last_step
 }
 
 pub fn App.cancel_move(edit self) {
@@ -161,23 +167,23 @@ pub fn App.cancel_move(edit self) {
 }
 
 pub fn App.undo(edit self) {
-  // Everything is as it was before the last move.
+  // Everything is as it was before the last step.
   claim identical(@outcome, (old @earlier).last() else old @outcome)
 
-  move = @history.pop() else return @warn("There's no move to undo.")
-  @outcome = Frozen.of(move.undo(@outcome))
+  step = @history.pop() else return @warn("There's no step to undo.")
+  @outcome = Frozen.of(step.undo(@outcome))
   @earlier = proof_only(@earlier[..@history.size])
   @panel = :why
-  (@rows, @selected_row) = rows_and_position(@outcome, move.unit)
-  @tell("Undid the move of {move.route(@outcome)}.")
+  (@rows, @selected_row) = rows_and_position(@outcome, step.action.unit(@outcome.plan))
+  @tell("Undid the {step.action.kind().noun} of {step.subject}.")
 }
 
 // A preview has rows of its own, so it has to be confirmed or canceled first.
-pub fn App.toggle_last_move(edit self) {
+pub fn App.toggle_last_step(edit self) {
   if @panel is :preview(_) { return }
-  if @history.is_empty() { return @warn("Nothing has been moved yet.") }
+  if @history.is_empty() { return @warn("Nothing has been changed yet.") }
 
-  @panel = if @panel is :last_move { :why } else { :last_move }
+  @panel = if @panel is :last_step { :why } else { :last_step }
 }
 
 // What the file may hold, if nobody else has changed it.

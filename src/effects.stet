@@ -9,6 +9,13 @@ pub data Change { name: Text, was: Id?, now: Id?, before: Credits, after: Credit
 
 pub fn Change.gain(self) -> Int { @after - @before }
 
+pub fn Change.label(self) -> Text {
+  if @was is none { return "{@name} (new)" }
+  if @now is none { return "{@name} (withdrawn)" }
+
+  @name
+}
+
 pub data Effect {
   // What every unit of the later plan gained, by its id. A loss is negative.
   gains: List<Int>,
@@ -21,6 +28,8 @@ pub data Effect {
 }
 
 pub fn Effect.is_empty(self) -> Bool { @winners.is_empty() and @losers.is_empty() }
+
+pub fn Effect.total_gain(self) -> Int { @total_after - @total_before }
 
 // `origins` has the id that each unit of `after` had in `before`, or none if it's new.
 pub fn between(before: Outcome, after: Outcome, origins: [Id?]) -> Effect {

@@ -18,10 +18,9 @@ const min_name_width = 14
 pub fn show(edit app: App) {
   match app.panel {
     :why => why(app.outcome, app.selected())
-    :last_move => {
-      move = app.history.last() else panic("this panel only opens after a move")
-      route = move.route(app.outcome)
-      titled_panel("Moved {route}", () => winners_and_losers(route, move.effect))
+    :last_step => {
+      step = app.history.last() else panic("this panel only opens after a step")
+      titled_panel(step.heading(), () => winners_and_losers(step.subject, step.effect))
     }
     :preview(preview) => app.try_destination(choose_destination(preview))
   }
@@ -58,7 +57,7 @@ fn why(outcome: Outcome, id: Id) {
 fn choose_destination(preview: Preview) -> Size {
   outcome = preview.outcome
   var position = preview.position
-  titled_panel("Move {preview.move.route(outcome)}?", () => ui.row(gap: 2, () => {
+  titled_panel("Move {preview.step.subject}?", () => ui.row(gap: 2, () => {
     ui.column(width: :percent(24), () => {
       ui.label("Move to", Style { bold: true })
       position = ui.list(destination_list, preview.destinations.size, position, item => {
@@ -66,7 +65,7 @@ fn choose_destination(preview: Preview) -> Size {
       })
     })
 
-    winners_and_losers(preview.move.route(outcome), preview.move.effect)
+    winners_and_losers(preview.step.subject, preview.step.effect)
   }))
 
   position

@@ -92,6 +92,12 @@ pub fn Plan.new(credits: Credits, take units: List<Unit>, university: Id) -> Pla
 
 pub fn Plan.ids(self) -> List<Id> { List.filled_by(@units.size, id => id) }
 
+pub fn Plan.parent_of(self, id: Id) -> Id {
+  @units[id].parent else panic("only the university has no parent")
+}
+
+pub fn Plan.parent_name(self, id: Id) -> Str { @units[@parent_of(id)].name }
+
 // The units that this one could move to, in the plan's order.
 pub fn Plan.destinations(self, id: Id) -> List<Id> {
   // They're all the units one level up, apart from its parent.
@@ -124,7 +130,7 @@ pub fn Plan.with_credits(self, credits: Credits) -> Plan {
     result.credits == credits and result.units == @units and result.university == @university
   }
 
-  Plan.new(credits, @units, @university)
+  Plan.new(credits, copy @units, @university)
 }
 
 // A project's needs are in its role.

@@ -1,10 +1,11 @@
 // Plans that several modules' tests use.
 import random
 import ./allocation { Account }
-import ./division { max_weight }
-import ./plan { Plan }
+import ./division { Credits, Weight, max_weight }
+import ./plan { Plan, Serial, Unit }
 import ./plan_file
-import ./tree { Id }
+import ./steps { Action }
+import ./tree { Id, Needs, Role }
 
 pub const northfield_csv: Str = embed "../examples/northfield.csv"
 
@@ -71,4 +72,53 @@ pub fn accounts_in(account: Account) -> List<Account> {
   var found: List<Account> = [account]
   for child in account.children { found.append(accounts_in(child)) }
   found
+}
+
+// An action of any kind, which may be one that's refused. A new project's name is one of a few, so
+// it's often one that's in use or was withdrawn, in another case.
+pub fn pick_action(plan: Plan, serial: Serial, edit rng: random.Rng) -> Action {
+  id = Id(rng.below(plan.units.size))
+  scale = plan.credits / 8 + 3
+  minimum = Credits(if rng.below(3) == 0 { rng.below(scale) } else { 0 })
+  ceiling: Credits? = if rng.below(3) == 0 { minimum + rng.below(scale) } else { none }
+  role = Role.project(Needs { request: rng.below(scale), minimum, ceiling })
+  weight = Weight(1 + rng.below(4))
+  if rng.below(5) == 0 and pick_move(plan, u16(rng.below(1_000))) is some((unit, to)) {
+    return :move(unit, to)
+  }
+
+  match plan.units[id].role {
+    :project(_) => if rng.below(3) == 0 { :set_figures(id, weight, role) } else { :withdraw(id) }
+    :branch(:lab) if rng.below(4) > 0 =>
+      :add(plan.units.size, Unit { serial, name: "p{rng.below(12)}", role, weight, parent: id })
+    :branch(:university) => :set_credits(rng.below(scale * 9))
+    :branch(_) => :set_figures(id, weight, plan.units[id].role)
+  }
+}
+
+// Each project's name and award.
+fn awards_by_name(plan: Plan) -> List<(Text, Int)> {
+  accounts_in(plan.accounts())
+    .filter(account => account.node.role is :project(_))
+    .map(account => (plan.units[account.node.id].name, Int(account.award)))
+}
+
+// A slow model of the winners and losers: each one's name, with any mark, and its gain, sorted.
+pub fn changes_by_name(before: Plan, after: Plan) -> List<(Text, Int)> {
+  (was, now) = (awards_by_name(before), awards_by_name(after))
+  var changes = List<(Text, Int)>()
+  for (name, award) in now {
+    changes.push(match was.first_where(each => each.0.equals_no_case_ascii(name)) {
+      some(earlier) => (name, award - earlier.1)
+      none => ("{name} (new)", award)
+    })
+  }
+
+  for (name, award) in was {
+    if not now.any(each => each.0.equals_no_case_ascii(name)) {
+      changes.push(("{name} (withdrawn)", -award))
+    }
+  }
+
+  changes.filter(change => change.1 != 0).sorted()
 }

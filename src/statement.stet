@@ -1,11 +1,11 @@
-// The award statement: plain text that explains every amount, and the moves that led to it.
+// The award statement: plain text that explains every amount, and the steps that led to it.
 import unicode
-import ./effects { Change }
+import ./effects { Change, Effect }
 import ./explanation
 import ./flows
-import ./moves { Move }
 import ./outcome { Outcome }
 import ./outline { Row }
+import ./steps { Step }
 import ./tree { Id }
 import ./wording { signed }
 
@@ -16,7 +16,7 @@ const method = """
   to the other faculties. It goes first to those that have least for their weight.
   """
 
-pub fn write(outcome: Outcome, history: [Frozen<Move>]) -> Text {
+pub fn write(outcome: Outcome, history: [Frozen<Step>]) -> Text {
   // No unit is left unexplained.
   claim every id in 0..outcome.plan.units.size { result.contains(entry(outcome, id)) }
 
@@ -29,8 +29,10 @@ pub fn write(outcome: Outcome, history: [Frozen<Move>]) -> Text {
     add_between(edit text, "\n", entry(outcome, row.id), "")
   }
 
-  if not history.is_empty() { text.add("\nMOVES IN THIS SESSION\n") }
-  for position, move in history { text.add("\n{position + 1}. {move_entry(outcome, move)}") }
+  if not history.is_empty() { text.add("\nSTEPS IN THIS SESSION\n") }
+  for position, step in history {
+    text.add("\n{position + 1}. {step.heading()}\n{winners_and_losers(step.effect)}")
+  }
 
   text
 }
@@ -86,15 +88,19 @@ fn add_between(edit text: Text, before: Str, piece: Str, after: Str) {
   text.add("{before}{piece}{after}")
 }
 
-fn move_entry(outcome: Outcome, move: Move) -> Text {
-  heading = "Moved {move.route(outcome)}\n"
-  if move.effect.is_empty() { return heading + "  No project's award changed.\n" }
+fn winners_and_losers(effect: Effect) -> Text {
+  if effect.is_empty() { return "  No project's award changed.\n" }
 
-  lines = (move.effect.winners + move.effect.losers).map(change => change_cells(change))
-  heading + unicode.format_table(lines, [:left, :right, :right, :left, :right])
+  lines = (effect.winners + effect.losers).map(change => change_cells(change))
+  text = unicode.format_table(lines, [:left, :right, :right, :left, :right])
+  if effect.total_gain() == 0 { return text }
+
+  direction = if effect.total_gain() > 0 { "rose" } else { "fell" }
+  totals = "from {effect.total_before.with_commas()} to {effect.total_after.with_commas()}"
+  "{text}  The total awarded {direction} by {effect.total_gain().abs().with_commas()}, {totals}.\n"
 }
 
 fn change_cells(change: Change) -> List<Text> {
-  name = "  {change.name}"
+  name = "  {change.label()}"
   [name, signed(change.gain()), change.before.with_commas(), "→", change.after.with_commas()]
 }

@@ -1,5 +1,7 @@
 import ./plan_file
 import ./samples { Sketch, accounts_in, header, id_of, northfield }
+import ./tree { Needs }
+import ./plan { Unit }
 
 test "a whole statement" {
   rows = "university,U,,,,,,100\nfaculty,F,U,1,,,,\nlab,L,F,1,,,,\nproject,P,L,1,90,,,\nproject,Q,L,3,5,,,\n"
@@ -58,9 +60,11 @@ test "a whole statement" {
 
 test "each move is listed with its winners and losers" {
   plan = northfield()
-  (middle, first) =
-    moves.make(Outcome.new(plan), id_of(plan, "Surgical Arm"), id_of(plan, "Digital Archives"))
-  (last, second) = moves.make(middle, id_of(plan, "Coral Genomes"), id_of(plan, "Materials"))
+  (middle, first) = steps.make(
+    Outcome.new(plan),
+    :move(id_of(plan, "Surgical Arm"), id_of(plan, "Digital Archives")),
+  )
+  (last, second) = steps.make(middle, :move(id_of(plan, "Coral Genomes"), id_of(plan, "Materials")))
   text = write(last, [Frozen.of(first), Frozen.of(second)])
   expect text.contains("""
     1. Moved Surgical Arm from Robotics to Digital Archives
@@ -128,7 +132,7 @@ test "in any plan, each unit has one line of the table and one entry, with its o
 test "a move that changes no award says so" {
   rows =
     "university,U,,,,,,9\nfaculty,F,U,1,,,,\nlab,L,F,1,,,,\nlab,M,F,1,,,,\nproject,P,L,1,5,,,\n"
-  (after, move) = moves.make(Outcome.new(plan_file.parse(header + rows)), 4, 3)
+  (after, move) = steps.make(Outcome.new(plan_file.parse(header + rows)), :move(4, 3))
   expect write(after, [Frozen.of(move)])
     .ends_with("1. Moved P from L to M\n  No project's award changed.\n")
 }
@@ -143,4 +147,52 @@ test "the totals tell apart what's available, requested, awarded and kept back" 
     "Awarded {min(credits, 30)}",
     "Kept back {max(credits - 30, 0)}",
   ]
+}
+
+test "each step is listed with its old and new figures, and any change in the total" {
+  rows = "university,U,,,,,,10\nfaculty,F,U,1,,,,\nlab,L,F,1,,,,\nproject,P,L,1,9000,,6,\n"
+  newcomer = Unit {
+    serial: 4,
+    name: "Q",
+    role: :project(Needs { request: 5, minimum: 2 }),
+    weight: 1,
+    parent: 2,
+  }
+
+  actions: List<steps.Action> = [
+    :set_figures(3, 4, :project(Needs { request: 9_000 })),
+    :add(4, newcomer),
+    :withdraw(3),
+    :set_credits(3),
+  ]
+
+  var outcome = Outcome.new(plan_file.parse(header + rows)), history = List<Frozen<Step>>()
+  for action in actions {
+    (after, step) = steps.make(outcome, action)
+    outcome = after
+    history.push(Frozen.of(step))
+  }
+
+  (awards, some(session)) =
+    write(outcome, history).cut_text("STEPS IN THIS SESSION\n\n") else panic("it has steps")
+  expect not awards.words().has("P")
+  expect session == """
+    1. Edited P (weight 1 → 4, ceiling 6 → none)
+      P  +4  6  →  10
+      The total awarded rose by 4, from 6 to 10.
+
+    2. Added Q to L (weight 1, request 5, minimum 2)
+      Q (new)  +2   0  →  2
+      P        -2  10  →  8
+
+    3. Withdrew P from L (weight 4, request 9,000)
+      Q              +3  2  →  5
+      P (withdrawn)  -8  8  →  0
+      The total awarded fell by 5, from 10 to 5.
+
+    4. Edited U (credits 10 → 3)
+      Q  -2  5  →  3
+      The total awarded fell by 2, from 5 to 3.
+
+    """
 }

@@ -47,7 +47,7 @@ pub fn show(edit app: App) {
 // A number is never cut short to make room. The columns that matter least are left out instead.
 fn columns_that_fit(app: App, screen_width: Size) -> List<Column> {
   var columns = copy Column.all[..]
-  if app.shown_move() is none { columns.retain(column => column != :change) }
+  if app.shown_step() is none { columns.retain(column => column != :change) }
 
   for spare in [Column.bar, :weight, :request, :share, :flow, :change] {
     if columns.sum(column => width_of(column, app) + 1) <= screen_width { break }
@@ -93,8 +93,8 @@ fn show_cell(app: App, row: Row, column: Column) {
       show_number(signed(flow), if flow > 0 { received_style } else { passed_style })
     }
     :award => show_number(account.award.with_commas(), style)
-    :change => if app.shown_move() is some(move) and move.effect.gains[row.id] != 0 {
-      show_number(signed(move.effect.gains[row.id]), change_style(move.effect.gains[row.id]))
+    :change => if app.shown_step() is some(step) and step.effect.gains[row.id] != 0 {
+      show_number(signed(step.effect.gains[row.id]), change_style(step.effect.gains[row.id]))
     }
     :bar => ui.styled_text(bar(account), wraps: false)
   }

@@ -76,7 +76,7 @@ test "the last move can't take the place of a preview, whose rows are showing" {
   var desk = Desk.new()
   screen = desk.press("{try_arm}\rm")
   expect desk.press("l") == screen and desk.app.panel is :preview(_)
-  desk.app.toggle_last_move()
+  desk.app.toggle_last_step()
   expect desk.press("") == screen
 }
 
@@ -96,14 +96,14 @@ test "moves are undone one at a time" {
   expect desk.press("{up}m\r").contains("Moved Digital Archives from Humanities to Science")
   expect desk.press("u").contains("Undid the move of Digital Archives")
   expect desk.app.outcome.plan == after_first
-  expect desk.press("uu").contains("There's no move to undo.")
+  expect desk.press("uu").contains("There's no step to undo.")
   expect desk.app.outcome.plan == northfield()
   expect desk.press(down).contains("120,000 of 120,000 credits awarded")
 }
 
 test "a key that can't be acted on says why" {
   expect screen_after(each("m", "{down}m")).contains("Select a project or a lab to move.")
-  expect screen_after("l").contains("Nothing has been moved yet.")
+  expect screen_after("l").contains("Nothing has been changed yet.")
 
   var desk = Desk.new()
   desk.app =
@@ -122,7 +122,11 @@ test "after any keys and clicks, the plan is the first one with the history's mo
     _ = desk.frame()
 
     var units = copy northfield().units
-    for move in desk.app.history { units[move.unit].parent = move.to }
+    for step in desk.app.history {
+      :move(unit, to) = step.action else panic("every step is a move")
+      units[unit].parent = to
+    }
+
     expect desk.app.outcome.plan.units == units
   }
 }
@@ -237,10 +241,10 @@ test "after any keys, a move that has just come into the panel shows its largest
   _ = desk.press("{down.repeat(3)}m")
   keys: [Str] = [up, down, tab, back_tab, end, "\r", "m", "u", "l"]
   for _ in 0..20 {
-    earlier = desk.app.shown_move().map(move => (move.unit, move.from, move.to))
+    earlier = desk.app.shown_step().map(move => move.subject)
     screen = desk.press(keys[rng.below(keys.size)])
-    move = desk.app.shown_move() else continue
-    if desk.app.panel is :why or earlier == (move.unit, move.from, move.to) { continue }
+    move = desk.app.shown_step() else continue
+    if desk.app.panel is :why or earlier == move.subject { continue }
 
     for change in [move.effect.winners[0], move.effect.losers[0]] {
       expect screen.contains("{signed(change.gain())} {change.name} ")
@@ -286,8 +290,8 @@ test "in any plan, the panel tells apart names that differ only at the end" (ske
 
   for keys in ["m", "\r"] {
     panel = panel_text(desk.press(keys))
-    move = desk.app.shown_move() else return
-    expect has_wrapped(panel, move.route(outcome))
+    move = desk.app.shown_step() else return
+    expect has_wrapped(panel, move.subject)
     if move.effect.winners.is_empty() { continue }
 
     var lists = ""

@@ -1,10 +1,10 @@
+import random
 import ./effects { Change }
-import ./plan { Plan, Unit }
-import ./samples { Sketch, accounts_in, id_of, northfield, pick_move }
+import ./samples { Sketch, accounts_in, changes_by_name, id_of, northfield, pick_action, pick_move }
 
-fn move_in_northfield(unit: Str, to: Str) -> (Outcome, Move) {
+fn move_in_northfield(unit: Str, to: Str) -> (Outcome, Step) {
   plan = northfield()
-  make(Outcome.new(plan), id_of(plan, unit), id_of(plan, to))
+  make(Outcome.new(plan), :move(id_of(plan, unit), id_of(plan, to)))
 }
 
 fn named(changes: [Change]) -> Text {
@@ -24,10 +24,10 @@ test "a project that moves beside unused credit takes it from distant relatives"
 test "a lab takes its projects and its weight with it" {
   // Humanities' 20,000 is split 2 to 1. Science can use only 17,000, and passes on 43,000, of which
   // Engineering can accept 18,000.
-  (after, move) = move_in_northfield("Astrophysics", "Humanities")
+  (_, move) = move_in_northfield("Astrophysics", "Humanities")
   expect named(move.effect.winners) == "Drone Swarms 11800, Surgical Arm 3000"
   expect named(move.effect.losers) == "Dark Matter Map -12050, Pulsar Timing -2750"
-  expect move.route(after) == "Astrophysics from Science to Humanities"
+  expect move.subject == "Astrophysics from Science to Humanities"
 }
 
 test "winners gain what losers lose, and undoing restores every account" (choices: List<(u8, u8)>) {
@@ -37,7 +37,7 @@ test "winners gain what losers lose, and undoing restores every account" (choice
     destinations = before.plan.destinations(unit)
     if destinations.is_empty() { continue }
 
-    (after, move) = make(before, unit, destinations[where_to % destinations.size])
+    (after, move) = make(before, :move(unit, destinations[where_to % destinations.size]))
     listed = move.effect.winners + move.effect.losers
     expect listed.sum(change => change.gain()) == 0
     for id, each in after.plan.units {
@@ -76,11 +76,25 @@ test "in any plan, a move lists the difference between two fresh allocations, an
     }
 
     changes.sort_by(change => -(change.after - change.before).abs())
-    (after, move) = make(before, unit, to)
+    (after, move) = make(before, :move(unit, to))
     expect move.effect.winners == changes.filter(change => change.after > change.before)
     expect move.effect.losers == changes.filter(change => change.after < change.before)
     expect move.effect.gains == List.filled_by(units.size, id => now[id] - was[id])
     expect after.plan.units == units and move.undo(after) == before
+    before = after
+  }
+}
+
+test "in any plan, a step of any kind lists the real changes, and can be undone" (sketch: Sketch) {
+  var before = Outcome.new(sketch.plan()), rng = random.new(sketch.seed)
+  for number in 0..8 {
+    action = pick_action(before.plan, 100 + number, edit rng)
+    (after, step) = make(before, action) catch _ { continue }
+    listed = step.effect.winners + step.effect.losers
+    expect listed.map(change => (change.label(), change.gain())).sorted()
+      == changes_by_name(before.plan, after.plan)
+    expect listed.sum(change => change.gain()) == after.university.award - before.university.award
+    expect step.undo(after) == before
     before = after
   }
 }

@@ -1,0 +1,178 @@
+// The steps by which a plan is revised, and who gains and loses by each.
+import ./division { Credits, Weight }
+import ./effects { Effect }
+import ./figures
+import ./outcome { Outcome }
+import ./plan { Plan, Unit, closing, past }
+import ./tree { Id, Role }
+
+pub type Action =
+  | move(unit: Id, to: Id)
+  | set_credits(Credits)
+  | set_figures(unit: Id, weight: Weight, role: Role)
+  | add(unit: Id, project: Unit)
+  | withdraw(unit: Id)
+
+pub table Kind | verb: Str  | done: Str  | noun: Str {
+  move         | "Move"     | "Moved"    | "move"
+  revision     | "Edit"     | "Edited"   | "edit"
+  addition     | "Add"      | "Added"    | "addition"
+  withdrawal   | "Withdraw" | "Withdrew" | "withdrawal"
+}
+
+pub fn Action.kind(self) -> Kind {
+  match self {
+    :move(_, _) => :move
+    :set_credits(_) | :set_figures(_, _, _) => :revision
+    :add(_, _) => :addition
+    :withdraw(_) => :withdrawal
+  }
+}
+
+pub data Step {
+  action: Action,
+  // What undoes it.
+  opposite: Action,
+  // What follows the verb, as in "Kelp from Botany to Marine Biology". It's kept in words, since a
+  // later step may renumber or withdraw the units.
+  subject: Text,
+  effect: Frozen<Effect>,
+}
+
+// As in "Moved Kelp from Botany to Marine Biology".
+pub fn Step.heading(self) -> Text { "{@action.kind().done} {@subject}" }
+
+// Whether a step tells the truth about what happened between two outcomes.
+pub spec fn Step.is_between(self, before: Outcome, after: Outcome) -> Bool {
+  @action.leads(before.plan, after.plan)
+    and @opposite.leads(after.plan, before.plan)
+    and @effect.is_between(before, after, @action.origins(after.plan))
+}
+
+// Whether the plans differ in what the action names, and in nothing else.
+spec fn Action.leads(self, before: Plan, after: Plan) -> Bool {
+  units = before.units
+  match self {
+    :move(id, parent) => id < units.size
+      and has(
+        after,
+        before.credits,
+        units.with_item_at(id, Unit { ..units[id], parent }),
+        before.university,
+      )
+    :set_credits(credits) => has(after, credits, units, before.university)
+    :set_figures(id, weight, role) => id < units.size
+      and has(
+        after,
+        before.credits,
+        units.with_item_at(id, Unit { ..units[id], weight, role }),
+        before.university,
+      )
+    :add(id, project) => after.has_one_more(before, id) and after.units[id] == project
+    :withdraw(id) => before.has_one_more(after, id)
+  }
+}
+
+spec fn has(plan: Plan, credits: Int, units: [Unit], university: Int) -> Bool {
+  plan.credits == credits and plan.units == units and plan.university == university
+}
+
+// Returns the outcome after the action, and what it changed. It fails if the plan would break a
+// rule.
+pub fn make(before: Outcome, action: Action) -> (Outcome, Step) {
+  claim if succeeds {
+    result.1.action == action and result.1.is_between(before, result.0)
+  }
+
+  // A move or a withdrawal is never refused.
+  claim if action is :move(_, _) | :withdraw(_) { succeeds }
+
+  // After a move, the winners gain exactly what the losers lose.
+  claim if succeeds and action is :move(_, _) {
+    result.1.effect.total_after == result.1.effect.total_before
+  }
+
+  after = Outcome.new(action.apply(before.plan))
+  step = Step {
+    action,
+    opposite: action.opposite(before.plan),
+    subject: action.subject(before, after),
+    effect: Frozen.of(effects.between(before, after, action.origins(after.plan))),
+  }
+
+  (after, step)
+}
+
+// Returns the outcome before the step, given the one after it.
+pub fn Step.undo(self, after: Outcome) -> Outcome {
+  claim every before: Outcome {
+    if @is_between(before, after) { identical(result, before) }
+  }
+
+  Outcome.new(@opposite.apply(after.plan) catch _ { panic("the earlier plan kept every rule") })
+}
+
+fn Action.apply(self, plan: Plan) -> Plan {
+  claim if succeeds { @leads(plan, result) }
+
+  match self {
+    :move(unit, to) => plan.moved(unit, to)
+    :set_credits(credits) => plan.with_credits(credits)
+    :set_figures(unit, weight, role) => plan.with_figures(unit, weight, role)
+    :add(unit, project) => plan.with_project(unit, project)
+    :withdraw(unit) => plan.without_project(unit)
+  }
+}
+
+fn Action.opposite(self, before: Plan) -> Action {
+  match self {
+    :move(unit, _) => :move(unit, before.parent_of(unit))
+    :set_credits(_) => :set_credits(before.credits)
+    :set_figures(unit, _, _) =>
+      :set_figures(unit, before.units[unit].weight, before.units[unit].role)
+    :add(unit, _) => :withdraw(unit)
+    :withdraw(unit) => :add(unit, before.units[unit])
+  }
+}
+
+// The id that each unit had before the action.
+fn Action.origins(self, after: Plan) -> List<Id?> { after.ids().map(id => @origin(id)) }
+
+fn Action.origin(self, id: Id) -> Id? {
+  match self {
+    :move(_, _) | :set_credits(_) | :set_figures(_, _, _) => id
+    :add(gap, _) => if id == gap { none } else { closing(gap, id) }
+    :withdraw(gap) => past(gap, id)
+  }
+}
+
+// The unit that it names, as an id of whichever of its two plans has that unit.
+pub fn Action.unit(self, plan: Plan) -> Id {
+  match self {
+    :move(unit, _) | :set_figures(unit, _, _) | :add(unit, _) | :withdraw(unit) => unit
+    :set_credits(_) => plan.university
+  }
+}
+
+fn Action.subject(self, before: Outcome, after: Outcome) -> Text {
+  id = @unit(before.plan)
+  match @kind() {
+    :move => "{before.name(id)} from {before.plan.parent_name(id)} to {after.plan.parent_name(id)}"
+    :revision => revised(before.plan, id, after.plan, id)
+    :addition => added(after.plan, id)
+    :withdrawal => withdrawn(before.plan, id)
+  }
+}
+
+// As in "Kelp (weight 1 → 2)", for a unit that has these ids in two plans.
+pub fn revised(before: Plan, was: Id, after: Plan, now: Id) -> Text {
+  "{after.units[now].name} ({figures.changes(figures.of(before, was), figures.of(after, now))})"
+}
+
+pub fn added(plan: Plan, id: Id) -> Text {
+  "{plan.units[id].name} to {plan.parent_name(id)} ({figures.listed(figures.of(plan, id))})"
+}
+
+pub fn withdrawn(plan: Plan, id: Id) -> Text {
+  "{plan.units[id].name} from {plan.parent_name(id)} ({figures.listed(figures.of(plan, id))})"
+}
