@@ -21,6 +21,11 @@ pub fn of(plan: Plan, id: Id) -> List<Figure> {
   }
 }
 
+// As it's typed, and as it's written in the file.
+pub fn Figure.digits(self) -> Text {
+  if @value is some(value) { "{value}" } else { "" }
+}
+
 fn Figure.words(self) -> Text { @value?.with_commas() else "none" }
 
 // As in "weight 1, request 10,000".

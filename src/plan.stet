@@ -98,6 +98,18 @@ pub fn Plan.parent_of(self, id: Id) -> Id {
 
 pub fn Plan.parent_name(self, id: Id) -> Str { @units[@parent_of(id)].name }
 
+// Whether a unit has the same parent and figures as it has, under the id `was`, in another plan.
+pub fn Plan.says_the_same(self, id: Id, other: Plan, was: Id) -> Bool {
+  (unit, earlier) = (@units[id], other.units[was])
+  unit.weight == earlier.weight
+    and unit.role == earlier.role
+    and if unit.parent is none {
+      @credits == other.credits
+    } else {
+      @parent_name(id) == other.parent_name(was)
+    }
+}
+
 // The units that this one could move to, in the plan's order.
 pub fn Plan.destinations(self, id: Id) -> List<Id> {
   // They're all the units one level up, apart from its parent.

@@ -14,8 +14,45 @@ const columns: [Str] = [
 // `number` is the one that a spreadsheet shows beside the row.
 data Row { number: Size, name: Text, parent: Text, role: Role, weight: Weight, credits: Credits? }
 
-pub fn parse(text: Str) -> Plan {
-  rows = read_rows(text)
+// A plan, and where it is in its file. Rows are numbered from 1, as in a spreadsheet.
+pub data Sheet {
+  plan: Plan,
+  separator: csv.Separator,
+  columns: List<Text>,
+  header_row: Size,
+  unit_rows: List<Size>,
+}
+
+pub fn parse(text: Str) -> Plan { read(text).plan }
+
+pub fn read(text: Str) -> Sheet {
+  {
+    separator = csv.guess_separator(text)
+    var reader = open(text, separator)
+    header_row = reader.row_number
+    rows = read_rows(edit reader)
+    Sheet {
+      plan: plan_of(rows),
+      separator,
+      columns: reader.names,
+      header_row,
+      unit_rows: rows.map(row => row.number),
+    }
+  } catch csv.ParseError(e) {
+    fail Mistake { message: "{e}" }
+  }
+}
+
+// Whether it has these units and figures in this order. A file has no serials.
+pub fn Sheet.holds(self, plan: Plan) -> Bool {
+  @plan.credits == plan.credits
+    and @plan.units.size == plan.units.size
+    and every id, unit in plan.units {
+      @plan.units[id] == Unit { ..unit, serial: @plan.units[id].serial }
+    }
+}
+
+fn plan_of(rows: [Row]) -> Plan {
   ids = ids_by_name(rows)
   var units = List<Unit>()
   for serial, row in rows {
@@ -25,29 +62,6 @@ pub fn parse(text: Str) -> Plan {
 
   (university, credits) = find_university(rows)
   Plan.new(credits, units, university) catch reason { fail cells.explain(reason) }
-}
-
-// Returns the text with the parents that `moved` has, and everything else byte for byte as it was.
-// `saved` is the plan before the moves. It returns none if the text doesn't hold that plan.
-pub fn with_moves(text: Str, saved: Plan, moved: Plan) -> Text? {
-  found = parse(text) catch Mistake(_) { return none }
-  if found != saved { return none }
-
-  edit_parents(text, saved, moved) catch _ {
-    panic("the text has just been read without a mistake")
-  }
-}
-
-fn edit_parents(text: Str, saved: Plan, moved: Plan) -> Text {
-  column = open(text).names.find("parent") else panic("open checked that every column is there")
-  var changes = List<csv.Change>()
-  for id, row in read_rows(text) {
-    if moved.units[id].parent is some(parent) and saved.units[id].parent != parent {
-      changes.push(:set(row.number, column, moved.units[parent].name))
-    }
-  }
-
-  csv.with_changes(text, csv.Writer.for_programs(csv.guess_separator(text)), changes)
 }
 
 fn mistake(row_number: Size, message: Str) -> Mistake {
@@ -89,23 +103,19 @@ fn find_parent(row: Row, ids: Map<(Text, Text), Id>) -> Id? {
   id
 }
 
-fn read_rows(text: Str) -> List<Row> {
-  {
-    var reader = open(text), rows = List<Row>()
-    while reader.next() {
-      if reader.row.all(each => each.is_blank()) { continue }
+fn read_rows(edit reader: csv.Reader) -> List<Row> {
+  var rows = List<Row>()
+  while reader.next() {
+    if reader.row.all(each => each.is_blank()) { continue }
 
-      rows.push(read_row(reader) catch e { fail mistake(reader.row_number, e.message) })
-    }
-
-    rows
-  } catch csv.ParseError(e) {
-    fail Mistake { message: "{e}" }
+    rows.push(read_row(reader) catch e { fail mistake(reader.row_number, e.message) })
   }
+
+  rows
 }
 
-fn open(text: Str) -> csv.Reader {
-  var reader = csv.named_reader(text, csv.guess_separator(text))
+fn open(text: Str, separator: csv.Separator) -> csv.Reader {
+  var reader = csv.named_reader(text, separator)
   reader.rename_columns(name => name.trim().lower_ascii())
   if columns.first_where(column => not reader.names.any(name => name == column)) is some(missing) {
     fail Mistake { message: "the first row has no column called \"{missing}\"" }

@@ -1,4 +1,4 @@
-import ./samples { Sketch, header, id_of, northfield, northfield_csv, pick_move }
+import ./samples { header, id_of, northfield, northfield_csv }
 import ./tree { Needs }
 
 const top = "university,U,,,,,,100\nfaculty,F,U,1,,,,\nlab,L,F,1,,,,\n"
@@ -85,47 +85,16 @@ test "a damaged file is refused or allocated, and never panics" (edits: List<(u1
   expect plan.accounts().award <= plan.credits
 }
 
-test "saving moves changes only the parents' cells" {
-  text = "\u{feff}Kind;Name;Parent;Weight;Request;Minimum;Ceiling;Credits;Note\r\n"
-    + "university;U;;;;;;9;\"two\nlines\"\r\n\r\n;;;;;;;;\r\nfaculty;F;u;1;;;;;\r\n"
-    + "lab;L;F;1;;;;;\r\nlab;\"M; N\";F;1;;;;;\r\nproject;P;L;01;5;;;;kept"
-  plan = parse(text)
-  expect with_moves(text, plan, plan) == text
-  expect with_moves(text, plan, plan.moved(4, 3)) == text.replace("P;L;", `P;"M; N";`)
-}
-
-test "a plan reads back the same after any moves are saved" (choices: List<(u8, u8)>) {
-  var plan = northfield()
-  for (which, where_to) in choices {
-    unit = which % plan.units.size
-    if plan.destinations(unit).get(where_to % 4) is some(to) { plan = plan.moved(unit, to) }
-  }
-
-  expect parse(with_moves(northfield_csv, northfield(), plan) else panic("it's unchanged")) == plan
-}
-
-test "any plan reads back the same after its moves are saved, however its labs are named" (
-  sketch: Sketch,
-  choices: (u16, u16),
-) {
-  separator = each(",", ";", "\t")
-  var text = sketch.csv().replace(",", separator)
-  for number, name in [`"a, b; c"`, `"say ""hi"""`, "=1+1", "École", "12"] {
-    text = text.replace("L{number}", name)
-  }
-
-  saved = parse(text)
-  var plan = saved
-  for choice in [choices.0, choices.1] {
-    if pick_move(plan, choice) is some((unit, to)) { plan = plan.moved(unit, to) }
-  }
-
-  expect parse(with_moves(text, saved, plan) else panic("it's unchanged")) == plan
-}
-
-test "moves aren't saved into a text that holds another plan, or none" {
-  text = each(northfield_csv.replace("13000", "14000"), "shopping list")
-  expect with_moves(text, northfield(), northfield()) is none
+test "a sheet holds no plan but its own" {
+  expect read(northfield_csv).holds(northfield())
+  (from, to) = each(
+    ("13000", "14000"),
+    ("120000", "130000"),
+    ("Whale", "whale"),
+    ("Song,Marine Biology", "Song,Robotics"),
+    ("project,Battery Search,Materials,1,16000,,,\n", ""),
+  )
+  expect not read(northfield_csv.replace(from, to)).holds(northfield())
 }
 
 test "empty columns at the end of a spreadsheet's rows are ignored" {

@@ -2,6 +2,7 @@
 import io
 import ./app { App }
 import ./plan_file
+import ./rewriting
 import ./statement
 
 pub type Request = statement | replace_statement | plan | plan_and_quit
@@ -62,13 +63,11 @@ fn save_plan(path: Path, edit app: App) {
 
   io.update(path, contents => {
     text = contents?.utf8() else fail ChangedElsewhere {}
-    for plan in app.plans_on_disk() {
-      if plan_file.with_moves(text, plan, app.outcome.plan) is some(edited) {
-        return edited.into_bytes()
-      }
-    }
-
-    fail ChangedElsewhere {}
+    sheet = plan_file.read(text) catch _ { fail ChangedElsewhere {} }
+    plans = app.plans_on_disk()
+    saved = plans.first_where(plan => sheet.holds(plan)) else fail ChangedElsewhere {}
+    var memory = rewriting.Memory.new()
+    rewriting.rewrite(text, sheet, saved, app.outcome.plan, edit memory).into_bytes()
   }) catch e {
     if e is io.Error(_) { app.mark_in_doubt() }
     return app.warn(match e {

@@ -96,3 +96,11 @@ test "of two administrators who write at once, one succeeds and the other is ref
       northfield_csv.replace("Swarms,Robotics", "Swarms,Marine Biology")
     }
 }
+
+test "moves aren't saved into a file that holds another plan, or none" {
+  var app = app_having_moved("Surgical Arm")
+  theirs = each(northfield_csv.replace("13000", "14000"), "shopping list")
+  Fs.files["plan.csv"] = copy theirs.bytes
+  carry_out(:plan, files(), edit app)
+  expect file("plan.csv") == theirs and not app.unsaved().is_empty()
+}
