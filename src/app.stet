@@ -2,6 +2,7 @@
 import ./outcome { Outcome }
 import ./outline { Row, ids_of }
 import ./plan { Plan }
+import ./rewriting { Memory }
 import ./steps { Step }
 import ./tree { Id, depth }
 
@@ -20,13 +21,17 @@ pub type Question = replace_statement(file_name: Text) | quit_unsaved
 
 pub data Notice { text: Text, is_problem: Bool }
 
+// A write that failed. Its text is none if it didn't get as far as having one.
+pub data Attempt { plan: Frozen<Plan>, text: Text? }
+
 // The event loop copies this for every key, so whatever grows with the plan is frozen.
 pub type App {
   pub readonly outcome: Frozen<Outcome>,
   // The plan that the file holds.
   pub readonly saved: Frozen<Plan>,
-  // The plans of writes that have failed since. A write can fail after it has replaced the file.
-  pub readonly in_doubt: List<Frozen<Plan>> = [],
+  // The writes that have failed since. A write can fail after it has replaced the file.
+  pub readonly in_doubt: List<Frozen<Attempt>> = [],
+  pub readonly memory: Frozen<Memory> = Frozen.of(Memory.new()),
   // The steps that led to `outcome`, oldest first.
   pub readonly history: List<Frozen<Step>> = [],
   // The outcome before each of those steps.
@@ -187,29 +192,26 @@ pub fn App.toggle_last_step(edit self) {
 }
 
 // What the file may hold, if nobody else has changed it.
-pub fn App.plans_on_disk(self) -> List<Frozen<Plan>> { [@saved] + @in_doubt }
-
-// The units whose parent isn't known to be the one in the file.
-pub fn App.unsaved(self) -> List<Id> {
-  // No move is taken for saved while the file may lack it.
-  claim every id in 0..@saved.units.size {
-    if @differs_from(@saved, id) or any plan in @in_doubt { @differs_from(plan, id) } {
-      result.has(id)
-    }
-  }
-
-  plans = @plans_on_disk()
-  @saved.ids()
-    .filter(id => plans.any(plan => plan.units[id].parent != @outcome.plan.units[id].parent))
+pub fn App.plans_on_disk(self) -> List<Frozen<Plan>> {
+  [@saved] + @in_doubt.map(attempt => attempt.plan)
 }
 
-spec fn App.differs_from(self, plan: Plan, id: Int) -> Bool {
-  plan.units.get(id)?.parent != @outcome.plan.units.get(id)?.parent
+pub fn App.has_unsaved(self) -> Bool {
+  // No step is taken for saved while the file may lack it.
+  claim result
+    == (@saved.value != @outcome.plan
+      or any attempt in @in_doubt { attempt.plan.value != @outcome.plan })
+
+  @plans_on_disk().any(plan => plan.value != @outcome.plan)
 }
 
-pub fn App.mark_saved(edit self) {
+pub fn App.mark_saved(edit self, take memory: Memory) {
   @saved = Frozen.of(@outcome.plan)
   @in_doubt.clear()
+  @memory = Frozen.of(memory)
 }
 
-pub fn App.mark_in_doubt(edit self) { @in_doubt.push_unique(Frozen.of(@outcome.plan)) }
+pub fn App.mark_in_doubt(edit self, take text: Text?, take memory: Memory) {
+  @in_doubt.push_unique(Frozen.of(Attempt { plan: Frozen.of(@outcome.plan), text }))
+  @memory = Frozen.of(memory)
+}

@@ -10,6 +10,7 @@ import extra/term_ui as ui
 import ./app { App }
 import ./plan_file
 import ./saving { Files }
+import ./unsaved
 import ./view
 
 // Divides computing credits among the faculties, labs and projects in PLAN, a CSV file.
@@ -29,7 +30,7 @@ fn run_on_screen(edit app: App, files: Files) -> ui.Ending {
     ui.run(edit app, (edit draft, edit provider) => with ui.View = edit provider {
       request = view.show(edit draft) else return
       saving.carry_out(request, files, edit draft)
-      if request is :plan_and_quit and draft.unsaved().is_empty() { ui.quit() }
+      if request is :plan_and_quit and not draft.has_unsaved() { ui.quit() }
     })
   })
 
@@ -38,13 +39,14 @@ fn run_on_screen(edit app: App, files: Files) -> ui.Ending {
   ending
 }
 
-// Moves may be experiments, so they're never saved unasked. This lets her make them again.
+// Steps may be experiments, so they're never saved unasked. This lets her make them again.
 fn list_unsaved(app: App) {
-  for id in app.unsaved() {
-    parent = app.outcome.plan.units[id].parent else panic("the university isn't moved")
-    route = "{app.outcome.name(id)} to {app.outcome.name(parent)}"
-    Log.line("Not saved: the move of {unquoted_line(route)}")
+  var listed = Set<Text>()
+  for plan in app.plans_on_disk() {
+    if plan.value != app.outcome.plan { listed.extend(unsaved.describe(plan, app.outcome.plan)) }
   }
+
+  for line in listed { Log.line("Not saved: {unquoted_line(line)}") }
 }
 
 fn main() -> u8 {

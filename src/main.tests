@@ -118,7 +118,7 @@ test "Ctrl-C saves nothing, and lists the moves" {
 test "the program stays open if the moves can't be written" {
   Fs.free_bytes = 0
   expect run_typing([move_arm, "q", "w", "\x03"]) == 130 and file("plan.csv") == northfield_csv
-  expect Stdout.out.contains("The moves weren't saved")
+  expect Stdout.out.contains("The steps weren't saved")
 }
 
 test "a plan that somebody else has changed isn't overwritten" {
@@ -142,5 +142,5 @@ test "a plan that has been removed isn't written again, and w with no moves writ
     },
   )
   expect not Fs.files.has("plan.csv") and Stdout.out.contains("changed elsewhere")
-  expect Stdout.out.contains("There are no moves to save.")
+  expect Stdout.out.contains("There are no steps to save.")
 }

@@ -52,6 +52,11 @@ pub fn Sheet.holds(self, plan: Plan) -> Bool {
     }
 }
 
+pub fn opens_as(text: Str, plan: Plan) -> Bool {
+  sheet = read(text) catch _ { return false }
+  sheet.holds(plan)
+}
+
 fn plan_of(rows: [Row]) -> Plan {
   ids = ids_by_name(rows)
   var units = List<Unit>()

@@ -1,8 +1,9 @@
 // Saves what the administrator asks for, and tells her how it went.
 import io
 import ./app { App }
-import ./plan_file
-import ./rewriting
+import ./plan { Plan }
+import ./plan_file { Sheet }
+import ./rewriting { Memory }
 import ./statement
 
 pub type Request = statement | replace_statement | plan | plan_and_quit
@@ -20,8 +21,8 @@ pub fn carry_out(request: Request, files: Files, edit app: App) {
   claim before io.save(path, _) { identical(path, files.statement) }
   claim before io.save_new(path, _) { identical(path, files.statement) and request is :statement }
 
-  // Moves count as saved only once they've been written.
-  claim before App.mark_saved(_) { io.update returned _ }
+  // Steps count as saved only once they've been written.
+  claim before App.mark_saved(_, _) { io.update returned _ }
 
   match request {
     :statement => save_statement(files, edit app, may_replace: false)
@@ -55,28 +56,51 @@ fn save_statement(files: Files, edit app: App, may_replace: Bool) {
   app.tell("Saved the statement in {name}.")
 }
 
-type ChangedElsewhere {}
+type Refusal = changed_elsewhere | unreadable
 
 // The file is read again first, so that nothing that somebody else put in it is overwritten.
 fn save_plan(path: Path, edit app: App) {
-  if app.unsaved().is_empty() { return app.tell("There are no moves to save.") }
+  if not app.has_unsaved() { return app.tell("There are no steps to save.") }
 
+  var memory: Memory = app.memory, written: Text? = none
   io.update(path, contents => {
-    text = contents?.utf8() else fail ChangedElsewhere {}
-    sheet = plan_file.read(text) catch _ { fail ChangedElsewhere {} }
-    plans = app.plans_on_disk()
-    saved = plans.first_where(plan => sheet.holds(plan)) else fail ChangedElsewhere {}
-    var memory = rewriting.Memory.new()
-    rewriting.rewrite(text, sheet, saved, app.outcome.plan, edit memory).into_bytes()
+    text = contents?.utf8() else fail Refusal.changed_elsewhere
+    edited = revised_text(text, app, edit memory)
+    written = edited
+    edited.into_bytes()
   }) catch e {
-    if e is io.Error(_) { app.mark_in_doubt() }
+    if e is io.Error(_) { app.mark_in_doubt(written, memory) }
     return app.warn(match e {
-      ChangedElsewhere(_) =>
-        "The moves weren't saved, since {path.display()} was changed elsewhere."
-      io.Error(reason) => "The moves weren't saved: {reason}"
+      Refusal(:changed_elsewhere) =>
+        "The steps weren't saved, since {path.display()} was changed elsewhere."
+      Refusal(:unreadable) =>
+        "The steps weren't saved, since {path.display()} wouldn't open again as this plan."
+      io.Error(reason) => "The steps weren't saved: {reason}"
     })
   }
 
-  app.mark_saved()
-  app.tell("Saved the moves in {path.display()}.")
+  app.mark_saved(memory)
+  app.tell("Saved the steps in {path.display()}.")
+}
+
+fn revised_text(text: Str, app: App, edit memory: Memory) -> Text {
+  // What's written opens again as the plan on the screen.
+  claim if succeeds { plan_file.opens_as(result, app.outcome.plan) }
+
+  sheet = plan_file.read(text) catch _ { fail Refusal.changed_elsewhere }
+  saved = plan_in_file(text, sheet, app) else fail Refusal.changed_elsewhere
+  edited = rewriting.rewrite(text, sheet, saved, app.outcome.plan, edit memory)
+
+  // The separator is guessed from the first rows, so changing those can change the guess.
+  if not plan_file.opens_as(edited, app.outcome.plan) { fail Refusal.unreadable }
+
+  edited
+}
+
+// Two plans can have the same figures in different rows, as when the last project is withdrawn and
+// added again. So a failed write is known by its text first.
+fn plan_in_file(text: Str, sheet: Sheet, app: App) -> Frozen<Plan>? {
+  if app.in_doubt.last_where(attempt => attempt.text == text) is some(landed) { return landed.plan }
+
+  app.plans_on_disk().first_where(plan => sheet.holds(plan))
 }

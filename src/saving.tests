@@ -42,7 +42,7 @@ test "a power cut leaves the old plan or the new one, and the new one if it was 
   carry_out(:plan, files(), edit app)
   Disk.restart(each(0..10))
   expect file("plan.csv") == with_arm_moved
-    or (file("plan.csv") == northfield_csv and not app.unsaved().is_empty())
+    or (file("plan.csv") == northfield_csv and app.has_unsaved())
 }
 
 test "a power cut leaves the old statement or the whole new one" {
@@ -62,7 +62,7 @@ test "after a disk's failure, writing the moves again succeeds" {
   Fs.failing_changes = []
   carry_out(:plan, files(), edit app)
   Disk.restart(each(0..10))
-  expect file("plan.csv") == with_arm_moved and app.unsaved().is_empty()
+  expect file("plan.csv") == with_arm_moved and not app.has_unsaved()
 }
 
 test "a move that's undone after a failed write isn't left in the file unnoticed" {
@@ -71,15 +71,15 @@ test "a move that's undone after a failed write isn't left in the file unnoticed
   carry_out(:plan, files(), edit app)
   Fs.failing_changes = []
   app.undo()
-  expect file("plan.csv") == northfield_csv or not app.unsaved().is_empty()
+  expect file("plan.csv") == northfield_csv or app.has_unsaved()
   carry_out(:plan, files(), edit app)
-  expect file("plan.csv") == northfield_csv and app.unsaved().is_empty()
+  expect file("plan.csv") == northfield_csv and not app.has_unsaved()
 }
 
 fn saves_move_of(project: Str) -> Bool {
   var app = app_having_moved(project)
   carry_out(:plan, files(), edit app)
-  app.unsaved().is_empty()
+  not app.has_unsaved()
 }
 
 test "of two administrators who write at once, one succeeds and the other is refused" {
@@ -102,5 +102,5 @@ test "moves aren't saved into a file that holds another plan, or none" {
   theirs = each(northfield_csv.replace("13000", "14000"), "shopping list")
   Fs.files["plan.csv"] = copy theirs.bytes
   carry_out(:plan, files(), edit app)
-  expect file("plan.csv") == theirs and not app.unsaved().is_empty()
+  expect file("plan.csv") == theirs and app.has_unsaved()
 }

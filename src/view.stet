@@ -39,7 +39,7 @@ fn headline(app: App) {
 
   university = app.outcome.university
   var text = "{university.award.with_commas()} of {university.share.with_noun("credit")} awarded"
-  if not app.unsaved().is_empty() { text.add(" · unsaved") }
+  if app.has_unsaved() { text.add(" · unsaved") }
   if app.panel is :preview(_) { text.add(" · preview") }
   ui.row(gap: 2, () => {
     ui.label(text, Style { bold: true })
@@ -59,7 +59,7 @@ fn browsing_keys(edit app: App) -> Request? {
   if ui.is_pressed(:char('s'), help: "save statement") { request = :statement }
   if ui.is_pressed(:char('w'), help: "write plan") { request = :plan }
   if ui.is_pressed(:char('q'), help: "quit") {
-    if app.unsaved().is_empty() { ui.quit() } else { app.question = :quit_unsaved }
+    if app.has_unsaved() { app.question = :quit_unsaved } else { ui.quit() }
   }
 
   request
@@ -81,7 +81,7 @@ fn ask(edit app: App, question: Question) -> Request? {
       ui.key_help()
     })
     :quit_unsaved => ui.dialog("quit", "Quit?", () => {
-      ui.text("Your moves aren't in the plan's file.")
+      ui.text("Your steps aren't in the plan's file.")
       if is_answered(edit app, :char('w'), "write them") { request = :plan_and_quit }
       if is_answered(edit app, :char('d'), "discard them") { ui.quit() }
       _ = is_answered(edit app, :escape, "stay")

@@ -58,7 +58,7 @@ fn play_example() {
     ("m{end}", "+5,800 Drone Swarms"),
     ("\r", "Moved Surgical Arm"),
     ("s", "Saved the statement"),
-    ("w", "Saved the moves"),
+    ("w", "Saved the steps"),
   ])
   check_file("award-statement.txt", "1. Moved Surgical Arm from Robotics to Digital Archives")
   check_file("plan.csv", "project,Surgical Arm,Digital Archives,1,12000,9000,,\n")
@@ -81,9 +81,9 @@ fn play_large_plan() {
     ("m", "Move P99999 from L1999 to L0?"),
     ("\r", "Moved P99999"),
     ("s", "Saved the statement"),
-    ("w", "Saved the moves"),
+    ("w", "Saved the steps"),
     ("u", "Undid the move"),
-    ("w", "Saved the moves"),
+    ("w", "Saved the steps"),
   ])
   if io.read_text("award-statement.txt").count(" (project, ") != 100_000 {
     panic("the statement doesn't explain every project")

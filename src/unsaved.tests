@@ -1,0 +1,44 @@
+import random
+import ./outcome { Outcome }
+import ./plan { Unit }
+import ./samples { Sketch, id_of, northfield, pick_action }
+import ./tree { Needs }
+
+test "each kind of difference is described, though a withdrawal has renumbered the rows" {
+  saved = northfield()
+  (whale, materials) = (id_of(saved, "Whale Song"), id_of(saved, "Materials"))
+  newcomer = Unit {
+    serial: 18,
+    name: "Glass",
+    role: :project(Needs { request: 50 }),
+    weight: 3,
+    parent: materials,
+  }
+
+  plan = saved.with_credits(90_000)
+    .moved(whale, materials)
+    .with_figures(whale, 2, :project(Needs { request: 13_000, minimum: 100 }))
+    .with_project(18, newcomer)
+    .without_project(id_of(saved, "Coral Genomes"))
+  expect describe(saved, plan) == [
+    "the withdrawal of Coral Genomes from Marine Biology (weight 1, request 4,000)",
+    "the edit of Northfield University (credits 120,000 → 90,000)",
+    "the move of Whale Song to Materials",
+    "the edit of Whale Song (weight 1 → 2, minimum none → 100)",
+    "the addition of Glass to Materials (weight 3, request 50)",
+  ]
+}
+
+test "in any plan, one step makes one difference, unless it changes nothing" (sketch: Sketch) {
+  var before = Outcome.new(sketch.plan()), rng = random.new(sketch.seed)
+  for number in 0..8 {
+    (after, step) = steps.make(before, pick_action(before.plan, 100 + number, edit rng)) catch _ {
+      continue
+    }
+
+    lines = describe(before.plan, after.plan)
+    expect lines.size == Int(before.plan != after.plan)
+    expect lines.all(line => line.starts_with("the {step.action.kind().noun} of "))
+    before = after
+  }
+}
