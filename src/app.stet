@@ -1,17 +1,31 @@
 // The state of the interface, and what the administrator can do to it. It uses no ports.
+import ./effects { Effect }
 import ./outcome { Outcome }
 import ./outline { Row, ids_of }
-import ./plan { Plan }
+import ./plan { Plan, closing }
 import ./rewriting { Memory }
-import ./steps { Step }
+import ./steps { Action, Step }
 import ./tree { Id, depth }
 
-// A move that's being tried out. Nothing has changed until it's confirmed.
+// What she's been asked for, to settle a step.
+pub type Choice = destination(among: Frozen<List<Id>>, position: Size) | withdrawal
+
+pub data Trial { outcome: Frozen<Outcome>, step: Frozen<Step> }
+
+// A step that's being tried out. Nothing has changed until it's confirmed.
 pub data Preview {
-  destinations: Frozen<List<Id>>,
-  position: Size,
-  outcome: Frozen<Outcome>,
-  step: Frozen<Step>,
+  // The unit that was selected when it began.
+  unit: Id,
+  choice: Choice,
+  trial: Trial,
+}
+
+// Whether the action is the one that's been chosen for this unit.
+spec fn Preview.asks_for(self, action: Action) -> Bool {
+  match @choice {
+    :destination(among, position) => among.get(position) is some(to) and action == :move(@unit, to)
+    :withdrawal => action == :withdraw(@unit)
+  }
 }
 
 // What's below the tree.
@@ -40,15 +54,13 @@ pub type App {
   // The rows of the outcome that's shown, which may be a preview's.
   pub readonly rows: Frozen<List<Row>>,
   pub readonly selected_row: Size = 0,
-  pub readonly largest_weight: Size,
   pub notice: Notice? = none,
   pub question: Question? = none,
 }
-  // A preview is of a move from the outcome as it now is, to the destination that's selected.
+  // A preview is of the step that's been chosen, from the outcome as it now is.
   claim if @panel is :preview(preview) {
-    preview.step.is_between(@outcome, preview.outcome)
-      and preview.step.action is :move(_, to)
-      and preview.destinations.get(preview.position) == to
+    preview.trial.step.is_between(@outcome, preview.trial.outcome)
+      and preview.asks_for(preview.trial.step.action)
   }
 
   // The history tells the truth about every step that led here.
@@ -59,13 +71,16 @@ pub type App {
 
   // The rows are never left over from another tree.
   claim ids_of(@rows)
-    == (if @panel is :preview(preview) { preview.outcome } else { @outcome }).university.node.ids()
+    == (if @panel is :preview(preview) {
+      preview.trial.outcome
+    } else {
+      @outcome
+    }).university.node.ids()
   claim @selected_row < @rows.size
 
 pub fn App.new(take plan: Plan) -> App {
-  largest_weight = plan.units.map(unit => unit.weight).max() else panic("a plan has a university")
   outcome = Frozen.of(Outcome.new(plan))
-  App { outcome, saved: Frozen.of(plan), rows: Frozen.of(outline.rows(outcome)), largest_weight }
+  App { outcome, saved: Frozen.of(plan), rows: Frozen.of(outline.rows(outcome)) }
 }
 
 pub fn App.tell(edit self, text: Str) { @notice = Notice { text, is_problem: false } }
@@ -73,17 +88,19 @@ pub fn App.tell(edit self, text: Str) { @notice = Notice { text, is_problem: fal
 pub fn App.warn(edit self, text: Str) { @notice = Notice { text, is_problem: true } }
 
 pub fn App.shown_outcome(self) -> Frozen<Outcome> {
-  if @panel is :preview(preview) { preview.outcome } else { @outcome }
+  if @panel is :preview(preview) { preview.trial.outcome } else { @outcome }
 }
 
 // The step whose gains and losses the tree shows.
 pub fn App.shown_step(self) -> Frozen<Step>? {
-  if @panel is :preview(preview) { preview.step } else { @history.last() }
+  if @panel is :preview(preview) { preview.trial.step } else { @history.last() }
 }
+
+pub fn App.shown_effect(self) -> Frozen<Effect>? { @shown_step()?.effect }
 
 pub fn App.selected(self) -> Id { @rows[@selected_row].id }
 
-// During a preview, the selection stays on what's being moved.
+// During a preview, the selection stays on the step's unit.
 pub fn App.select_row(edit self, row: Size) {
   require row < @rows.size
 
@@ -103,7 +120,7 @@ fn rows_and_position(outcome: Outcome, id: Id) -> (Frozen<List<Row>>, Size) {
 pub fn App.start_move(edit self) {
   claim identical(@outcome, old @outcome)
   claim if old @panel is not :preview(_) and @panel is :preview(now) {
-    now.step.action.unit(@outcome.plan) == old @rows[@selected_row].id
+    now.unit == old @rows[@selected_row].id and now.choice is :destination(_, _)
   }
 
   // Whatever has somewhere else to go can be moved.
@@ -117,7 +134,7 @@ pub fn App.start_move(edit self) {
   destinations = @outcome.plan.destinations(unit)
   if destinations.is_empty() { return @warn("There's nowhere else for it to go.") }
 
-  @preview(unit, Frozen.of(destinations), 0)
+  @preview_move(unit, Frozen.of(destinations), 0)
 }
 
 // Whether there's a unit one level above the selected one, other than its parent.
@@ -130,44 +147,73 @@ spec fn App.has_destination(self) -> Bool {
 
 pub fn App.try_destination(edit self, position: Size) {
   claim identical(@outcome, old @outcome)
-  claim if old @panel is :preview(shown) {
+  claim if old @panel is :preview(shown) and shown.choice is :destination(_, _) {
     @panel is :preview(now)
-      and now.position == position
-      and now.step.action.unit(@outcome.plan) == shown.step.action.unit(@outcome.plan)
+      and now.unit == shown.unit
+      and now.choice is :destination(_, tried)
+      and tried == position
   }
 
-  if @panel is :preview(preview) and preview.position != position {
-    @preview(preview.step.action.unit(@outcome.plan), preview.destinations, position)
+  if @panel is :preview(preview)
+      and preview.choice is :destination(among, tried)
+      and tried != position {
+    @preview_move(preview.unit, among, position)
   }
 }
 
-fn App.preview(edit self, unit: Id, take destinations: Frozen<List<Id>>, position: Size) {
-  (outcome, step) = steps.make(@outcome, :move(unit, destinations[position])) catch _ {
+fn App.preview_move(edit self, unit: Id, take among: Frozen<List<Id>>, position: Size) {
+  trial = try_out(@outcome, :move(unit, among[position])) catch _ {
     panic("a move is never refused")
   }
 
-  (@rows, @selected_row) = rows_and_position(outcome, unit)
-  @panel =
-    :preview(Preview { destinations, position, outcome: Frozen.of(outcome), step: Frozen.of(step) })
+  (@rows, @selected_row) = rows_and_position(trial.outcome, unit)
+  @panel = :preview(Preview { unit, choice: :destination(among, position), trial })
 }
 
-pub fn App.confirm_move(edit self) {
-  // The move that's made is the one that was previewed.
+fn try_out(outcome: Outcome, action: Action) -> Trial {
+  (after, step) = steps.make(outcome, action)
+  Trial { outcome: Frozen.of(after), step: Frozen.of(step) }
+}
+
+pub fn App.start_withdrawal(edit self) {
+  claim identical(@outcome, old @outcome)
+  claim if (old @outcome.plan.units.get(@rows[@selected_row].id))?.role is some(:project(_)) {
+    @panel is :preview(now)
+      and now.unit == old @rows[@selected_row].id
+      and now.choice is :withdrawal
+  }
+
+  unit = @selected()
+  if @outcome.plan.units[unit].role is not :project(_) {
+    return @warn("Select a project to withdraw.")
+  }
+
+  trial = try_out(@outcome, :withdraw(unit)) catch _ { panic("a withdrawal is never refused") }
+  above = closing(unit, @rows[@selected_row - 1].id)
+  (@rows, @selected_row) = rows_and_position(trial.outcome, above)
+  @panel = :preview(Preview { unit, choice: :withdrawal, trial })
+}
+
+pub fn App.confirm(edit self) {
+  // The step that's made is the one that was previewed.
   claim if old @panel is :preview(shown) {
-    identical(@outcome, shown.outcome) and identical(@history, old @history + [shown.step])
+    identical(@outcome, shown.trial.outcome)
+      and identical(@history, old @history + [shown.trial.step])
   }
 
   :preview(preview) = @panel else return
   @earlier = proof_only(@earlier + [@outcome])
-  @outcome = preview.outcome
-  @history.push(preview.step)
+  @outcome = preview.trial.outcome
+  @history.push(preview.trial.step)
   @panel = :last_step
 }
 
-pub fn App.cancel_move(edit self) {
-  claim identical(@outcome, old @outcome) and @panel is :why
+pub fn App.cancel(edit self) {
+  claim identical(@outcome, old @outcome) and identical(@history, old @history)
+  claim @panel is not :preview(_)
 
-  (@rows, @selected_row) = rows_and_position(@outcome, @selected())
+  :preview(preview) = @panel else return
+  (@rows, @selected_row) = rows_and_position(@outcome, preview.unit)
   @panel = :why
 }
 
@@ -179,7 +225,12 @@ pub fn App.undo(edit self) {
   @outcome = Frozen.of(step.undo(@outcome))
   @earlier = proof_only(@earlier[..@history.size])
   @panel = :why
-  (@rows, @selected_row) = rows_and_position(@outcome, step.action.unit(@outcome.plan))
+  unit = match step.action {
+    :add(id, project) => closing(id, project.parent else panic("a project has a lab"))
+    else => step.action.unit(@outcome.plan)
+  }
+
+  (@rows, @selected_row) = rows_and_position(@outcome, unit)
   @tell("Undid the {step.action.kind().noun} of {step.subject}.")
 }
 

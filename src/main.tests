@@ -144,3 +144,32 @@ test "a plan that has been removed isn't written again, and w with no moves writ
   expect not Fs.files.has("plan.csv") and Stdout.out.contains("changed elsewhere")
   expect Stdout.out.contains("There are no steps to save.")
 }
+
+const down = "\x1b[B"
+
+test "Ctrl-C lists a withdrawal, and leaves the file" {
+  expect run_typing(["{down.repeat(13)}x\r", "\x03"]) == 130 and file("plan.csv") == northfield_csv
+  expect Log.lines
+    == ["Not saved: the withdrawal of Battery Search from Materials (weight 1, request 16,000)"]
+}
+
+const three_with_notes = "kind,name,parent,weight,request,minimum,ceiling,credits,notes\n"
+  + "university,U,,,,,,10,\nfaculty,F,U,1,,,,,\nlab,L,F,1,,,,,\n"
+  + "project,A,L,1,10,,,,first\nproject,B,L,1,10,,,,second\nproject,C,L,1,10,,,,third\n"
+
+// The projects' awards, in the order of the file's rows.
+fn awards_in_file() -> List<Int> {
+  reopened = App.new(plan_file.parse(file("plan.csv"))).outcome
+  reopened.plan.ids()[3..].map(id => reopened.award(id))
+}
+
+test "a withdrawal that was written can be undone, byte for byte" {
+  Fs.files["plan.csv"] = copy three_with_notes.bytes
+  expect awards_in_file() == [4, 3, 3]
+  expect run_typing(["{down.repeat(3)}x\r", "w", "q"]) == 0 and awards_in_file() == [5, 5]
+  expect file("plan.csv") == three_with_notes.replace("project,A,L,1,10,,,,first\n", "")
+
+  Fs.files["plan.csv"] = copy three_with_notes.bytes
+  expect run_typing(["{down.repeat(3)}x\r", "w", "u", "w", "q"]) == 0
+  expect file("plan.csv") == three_with_notes
+}

@@ -6,13 +6,24 @@ import ./division { Credits }
 import ./plan { Plan, Unit, adds_up_by_tree, children_of, is_tree_of }
 import ./tree { Id, depth }
 
-pub type Outcome { pub readonly plan: Plan, pub readonly university: Account }
+pub type Outcome {
+  pub readonly plan: Plan,
+  pub readonly university: Account,
+  pub readonly largest_weight: Size,
+}
   // The awards are never left over from another plan.
   claim identical(@university, @plan.accounts())
+  claim @largest_weight == largest_weight_in(@plan)
   claim is_tree_of(@university.node, @plan.units) and @university.node.id == @plan.university
   claim @university.award == min(@plan.credits, @plan.capacity())
 
-pub fn Outcome.new(take plan: Plan) -> Outcome { Outcome { university: plan.accounts(), plan } }
+pub fn Outcome.new(take plan: Plan) -> Outcome {
+  Outcome { university: plan.accounts(), largest_weight: largest_weight_in(plan), plan }
+}
+
+fn largest_weight_in(plan: Plan) -> Size {
+  plan.units.map(unit => unit.weight).max() else panic("a plan has a university")
+}
 
 pub fn Outcome.account(self, id: Id) -> read Account {
   require id < @plan.units.size

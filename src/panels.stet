@@ -1,11 +1,12 @@
 // The panels that go below the tree.
 import extra/term_ui as ui
 import extra/tui { Style }
-import ./app { App, Preview }
+import ./app { App, Trial }
 import ./effects { Change, Effect }
 import ./explanation
 import ./flows
 import ./outcome { Outcome }
+import ./steps { Step }
 import ./tree { Id }
 import ./tree_view { change_style }
 import ./wording { signed }
@@ -22,7 +23,14 @@ pub fn show(edit app: App) {
       step = app.history.last() else panic("this panel only opens after a step")
       titled_panel(step.heading(), () => winners_and_losers(step.subject, step.effect))
     }
-    :preview(preview) => app.try_destination(choose_destination(preview))
+    :preview(preview) => match preview.choice {
+      :destination(among, position) =>
+        app.try_destination(choose_destination(among, position, preview.trial))
+      :withdrawal => {
+        step = preview.trial.step
+        titled_panel(question(step), () => winners_and_losers(step.subject, step.effect))
+      }
+    }
   }
 }
 
@@ -53,19 +61,20 @@ fn why(outcome: Outcome, id: Id) {
   }))
 }
 
+fn question(step: Step) -> Text { "{step.action.kind().verb} {step.subject}?" }
+
 // Returns the position of the destination that's selected.
-fn choose_destination(preview: Preview) -> Size {
-  outcome = preview.outcome
-  var position = preview.position
-  titled_panel("Move {preview.step.subject}?", () => ui.row(gap: 2, () => {
+fn choose_destination(among: [Id], tried: Size, trial: Trial) -> Size {
+  var position = tried
+  titled_panel(question(trial.step), () => ui.row(gap: 2, () => {
     ui.column(width: :percent(24), () => {
       ui.label("Move to", Style { bold: true })
-      position = ui.list(destination_list, preview.destinations.size, position, item => {
-        ui.label(outcome.name(preview.destinations[item]))
+      position = ui.list(destination_list, among.size, position, item => {
+        ui.label(trial.outcome.name(among[item]))
       })
     })
 
-    winners_and_losers(preview.step.subject, preview.step.effect)
+    winners_and_losers(trial.step.subject, trial.step.effect)
   }))
 
   position
@@ -75,6 +84,11 @@ fn choose_destination(preview: Preview) -> Size {
 fn winners_and_losers(cause: Str, effect: Effect) {
   ui.with_size((columns, _) => {
     if effect.is_empty() { return ui.text("No project's award changes.") }
+
+    if effect.total_gain() != 0 {
+      direction = if effect.total_gain() > 0 { "rises" } else { "falls" }
+      ui.text("The total awarded {direction} by {effect.total_gain().abs().with_commas()}.")
+    }
 
     ui.row(gap: 2, () => {
       ui.label(effect.winners.size.with_noun("winner"), Style { bold: true }, width: :fill)
@@ -100,13 +114,13 @@ fn winners_and_losers(cause: Str, effect: Effect) {
 }
 
 // The largest change is first.
-fn figure_width(changes: [Change]) -> Size { signed(changes[0].gain()).size }
+fn figure_width(changes: [Change]) -> Size { signed((changes.first() else return 0).gain()).size }
 
 fn change_cell(changes: [Change], item: Size) {
   change = changes.get(item) else return
   style = change_style(change.gain())
   ui.row(gap: 1, () => {
     ui.label(signed(change.gain()).pad_start(figure_width(changes)), style)
-    ui.text(change.name, style, width: :fill)
+    ui.text(change.label(), style, width: :fill)
   })
 }

@@ -21,7 +21,7 @@ fn app_having_moved(project: Str) -> App {
   id = id_of(app.outcome.plan, project)
   app.select_row(app.rows.find_where(row => row.id == id) else panic("it has a row"))
   app.start_move()
-  app.confirm_move()
+  app.confirm()
   app
 }
 
@@ -30,7 +30,7 @@ const with_arm_moved = northfield_csv.replace("Arm,Robotics", "Arm,Marine Biolog
 test "the saved statement lists all of the session's moves" {
   var app = app_having_moved("Surgical Arm")
   app.start_move()
-  app.confirm_move()
+  app.confirm()
   carry_out(:replace_statement, files(), edit app)
   expect file("old.txt").contains("1. Moved Surgical Arm from Robotics to Marine Biology")
   expect file("old.txt").contains("2. Moved Surgical Arm from Marine Biology to Astrophysics")

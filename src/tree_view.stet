@@ -47,7 +47,7 @@ pub fn show(edit app: App) {
 // A number is never cut short to make room. The columns that matter least are left out instead.
 fn columns_that_fit(app: App, screen_width: Size) -> List<Column> {
   var columns = copy Column.all[..]
-  if app.shown_step() is none { columns.retain(column => column != :change) }
+  if app.shown_effect() is none { columns.retain(column => column != :change) }
 
   for spare in [Column.bar, :weight, :request, :share, :flow, :change] {
     if columns.sum(column => width_of(column, app) + 1) <= screen_width { break }
@@ -58,14 +58,16 @@ fn columns_that_fit(app: App, screen_width: Size) -> List<Column> {
 }
 
 fn width_of(column: Column, app: App) -> Size {
-  credits = app.outcome.plan.credits
+  outcome = app.shown_outcome()
+  credits = outcome.plan.credits
   widest = match column {
     :unit => return name_width
     :bar => return bar_width
-    :weight => app.largest_weight.with_commas()
-    :request => app.outcome.university.node.requested.with_commas()
+    :weight => outcome.largest_weight.with_commas()
+    :request => outcome.university.node.requested.with_commas()
     :share | :award => credits.with_commas()
-    :flow | :change => signed(credits)
+    :flow => signed(credits)
+    :change => signed(max(credits, app.shown_effect()?.total_before else 0))
   }
 
   max(widest.size, column.title.size)
@@ -93,8 +95,8 @@ fn show_cell(app: App, row: Row, column: Column) {
       show_number(signed(flow), if flow > 0 { received_style } else { passed_style })
     }
     :award => show_number(account.award.with_commas(), style)
-    :change => if app.shown_step() is some(step) and step.effect.gains[row.id] != 0 {
-      show_number(signed(step.effect.gains[row.id]), change_style(step.effect.gains[row.id]))
+    :change => if app.shown_effect() is some(effect) and effect.gains[row.id] != 0 {
+      show_number(signed(effect.gains[row.id]), change_style(effect.gains[row.id]))
     }
     :bar => ui.styled_text(bar(account), wraps: false)
   }

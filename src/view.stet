@@ -1,7 +1,7 @@
 // What the screen shows, and what each key does.
 import extra/term_ui as ui
 import extra/tui { Style }
-import ./app { App, Question }
+import ./app { App, Choice, Question }
 import ./panels
 import ./saving { Request }
 import ./tree_view
@@ -23,7 +23,12 @@ pub fn show(edit app: App) -> Request? {
   })
 
   var request: Request? = none
-  if app.panel is :preview(_) { preview_keys(edit app) } else { request = browsing_keys(edit app) }
+  if app.panel is :preview(preview) {
+    preview_keys(edit app, preview.choice)
+  } else {
+    request = browsing_keys(edit app)
+  }
+
   ui.key_help()
   if app.question is some(question) { request = ask(edit app, question) }
   request
@@ -54,6 +59,7 @@ fn browsing_keys(edit app: App) -> Request? {
     if app.panel is :preview(_) { ui.focus(panels.destination_list) }
   }
 
+  if ui.is_pressed(:char('x'), help: "withdraw") { app.start_withdrawal() }
   if ui.is_pressed(:char('u'), help: "undo") { app.undo() }
   if ui.is_pressed(:char('l'), help: "last step") { app.toggle_last_step() }
   if ui.is_pressed(:char('s'), help: "save statement") { request = :statement }
@@ -65,9 +71,14 @@ fn browsing_keys(edit app: App) -> Request? {
   request
 }
 
-fn preview_keys(edit app: App) {
-  if ui.is_pressed(:enter, help: "move here") { app.confirm_move() }
-  if ui.is_pressed(:escape, help: "cancel") { app.cancel_move() }
+fn preview_keys(edit app: App, choice: Choice) {
+  help = match choice {
+    :destination(_, _) => "move here"
+    :withdrawal => "withdraw it"
+  }
+
+  if ui.is_pressed(:enter, help: help) { app.confirm() }
+  if ui.is_pressed(:escape, help: "cancel") { app.cancel() }
   if app.panel is not :preview(_) { ui.focus(tree_view.name) }
 }
 

@@ -3,6 +3,7 @@ import random
 import ./effects { Change }
 import ./explanation
 import ./outcome { Outcome }
+import ./plan { Unit }
 import ./plan_file
 import ./samples { Sketch, accounts_in, header, northfield, northfield_csv }
 import ./wording { signed }
@@ -111,7 +112,7 @@ test "a key that can't be acted on says why" {
   expect desk.press("{down}{down}m").contains("There's nowhere else for it to go.")
 }
 
-test "after any keys and clicks, the plan is the first one with the history's moves" (
+test "after any keys and clicks, the plan is the first one with the history's steps" (
   choices: List<u8>,
 ) {
   var desk = Desk.new()
@@ -121,13 +122,18 @@ test "after any keys and clicks, the plan is the first one with the history's mo
     desk.session.send_event(events[choice % events.size])
     _ = desk.frame()
 
-    var units = copy northfield().units
+    var units = copy northfield().units, credits = northfield().credits
     for step in desk.app.history {
-      :move(unit, to) = step.action else panic("every step is a move")
-      units[unit].parent = to
+      match step.action {
+        :move(unit, to) => units[unit].parent = to
+        :set_credits(figure) => credits = figure
+        :set_figures(unit, weight, role) => units[unit] = Unit { ..units[unit], weight, role }
+        :add(_, project) => units.push(project)
+        :withdraw(unit) => _ = units.remove(unit)  // In this plan, no parent comes after a project.
+      }
     }
 
-    expect desk.app.outcome.plan.units == units
+    expect desk.app.outcome.plan.units == units and desk.app.outcome.plan.credits == credits
   }
 }
 
@@ -329,4 +335,54 @@ test "a screen that's too narrow for two lists still has whole figures, and name
   screen = desk.press(try_arm)
   expect screen.contains("+5,800,000,000,000,000 Drone Swarms")
   expect screen.contains("-4,550,000,000,000,000 Dark Matter Map")
+}
+
+fn Desk.select(edit self, name: Str) {
+  row = @app.rows.find_where(each => @app.outcome.name(each.id) == name)
+    else panic("there's no {name}")
+  _ = @press(home + down.repeat(row))
+}
+
+fn small_desk_on(name: Str) -> Desk {
+  var desk = Desk.new((80, 24))
+  desk.select(name)
+  desk
+}
+
+fn Desk.selected_name(self) -> Text { @app.shown_outcome().name(@app.selected()) }
+
+test "a withdrawal is previewed, and then canceled, or made and undone" {
+  var desk = small_desk_on("Battery Search")
+  before = desk.press("")
+  preview = desk.press("x")
+  expect preview.contains("Withdraw Battery Search from Materials (weight 1, request 16,000)?")
+  expect panel_text(preview).contains(
+    "3 winners 1 loser +11,800 Drone Swarms -16,000 Battery Search (withdrawn) +3,000 Surgical Arm +1,200 Dark Matter Map"
+  )
+  expect preview.contains("└ Materials 1 0 20,000 -20,000 0 -16,000")
+    and not preview.contains("The total")
+  expect desk.press(escape) == before and desk.app.outcome.plan == northfield()
+
+  expect desk.press("x\r").contains("Withdrew Battery Search")
+    and desk.selected_name() == "Materials"
+  expect desk.press("").contains("· unsaved")
+  expect desk.press("u").contains("Undid the withdrawal of Battery Search")
+  expect desk.selected_name() == "Battery Search" and not desk.app.has_unsaved()
+}
+
+test "only a project can be withdrawn" {
+  var desk = small_desk_on(each("Northfield University", "Science", "Materials"))
+  expect desk.press("x").contains("Select a project to withdraw.") and desk.app.panel is :why
+}
+
+test "withdrawing the only project has no winners, and the total falls" {
+  var desk = Desk.new((80, 24))
+  desk.app = App.new(
+    plan_file.parse(
+      "{header}project,P,L,1,5,,,\nuniversity,U,,,,,,9\nfaculty,F,U,1,,,,\nlab,L,F,1,,,,\n"
+    )
+  )
+  expect panel_text(desk.press("{end}x"))
+    .contains("The total awarded falls by 5. 0 winners 1 loser -5 P (withdrawn)")
+  expect desk.press("\r").contains("0 of 9 credits awarded") and desk.selected_name() == "L"
 }
