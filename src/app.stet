@@ -1,35 +1,49 @@
 // The state of the interface, and what the administrator can do to it. It uses no ports.
+import ./cells { Mistake }
 import ./effects { Effect }
+import ./forms { Field }
 import ./outcome { Outcome }
 import ./outline { Row, ids_of }
-import ./plan { Plan, closing }
+import ./plan { NameTaken, Plan, Unaffordable, closing }
 import ./rewriting { Memory }
 import ./steps { Action, Step }
 import ./tree { Id, depth }
 
 // What she's been asked for, to settle a step.
-pub type Choice = destination(among: Frozen<List<Id>>, position: Size) | withdrawal
+pub type Choice =
+  | destination(among: Frozen<List<Id>>, position: Size)
+  | withdrawal
+  | revision(List<Field>)
 
 pub data Trial { outcome: Frozen<Outcome>, step: Frozen<Step> }
+
+// What a choice comes to.
+pub type Verdict = ready(Trial) | unchanged | refused(reason: Text)
 
 // A step that's being tried out. Nothing has changed until it's confirmed.
 pub data Preview {
   // The unit that was selected when it began.
   unit: Id,
   choice: Choice,
-  trial: Trial,
+  verdict: Verdict,
 }
 
 // Whether the action is the one that's been chosen for this unit.
-spec fn Preview.asks_for(self, action: Action) -> Bool {
+spec fn Preview.asks_for(self, action: Action, plan: Plan) -> Bool {
   match @choice {
     :destination(among, position) => among.get(position) is some(to) and action == :move(@unit, to)
     :withdrawal => action == :withdraw(@unit)
+    :revision(_) => action.is_edit_of(plan, @unit)
   }
 }
 
 // What's below the tree.
 pub type Panel = why | last_step | preview(Preview)
+
+// The step that Enter would make.
+fn Panel.trial(self) -> Trial? {
+  if self is :preview(preview) and preview.verdict is :ready(trial) { trial } else { none }
+}
 
 pub type Question = replace_statement(file_name: Text) | quit_unsaved
 
@@ -58,9 +72,9 @@ pub type App {
   pub question: Question? = none,
 }
   // A preview is of the step that's been chosen, from the outcome as it now is.
-  claim if @panel is :preview(preview) {
-    preview.trial.step.is_between(@outcome, preview.trial.outcome)
-      and preview.asks_for(preview.trial.step.action)
+  claim if @panel is :preview(preview) and preview.verdict is :ready(trial) {
+    trial.step.is_between(@outcome, trial.outcome)
+      and preview.asks_for(trial.step.action, @outcome.plan)
   }
 
   // The history tells the truth about every step that led here.
@@ -70,12 +84,7 @@ pub type App {
   }
 
   // The rows are never left over from another tree.
-  claim ids_of(@rows)
-    == (if @panel is :preview(preview) {
-      preview.trial.outcome
-    } else {
-      @outcome
-    }).university.node.ids()
+  claim ids_of(@rows) == (@panel.trial()?.outcome else @outcome).university.node.ids()
   claim @selected_row < @rows.size
 
 pub fn App.new(take plan: Plan) -> App {
@@ -87,13 +96,11 @@ pub fn App.tell(edit self, text: Str) { @notice = Notice { text, is_problem: fal
 
 pub fn App.warn(edit self, text: Str) { @notice = Notice { text, is_problem: true } }
 
-pub fn App.shown_outcome(self) -> Frozen<Outcome> {
-  if @panel is :preview(preview) { preview.trial.outcome } else { @outcome }
-}
+pub fn App.shown_outcome(self) -> Frozen<Outcome> { @panel.trial()?.outcome else @outcome }
 
 // The step whose gains and losses the tree shows.
 pub fn App.shown_step(self) -> Frozen<Step>? {
-  if @panel is :preview(preview) { preview.trial.step } else { @history.last() }
+  if @panel is :preview(_) { @panel.trial()?.step } else { @history.last() }
 }
 
 pub fn App.shown_effect(self) -> Frozen<Effect>? { @shown_step()?.effect }
@@ -167,7 +174,7 @@ fn App.preview_move(edit self, unit: Id, take among: Frozen<List<Id>>, position:
   }
 
   (@rows, @selected_row) = rows_and_position(trial.outcome, unit)
-  @panel = :preview(Preview { unit, choice: :destination(among, position), trial })
+  @panel = :preview(Preview { unit, choice: :destination(among, position), verdict: :ready(trial) })
 }
 
 fn try_out(outcome: Outcome, action: Action) -> Trial {
@@ -191,20 +198,73 @@ pub fn App.start_withdrawal(edit self) {
   trial = try_out(@outcome, :withdraw(unit)) catch _ { panic("a withdrawal is never refused") }
   above = closing(unit, @rows[@selected_row - 1].id)
   (@rows, @selected_row) = rows_and_position(trial.outcome, above)
-  @panel = :preview(Preview { unit, choice: :withdrawal, trial })
+  @panel = :preview(Preview { unit, choice: :withdrawal, verdict: :ready(trial) })
+}
+
+pub fn App.start_edit(edit self) {
+  claim identical(@outcome, old @outcome)
+  claim @panel is :preview(now) and now.unit == old @rows[@selected_row].id
+
+  unit = @selected()
+  @preview_edit(unit, forms.fields_to_edit(@outcome.plan, unit))
+}
+
+// Previews what she has now typed.
+pub fn App.retype(edit self, take fields: List<Field>) {
+  claim identical(@outcome, old @outcome)
+  claim if old @panel is :preview(shown) { @panel is :preview(now) and now.unit == shown.unit }
+
+  if @panel is :preview(preview) and preview.choice is :revision(earlier) and earlier != fields {
+    @preview_edit(preview.unit, fields)
+  }
+}
+
+fn App.preview_edit(edit self, unit: Id, take fields: List<Field>) {
+  verdict: Verdict = {
+    if forms.read_edit(fields, @outcome.plan, unit) is some(action) {
+      :ready(try_out(@outcome, action))
+    } else {
+      :unchanged
+    }
+  } catch e {
+    :refused(match e {
+      Mistake(mistake) => mistake.message
+      Unaffordable(reason) => cells.explain(reason).message
+      NameTaken(namesake) => "there's already a project called \"{namesake.name}\""
+    })
+  }
+
+  (@rows, @selected_row) =
+    rows_and_position(if verdict is :ready(trial) { trial.outcome } else { @outcome }, unit)
+  @panel = :preview(Preview { unit, choice: :revision(fields), verdict })
 }
 
 pub fn App.confirm(edit self) {
-  // The step that's made is the one that was previewed.
-  claim if old @panel is :preview(shown) {
-    identical(@outcome, shown.trial.outcome)
-      and identical(@history, old @history + [shown.trial.step])
+  // The step that's made is the one that was previewed, and without one nothing changes.
+  claim match (old @panel).trial() {
+    some(shown) =>
+      identical(@outcome, shown.outcome) and identical(@history, old @history + [shown.step])
+    none => identical(@outcome, old @outcome) and identical(@history, old @history)
+  }
+
+  // What's refused stays there to be corrected.
+  claim if old @panel is :preview(shown) and shown.verdict is :refused(_) {
+    identical(@panel, old @panel)
   }
 
   :preview(preview) = @panel else return
+  trial = match preview.verdict {
+    :ready(ready) => ready
+    :refused(reason) => return @warn("Refused: {reason}.")
+    :unchanged => {
+      @panel = :why
+      return @tell("No figure was changed.")
+    }
+  }
+
   @earlier = proof_only(@earlier + [@outcome])
-  @outcome = preview.trial.outcome
-  @history.push(preview.trial.step)
+  @outcome = trial.outcome
+  @history.push(trial.step)
   @panel = :last_step
 }
 

@@ -173,3 +173,12 @@ test "a withdrawal that was written can be undone, byte for byte" {
   expect run_typing(["{down.repeat(3)}x\r", "w", "u", "w", "q"]) == 0
   expect file("plan.csv") == three_with_notes
 }
+
+// Ctrl-U, which empties a field.
+const clear = "\x15"
+
+test "w writes an edit into its own cells" {
+  expect run_typing(["{down.repeat(7)}e{clear}2{down.repeat(3)}{clear}\r", "w", "q"]) == 0
+  expect file("plan.csv")
+    == northfield_csv.replace("Astrophysics,1,25000,,11000,", "Astrophysics,2,25000,,,")
+}

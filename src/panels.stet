@@ -1,10 +1,11 @@
 // The panels that go below the tree.
 import extra/term_ui as ui
 import extra/tui { Style }
-import ./app { App, Trial }
+import ./app { App, Preview, Trial, Verdict }
 import ./effects { Change, Effect }
 import ./explanation
 import ./flows
+import ./forms { Field }
 import ./outcome { Outcome }
 import ./steps { Step }
 import ./tree { Id }
@@ -16,6 +17,8 @@ pub const destination_list = "destinations"
 // The room that a winner's or a loser's name needs, with the gaps on either side of it.
 const min_name_width = 14
 
+const label_width = "request".size
+
 pub fn show(edit app: App) {
   match app.panel {
     :why => why(app.outcome, app.selected())
@@ -23,14 +26,21 @@ pub fn show(edit app: App) {
       step = app.history.last() else panic("this panel only opens after a step")
       titled_panel(step.heading(), () => winners_and_losers(step.subject, step.effect))
     }
-    :preview(preview) => match preview.choice {
-      :destination(among, position) =>
-        app.try_destination(choose_destination(among, position, preview.trial))
-      :withdrawal => {
-        step = preview.trial.step
-        titled_panel(question(step), () => winners_and_losers(step.subject, step.effect))
-      }
-    }
+    :preview(preview) => show_preview(edit app, preview)
+  }
+}
+
+fn show_preview(edit app: App, preview: Preview) {
+  match (preview.choice, preview.verdict) {
+    (:revision(fields), verdict) =>
+      form(edit app, "Edit {app.outcome.name(preview.unit)}", fields, verdict)
+    (:destination(among, position), :ready(trial)) =>
+      app.try_destination(choose_destination(among, position, trial))
+    (:withdrawal, :ready(trial)) => titled_panel(
+      question(trial.step),
+      () => winners_and_losers(trial.step.subject, trial.step.effect),
+    )
+    else => panic("a move or a withdrawal is never refused")
   }
 }
 
@@ -78,6 +88,57 @@ fn choose_destination(among: [Id], tried: Size, trial: Trial) -> Size {
   }))
 
   position
+}
+
+// Previews each key that's typed into a field.
+fn form(edit app: App, title: Str, fields: [Field], verdict: Verdict) {
+  ui.autofocus(fields[0].column)
+  var typed = copy fields, is_submitted = false
+  titled_panel(title, () => ui.with_size((columns, _) => ui.row(gap: 2, () => {
+    ui.scroll(
+      "form",
+      takes_focus: false,
+      width: :fixed(min(form_width(fields), columns / 2)),
+      () => {
+        for position in 0..typed.size {
+          if input(edit typed[position]) { is_submitted = true }
+        }
+      },
+    )
+
+    ui.column(width: :fill, () => match verdict {
+      :ready(trial) => winners_and_losers(trial.step.subject, trial.step.effect)
+      :unchanged => ui.text("No figure has changed.")
+      :refused(reason) => ui.text("Can't be done: {reason}.", Style { color: :red })
+    })
+
+    if fields.find_where(field => ui.has_focus(field.column)) is some(position) {
+      if ui.is_pressed(:up) { ui.focus(fields[max(position - 1, 0)].column) }
+      if ui.is_pressed(:down) { ui.focus(fields[min(position + 1, fields.size - 1)].column) }
+    }
+  })))
+
+  app.retype(typed)
+  if is_submitted { app.confirm() }
+}
+
+// It grows with the typing, and has room for a gap, the cursor and a scroll bar.
+fn form_width(fields: [Field]) -> Size {
+  var widest = min_name_width
+  for field in fields { widest = max(widest, tui.display_width(field.text)) }
+  label_width + widest + 3
+}
+
+// Returns true at Enter.
+fn input(edit field: Field) -> Bool {
+  var is_submitted = false
+  ui.row(gap: 1, () => {
+    ui.label(field.column, Style { bold: true }, width: :fixed(label_width))
+    placeholder = if field.column is "minimum" | "ceiling" { "none" } else { "" }
+    is_submitted = ui.text_input(field.column, edit field.text, placeholder: placeholder)
+  })
+
+  is_submitted
 }
 
 // The winners and the losers, side by side, or taking turns in one list if there's no room for two.

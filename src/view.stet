@@ -8,6 +8,9 @@ import ./tree_view
 
 const max_panel_height = 10
 
+// On fewer rows than this, a second row of keys would crowd out the winners and losers.
+const short_screen = 12
+
 // Returns what the key asked to have saved, if anything.
 pub fn show(edit app: App) -> Request? {
   // A notice lasts until the next key.
@@ -16,22 +19,36 @@ pub fn show(edit app: App) -> Request? {
     false
   })
 
-  headline(app)
-  ui.with_size((_, rows) => {
-    tree_view.show(edit app)
-    ui.column(height: :fixed(min(rows / 2, max_panel_height)), () => panels.show(edit app))
+  var request: Request? = none
+  ui.with_size((_, screen_rows) => {
+    headline(app)
+    ui.with_size((_, rows) => {
+      tree_view.show(edit app)
+      ui.column(height: :fixed(min(rows / 2, max_panel_height)), () => panels.show(edit app))
+    })
+
+    if app.panel is :preview(preview) {
+      preview_keys(edit app, preview.choice)
+    } else {
+      request = browsing_keys(edit app)
+    }
+
+    key_help(app, screen_rows)
   })
 
-  var request: Request? = none
-  if app.panel is :preview(preview) {
-    preview_keys(edit app, preview.choice)
-  } else {
-    request = browsing_keys(edit app)
-  }
-
-  ui.key_help()
   if app.question is some(question) { request = ask(edit app, question) }
   request
+}
+
+fn key_help(app: App, screen_rows: Size) {
+  ui.row(height: if screen_rows < short_screen { :fixed(1) } else { :fit }, gap: 2, () => {
+    // A field takes Enter for itself, so the library doesn't list it.
+    if app.panel is :preview(preview) and preview.choice is :revision(_) {
+      ui.label("↑↓ field  enter confirm")
+    }
+
+    ui.column(width: :fill, () => ui.key_help())
+  })
 }
 
 fn headline(app: App) {
@@ -59,6 +76,7 @@ fn browsing_keys(edit app: App) -> Request? {
     if app.panel is :preview(_) { ui.focus(panels.destination_list) }
   }
 
+  if ui.is_pressed(:char('e'), help: "edit") { app.start_edit() }
   if ui.is_pressed(:char('x'), help: "withdraw") { app.start_withdrawal() }
   if ui.is_pressed(:char('u'), help: "undo") { app.undo() }
   if ui.is_pressed(:char('l'), help: "last step") { app.toggle_last_step() }
@@ -75,6 +93,7 @@ fn preview_keys(edit app: App, choice: Choice) {
   help = match choice {
     :destination(_, _) => "move here"
     :withdrawal => "withdraw it"
+    :revision(_) => ""
   }
 
   if ui.is_pressed(:enter, help: help) { app.confirm() }

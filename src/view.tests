@@ -5,7 +5,7 @@ import ./explanation
 import ./outcome { Outcome }
 import ./plan { Unit }
 import ./plan_file
-import ./samples { Sketch, accounts_in, header, northfield, northfield_csv }
+import ./samples { Sketch, accounts_in, header, id_of, northfield, northfield_csv }
 import ./wording { signed }
 
 const up = "\x1b[A"
@@ -385,4 +385,95 @@ test "withdrawing the only project has no winners, and the total falls" {
   expect panel_text(desk.press("{end}x"))
     .contains("The total awarded falls by 5. 0 winners 1 loser -5 P (withdrawn)")
   expect desk.press("\r").contains("0 of 9 credits awarded") and desk.selected_name() == "L"
+}
+
+// Ctrl-U, which empties a field.
+const clear = "\x15"
+
+fn Desk.award(self, name: Str) -> Int { @app.outcome.award(id_of(@app.outcome.plan, name)) }
+
+test "an edit starts from the present figures, and changes several in one step" {
+  var desk = small_desk_on("Pulsar Timing")
+  expect panel_text(desk.press("e"))
+    == "Edit Pulsar Timing weight 1 No figure has changed. request 25000 minimum none ceiling 11000 ╰ ╯ ↑↓ field enter confirm escape cancel"
+  screen = desk.press("{clear}2{down.repeat(3)}{clear}")
+  expect screen.contains("+8,120 Pulsar Timing -8,120 Dark Matter Map")
+  expect screen.contains("Pulsar Timing 2 25,000 16,000 +3,120 19,120 +8,120")
+  expect desk.app.outcome.plan == northfield()
+
+  expect desk.press("\r").contains("Edited Pulsar Timing (weight 1 → 2, ceiling 11,000 → none)")
+  expect desk.app.history.size == 1
+  expect (desk.award("Pulsar Timing"), desk.award("Dark Matter Map")) == (19_120, 28_680)
+  expect desk.press(up).contains("Dark Matter Map (project")
+}
+
+test "more credits have winners and no losers, and the panel says how the total rises" {
+  var desk = Desk.new((80, 24))
+  screen = desk.press("e{clear}200000")
+  for text in [
+    "The total awarded rises by 38,000.",
+    "3 winners 0 losers",
+    "+23,200 Dark Matter Map",
+    "+11,800 Drone Swarms",
+    "+3,000 Surgical Arm",
+  ] {
+    expect screen.contains(text)
+  }
+
+  expect desk.press("\r").contains("158,000 of 200,000 credits awarded · unsaved")
+  _ = desk.press("u")
+  expect desk.press(down).contains("120,000 of 120,000 credits awarded ↑")
+  _ = desk.press("q")
+  expect desk.session.has_quit()
+}
+
+test "an edit that changes no figure is no step" {
+  var desk = small_desk_on("Pulsar Timing")
+  keys = each("e", "e{clear} 01 ", "e{down}{down}0", "e5\x7f")
+  expect desk.press("{keys}\r").contains("No figure was changed.")
+  expect desk.app.history.is_empty() and desk.app.panel is :why
+}
+
+test "a figure that breaks a rule is refused with the reason, and can be corrected or canceled" {
+  (name, field, wrong, reason) = each(
+    (
+      "Northfield University",
+      0,
+      "10999",
+      "the guarantees come to 11,000, but the university has only 10,999",
+    ),
+    ("Pulsar Timing", 2, "12000", "the minimum is above the ceiling"),
+    ("Science", 0, "0", `"weight" has to be from 1 to 1,000,000,000`),
+    ("Whale Song", 1, "1.5", `"request" has to be a whole number, in digits alone`),
+    ("Whale Song", 1, "quxw", `"request" has to be a whole number, in digits alone`),
+    (
+      "Whale Song",
+      1,
+      "9223372036854775807",
+      "the requests add up to more than 9,223,372,036,854,775,807",
+    ),
+  )
+
+  var desk = small_desk_on(name)
+  screen = desk.press("e{down.repeat(field)}{clear}{wrong}\r")
+  expect screen.contains("Refused: {reason}.") and panel_text(screen).contains(" {wrong} ")
+  expect desk.app.outcome.plan == northfield() and not desk.session.has_quit()
+
+  is_corrected = each(true, false)
+  _ = desk.press(if is_corrected { "{clear}11000\r" } else { escape })
+  expect desk.app.history.size == Int(is_corrected) and desk.selected_name() == name
+  expect desk.app.has_unsaved() == is_corrected and desk.app.panel is not :preview(_)
+}
+
+test "credits that just cover the guarantees are accepted, and the losses aren't cut short" {
+  var desk = Desk.new((80, 24))
+  expect desk.press("e{clear}11000\r")
+    .contains("Northfield University 172,000 11,000 11,000 -109,000")
+  for unit in northfield().units.filter(each => each.role is :project(_)) {
+    expect desk.award(unit.name) == match unit.name {
+      "Surgical Arm" => 9_000
+      "Oral Histories" => 2_000
+      else => 0
+    }
+  }
 }
