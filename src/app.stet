@@ -1,19 +1,16 @@
 // The state of the interface, and what the administrator can do to it. It uses no ports.
 import ./cells { Mistake }
 import ./effects { Effect }
-import ./forms { Field }
+import ./forms { Field, Form }
 import ./outcome { Outcome }
 import ./outline { Row, ids_of }
-import ./plan { NameTaken, Plan, Unaffordable, closing }
+import ./plan { NameTaken, Plan, Serial, Unaffordable, closing }
 import ./rewriting { Memory }
 import ./steps { Action, Step }
 import ./tree { Id, depth }
 
 // What she's been asked for, to settle a step.
-pub type Choice =
-  | destination(among: Frozen<List<Id>>, position: Size)
-  | withdrawal
-  | revision(List<Field>)
+pub type Choice = destination(among: Frozen<List<Id>>, position: Size) | withdrawal | form(Form)
 
 pub data Trial { outcome: Frozen<Outcome>, step: Frozen<Step> }
 
@@ -33,7 +30,7 @@ spec fn Preview.asks_for(self, action: Action, plan: Plan) -> Bool {
   match @choice {
     :destination(among, position) => among.get(position) is some(to) and action == :move(@unit, to)
     :withdrawal => action == :withdraw(@unit)
-    :revision(_) => action.is_edit_of(plan, @unit)
+    :form(form) => form.purpose.is_served_by(action, plan)
   }
 }
 
@@ -43,6 +40,10 @@ pub type Panel = why | last_step | preview(Preview)
 // The step that Enter would make.
 fn Panel.trial(self) -> Trial? {
   if self is :preview(preview) and preview.verdict is :ready(trial) { trial } else { none }
+}
+
+pub fn Panel.form(self) -> Form? {
+  if self is :preview(preview) and preview.choice is :form(form) { form } else { none }
 }
 
 pub type Question = replace_statement(file_name: Text) | quit_unsaved
@@ -68,6 +69,8 @@ pub type App {
   // The rows of the outcome that's shown, which may be a preview's.
   pub readonly rows: Frozen<List<Row>>,
   pub readonly selected_row: Size = 0,
+  // An undo doesn't give a serial back, since its row may be in the file.
+  next_serial: Serial,
   pub notice: Notice? = none,
   pub question: Question? = none,
 }
@@ -88,8 +91,9 @@ pub type App {
   claim @selected_row < @rows.size
 
 pub fn App.new(take plan: Plan) -> App {
+  next_serial = plan.units.size
   outcome = Frozen.of(Outcome.new(plan))
-  App { outcome, saved: Frozen.of(plan), rows: Frozen.of(outline.rows(outcome)) }
+  App { outcome, saved: Frozen.of(plan), rows: Frozen.of(outline.rows(outcome)), next_serial }
 }
 
 pub fn App.tell(edit self, text: Str) { @notice = Notice { text, is_problem: false } }
@@ -203,25 +207,40 @@ pub fn App.start_withdrawal(edit self) {
 
 pub fn App.start_edit(edit self) {
   claim identical(@outcome, old @outcome)
-  claim @panel is :preview(now) and now.unit == old @rows[@selected_row].id
+  claim @panel.form() is some(form) and form.purpose == :revision(old @rows[@selected_row].id)
 
   unit = @selected()
-  @preview_edit(unit, forms.fields_to_edit(@outcome.plan, unit))
+  @preview_form(unit, Form.new(:revision(unit), @outcome.plan))
+}
+
+pub fn App.start_addition(edit self) {
+  claim identical(@outcome, old @outcome)
+
+  unit = @selected()
+  lab = match @outcome.plan.units[unit].role {
+    :project(_) => @outcome.plan.parent_of(unit)
+    :branch(:lab) => unit
+    :branch(_) => return @warn("Select a lab, or one of its projects, to add a project to it.")
+  }
+
+  form = Form.new(:addition(lab, @next_serial), @outcome.plan)
+  @next_serial += 1
+  @preview_form(unit, form)
 }
 
 // Previews what she has now typed.
 pub fn App.retype(edit self, take fields: List<Field>) {
   claim identical(@outcome, old @outcome)
-  claim if old @panel is :preview(shown) { @panel is :preview(now) and now.unit == shown.unit }
+  claim if (old @panel).form() is some(shown) { @panel.form() == Form { ..shown, fields } }
 
-  if @panel is :preview(preview) and preview.choice is :revision(earlier) and earlier != fields {
-    @preview_edit(preview.unit, fields)
+  if @panel is :preview(preview) and preview.choice is :form(form) and form.fields != fields {
+    @preview_form(preview.unit, Form { purpose: form.purpose, fields })
   }
 }
 
-fn App.preview_edit(edit self, unit: Id, take fields: List<Field>) {
+fn App.preview_form(edit self, unit: Id, take form: Form) {
   verdict: Verdict = {
-    if forms.read_edit(fields, @outcome.plan, unit) is some(action) {
+    if form.action(@outcome.plan) is some(action) {
       :ready(try_out(@outcome, action))
     } else {
       :unchanged
@@ -234,9 +253,13 @@ fn App.preview_edit(edit self, unit: Id, take fields: List<Field>) {
     })
   }
 
-  (@rows, @selected_row) =
-    rows_and_position(if verdict is :ready(trial) { trial.outcome } else { @outcome }, unit)
-  @panel = :preview(Preview { unit, choice: :revision(fields), verdict })
+  (@rows, @selected_row) = if verdict is :ready(trial) {
+    rows_and_position(trial.outcome, trial.step.action.unit(trial.outcome.plan))
+  } else {
+    rows_and_position(@outcome, unit)
+  }
+
+  @panel = :preview(Preview { unit, choice: :form(form), verdict })
 }
 
 pub fn App.confirm(edit self) {

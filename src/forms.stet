@@ -2,22 +2,60 @@
 import unicode
 import ./cells
 import ./figures
-import ./plan { Plan }
+import ./plan { Plan, Serial, Unit }
 import ./steps { Action }
 import ./tree { Id, Role }
 
 pub data Field { column: Text, text: Text }
 
-// Starts from the unit's present figures.
-pub fn fields_to_edit(plan: Plan, id: Id) -> List<Field> {
-  figures.of(plan, id).map(figure => Field { column: figure.column, text: figure.digits() })
+pub type Purpose = revision(unit: Id) | addition(lab: Id, serial: Serial)
+
+pub data Form { purpose: Purpose, fields: List<Field> }
+
+// An edit starts from the unit's present figures, and an addition from nothing.
+pub fn Form.new(purpose: Purpose, plan: Plan) -> Form {
+  fields = match purpose {
+    :revision(id) =>
+      figures.of(plan, id).map(figure => Field { column: figure.column, text: figure.digits() })
+    :addition(_, _) =>
+      ["name", "weight", "request", "minimum", "ceiling"].map(column => Field { column, text: "" })
+  }
+
+  Form { purpose, fields }
 }
 
-// Returns none if no figure has changed.
-pub fn read_edit(fields: [Field], plan: Plan, id: Id) -> Action? {
-  // It names no other unit.
-  claim if succeeds and result is some(action) { action.is_edit_of(plan, id) }
+pub fn Form.title(self, plan: Plan) -> Text {
+  match @purpose {
+    :revision(id) => "Edit {plan.units[id].name}"
+    :addition(lab, _) => "Add a project to {plan.units[lab].name}"
+  }
+}
 
+// Returns none for an edit that changes no figure.
+pub fn Form.action(self, plan: Plan) -> Action? {
+  claim if succeeds and result is some(action) { @purpose.is_served_by(action, plan) }
+
+  match @purpose {
+    :revision(id) => read_edit(@fields, plan, id)
+    :addition(lab, serial) => {
+      name = cells.read_name("name", typed(@fields, "name"))
+      weight = cells.read_weight(typed(@fields, "weight"))
+      :add(plan.units.size, Unit { serial, name, role: read_project(@fields), weight, parent: lab })
+    }
+  }
+}
+
+// Whether it edits this unit and no other, or makes a project of this lab the plan's last row.
+pub spec fn Purpose.is_served_by(self, action: Action, plan: Plan) -> Bool {
+  match (self, action) {
+    (:revision(id), :set_credits(_)) => id == plan.university
+    (:revision(id), :set_figures(unit, _, _)) => unit == id
+    (:addition(lab, _), :add(id, project)) => id == plan.units.size and project.parent == lab
+    else => false
+  }
+}
+
+fn read_edit(fields: [Field], plan: Plan, id: Id) -> Action? {
   unit = plan.units[id]
   if id == plan.university {
     credits = cells.read_number("credits", typed(fields, "credits"))

@@ -182,3 +182,24 @@ test "w writes an edit into its own cells" {
   expect file("plan.csv")
     == northfield_csv.replace("Astrophysics,1,25000,,11000,", "Astrophysics,2,25000,,,")
 }
+
+test "an added project opens again with its name and its award" {
+  name = `Folk Songs, "quux"`
+  expect run_typing(["\x1b[Fa{name}\t1\t10000\r", "w", "q"]) == 0
+  expect file("plan.csv")
+    == northfield_csv + `project,"Folk Songs, ""quux""",Digital Archives,1,10000,,,` + "\n"
+  expect not Fs.files.has("award-statement.txt")
+
+  reopened = App.new(plan_file.parse(file("plan.csv"))).outcome
+  expect [name, "Dark Matter Map", "Drone Swarms", "Pulsar Timing"].map(
+    each => reopened.award(samples.id_of(reopened.plan, each))
+  ) == [8_000, 32_250, 15_000, 10_750]
+}
+
+test "a project that's withdrawn and added again is the last row, with no notes" {
+  Fs.files["plan.csv"] = copy three_with_notes.bytes
+  expect run_typing(["{down.repeat(3)}x\r", "aA\t1\t10\r", "w", "q"]) == 0
+  expect file("plan.csv")
+    == three_with_notes.replace("project,A,L,1,10,,,,first\n", "") + "project,A,L,1,10,,,,\n"
+  expect awards_in_file() == [4, 3, 3]
+}

@@ -32,8 +32,8 @@ pub fn show(edit app: App) {
 
 fn show_preview(edit app: App, preview: Preview) {
   match (preview.choice, preview.verdict) {
-    (:revision(fields), verdict) =>
-      form(edit app, "Edit {app.outcome.name(preview.unit)}", fields, verdict)
+    (:form(typing), verdict) =>
+      form(edit app, typing.title(app.outcome.plan), typing.fields, verdict)
     (:destination(among, position), :ready(trial)) =>
       app.try_destination(choose_destination(among, position, trial))
     (:withdrawal, :ready(trial)) => titled_panel(
@@ -120,6 +120,7 @@ fn form(edit app: App, title: Str, fields: [Field], verdict: Verdict) {
 
   app.retype(typed)
   if is_submitted { app.confirm() }
+  if app.panel.form() is none { ui.focus(tree_view.name) }
 }
 
 // It grows with the typing, and has room for a gap, the cursor and a scroll bar.

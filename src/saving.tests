@@ -1,5 +1,6 @@
 import system { FakeDisk }
 import tasks
+import ./forms { Field }
 import ./samples { id_of, northfield, northfield_csv }
 
 fn disk_with_files() -> FakeDisk {
@@ -103,4 +104,67 @@ test "moves aren't saved into a file that holds another plan, or none" {
   Fs.files["plan.csv"] = copy theirs.bytes
   carry_out(:plan, files(), edit app)
   expect file("plan.csv") == theirs and app.has_unsaved()
+}
+
+fn select(edit app: App, name: Str) {
+  app.select_row(
+    app.rows.find_where(row => app.outcome.name(row.id) == name) else panic("it has a row")
+  )
+}
+
+fn add(edit app: App, typed: [Str]) {
+  app.start_addition()
+  form = app.panel.form() else panic("a lab or a project is selected")
+  app.retype(List.filled_by(5, at => Field { ..form.fields[at], text: typed[at] }))
+  app.confirm()
+}
+
+const with_notes = northfield_csv.replace("\n", ",note\n")
+
+// Before and after the two steps, the file's units and figures are the same.
+test "a withdrawn row keeps its notes through failed writes, though it was added again" {
+  Fs.files["plan.csv"] = copy with_notes.bytes
+  var app = App.new(northfield())
+  select(edit app, "Oral Histories")
+  app.start_withdrawal()
+  app.confirm()
+  add(edit app, ["Oral Histories", "1", "7000", "2000", ""])
+  Fs.failing_changes = [each(0..10)]
+  carry_out(:plan, files(), edit app)
+  Fs.failing_changes = []
+  if each(true, false) {
+    carry_out(:plan, files(), edit app)
+    expect file("plan.csv") == with_notes.replace("7000,2000,,,note", "7000,2000,,,")
+  }
+
+  app.undo()
+  app.undo()
+  carry_out(:plan, files(), edit app)
+  expect file("plan.csv") == with_notes and not app.has_unsaved()
+}
+
+test "notes that somebody else has changed are kept, in a withdrawn row too" {
+  var app = App.new(northfield())
+  select(edit app, "Whale Song")
+  app.start_withdrawal()
+  app.confirm()
+  Fs.files["plan.csv"] = copy with_notes.bytes
+  carry_out(:plan, files(), edit app)
+  Fs.files["plan.csv"] = copy file("plan.csv").replace("4000,,,,note", "4000,,,,theirs").bytes
+  app.undo()
+  carry_out(:plan, files(), edit app)
+  expect file("plan.csv") == with_notes.replace("4000,,,,note", "4000,,,,theirs")
+}
+
+test "a plan isn't written if it would then be read with another separator" {
+  many = ";".repeat(20)
+  theirs = "kind,name,parent,weight,request,minimum,ceiling,credits,n{many}\n"
+    + "university,U,,,,,,9,;\nfaculty,F,U,1,,,,,;\nlab,L,F,1,,,,,;\nproject,P,L,1,5,,,,\n"
+  Fs.files["plan.csv"] = copy theirs.bytes
+  var app = App.new(plan_file.parse(theirs))
+  select(edit app, "P")
+  app.start_withdrawal()
+  app.confirm()
+  carry_out(:plan, files(), edit app)
+  expect file("plan.csv") == theirs and app.notice?.text.contains("wouldn't open again") == true
 }

@@ -29,14 +29,6 @@ pub fn Action.kind(self) -> Kind {
   }
 }
 
-pub spec fn Action.is_edit_of(self, plan: Plan, id: Id) -> Bool {
-  match self {
-    :set_credits(_) => id == plan.university
-    :set_figures(unit, _, _) => unit == id
-    else => false
-  }
-}
-
 pub data Step {
   action: Action,
   // What undoes it.

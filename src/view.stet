@@ -43,9 +43,7 @@ pub fn show(edit app: App) -> Request? {
 fn key_help(app: App, screen_rows: Size) {
   ui.row(height: if screen_rows < short_screen { :fixed(1) } else { :fit }, gap: 2, () => {
     // A field takes Enter for itself, so the library doesn't list it.
-    if app.panel is :preview(preview) and preview.choice is :revision(_) {
-      ui.label("↑↓ field  enter confirm")
-    }
+    if app.panel.form() is not none { ui.label("↑↓ field  enter confirm") }
 
     ui.column(width: :fill, () => ui.key_help())
   })
@@ -77,6 +75,7 @@ fn browsing_keys(edit app: App) -> Request? {
   }
 
   if ui.is_pressed(:char('e'), help: "edit") { app.start_edit() }
+  if ui.is_pressed(:char('a'), help: "add") { app.start_addition() }
   if ui.is_pressed(:char('x'), help: "withdraw") { app.start_withdrawal() }
   if ui.is_pressed(:char('u'), help: "undo") { app.undo() }
   if ui.is_pressed(:char('l'), help: "last step") { app.toggle_last_step() }
@@ -93,7 +92,7 @@ fn preview_keys(edit app: App, choice: Choice) {
   help = match choice {
     :destination(_, _) => "move here"
     :withdrawal => "withdraw it"
-    :revision(_) => ""
+    :form(_) => ""
   }
 
   if ui.is_pressed(:enter, help: help) { app.confirm() }

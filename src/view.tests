@@ -139,7 +139,9 @@ test "after any keys and clicks, the plan is the first one with the history's st
 
 test "a screen of any size can be drawn" (columns: u8, rows: u8) {
   var desk = Desk.new((Int(columns), Int(rows)))
-  for keys in [try_arm[..], "\r", down] { _ = desk.press(keys) }
+  for keys in [try_arm[..], "\r", down, "aP{tab}1{tab}5", "\r", "e0", escape, "x", "\r"] {
+    _ = desk.press(keys)
+  }
 }
 
 test "a move that changes no award says so" {
@@ -475,5 +477,65 @@ test "credits that just cover the guarantees are accepted, and the losses aren't
       "Oral Histories" => 2_000
       else => 0
     }
+  }
+}
+
+test "a project is added to the selected project's lab, and its name's letters aren't commands" {
+  var desk = small_desk_on(each("Oral Histories", "Digital Archives"))
+  name = `Folk Songs, "quux"`
+  preview = desk.press("a{name}{tab}1{down}10000")
+  expect preview.contains("Add a project to Digital Archives") and not desk.session.has_quit()
+  for text in [
+    "└ {name} 1 10,000",
+    "+8,000 Folk Songs,",
+    "(new)",
+    "-4,550 Dark Matter",
+    "-250 Pulsar Timing",
+  ] {
+    expect preview.contains(text)
+  }
+
+  expect panel_text(desk.press("\r")).contains(
+    "1 winner 3 losers +8,000 {name} (new) -4,550 Dark Matter Map -3,200 Drone Swarms -250 Pulsar Timing"
+  )
+  expect desk.app.selected() == 18 and desk.selected_name() == name
+  expect desk.press("u").contains("Undid the addition of {name} to Digital Archives")
+  expect desk.selected_name() == "Digital Archives" and desk.app.outcome.plan == northfield()
+}
+
+test "a project can be added only to a lab" {
+  var desk = small_desk_on(each("Northfield University", "Science"))
+  expect desk.press("a").contains("Select a lab, or one of its projects") and desk.app.panel is :why
+}
+
+test "a name that's taken or empty is refused, and can be corrected" {
+  (name, reason) = each(
+    ("whale song", `there's already a project called "Whale Song"`),
+    ("  ", `"name" is empty`),
+    ("a\u{202e}b", `"name" has a line break or a control character`),
+  )
+
+  var desk = small_desk_on("Materials")
+  expect desk.press("a{name}{down}1{down}5\r").contains("Refused: {reason}.")
+  expect desk.app.outcome.plan == northfield()
+  expect desk.press("{up}{up}{clear} Glass \r")
+    .contains("Added Glass to Materials (weight 1, request 5)")
+}
+
+test "Escape cancels an addition at any point, and no key is a command until then" {
+  var desk = small_desk_on("Coral Genomes")
+  before = desk.press("")
+  _ = desk.press("aKelp{tab}1{tab}9000{tab.repeat(each(0..7))}{each("", "qumxeanlsw")}")
+  expect desk.app.panel.form() is not none and not desk.session.has_quit()
+  expect desk.press(escape) == before and desk.app.outcome.plan == northfield()
+  expect desk.session.focused_name() == tree_view.name
+}
+
+test "every field can be reached on a short screen" {
+  var desk = Desk.new((80, each(10..=24)))
+  _ = desk.press("{down}{down}a")
+  for column in ["name", "weight", "request", "minimum", "ceiling"] {
+    expect desk.press("77").contains("{column} 77")
+    _ = desk.press(down)
   }
 }
