@@ -1,6 +1,6 @@
 // The state of the interface, and what the administrator can do to it. It uses no ports.
 import ./cells { Mistake }
-import ./effects { Effect }
+import ./effects { Effect, namesakes }
 import ./forms { Field, Form }
 import ./outcome { Outcome }
 import ./outline { Row, ids_of }
@@ -35,7 +35,7 @@ spec fn Preview.asks_for(self, action: Action, plan: Plan) -> Bool {
 }
 
 // What's below the tree.
-pub type Panel = why | last_step | preview(Preview)
+pub type Panel = why | last_step | net(Frozen<Effect>) | preview(Preview)
 
 // The step that Enter would make.
 fn Panel.trial(self) -> Trial? {
@@ -56,6 +56,8 @@ pub data Attempt { plan: Frozen<Plan>, text: Text? }
 // The event loop copies this for every key, so whatever grows with the plan is frozen.
 pub type App {
   pub readonly outcome: Frozen<Outcome>,
+  // The outcome before any step, whatever has been written since.
+  pub readonly opened: Frozen<Outcome>,
   // The plan that the file holds.
   pub readonly saved: Frozen<Plan>,
   // The writes that have failed since. A write can fail after it has replaced the file.
@@ -86,6 +88,12 @@ pub type App {
     step.is_between(@earlier[i], if i + 1 < @earlier.size { @earlier[i + 1] } else { @outcome })
   }
 
+  // The net effect is against the plan that the history starts from, and is never out of date.
+  claim identical(@opened, @earlier.first() else @outcome)
+  claim if @panel is :net(effect) {
+    effect.is_between(@opened, @outcome, namesakes(@opened.plan, @outcome.plan))
+  }
+
   // The rows are never left over from another tree.
   claim ids_of(@rows) == (@panel.trial()?.outcome else @outcome).university.node.ids()
   claim @selected_row < @rows.size
@@ -93,7 +101,13 @@ pub type App {
 pub fn App.new(take plan: Plan) -> App {
   next_serial = plan.units.size
   outcome = Frozen.of(Outcome.new(plan))
-  App { outcome, saved: Frozen.of(plan), rows: Frozen.of(outline.rows(outcome)), next_serial }
+  App {
+    outcome,
+    opened: outcome,
+    saved: Frozen.of(plan),
+    rows: Frozen.of(outline.rows(outcome)),
+    next_serial,
+  }
 }
 
 pub fn App.tell(edit self, text: Str) { @notice = Notice { text, is_problem: false } }
@@ -102,12 +116,15 @@ pub fn App.warn(edit self, text: Str) { @notice = Notice { text, is_problem: tru
 
 pub fn App.shown_outcome(self) -> Frozen<Outcome> { @panel.trial()?.outcome else @outcome }
 
-// The step whose gains and losses the tree shows.
+// The step that's being previewed, or else the last one.
 pub fn App.shown_step(self) -> Frozen<Step>? {
   if @panel is :preview(_) { @panel.trial()?.step } else { @history.last() }
 }
 
-pub fn App.shown_effect(self) -> Frozen<Effect>? { @shown_step()?.effect }
+// The gains and losses that the tree shows.
+pub fn App.shown_effect(self) -> Frozen<Effect>? {
+  if @panel is :net(effect) { effect } else { @shown_step()?.effect }
+}
 
 pub fn App.selected(self) -> Id { @rows[@selected_row].id }
 
@@ -118,7 +135,9 @@ pub fn App.select_row(edit self, row: Size) {
   if row == @selected_row or @panel is :preview(_) { return }
 
   @selected_row = row
-  @panel = :why
+
+  // The net effect stays, so that she can scroll through its column of the tree.
+  if @panel is :last_step { @panel = :why }
 }
 
 // Lays the rows out again, and finds a unit wherever it now is.
@@ -323,6 +342,14 @@ pub fn App.toggle_last_step(edit self) {
   if @history.is_empty() { return @warn("Nothing has been changed yet.") }
 
   @panel = if @panel is :last_step { :why } else { :last_step }
+}
+
+pub fn App.toggle_net(edit self) {
+  claim identical(@outcome, old @outcome)
+
+  if @panel is :preview(_) { return }
+
+  @panel = if @panel is :net(_) { :why } else { :net(Frozen.of(effects.net(@opened, @outcome))) }
 }
 
 // What the file may hold, if nobody else has changed it.

@@ -65,6 +65,28 @@ pub fn between(before: Outcome, after: Outcome, origins: [Id?]) -> Effect {
   }
 }
 
+// What any number of steps come to together.
+pub fn net(opened: Outcome, now: Outcome) -> Effect {
+  claim result.is_between(opened, now, namesakes(opened.plan, now.plan))
+
+  between(opened, now, namesakes(opened.plan, now.plan))
+}
+
+// For each unit of `after`, the unit of `before` that has its kind and its name, ignoring case.
+pub fn namesakes(before: Plan, after: Plan) -> List<Id?> {
+  claim are_origins(result, before, after)
+  claim every id, unit in after.units {
+    every was, earlier in before.units {
+      (result[id] == Id.of(was)) == (earlier.key() == unit.key())
+    }
+  }
+
+  var ids = Map<(Text, Text), Id>()
+  for id, unit in before.units { ids[unit.key()] = id }
+
+  after.units.map(unit => ids.get(unit.key()))
+}
+
 fn Change.is_of_project(self, before: Plan, after: Plan) -> Bool {
   if @now is some(id) { return after.units[id].role is :project(_) }
 

@@ -26,6 +26,8 @@ pub fn show(edit app: App) {
       step = app.history.last() else panic("this panel only opens after a step")
       titled_panel(step.heading(), () => winners_and_losers(step.subject, step.effect))
     }
+    :net(effect) =>
+      titled_panel("Net effect since the plan was opened", () => winners_and_losers("net", effect))
     :preview(preview) => show_preview(edit app, preview)
   }
 }

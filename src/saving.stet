@@ -42,7 +42,7 @@ fn save_statement(files: Files, edit app: App, may_replace: Bool) {
       return app.warn("The statement wasn't saved, since {name} is the plan itself.")
     }
 
-    text = statement.write(app.outcome, app.history)
+    text = statement.write(app.opened, app.outcome, app.history)
     if may_replace { io.save(files.statement, text) } else { io.save_new(files.statement, text) }
   } catch e {
     if e.reason is :exists and not may_replace {

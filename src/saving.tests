@@ -51,7 +51,7 @@ test "a power cut leaves the old statement or the whole new one" {
   Disk.power_loss_after = each(0..10)
   carry_out(:replace_statement, files(), edit app)
   Disk.restart(each(0..10))
-  expect file("old.txt") == statement.write(app.outcome, app.history)
+  expect file("old.txt") == statement.write(app.opened, app.outcome, app.history)
     or (file("old.txt") == "last year" and app.notice?.is_problem == true)
 }
 
@@ -167,4 +167,40 @@ test "a plan isn't written if it would then be read with another separator" {
   app.confirm()
   carry_out(:plan, files(), edit app)
   expect file("plan.csv") == theirs and app.notice?.text.contains("wouldn't open again") == true
+}
+
+test "the statement has every step and then the net effect, though the plan was written between" {
+  var app = App.new(northfield())
+  select(edit app, "Digital Archives")
+  add(edit app, ["Folk Songs", "1", "10000", "", ""])
+  carry_out(:plan, files(), edit app)
+  select(edit app, "Humanities")
+  app.start_edit()
+  app.retype([Field { column: "weight", text: "2" }])
+  app.confirm()
+  carry_out(:replace_statement, files(), edit app)
+  expect file("old.txt").ends_with("""
+    STEPS IN THIS SESSION
+
+    1. Added Folk Songs to Digital Archives (weight 1, request 10,000)
+      Folk Songs (new)  +8,000       0  →   8,000
+      Dark Matter Map   -4,550  36,800  →  32,250
+      Drone Swarms      -3,200  18,200  →  15,000
+      Pulsar Timing       -250  11,000  →  10,750
+
+    2. Edited Humanities (weight 1 → 2)
+      Folk Songs       +2,000   8,000  →  10,000
+      Dark Matter Map    -900  32,250  →  31,350
+      Drone Swarms       -800  15,000  →  14,200
+      Pulsar Timing      -300  10,750  →  10,450
+
+    NET EFFECT
+
+    Against the plan as it was opened
+      Folk Songs (new)  +10,000       0  →  10,000
+      Dark Matter Map    -5,450  36,800  →  31,350
+      Drone Swarms       -4,000  18,200  →  14,200
+      Pulsar Timing        -550  11,000  →  10,450
+
+    """)
 }

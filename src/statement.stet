@@ -16,7 +16,8 @@ const method = """
   to the other faculties. It goes first to those that have least for their weight.
   """
 
-pub fn write(outcome: Outcome, history: [Frozen<Step>]) -> Text {
+// The history leads from `opened` to `outcome`.
+pub fn write(opened: Outcome, outcome: Outcome, history: [Frozen<Step>]) -> Text {
   // No unit is left unexplained.
   claim every id in 0..outcome.plan.units.size { result.contains(entry(outcome, id)) }
 
@@ -29,12 +30,21 @@ pub fn write(outcome: Outcome, history: [Frozen<Step>]) -> Text {
     add_between(edit text, "\n", entry(outcome, row.id), "")
   }
 
-  if not history.is_empty() { text.add("\nSTEPS IN THIS SESSION\n") }
+  if not history.is_empty() {
+    add_between(edit text, "\n", session(opened, outcome, history), "")
+  }
+
+  text
+}
+
+fn session(opened: Outcome, outcome: Outcome, history: [Frozen<Step>]) -> Text {
+  var text = "STEPS IN THIS SESSION\n"
   for position, step in history {
     text.add("\n{position + 1}. {step.heading()}\n{winners_and_losers(step.effect)}")
   }
 
-  text
+  text.add("\nNET EFFECT\n\nAgainst the plan as it was opened\n")
+  text + winners_and_losers(effects.net(opened, outcome))
 }
 
 fn totals(outcome: Outcome) -> Text {

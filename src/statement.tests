@@ -5,7 +5,8 @@ import ./plan { Unit }
 
 test "a whole statement" {
   rows = "university,U,,,,,,100\nfaculty,F,U,1,,,,\nlab,L,F,1,,,,\nproject,P,L,1,90,,,\nproject,Q,L,3,5,,,\n"
-  expect write(Outcome.new(plan_file.parse(header + rows)), []) == """
+  outcome = Outcome.new(plan_file.parse(header + rows))
+  expect write(outcome, outcome, []) == """
     AWARD STATEMENT
     U
 
@@ -65,7 +66,7 @@ test "each move is listed with its winners and losers" {
     :move(id_of(plan, "Surgical Arm"), id_of(plan, "Digital Archives")),
   )
   (last, second) = steps.make(middle, :move(id_of(plan, "Coral Genomes"), id_of(plan, "Materials")))
-  text = write(last, [Frozen.of(first), Frozen.of(second)])
+  text = write(Outcome.new(plan), last, [Frozen.of(first), Frozen.of(second)])
   expect text.contains("""
     1. Moved Surgical Arm from Robotics to Digital Archives
       Drone Swarms     +5,800  18,200  →  24,000
@@ -98,7 +99,7 @@ test "every project's printed figures add up to its printed award" (
   }
 
   outcome = Outcome.new(plan_file.parse(text))
-  entries = write(outcome, []).split_text("\n\n").map(each => Text(each))
+  entries = write(outcome, outcome, []).split_text("\n\n").map(each => Text(each))
   for number in 0..projects.size {
     [own] =
       entries.filter(each => each.starts_with("P{number} (project")) else panic("one entry each")
@@ -112,7 +113,7 @@ test "in any plan, each unit has one line of the table and one entry, with its o
   sketch: Sketch,
 ) {
   outcome = Outcome.new(sketch.plan())
-  sections = write(outcome, []).split_text("\n\n").map(each => Text(each))
+  sections = write(outcome, outcome, []).split_text("\n\n").map(each => Text(each))
   table_at = sections.find("AWARDS") else panic("there's a table")
   lines = sections[table_at + 1].lines()[1..]
   entries = sections[table_at + 3..]
@@ -132,9 +133,12 @@ test "in any plan, each unit has one line of the table and one entry, with its o
 test "a move that changes no award says so" {
   rows =
     "university,U,,,,,,9\nfaculty,F,U,1,,,,\nlab,L,F,1,,,,\nlab,M,F,1,,,,\nproject,P,L,1,5,,,\n"
-  (after, move) = steps.make(Outcome.new(plan_file.parse(header + rows)), :move(4, 3))
-  expect write(after, [Frozen.of(move)])
-    .ends_with("1. Moved P from L to M\n  No project's award changed.\n")
+  before = Outcome.new(plan_file.parse(header + rows))
+  (after, move) = steps.make(before, :move(4, 3))
+  expect write(before, after, [Frozen.of(move)]).ends_with(
+    "1. Moved P from L to M\n  No project's award changed.\n"
+      + "\nNET EFFECT\n\nAgainst the plan as it was opened\n  No project's award changed.\n"
+  )
 }
 
 test "the totals tell apart what's available, requested, awarded and kept back" {
@@ -166,17 +170,18 @@ test "each step is listed with its old and new figures, and any change in the to
     :set_credits(3),
   ]
 
-  var outcome = Outcome.new(plan_file.parse(header + rows)), history = List<Frozen<Step>>()
+  opened = Outcome.new(plan_file.parse(header + rows))
+  var outcome = opened, history = List<Frozen<Step>>()
   for action in actions {
     (after, step) = steps.make(outcome, action)
     outcome = after
     history.push(Frozen.of(step))
   }
 
-  (awards, some(session)) =
-    write(outcome, history).cut_text("STEPS IN THIS SESSION\n\n") else panic("it has steps")
+  (awards, some(listed)) =
+    write(opened, outcome, history).cut_text("STEPS IN THIS SESSION\n\n") else panic("it has steps")
   expect not awards.words().has("P")
-  expect session == """
+  expect listed == """
     1. Edited P (weight 1 → 4, ceiling 6 → none)
       P  +4  6  →  10
       The total awarded rose by 4, from 6 to 10.
@@ -193,6 +198,13 @@ test "each step is listed with its old and new figures, and any change in the to
     4. Edited U (credits 10 → 3)
       Q  -2  5  →  3
       The total awarded fell by 2, from 5 to 3.
+
+    NET EFFECT
+
+    Against the plan as it was opened
+      Q (new)        +3  0  →  3
+      P (withdrawn)  -6  6  →  0
+      The total awarded fell by 3, from 6 to 3.
 
     """
 }

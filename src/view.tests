@@ -539,3 +539,51 @@ test "every field can be reached on a short screen" {
     _ = desk.press(down)
   }
 }
+
+test "n shows what several steps come to, in the panel and the tree, and l shows the last" {
+  var desk = small_desk_on("Digital Archives")
+  _ = desk.press("aFolk Songs{tab}1{tab}10000\r")
+  desk.select("Humanities")
+  _ = desk.press("e{clear}2\r{down}")
+  expect panel_text(desk.press("l"))
+    .contains("+2,000 Folk Songs -900 Dark Matter Map -800 Drone Swarms -300 Pulsar Timing")
+
+  for keys in ["n", end] {
+    expect panel_text(desk.press(keys)).contains(
+      "+10,000 Folk Songs (new) -5,450 Dark Matter Map -4,000 Drone Swarms -550 Pulsar Timing"
+    )
+  }
+
+  expect desk.press("").contains(" 10,000 +10,000")
+  hidden = desk.press("n")
+  expect hidden.contains("Folk Songs (project") and hidden.contains(" 10,000 +2,000")
+  _ = desk.press("x\r")
+  expect desk.press("n").contains("No project's award changes.")
+}
+
+test "a project that's withdrawn and added again is the same one in the net effect" {
+  var desk = Desk.new((80, 24))
+  var text = "{header}university,U,,,,,,10\nfaculty,F,U,1,,,,\nlab,L,F,1,,,,\n"
+  for name in ["A", "B", "C"] { text.add("project,{name},L,1,10,,,\n") }
+  desk.app = App.new(plan_file.parse(text))
+  _ = desk.press("{down.repeat(3)}x\raA{tab}1{tab}10\r")
+  expect ["A", "B", "C"].map(name => desk.award(name)) == [3, 4, 3]
+  expect panel_text(desk.press("n")).contains("1 winner 1 loser +1 B -1 A ╰")
+}
+
+test "the net effect isn't left on the screen once it's out of date" {
+  var desk = small_desk_on("Battery Search")
+  expect desk.press("n").contains("No project's award changes.")
+  expect desk.press("x\r").contains("Withdrew") and desk.press("n").contains("Net effect")
+  expect not desk.press("u").contains("Net effect") and desk.app.shown_effect() is none
+}
+
+test "every key is listed at 80 by 24" {
+  screen = screen_after("", (80, 24))
+  for help in [
+    "m move", "e edit", "a add", "x withdraw", "u undo", "l last", "n net", "s save", "w write",
+    "q quit",
+  ] {
+    expect screen.contains(help)
+  }
+}
