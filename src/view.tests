@@ -1,11 +1,12 @@
 // A Session runs the view with no terminal.
 import random
+import system { FakeDisk }
 import ./effects { Change }
 import ./explanation
 import ./outcome { Outcome }
-import ./plan { Unit }
+import ./plan { Plan, Unit }
 import ./plan_file
-import ./samples { Sketch, accounts_in, header, id_of, northfield, northfield_csv }
+import ./samples { Sketch, accounts_in, changes_by_name, header, id_of, northfield, northfield_csv }
 import ./wording { signed }
 
 const up = "\x1b[A"
@@ -585,5 +586,69 @@ test "every key is listed at 80 by 24" {
     "q quit",
   ] {
     expect screen.contains(help)
+  }
+}
+
+// One of the things that she might type. Many are refused, and some are left half done.
+fn pick_keys(edit rng: random.Rng) -> Text {
+  figure = ["", "0", "1", "3", "40", "5000", "1.5"][rng.below(7)]
+  match rng.below(12) {
+    0 | 1 => home + down.repeat(rng.below(30))
+    2 => "m{down.repeat(rng.below(3))}"
+    3 => "e{down.repeat(rng.below(4))}{clear}{figure}"
+    4 => "ap{rng.below(12)}{tab}2{tab}70{tab}{figure}"
+    5 => "x"
+    6 => "u"
+    7 => "n"
+    8 => "w"
+    9 => escape
+    else => "\r"
+  }
+}
+
+test "after any keys, what's shown is real, and what's written opens with the awards that were seen" (
+  sketch: Sketch,
+) with Fs, Disk, FileInfo, FileControl = FakeDisk.new() {
+  Fs.files["plan.csv"] = copy sketch.csv().bytes
+  var desk = Desk.new((80, 24)), rng = random.new(sketch.seed)
+  desk.app = App.new(sketch.plan())
+
+  // The plan before each step, and the present one.
+  var plans: List<Plan> = [sketch.plan()]
+  for _ in 0..30 {
+    keys = pick_keys(edit rng)
+    _ = desk.press(keys)
+    if rng.below(2) == 0 {
+      _ = desk.press(if rng.below(4) == 0 { escape } else { "\r" })
+    }
+
+    app = desk.app
+    plans.truncate(app.history.size + 1)
+    if plans.size == app.history.size { plans.push(app.outcome.plan) }
+    expect app.outcome.value == Outcome.new(plans[app.history.size])
+
+    if app.shown_effect() is some(effect) {
+      before = match app.panel {
+        :net(_) => plans[0]
+        :preview(_) => app.outcome.plan
+        else => plans[plans.size - 2]
+      }
+
+      expect (effect.winners + effect.losers)
+          .map(change => (change.label(), change.gain()))
+          .sorted()
+        == changes_by_name(before, app.shown_outcome().plan)
+    }
+
+    if keys == "w" and app.panel is not :preview(_) {
+      saving.carry_out(
+        :plan,
+        saving.Files { plan: "plan.csv", statement: "awards.txt" },
+        edit desk.app,
+      )
+      expect not desk.app.has_unsaved()
+      expect plan_file.parse(Fs.files["plan.csv"].utf8_lossy()).accounts()
+        == desk.app.outcome.university
+    }
   }
 }

@@ -9,7 +9,11 @@ import extra/tui
 
 const northfield_csv: Str = embed "../examples/northfield.csv"
 const down = "\x1b[B"
+const home = "\x1b[H"
 const end = "\x1b[F"
+
+// Ctrl-U, which empties a field.
+const clear = "\x15"
 
 // Runs the program on a plan. Each step has keys to type, and then some text to wait for.
 fn play(plan: Str, steps: [(Str, Str)]) {
@@ -64,6 +68,24 @@ fn play_example() {
   check_file("plan.csv", "project,Surgical Arm,Digital Archives,1,12000,9000,,\n")
 }
 
+fn play_revisions() {
+  play(northfield_csv, [
+    ("e{clear}10999\r", "Refused: the guarantees come to 11,000"),
+    ("{clear}200000", "The total awarded rises by 38,000."),
+    ("\r", "158,000 of 200,000 credits awarded"),
+    ("{end}aFolk Songs, \"quux\"\t1\t10000\r", "Added Folk Songs"),
+    ("{home}{down.repeat(13)}x\r", "Withdrew Battery Search"),
+    ("n", "Net effect"),
+    ("s", "Saved the statement"),
+    ("w", "Saved the steps"),
+  ])
+  check_file("award-statement.txt", "The total awarded rose by 32,000, from 120,000 to 152,000.")
+  play(io.read_text("plan.csv"), [
+    ("", "152,000 of 200,000 credits awarded"),
+    (end, "Folk Songs, \"quux\" (project"),
+  ])
+}
+
 // Half of the 100,000 projects are in one lab, and the rest are spread over 2,000.
 fn play_large_plan() {
   var plan = "kind,name,parent,weight,request,minimum,ceiling,credits\n"
@@ -80,9 +102,14 @@ fn play_large_plan() {
     (end, "P99999 (project"),
     ("m", "Move P99999 from L1999 to L0?"),
     ("\r", "Moved P99999"),
+    ("{home}e{clear}3", "Can't be done"),
+    ("{"0".repeat(18)}\r", "Edited U"),
+    ("{down.repeat(3)}x\r", "Withdrew P0"),
+    ("aExtra\t5\t5\r", "Added Extra"),
+    ("n", "Net effect"),
     ("s", "Saved the statement"),
     ("w", "Saved the steps"),
-    ("u", "Undid the move"),
+    ("uuuu", "Undid the move"),
     ("w", "Saved the steps"),
   ])
   if io.read_text("award-statement.txt").count(" (project, ") != 100_000 {
@@ -107,6 +134,7 @@ fn play_close_rates() {
 
 fn main() {
   play_example()
+  play_revisions()
   play_large_plan()
   play_close_rates()
 }
