@@ -235,6 +235,14 @@ pub fn App.start_edit(edit self) {
 pub fn App.start_addition(edit self) {
   claim identical(@outcome, old @outcome)
 
+  // It's for the selected lab, or for the selected project's.
+  spec id = old @rows[@selected_row].id
+  claim if @outcome.plan.units.get(id) is some(unit) and depth(unit.role) >= 2 {
+    @panel.form() is some(form)
+      and form.purpose is :addition(lab, _)
+      and if unit.role is :project(_) { unit.parent == lab } else { id == lab }
+  }
+
   unit = @selected()
   lab = match @outcome.plan.units[unit].role {
     :project(_) => @outcome.plan.parent_of(unit)
@@ -346,6 +354,7 @@ pub fn App.toggle_last_step(edit self) {
 
 pub fn App.toggle_net(edit self) {
   claim identical(@outcome, old @outcome)
+  claim if old @panel is :why | :last_step { @panel is :net(_) }
 
   if @panel is :preview(_) { return }
 

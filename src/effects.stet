@@ -1,8 +1,10 @@
 // Who gains and who loses between two outcomes, which needn't have the same projects.
+part proofs/effects
+
 import ./division { Credits }
-import ./outcome { Outcome }
-import ./plan { Plan }
-import ./tree { Id }
+import ./outcome { Outcome, projects_get_everything }
+import ./plan { Key, Plan, are_distinct, is_once_in_range }
+import ./tree { Id, figure_at }
 
 // `was` and `now` are the project's ids in the two plans. In a plan that lacks it, its award is 0.
 pub data Change { name: Text, was: Id?, now: Id?, before: Credits, after: Credits }
@@ -37,6 +39,11 @@ pub fn between(before: Outcome, after: Outcome, origins: [Id?]) -> Effect {
 
   claim result.is_between(before, after, origins)
 
+  // If the total stays, there's never one list without the other.
+  claim if result.total_after == result.total_before {
+    result.winners.is_empty() == result.losers.is_empty()
+  }
+
   present = List.filled_by(origins.size, id => Change {
     name: after.name(id),
     was: origins[id],
@@ -53,13 +60,24 @@ pub fn between(before: Outcome, after: Outcome, origins: [Id?]) -> Effect {
     after: 0,
   })
 
+  proof together_have_each_once(present, withdrawn, before, after, origins)
+  proof gains_add_up(present, withdrawn, before, after, origins)
   gains = present.map(change => change.gain())
   var projects = present + withdrawn
-  projects.retain(change => change.gain() != 0 and change.is_of_project(before.plan, after.plan))
+  spec changes = projects
+  projects.retain(change => change.is_of_project(before.plan, after.plan))
+  winners = projects.filter(change => change.gain() > 0).sorted_by(change => -change.gain())
+  losers = projects.filter(change => change.gain() < 0).sorted_by(change => change.gain())
+
+  proof is_complete(winners, :up, changes, projects, before, after, origins)
+  proof is_complete(losers, :down, changes, projects, before, after, origins)
+  proof splits_by_sign(projects, winners, losers)
+  prove projects.sum(change => change.gain())
+    == changes.sum(change => project_gain(change, before.plan, after.plan))
   Effect {
     gains,
-    winners: projects.filter(change => change.gain() > 0).sorted_by(change => -change.gain()),
-    losers: projects.filter(change => change.gain() < 0).sorted_by(change => change.gain()),
+    winners,
+    losers,
     total_before: before.university.award,
     total_after: after.university.award,
   }
@@ -77,31 +95,73 @@ pub fn namesakes(before: Plan, after: Plan) -> List<Id?> {
   claim are_origins(result, before, after)
   claim every id, unit in after.units {
     every was, earlier in before.units {
-      (result[id] == Id.of(was)) == (earlier.key() == unit.key())
+      is_same_id(result[id], was) == earlier.is_namesake_of(unit)
     }
   }
 
-  var ids = Map<(Text, Text), Id>()
-  for id, unit in before.units { ids[unit.key()] = id }
+  positions(before.keys(), after.keys())
+}
 
-  after.units.map(unit => ids.get(unit.key()))
+// Where each wanted key is among the others.
+fn positions(keys: [Key], wanted: [Key]) -> List<Id?> {
+  proved require are_distinct(keys), are_distinct(wanted)
+
+  claim result.size == wanted.size
+  claim every i, found in result {
+    every id, key in keys { is_same_id(found, id) == (key == wanted[i]) }
+  }
+
+  claim every i, found in result {
+    if found is some(id) {
+      id < keys.size and keys[id] == wanted[i] and every other in 0..i { result[other] != id }
+    }
+  }
+
+  var ids = Map<Key, Id>()
+  for id, key in keys {
+    invariant every each, found in ids { found < id and keys[found] == each }
+    invariant every done in 0..id { is_same_id(ids.get(keys[done]), done) }
+
+    ids[key] = id
+  }
+
+  wanted.map(key => ids.get(key))
 }
 
 fn Change.is_of_project(self, before: Plan, after: Plan) -> Bool {
-  if @now is some(id) { return after.units[id].role is :project(_) }
+  if @now is some(id) { return after.units.get(id)?.role is some(:project(_)) }
 
-  @was is some(id) and before.units[id].role is :project(_)
+  @was is some(id) and before.units.get(id)?.role is some(:project(_))
 }
 
 // The ids below `count` that aren't any unit's origin.
 pub fn left_out(origins: [Id?], count: Size) -> List<Id> {
+  claim result == unclaimed(origins, count)
+
   var is_kept = List.filled(count, false)
-  for origin in origins {
+  for done, origin in origins {
+    invariant is_kept.size == count
+    invariant every id in 0..count { is_kept[id] == is_origin(id, origins[..done]) }
+
     if origin is some(id) { is_kept[id] = true }
   }
 
   List.filled_by(count, id => Id(id)).filter(id => not is_kept[id])
 }
+
+pub spec fn unclaimed(origins: [Id?], count: Int) -> [Int] {
+  range_list(0, count).filter(id => not is_origin(id, origins))
+}
+
+spec fn is_origin(id: Int, origins: [Id?]) -> Bool {
+  any origin in origins { is_same_id(origin, id) }
+}
+
+spec fn is_same_id(known: Id?, id: Int) -> Bool { known is some(found) and found == id }
+
+spec fn Change.is_present_as(self, id: Int) -> Bool { is_same_id(@now, id) }
+
+spec fn Change.is_withdrawn_as(self, id: Int) -> Bool { @now is none and is_same_id(@was, id) }
 
 // Whether each unit comes from one of its own kind, if from any, and no two from the same one.
 pub spec fn are_origins(origins: [Id?], before: Plan, after: Plan) -> Bool {
@@ -159,15 +219,15 @@ spec fn lists_all(
 ) -> Bool {
   are_real = every change in listed { change.is_real(before, after, origins) }
   has_present_once = every id, unit in after.plan.units {
-    listed.count(change => change.now == Id.of(id)) == Int(
+    listed.count(change => change.is_present_as(id)) == Int(
       unit.role is :project(_) and direction.distance(real_gain(id, before, after, origins)) > 0
     )
   }
 
   has_withdrawn_once = every id, unit in before.plan.units {
-    listed.count(change => change.now is none and change.was == Id.of(id)) == Int(
+    listed.count(change => change.is_withdrawn_as(id)) == Int(
       unit.role is :project(_)
-        and not origins.has(Id.of(id))
+        and not is_origin(id, origins)
         and direction.distance(-before.award_of(id)) > 0
     )
   }
@@ -179,7 +239,8 @@ spec fn Change.is_real(self, before: Outcome, after: Outcome, origins: [Id?]) ->
   is_its_own = match @now {
     some(id) =>
       origins.get(id) is some(origin) and @was == origin and after.plan.units.get(id)?.name == @name
-    none => @was is some(id) and not origins.has(@was) and before.plan.units.get(id)?.name == @name
+    none =>
+      @was is some(id) and not is_origin(id, origins) and before.plan.units.get(id)?.name == @name
   }
 
   is_its_own

@@ -18,6 +18,8 @@ pub type Outcome {
   claim @university.award == min(@plan.credits, @plan.capacity())
 
 pub fn Outcome.new(take plan: Plan) -> Outcome {
+  claim identical(result.plan, plan)
+
   Outcome { university: plan.accounts(), largest_weight: largest_weight_in(plan), plan }
 }
 

@@ -4,7 +4,7 @@ part proofs/plan
 import unicode
 import ./allocation { Account, allocate }
 import ./division { Credits, Weight }
-import ./tree { Id, Node, Role, can_hold, depth, figure_at }
+import ./tree { Id, Level, Node, Role, can_hold, depth, figure_at, parent_level }
 
 // Tells a row from every other in a session. Unlike an id, it stays when an earlier row goes.
 pub type Serial = Size
@@ -13,13 +13,31 @@ pub type Serial = Size
 pub data Unit { serial: Serial, name: Text, role: Role, weight: Weight, parent: Id? }
 
 // A parent's kind is always known, so a name only has to be unique among its own kind.
-pub fn key_of(role: Role, name: Str) -> (Text, Text) { (role.kind(), unicode.name_key(name)) }
+pub data Key { parent_level: Level?, folded: Text }
 
-pub fn Unit.key(self) -> (Text, Text) { key_of(@role, @name) }
+pub fn key_of(role: Role, name: Str) -> Key {
+  claim result.parent_level == parent_level(role) and folded(name) == result.folded
+
+  Key { parent_level: parent_level(role), folded: unicode.name_key(name) }
+}
+
+pub fn Unit.key(self) -> Key { key_of(@role, @name) }
+
+// For claims. It's optional because the library doesn't claim that it always returns.
+pub fn folded(name: Str) -> Text? { unicode.name_key(name) }
+
+pub spec fn Unit.has_key(self, key: Key) -> Bool {
+  parent_level(@role) == key.parent_level and folded(@name) == key.folded
+}
+
+// Whether they're of one kind and have one name, ignoring case.
+pub spec fn Unit.is_namesake_of(self, other: Unit) -> Bool {
+  depth(@role) == depth(other.role) and folded(@name) == folded(other.name)
+}
 
 pub spec fn has_distinct_names(units: [Unit]) -> Bool {
   every id, unit in units {
-    every other in 0..id { units[other].key() != unit.key() }
+    every other in 0..id { not units[other].is_namesake_of(unit) }
   }
 }
 
@@ -92,6 +110,19 @@ pub fn Plan.new(credits: Credits, take units: List<Unit>, university: Id) -> Pla
 
 pub fn Plan.ids(self) -> List<Id> { List.filled_by(@units.size, id => id) }
 
+pub fn Plan.keys(self) -> List<Key> {
+  claim result.size == @units.size and are_distinct(result)
+  claim every id, unit in @units { unit.has_key(result[id]) }
+
+  @units.map(unit => unit.key())
+}
+
+pub spec fn are_distinct(keys: [Key]) -> Bool {
+  every id, key in keys {
+    every other in 0..id { keys[other] != key }
+  }
+}
+
 pub fn Plan.parent_of(self, id: Id) -> Id {
   @units[id].parent else panic("only the university has no parent")
 }
@@ -147,8 +178,12 @@ pub fn Plan.with_credits(self, credits: Credits) -> Plan {
 
 // A project's needs are in its role.
 pub fn Plan.with_figures(self, id: Id, weight: Weight, role: Role) -> Plan {
-  require id < @units.size, role.kind() == @units[id].role.kind()
+  require id < @units.size, parent_level(role) == parent_level(@units[id].role)
 
+  claim fails == @is_overdrawn_by(
+    guaranteed_to(role) - guaranteed_to(@units[id].role),
+    requested_by(role) - requested_by(@units[id].role),
+  )
   claim if succeeds {
     result.units == @units.with_item_at(id, Unit { ..@units[id], weight, role })
       and result.credits == @credits
@@ -161,6 +196,12 @@ pub fn Plan.with_figures(self, id: Id, weight: Weight, role: Role) -> Plan {
   Plan.new(@credits, units, @university)
 }
 
+// Whether that much more would put the guarantees above the credits, or the requests above an Int.
+spec fn Plan.is_overdrawn_by(self, guaranteed: Int, requested: Int) -> Bool {
+  @units.sum(unit => guaranteed_to(unit.role)) + guaranteed > @credits
+    or @units.sum(unit => requested_by(unit.role)) + requested > Int.max_value()
+}
+
 // `name` is as the plan has it.
 pub data NameTaken { name: Text }
 
@@ -168,13 +209,18 @@ pub data NameTaken { name: Text }
 pub fn Plan.with_project(self, id: Id, take project: Unit) -> Plan {
   require id <= @units.size, project.role is :project(_)
 
+  claim fails
+    == ((any unit in @units { unit.is_namesake_of(project) })
+      or @is_overdrawn_by(guaranteed_to(project.role), requested_by(project.role)))
   claim if succeeds {
     result.has_one_more(self, id) and result.units[id] == project
   }
 
   key = project.key()
-  if @units.first_where(unit => unit.key() == key) is some(namesake) {
-    fail NameTaken { name: namesake.name }
+  for done, unit in @units {
+    invariant every other in 0..done { not @units[other].is_namesake_of(project) }
+
+    if unit.key() == key { fail NameTaken { name: unit.name } }
   }
 
   var units = @units.map(unit => Unit { ..unit, parent: unit.parent.map(each => past(id, each)) })

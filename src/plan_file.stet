@@ -3,8 +3,8 @@ import csv
 import unicode
 import ./cells { Mistake }
 import ./division { Credits, Weight }
-import ./plan { Plan, Unit, key_of }
-import ./tree { Id, Level, Role, parent_level }
+import ./plan { Key, Plan, Unit, folded, key_of }
+import ./tree { Id, Level, Role, depth, parent_level }
 
 // Every column has to be there, so that a misspelled heading can't drop a ceiling or a guarantee.
 const columns: [Str] = [
@@ -61,6 +61,9 @@ fn plan_of(rows: [Row]) -> Plan {
   ids = ids_by_name(rows)
   var units = List<Unit>()
   for serial, row in rows {
+    invariant units.size == serial
+    invariant every id, unit in units { unit.name == rows[id].name and unit.role == rows[id].role }
+
     parent = find_parent(row, ids)
     units.push(Unit { serial, name: row.name, role: row.role, weight: row.weight, parent })
   }
@@ -84,14 +87,22 @@ fn find_university(rows: [Row]) -> (Id, Credits) {
   found else fail Mistake { message: "there's no row for the university" }
 }
 
-fn ids_by_name(rows: [Row]) -> Map<(Text, Text), Id> {
-  var ids = Map<(Text, Text), Id>()
+fn ids_by_name(rows: [Row]) -> Map<Key, Id> {
+  claim if succeeds { are_named_apart(rows) }
+
+  var ids = Map<Key, Id>()
   for id, row in rows {
+    invariant are_named_apart(rows[..id])
+    invariant every other in 0..id {
+      folded(rows[other].name) is some(name)
+        and ids.has(Key { parent_level: parent_level(rows[other].role), folded: name })
+    }
+
     key = key_of(row.role, row.name)
     if ids.get(key) is some(first) {
       fail mistake(
         row.number,
-        "row {rows[first].number} already has a {key.0} called \"{row.name}\"",
+        "row {rows[first].number} already has a {row.role.kind()} called \"{row.name}\"",
       )
     }
 
@@ -101,7 +112,15 @@ fn ids_by_name(rows: [Row]) -> Map<(Text, Text), Id> {
   ids
 }
 
-fn find_parent(row: Row, ids: Map<(Text, Text), Id>) -> Id? {
+spec fn are_named_apart(rows: [Row]) -> Bool {
+  every id, row in rows {
+    every other in 0..id {
+      depth(rows[other].role) != depth(row.role) or folded(rows[other].name) != folded(row.name)
+    }
+  }
+}
+
+fn find_parent(row: Row, ids: Map<Key, Id>) -> Id? {
   role = Role.branch(try parent_level(row.role))
   id = ids.get(key_of(role, row.parent))
     else fail mistake(row.number, "there's no {role.kind()} called \"{row.parent}\"")

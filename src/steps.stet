@@ -3,7 +3,7 @@ import ./division { Credits, Weight }
 import ./effects { Effect }
 import ./figures
 import ./outcome { Outcome }
-import ./plan { Plan, Unit, closing, past }
+import ./plan { Plan, Unit, closing, has_one_way_in, has_one_way_out, past }
 import ./tree { Id, Role }
 
 pub type Action =
@@ -90,6 +90,7 @@ pub fn make(before: Outcome, action: Action) -> (Outcome, Step) {
   // After a move, the winners gain exactly what the losers lose.
   claim if succeeds and action is :move(_, _) {
     result.1.effect.total_after == result.1.effect.total_before
+      and result.1.effect.winners.is_empty() == result.1.effect.losers.is_empty()
   }
 
   after = Outcome.new(action.apply(before.plan))
@@ -109,7 +110,25 @@ pub fn Step.undo(self, after: Outcome) -> Outcome {
     if @is_between(before, after) { identical(result, before) }
   }
 
-  Outcome.new(@opposite.apply(after.plan) catch _ { panic("the earlier plan kept every rule") })
+  plan = @opposite.apply(after.plan) catch _ { panic("the earlier plan kept every rule") }
+  prove every other: Plan {
+    if @opposite.leads(after.plan, other) { identical(plan, other) }
+  } by {
+    leads_to_one_plan(@opposite, after.plan, plan, other)
+  }
+
+  Outcome.new(plan)
+}
+
+proof fn leads_to_one_plan(action: Action, before: Plan, one: Plan, other: Plan) {
+  require action.leads(before, one)
+
+  claim if action.leads(before, other) { identical(one, other) }
+
+  if action.leads(before, other) {
+    if action is :add(gap, _) { has_one_way_in(before, gap, one, other) }
+    if action is :withdraw(gap) { has_one_way_out(before, gap, one, other) }
+  }
 }
 
 fn Action.apply(self, plan: Plan) -> Plan {

@@ -9,12 +9,21 @@ import ./tree { Id }
 type Difference = moved(now: Id) | edited(was: Id, now: Id) | added(now: Id) | withdrawn(was: Id)
 
 fn differences(saved: Plan, plan: Plan) -> List<Difference> {
+  // No unit's move is left out.
+  claim every now in 0..plan.units.size { is_placed_or_listed(now, saved, plan, result) }
+
   var ids = Map<Serial, Id>()
-  for id, unit in saved.units { ids[unit.serial] = id }
+  for id, unit in saved.units {
+    invariant every serial, was in ids { was < id and saved.units[was].serial == serial }
+
+    ids[unit.serial] = id
+  }
 
   origins = plan.units.map(unit => ids.get(unit.serial))
   var found = left_out(origins, saved.units.size).map(was => Difference.withdrawn(was))
   for now, origin in origins {
+    invariant every done in 0..now { is_placed_or_listed(done, saved, plan, found) }
+
     was = origin else {
       found.push(:added(now))
       continue
@@ -25,6 +34,17 @@ fn differences(saved: Plan, plan: Plan) -> List<Difference> {
   }
 
   found
+}
+
+// Whether the file has this unit under the same parent, or else it's listed as moved or added.
+spec fn is_placed_or_listed(now: Int, saved: Plan, plan: Plan, listed: [Difference]) -> Bool {
+  require 0 <= now < plan.units.size
+
+  (any difference in listed { difference is :moved(id) | :added(id) and id == now })
+    or any was, unit in saved.units {
+      unit.serial == plan.units[now].serial
+        and parent_serial(saved, was) == parent_serial(plan, now)
+    }
 }
 
 fn parent_serial(plan: Plan, id: Id) -> Serial? { plan.units[try plan.units[id].parent].serial }

@@ -83,7 +83,7 @@ proof fn counts_add_up(nodes: [Frozen<Node>], id: Int) {
     == nodes.sum(node => node.ids().count_of(id))
 }
 
-proof fn is_once_in_range(id: Int, size: Int) {
+pub proof fn is_once_in_range(id: Int, size: Int) {
   require 0 <= size
 
   claim range_list(0, size).count_of(id) == Int(0 <= id < size)
@@ -144,4 +144,30 @@ proof fn total_is_a_sum(node: Node, figures: [Int]) {
 proof fn sums_add_up(nodes: [Frozen<Node>], figures: [Int]) {
   claim nodes.flat_map(node => node.ids()).sum(id => figure_at(figures, id))
     == nodes.sum(node => node.ids().sum(id => figure_at(figures, id)))
+}
+
+pub proof fn has_one_way_in(smaller: Plan, gap: Int, one: Plan, other: Plan) {
+  require one.has_one_more(smaller, gap), other.has_one_more(smaller, gap)
+  require one.units[gap] == other.units[gap]
+
+  claim identical(one, other)
+
+  prove every id in 0..one.units.size { one.units[id] == other.units[id] } by {
+    if id != gap {
+      was = id - Int(id > gap)
+      prove is_shifted(one.units[shifted(gap, was)], smaller.units[was], gap)
+      prove is_shifted(other.units[shifted(gap, was)], smaller.units[was], gap)
+    }
+  }
+}
+
+pub proof fn has_one_way_out(larger: Plan, gap: Int, one: Plan, other: Plan) {
+  require larger.has_one_more(one, gap), larger.has_one_more(other, gap)
+
+  claim identical(one, other)
+
+  prove every id in 0..one.units.size { one.units[id] == other.units[id] } by {
+    prove is_shifted(larger.units[shifted(gap, id)], one.units[id], gap)
+    prove is_shifted(larger.units[shifted(gap, id)], other.units[id], gap)
+  }
 }
