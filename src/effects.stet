@@ -140,7 +140,6 @@ pub fn left_out(origins: [Id?], count: Size) -> List<Id> {
 
   var is_kept = List.filled(count, false)
   for done, origin in origins {
-    invariant is_kept.size == count
     invariant every id in 0..count { is_kept[id] == is_origin(id, origins[..done]) }
 
     if origin is some(id) { is_kept[id] = true }

@@ -3,7 +3,7 @@ import ./division { Credits, Weight }
 import ./effects { Effect }
 import ./figures
 import ./outcome { Outcome }
-import ./plan { Plan, Unit, closing, has_one_way_in, has_one_way_out, past }
+import ./plan { Plan, Unit, closing, has_one_way_in, past }
 import ./tree { Id, Role }
 
 pub type Action =
@@ -127,7 +127,6 @@ proof fn leads_to_one_plan(action: Action, before: Plan, one: Plan, other: Plan)
 
   if action.leads(before, other) {
     if action is :add(gap, _) { has_one_way_in(before, gap, one, other) }
-    if action is :withdraw(gap) { has_one_way_out(before, gap, one, other) }
   }
 }
 

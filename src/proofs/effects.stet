@@ -158,9 +158,6 @@ proof fn gains_add_up(
   prove every i, change in withdrawn {
     project_gain(change, before.plan, after.plan) == -figure_at(was, gone[i])
   }
-
-  prove withdrawn.sum(change => project_gain(change, before.plan, after.plan))
-    == -gone.sum(id => figure_at(was, id))
 }
 
 spec fn figure_of(figures: [Int], id: Id?) -> Int {

@@ -156,18 +156,6 @@ pub proof fn has_one_way_in(smaller: Plan, gap: Int, one: Plan, other: Plan) {
     if id != gap {
       was = id - Int(id > gap)
       prove is_shifted(one.units[shifted(gap, was)], smaller.units[was], gap)
-      prove is_shifted(other.units[shifted(gap, was)], smaller.units[was], gap)
     }
-  }
-}
-
-pub proof fn has_one_way_out(larger: Plan, gap: Int, one: Plan, other: Plan) {
-  require larger.has_one_more(one, gap), larger.has_one_more(other, gap)
-
-  claim identical(one, other)
-
-  prove every id in 0..one.units.size { one.units[id] == other.units[id] } by {
-    prove is_shifted(larger.units[shifted(gap, id)], one.units[id], gap)
-    prove is_shifted(larger.units[shifted(gap, id)], other.units[id], gap)
   }
 }
