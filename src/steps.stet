@@ -84,6 +84,16 @@ pub fn make(before: Outcome, action: Action) -> (Outcome, Step) {
     result.1.action == action and result.1.is_between(before, result.0)
   }
 
+  // Each unit is compared with itself, and only an added project is new.
+  claim if succeeds {
+    every id, origin in action.origins(result.0.plan) {
+      match origin {
+        some(was) => before.plan.units[was].name == result.0.plan.units[id].name
+        none => action is :add(added_id, _) and id == added_id
+      }
+    }
+  }
+
   // A move or a withdrawal is never refused.
   claim if action is :move(_, _) | :withdraw(_) { succeeds }
 
