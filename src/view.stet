@@ -79,7 +79,7 @@ fn browsing_keys(edit app: App) -> Request? {
   if ui.is_pressed(:char('x'), help: "withdraw") { app.start_withdrawal() }
   if ui.is_pressed(:char('u'), help: "undo") { app.undo() }
   if ui.is_pressed(:char('l'), help: "last step") { app.toggle_last_step() }
-  if ui.is_pressed(:char('n'), help: "net effect") { app.toggle_net() }
+  if ui.is_pressed(:char('n'), help: "net") { app.toggle_net() }
   if ui.is_pressed(:char('s'), help: "save statement") { request = :statement }
   if ui.is_pressed(:char('w'), help: "write plan") { request = :plan }
   if ui.is_pressed(:char('q'), help: "quit") {

@@ -582,8 +582,8 @@ test "the net effect isn't left on the screen once it's out of date" {
 test "every key is listed at 80 by 24" {
   screen = screen_after("", (80, 24))
   for help in [
-    "m move", "e edit", "a add", "x withdraw", "u undo", "l last", "n net", "s save", "w write",
-    "q quit",
+    "m move", "e edit", "a add", "x withdraw", "u undo", "l last", "n net", "s save statement",
+    "w write plan", "q quit",
   ] {
     expect screen.contains(help)
   }
