@@ -66,8 +66,10 @@ pub fn between(before: Outcome, after: Outcome, origins: [Id?]) -> Effect {
   var projects = present + withdrawn
   spec changes = projects
   projects.retain(change => change.is_of_project(before.plan, after.plan))
-  winners = projects.filter(change => change.gain() > 0).sorted_by(change => -change.gain())
-  losers = projects.filter(change => change.gain() < 0).sorted_by(change => change.gain())
+  var winners = projects.filter(change => change.gain() > 0)
+  var losers = projects.filter(change => change.gain() < 0)
+  winners.sort_by_int(change => -change.gain())
+  losers.sort_by_int(change => change.gain())
 
   proof is_complete(winners, :up, changes, projects, before, after, origins)
   proof is_complete(losers, :down, changes, projects, before, after, origins)
