@@ -32,11 +32,12 @@
 - A withdrawal selects the row above. Undoing a step selects its unit, or the lab of a project that's gone.
 - The net effect is against the plan as it was opened, whatever has been written since, and matches projects by name, ignoring case. It stays while the selection moves, and l, an undo or starting a step closes it.
 - Steps reach the plan's file only by w. It changes just the cells whose values changed, removes withdrawn projects' rows, and appends added ones with any other columns empty. It refuses if the units or figures in the file have been changed by somebody else since.
+- w refuses if the file wouldn't open again as this plan, as when removing a row would change the guess at its separator.
 - A minimum of 0 is the same as none, so it's shown and written as an empty cell.
 - Undoing a withdrawal puts the row back in its old place, with its other columns, even if the withdrawal had been written. If somebody has changed the columns since, its cells go under the same headings.
 - A write that fails may still have replaced the file. So until w succeeds, those steps count as unsaved even if they're undone, and w accepts the file with or without them.
 - q asks about unsaved steps, and Ctrl-C and signals don't. Either way, what the file lacks is listed on standard error, so two edits of one project come to one line.
 - The statement describes the tree on the screen, whether or not its steps are saved. It lists this session's steps, if there are any, and then their net effect. A withdrawn project appears only there. It asks before it replaces a file, and never replaces the plan.
 - On a narrow screen, the tree leaves columns out so that none of its numbers is cut short. Award is the last to stay.
-- The panel takes at most half of a short screen. A long title wraps, over at most half of the panel, and the names of winners and losers wrap too. If there's no room for two lists, winners and losers take turns in one.
+- The panel takes at most half of a short screen. A long title wraps, over at most half of the panel, and the names of winners and losers wrap too. Below 12 rows, the list of keys is cut to one row. If there's no room for two lists, winners and losers take turns in one.
 - During a preview, the tree stays on the step's unit, and can't be scrolled. Tab reaches the winners and losers, which start at the top for each step.

@@ -1,6 +1,6 @@
 # Shares of Research Credit
 
-A full-screen terminal program that divides a university's computing credits among faculties, labs and projects by weight, and passes unused credit to the nearest relatives that can use it. Move a project or a lab to see who wins and who loses, and save a statement that explains every award.
+A full-screen terminal program that divides a university's computing credits among faculties, labs and projects by weight, and passes unused credit to the nearest relatives that can use it. Move a project or a lab, edit figures, and add or withdraw projects. See who wins and who loses by each step and by all of them together, and save a statement that explains every award.
 
     stet build
     cp examples/northfield.csv tmp/plan.csv
@@ -8,18 +8,24 @@ A full-screen terminal program that divides a university's computing credits amo
 
 Without `--statement`, the statement goes to award-statement.txt.
 
-In the tree, *Share* is what a unit has by weight once guarantees are met. *Flow* is the unused credit that it receives or passes on, and the two add up to its *Award*. *Change* is what the last move did to it. The panel below explains the selected row, and names who gave credit to whom. A wide terminal also gets bars.
+In the tree, *Share* is what a unit has by weight once guarantees are met. *Flow* is the unused credit that it receives or passes on, and the two add up to its *Award*. *Change* is what the last step did to it, or what all the steps did while the net effect is showing. The panel below explains the selected row, and names who gave credit to whom. A wide terminal also gets bars.
 
 | Key | What it does |
 |-|-|
 | ↑ ↓, Page Up, Page Down, Home, End | Select a row |
 | Tab | Switch between the tree and the panel, to scroll it |
 | m | Move the selected project or lab. ↑ and ↓ preview the winners and losers of each destination, Enter makes the move, and Esc cancels it |
-| l | Show or hide the last move's winners and losers |
-| u | Undo the last move |
+| e | Edit the selected row's figures. A project's minimum and ceiling may be emptied |
+| a | Add a project to the selected lab, or to the selected project's lab |
+| x | Withdraw the selected project |
+| l | Show or hide the last step's winners and losers |
+| n | Show or hide the net effect: the winners and losers against the plan as it was opened |
+| u | Undo the last step |
 | s | Save the award statement |
-| w | Write the moves into the plan's file |
+| w | Write the steps into the plan's file |
 | q | Quit |
+
+Every step is previewed first. Enter confirms it, and Esc cancels it. While you type, ↑, ↓ and Tab go between the fields, Ctrl-U clears up to the cursor, and the preview follows each key. A step that breaks a rule of the plan's file is refused with the reason, and your typing stays there.
 
 ## The plan
 A plan is a UTF-8 CSV file with these columns. Rows and columns can be in any order, and other columns are left alone. `minimum` and `ceiling` may be empty.
@@ -36,18 +42,20 @@ A plan is a UTF-8 CSV file with these columns. Rows and columns can be in any or
 The awards:
 - Awards are whole, and each parent's is the sum of its children's. The university awards all its credits, or all that its projects can accept.
 - No project gets more than its request or its ceiling, or less than its minimum, unless it asked for less.
-- A plan's guarantees can all be met, before and after any move. A plan is refused for its totals exactly when the guarantees exceed the credits, or the requests don't fit in 64 bits.
+- A plan's guarantees can all be met, before and after any step. A plan is refused for its totals exactly when the guarantees exceed the credits, or the requests don't fit in 64 bits.
 - A branch gets less than its share only if every project in it has reached its request or its ceiling. Its share is what's left after paying toward relatives' guarantees, so a branch that wants more can still get less than the weights alone would give it.
 - Each split by weight is less than a credit from the exact fraction. Only its own guarantee lifts a share above that.
 - A unit that receives unused credit is never ahead, for its weight, of a sibling that could accept more, apart from a credit of rounding on each side. That also holds for each offer by itself: the lab's, the faculty's and the university's.
 - Credit comes from the relatives that it's said to. What's received within a lab, a faculty or the university is exactly what its own children left unused, less what it passed on.
 
-The moves:
-- A move changes one parent and nothing else, and leaves one tree of faculties, labs and projects.
-- Its winners are exactly the projects whose awards rose, and its losers those whose awards fell. Each is listed once, with its real awards before and after, and the largest change is first. Every unit's *Change* is real too.
-- The winners gain exactly what the losers lose.
-- Any project or lab that has somewhere else to go gets a preview when a move is started.
-- A preview is of the selected unit and destination, and changes nothing until it's confirmed. The move that's then made is the one that was previewed. Undoing it restores the plan and every account.
+The steps and the net effect:
+- A step changes only what it names: one parent, the credits, one unit's figures, or one project's row. It leaves one tree of faculties, labs and projects, in which no two units of a kind share a name.
+- Once its typing has been read, an edit or an addition is refused exactly when it would break one of those two limits on the totals, or the name is taken. A move or a withdrawal is never refused.
+- The winners of a step, or of the net effect, are exactly the projects whose awards rose, and the losers those whose awards fell. A new project counts from 0, and a withdrawn one goes to 0. Each is listed once, with its real awards before and after, and the largest change is first. Every unit's *Change* is real too.
+- The gains less the losses equal the change in the total awarded. After a move, that's 0.
+- The net effect in the panel is between the plan as it was opened and the plan as it now is, with units matched by kind and name. What counts as the same name is up to the Unicode library.
+- Any project or lab that has somewhere else to go gets a preview when a move is started, and so does any project when it's withdrawn.
+- A preview is of the selected unit or its lab, and changes nothing until it's confirmed. The step that's then made is the one that was previewed, and an added project is the last row. Refusing or canceling it changes no figure or award, and undoing it restores the plan and every account.
 - The awards that are kept with a plan are always that plan's, and the rows are always those of the tree that's shown.
 
 The explanations and the files:
@@ -55,19 +63,21 @@ The explanations and the files:
 - Every unit has exactly one row in the tree. The statement has an entry for every unit, with its heading and its working.
 - The steps that explain an award add up to it, and each figure is under its own reason.
 - Saving writes the plan only when it's asked to, and replaces a statement only when it's asked to replace one, having found that it isn't the plan. Each is written to its own path.
-- Moves are marked as saved only after a write has succeeded. A unit counts as unsaved if its parent differs from that in the plan that's recorded as saved, or in one that's recorded for a failed write. Recording the right plans is only tested.
+- Steps are marked as saved only after a write has succeeded. The plan counts as unsaved exactly when it differs from the one that's recorded as saved, or from one that's recorded for a failed write. Recording the right plans is only tested.
 
 ### Where the proofs stop
-They start from the units and figures that were read, and end at the figures and lists that are handed to the screen and the statement. They assume that the code returns, and doesn't run out of memory or stack.
+They start from the units and figures that were read or typed, and end at the figures and lists that are handed to the screen and the statement. They assume that the code returns, and doesn't run out of memory or stack.
 
-These are checked at run time, and would panic: that the units read from a file form one tree, that a move's destination is one level above the unit, and the overflows and indexes that the compiler couldn't rule out.
+These are checked at run time, and would panic: that the units read from a file form one tree, that a move's destination is one level above the unit, that an added project's parent is a lab, that an undo breaks no rule, and the overflows and indexes that the compiler couldn't rule out.
+
+That a written plan opens again as the one on the screen is checked on every write, by reading the new text before it's saved. If it wouldn't, nothing is written.
 
 ### Only tested
-- Reading the CSV, and writing moves back into it. Saving is tested with power cuts, a failing disk and two writers at once.
+- Reading the CSV and what's typed, and that a write leaves the rest of the file alone and puts a withdrawn row back. Saving is tested with power cuts, a failing disk and two writers at once.
 - Who gets the odd credit in rounding.
-- Turning figures into words and cells, on the screen and in the statement. That includes the sentences that name who gave credit to whom, the reasons for a shortfall, and that no entry is printed twice.
+- Turning figures into words and cells, on the screen and in the statement. That includes the sentences that name who gave credit to whom, the reasons for a shortfall, the marks "new" and "withdrawn", the statement's steps and net effect, the list on standard error, and that no entry is printed twice.
 - Which key does what, and the questions that are asked before replacing a file or quitting.
 
-The tests compare the division with two slow models. They read the screen and the statement back for drawn plans of up to 36 units in any order, and run the built program on 100,000 projects.
+The tests compare the division with two slow models. They read the screen and the statement back for drawn plans of up to 36 units in any order, play drawn sessions of steps, undos and writes, and run the built program on 100,000 projects.
 
 NOTES.md has the decisions that the spec left open.
