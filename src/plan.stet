@@ -129,10 +129,12 @@ pub fn Plan.parent_of(self, id: Id) -> Id {
 
 pub fn Plan.parent_name(self, id: Id) -> Str { @units[@parent_of(id)].name }
 
-// Whether a unit has the same parent and figures as it has, under the id `was`, in another plan.
+// Whether a unit has the same name, parent and figures as it has, under the id `was`, in another
+// plan.
 pub fn Plan.says_the_same(self, id: Id, other: Plan, was: Id) -> Bool {
   (unit, earlier) = (@units[id], other.units[was])
-  unit.weight == earlier.weight
+  unit.name == earlier.name
+    and unit.weight == earlier.weight
     and unit.role == earlier.role
     and if unit.parent is none {
       @credits == other.credits
@@ -203,7 +205,34 @@ spec fn Plan.is_overdrawn_by(self, guaranteed: Int, requested: Int) -> Bool {
 }
 
 // `name` is as the plan has it.
-pub data NameTaken { name: Text }
+pub data NameTaken { kind: Text, name: Text }
+
+pub fn Plan.renamed(self, id: Id, name: Str) -> Plan {
+  require id < @units.size
+
+  // It's refused only if another unit of its kind has the name. Its own doesn't count.
+  claim fails == any other, unit in @units {
+    other != id and unit.is_namesake_of(Unit { ..@units[id], name })
+  }
+
+  // One name changes, and nothing else.
+  claim if succeeds {
+    result.units == @units.with_item_at(id, Unit { ..@units[id], name })
+      and result.credits == @credits
+      and result.university == @university
+  }
+
+  key = key_of(@units[id].role, name)
+  for other, unit in @units {
+    if other != id and unit.key() == key {
+      fail NameTaken { kind: unit.role.kind(), name: unit.name }
+    }
+  }
+
+  var units = copy @units
+  units[id].name = name
+  Plan { credits: @credits, units, university: @university }
+}
 
 // Puts a project in at this id. Its parent is an id of the plan that's returned.
 pub fn Plan.with_project(self, id: Id, take project: Unit) -> Plan {
@@ -220,7 +249,7 @@ pub fn Plan.with_project(self, id: Id, take project: Unit) -> Plan {
   for done, unit in @units {
     invariant every other in 0..done { not @units[other].is_namesake_of(project) }
 
-    if unit.key() == key { fail NameTaken { name: unit.name } }
+    if unit.key() == key { fail NameTaken { kind: unit.role.kind(), name: unit.name } }
   }
 
   var units = @units.map(unit => Unit { ..unit, parent: unit.parent.map(each => past(id, each)) })

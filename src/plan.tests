@@ -63,6 +63,7 @@ test "a new project needs a name of its own among projects, and room in the tota
   plan = plan_with(100, Needs { request: 90, minimum: 70 }, Needs { request: 50 })
   expect plan.with_project(5, newcomer("Marine", Needs { request: 1 })).units.size == 6
   expect plan.with_project(5, newcomer("KELP", Needs { request: 1 })) fails NameTaken {
+    kind: "project",
     name: "Kelp",
   }
 
@@ -74,6 +75,24 @@ test "a new project needs a name of its own among projects, and room in the tota
   expect plan.with_project(5, newcomer("Eels", Needs {
     request: Int.max_value(),
   })) fails Unaffordable.requests
+}
+
+test "a unit can take any name but that of another of its kind" {
+  plan = northfield()
+  (whale, robotics) = (id_of(plan, "Whale Song"), id_of(plan, "Robotics"))
+  name = each("Whale Acoustics", "WHALE SONG", "Robotics")
+  expect plan.renamed(whale, name).units[whale] == Unit { ..plan.units[whale], name }
+  expect plan.renamed(whale, "coral genomes") fails NameTaken {
+    kind: "project",
+    name: "Coral Genomes",
+  }
+
+  expect plan.renamed(robotics, "materials") fails NameTaken { kind: "lab", name: "Materials" }
+}
+
+test "a name is taken however its accents are typed" {
+  plan = plan_with(100, Needs { request: 5 }, Needs { request: 5 }).renamed(0, "École")
+  expect plan.renamed(1, "e\u{301}cole") fails NameTaken { kind: "project", name: "École" }
 }
 
 fn parents_by_name(plan: Plan) -> List<(Text, Text?)> {

@@ -68,6 +68,16 @@ test "an edit changes only the cells whose values changed" {
   expect file.write(revised) == untidy.replace(";9;", ";20;").replace("01;5;;", "01;5;2;")
 }
 
+test "a rename changes the unit's name, and the parent cells of those directly below it" {
+  var file = Written.new(untidy)
+  opened = file.plan
+  expect file.write(opened.renamed(4, "p")) == untidy.replace(";P;", ";p;")
+  expect file.write(opened.renamed(1, "G")) == untidy.replace(";F;", ";G;")
+  expect file.write(opened) == untidy
+  expect file.write(opened.renamed(0, "V; W"))
+    == untidy.replace(";U;", `;"V; W";`).replace(";u;", `;"V; W";`)
+}
+
 test "a new row goes last with its other columns empty, and can be taken off again" {
   var file = Written.new(untidy)
   opened = file.plan
@@ -92,6 +102,15 @@ test "a row that comes back has the figures that it had when it was withdrawn" {
   edited = file.plan.with_figures(3, 1, :project(Needs { request: 20 }))
   expect file.write(edited.without_project(3)) == "{top}project,B,L,1,10,,,,\n"
   expect file.write(edited) == "{top}project,A,l,01,20,0,,,\"one\ntwo\"\nproject,B,L,1,10,,,,\n"
+}
+
+test "a row that comes back has its own name and its lab's as they now are" {
+  text = "{top}project,A,L,1,10,,,,one\nproject,B,L,1,10,,,,two\n"
+  var file = Written.new(text)
+  opened = file.plan
+  _ = file.write(opened.renamed(3, "Z").renamed(2, "M"))
+  _ = file.write(file.plan.without_project(3).renamed(3, "A"))
+  expect file.write(opened) == text
 }
 
 test "a row that comes back follows columns that somebody has changed since" {
