@@ -10,12 +10,14 @@ pub type Action =
   | move(unit: Id, to: Id)
   | set_credits(Credits)
   | set_figures(unit: Id, weight: Weight, role: Role)
+  | rename(unit: Id, name: Text)
   | add(unit: Id, project: Unit)
   | withdraw(unit: Id)
 
 pub table Kind | verb: Str  | done: Str  | noun: Str {
   move         | "Move"     | "Moved"    | "move"
   revision     | "Edit"     | "Edited"   | "edit"
+  renaming     | "Rename"   | "Renamed"  | "rename"
   addition     | "Add"      | "Added"    | "addition"
   withdrawal   | "Withdraw" | "Withdrew" | "withdrawal"
 }
@@ -24,6 +26,7 @@ pub fn Action.kind(self) -> Kind {
   match self {
     :move(_, _) => :move
     :set_credits(_) | :set_figures(_, _, _) => :revision
+    :rename(_, _) => :renaming
     :add(_, _) => :addition
     :withdraw(_) => :withdrawal
   }
@@ -34,7 +37,7 @@ pub data Step {
   // What undoes it.
   opposite: Action,
   // What follows the verb, as in "Kelp from Botany to Marine Biology". It's kept in words, since a
-  // later step may renumber or withdraw the units.
+  // later step may renumber, rename or withdraw the units.
   subject: Text,
   effect: Frozen<Effect>,
 }
@@ -68,6 +71,13 @@ spec fn Action.leads(self, before: Plan, after: Plan) -> Bool {
         units.with_item_at(id, Unit { ..units[id], weight, role }),
         before.university,
       )
+    :rename(id, name) => id < units.size
+      and has(
+        after,
+        before.credits,
+        units.with_item_at(id, Unit { ..units[id], name }),
+        before.university,
+      )
     :add(id, project) => after.has_one_more(before, id) and after.units[id] == project
     :withdraw(id) => before.has_one_more(after, id)
   }
@@ -88,7 +98,11 @@ pub fn make(before: Outcome, action: Action) -> (Outcome, Step) {
   claim if succeeds {
     every id, origin in action.origins(result.0.plan) {
       match origin {
-        some(was) => before.plan.units[was].name == result.0.plan.units[id].name
+        some(was) => if action is :rename(renamed_id, _) and id == renamed_id {
+          was == id
+        } else {
+          before.plan.units[was].name == result.0.plan.units[id].name
+        }
         none => action is :add(added_id, _) and id == added_id
       }
     }
@@ -147,6 +161,7 @@ fn Action.apply(self, plan: Plan) -> Plan {
     :move(unit, to) => plan.moved(unit, to)
     :set_credits(credits) => plan.with_credits(credits)
     :set_figures(unit, weight, role) => plan.with_figures(unit, weight, role)
+    :rename(unit, name) => plan.renamed(unit, name)
     :add(unit, project) => plan.with_project(unit, project)
     :withdraw(unit) => plan.without_project(unit)
   }
@@ -158,6 +173,7 @@ fn Action.opposite(self, before: Plan) -> Action {
     :set_credits(_) => :set_credits(before.credits)
     :set_figures(unit, _, _) =>
       :set_figures(unit, before.units[unit].weight, before.units[unit].role)
+    :rename(unit, _) => :rename(unit, before.units[unit].name)
     :add(unit, _) => :withdraw(unit)
     :withdraw(unit) => :add(unit, before.units[unit])
   }
@@ -168,7 +184,7 @@ fn Action.origins(self, after: Plan) -> List<Id?> { after.ids().map(id => @origi
 
 fn Action.origin(self, id: Id) -> Id? {
   match self {
-    :move(_, _) | :set_credits(_) | :set_figures(_, _, _) => id
+    :move(_, _) | :set_credits(_) | :set_figures(_, _, _) | :rename(_, _) => id
     :add(gap, _) => if id == gap { none } else { closing(gap, id) }
     :withdraw(gap) => past(gap, id)
   }
@@ -177,7 +193,11 @@ fn Action.origin(self, id: Id) -> Id? {
 // The unit that it names, as an id of whichever of its two plans has that unit.
 pub fn Action.unit(self, plan: Plan) -> Id {
   match self {
-    :move(unit, _) | :set_figures(unit, _, _) | :add(unit, _) | :withdraw(unit) => unit
+    :move(unit, _)
+      | :set_figures(unit, _, _)
+      | :rename(unit, _)
+      | :add(unit, _)
+      | :withdraw(unit) => unit
     :set_credits(_) => plan.university
   }
 }
@@ -187,6 +207,7 @@ fn Action.subject(self, before: Outcome, after: Outcome) -> Text {
   match @kind() {
     :move => "{before.name(id)} from {before.plan.parent_name(id)} to {after.plan.parent_name(id)}"
     :revision => revised(before.plan, id, after.plan, id)
+    :renaming => "{before.name(id)} to {after.name(id)}"
     :addition => added(after.plan, id)
     :withdrawal => withdrawn(before.plan, id)
   }

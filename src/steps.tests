@@ -98,3 +98,14 @@ test "in any plan, a step of any kind lists the real changes, and can be undone"
     before = after
   }
 }
+
+test "in any plan, renaming any unit changes no account, and can be undone" (sketch: Sketch) {
+  before = Outcome.new(sketch.plan())
+  for id, unit in before.plan.units {
+    (after, step) = make(before, :rename(id, "Another"))
+    expect step.heading() == "Renamed {unit.name} to Another"
+    expect after.university == before.university
+    expect step.effect.is_empty() and step.effect.gains.all(gain => gain == 0)
+    expect step.undo(after) == before
+  }
+}

@@ -6,7 +6,12 @@ import ./steps
 import ./tree { Id }
 
 // `was` is an id of the file's plan, and `now` an id of the revised one.
-type Difference = moved(now: Id) | edited(was: Id, now: Id) | added(now: Id) | withdrawn(was: Id)
+type Difference =
+  | renamed(was: Id, now: Id)
+  | moved(now: Id)
+  | edited(was: Id, now: Id)
+  | added(now: Id)
+  | withdrawn(was: Id)
 
 fn differences(saved: Plan, plan: Plan) -> List<Difference> {
   // No unit's move is left out.
@@ -29,6 +34,7 @@ fn differences(saved: Plan, plan: Plan) -> List<Difference> {
       continue
     }
 
+    if saved.units[was].name != plan.units[now].name { found.push(:renamed(was, now)) }
     if parent_serial(saved, was) != parent_serial(plan, now) { found.push(:moved(now)) }
     if figures.of(saved, was) != figures.of(plan, now) { found.push(:edited(was, now)) }
   }
@@ -52,6 +58,8 @@ fn parent_serial(plan: Plan, id: Id) -> Serial? { plan.units[try plan.units[id].
 // Each is like "the move of Kelp to Botany", and says enough to make the step again.
 pub fn describe(saved: Plan, plan: Plan) -> List<Text> {
   differences(saved, plan).map(difference => match difference {
+    // Units of different kinds can have the same names, both before and after.
+    :renamed(was, now) => "the rename of {saved.units[was].name} to {plan.units[now].name} ({plan.units[now].role.kind()})"
     :moved(now) => "the move of {plan.units[now].name} to {plan.parent_name(now)}"
     :edited(was, now) => "the edit of {steps.revised(saved, was, plan, now)}"
     :added(now) => "the addition of {steps.added(plan, now)}"

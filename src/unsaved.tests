@@ -29,6 +29,16 @@ test "each kind of difference is described, though a withdrawal has renumbered t
   ]
 }
 
+test "renames come to one line for each unit, and those below a renamed one haven't moved" {
+  saved = northfield()
+  (whale, robotics) = (id_of(saved, "Whale Song"), id_of(saved, "Robotics"))
+  plan = saved.renamed(whale, "Whales").renamed(whale, "WHALE SONG").renamed(robotics, "Robots")
+  expect describe(saved, plan) == [
+    "the rename of Robotics to Robots (lab)",
+    "the rename of Whale Song to WHALE SONG (project)",
+  ]
+}
+
 test "in any plan, one step makes one difference, unless it changes nothing" (sketch: Sketch) {
   var before = Outcome.new(sketch.plan()), rng = random.new(sketch.seed)
   for number in 0..8 {

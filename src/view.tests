@@ -129,6 +129,7 @@ test "after any keys and clicks, the plan is the first one with the history's st
         :move(unit, to) => units[unit].parent = to
         :set_credits(figure) => credits = figure
         :set_figures(unit, weight, role) => units[unit] = Unit { ..units[unit], weight, role }
+        :rename(unit, name) => units[unit].name = name
         :add(_, project) => units.push(project)
         :withdraw(unit) => _ = units.remove(unit)  // In this plan, no parent comes after a project.
       }
