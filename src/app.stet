@@ -1,12 +1,12 @@
 // The state of the interface, and what the administrator can do to it. It uses no ports.
 import ./cells { Mistake }
-import ./effects { Effect, namesakes }
+import ./effects { Effect, counterparts }
 import ./forms { Field, Form }
 import ./outcome { Outcome }
 import ./outline { Row, ids_of }
 import ./plan { NameTaken, Plan, Serial, Unaffordable, closing }
 import ./rewriting { Memory }
-import ./steps { Action, Step }
+import ./steps { Action, Step, renamings }
 import ./tree { Id, depth }
 
 // What she's been asked for, to settle a step.
@@ -91,7 +91,11 @@ pub type App {
   // The net effect is against the plan that the history starts from, and is never out of date.
   claim identical(@opened, @earlier.first() else @outcome)
   claim if @panel is :net(effect) {
-    effect.is_between(@opened, @outcome, namesakes(@opened.plan, @outcome.plan))
+    effect.is_between(
+      @opened,
+      @outcome,
+      counterparts(@opened.plan, @outcome.plan, renamings(@history)),
+    )
   }
 
   // The rows are never left over from another tree.
@@ -358,7 +362,11 @@ pub fn App.toggle_net(edit self) {
 
   if @panel is :preview(_) { return }
 
-  @panel = if @panel is :net(_) { :why } else { :net(Frozen.of(effects.net(@opened, @outcome))) }
+  @panel = if @panel is :net(_) {
+    :why
+  } else {
+    :net(Frozen.of(effects.net(@opened, @outcome, renamings(@history))))
+  }
 }
 
 // What the file may hold, if nobody else has changed it.

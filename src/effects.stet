@@ -85,37 +85,67 @@ pub fn between(before: Outcome, after: Outcome, origins: [Id?]) -> Effect {
   }
 }
 
-// What any number of steps come to together.
-pub fn net(opened: Outcome, now: Outcome) -> Effect {
-  claim result.is_between(opened, now, namesakes(opened.plan, now.plan))
+// A unit's key before and after it was renamed.
+pub data Renaming { was: Key, now: Key } where was.parent_level == now.parent_level
 
-  between(opened, now, namesakes(opened.plan, now.plan))
+// What any number of steps come to together. `renamings` has those among them, oldest first.
+pub fn net(opened: Outcome, now: Outcome, renamings: [Renaming]) -> Effect {
+  claim result.is_between(opened, now, counterparts(opened.plan, now.plan, renamings))
+
+  between(opened, now, counterparts(opened.plan, now.plan, renamings))
 }
 
-// For each unit of `after`, the unit of `before` that has its kind and its name, ignoring case.
-pub fn namesakes(before: Plan, after: Plan) -> List<Id?> {
+// For each unit of `after`, the unit of `before` that has its kind and has come to have its name,
+// ignoring case. Failing that, it's one that had its name at first and is nobody else's.
+pub fn counterparts(before: Plan, after: Plan, renamings: [Renaming]) -> List<Id?> {
   claim are_origins(result, before, after)
-  claim every id, unit in after.units {
-    every was, earlier in before.units {
-      is_same_id(result[id], was) == earlier.is_namesake_of(unit)
+  claim are_matched(result, before.keys(), renamings, after.keys())
+
+  // If nothing has been renamed, names alone decide.
+  claim if renamings.is_empty() {
+    every id, unit in after.units {
+      every was, earlier in before.units {
+        is_same_id(result[id], was) == earlier.is_namesake_of(unit)
+      }
     }
   }
 
-  positions(before.keys(), after.keys())
+  (keys, wanted) = (before.keys(), after.keys())
+  followed = positions(keys, renamings, wanted)
+  var spare = Map<Key, Id>()
+  for id in left_out(followed, keys.size) { spare[keys[id]] = id }
+
+  List.filled_by(wanted.size, id => followed[id] else spare.get(wanted[id]))
 }
 
-// Where each wanted key is among the others.
-fn positions(keys: [Key], wanted: [Key]) -> List<Id?> {
+spec fn are_matched(origins: [Id?], keys: [Key], renamings: [Renaming], wanted: [Key]) -> Bool {
+  latest = latest_of(keys, renamings)
+  origins.size == wanted.size and every id, now in wanted {
+    every was, key in keys {
+      is_same_id(origins[id], was)
+        == if latest.has(now) {
+          latest[was] == now
+        } else {
+          key == now and every each in wanted { latest[was] != each }
+        }
+    }
+  }
+}
+
+// Where each wanted key is among the others, once they've been renamed.
+fn positions(keys: [Key], renamings: [Renaming], wanted: [Key]) -> List<Id?> {
   proved require are_distinct(keys), are_distinct(wanted)
 
   claim result.size == wanted.size
   claim every i, found in result {
-    every id, key in keys { is_same_id(found, id) == (key == wanted[i]) }
+    every id, key in latest_of(keys, renamings) { is_same_id(found, id) == (key == wanted[i]) }
   }
 
   claim every i, found in result {
     if found is some(id) {
-      id < keys.size and keys[id] == wanted[i] and every other in 0..i { result[other] != id }
+      id < keys.size
+        and keys[id].parent_level == wanted[i].parent_level
+        and every other in 0..i { result[other] != id }
     }
   }
 
@@ -127,7 +157,28 @@ fn positions(keys: [Key], wanted: [Key]) -> List<Id?> {
     ids[key] = id
   }
 
+  for renaming in renamings {
+    if ids.swap_remove(renaming.was) is some(id) { ids[renaming.now] = id }
+  }
+
   wanted.map(key => ids.get(key))
+}
+
+// What each key has become. It's none for a withdrawn project whose key another of them has taken.
+spec fn latest_of(keys: [Key], renamings: [Renaming]) -> [Key?] {
+  claim result.size == keys.size
+
+  last = renamings.last() else return keys.map(key => some(key))
+  earlier = latest_of(keys, renamings[..renamings.size - 1])
+  if not earlier.has(last.was) { return earlier }
+
+  earlier.map(key => last.apply(key))
+}
+
+spec fn Renaming.apply(self, key: Key?) -> Key? {
+  if key == @was { return @now }
+
+  if key == @now { none } else { key }
 }
 
 fn Change.is_of_project(self, before: Plan, after: Plan) -> Bool {

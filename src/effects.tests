@@ -1,7 +1,9 @@
 import random
+import ./plan { Unit }
 import ./plan_file
-import ./samples { Sketch, changes_by_name, header, pick_action }
-import ./steps
+import ./samples { Sketch, changes_by_name, header, id_of, pick_action }
+import ./steps { Action, Step }
+import ./tree { Needs }
 
 fn outcome_with(credits: Credits, projects: Str) -> Outcome {
   top = "university,U,,,,,,{credits}\nfaculty,F,U,1,,,,\nlab,L,F,1,,,,\n"
@@ -32,7 +34,7 @@ test "a project that comes or goes with no award neither wins nor loses" {
 test "the net effect matches projects by name, ignoring case, and never with a lab" {
   opened = outcome_with(9, "project,École,L,1,9,,,\n")
   now = outcome_with(9, "project,L,L,2,9,,,\nproject,éCOLE,L,1,9,,,\n")
-  effect = net(opened, now)
+  effect = net(opened, now, [])
   expect (effect.winners + effect.losers).map(change => (change.label(), change.gain()))
     == [("L (new)", 6), ("éCOLE", -6)]
 }
@@ -42,16 +44,64 @@ test "after any steps, the net effect is the difference between two fresh alloca
 ) {
   opened = Outcome.new(sketch.plan())
   var outcome = opened, rng = random.new(sketch.seed)
+  var plans: List<Plan> = [opened.plan], history = List<Frozen<Step>>()
   for number in 0..16 {
-    (after, _) = steps.make(outcome, pick_action(outcome.plan, 100 + number, edit rng)) catch _ {
+    (after, step) = steps.make(outcome, pick_action(outcome.plan, 100 + number, edit rng)) catch _ {
       continue
     }
 
     outcome = after
-    effect = net(opened, outcome)
+    plans.push(after.plan)
+    history.push(Frozen.of(step))
+    effect = net(opened, outcome, steps.renamings(history))
     listed = effect.winners + effect.losers
-    expect listed.map(change => (change.label(), change.gain())).sorted()
-      == changes_by_name(opened.plan, outcome.plan)
+    expect listed.map(change => (change.label(), change.gain())).sorted() == changes_by_name(plans)
     expect listed.sum(change => change.gain()) == outcome.university.award - opened.university.award
+
+    // Whatever names have changed hands, a row that was there all along is compared with itself.
+    for id, unit in outcome.plan.units {
+      was = opened.plan.units.find_where(each => each.serial == unit.serial) else continue
+      expect effect.gains[id] == outcome.award(id) - opened.award(was)
+    }
   }
+}
+
+// The net effect of steps such as "A>Z -B +C", which renames A, withdraws B and adds C. At first A
+// has 1 credit and B has 2, and an added project gets 7.
+fn net_of(script: Str) -> Text {
+  opened = outcome_with(100, "project,A,L,1,1,,,\nproject,B,L,1,2,,,\n")
+  var outcome = opened, history = List<Frozen<Step>>()
+  for word in script.words() {
+    plan = outcome.plan
+    action: Action = if word.cut('>') is (was, some(name)) {
+      :rename(id_of(plan, was), name)
+    } else if word.strip_prefix("-") is some(name) {
+      :withdraw(id_of(plan, name))
+    } else {
+      role = tree.Role.project(Needs { request: 7 })
+      serial = 5 + history.size
+      :add(plan.units.size, Unit { serial, name: word[1..], role, weight: 1, parent: 2 })
+    }
+
+    (after, step) = steps.make(outcome, action)
+    outcome = after
+    history.push(Frozen.of(step))
+  }
+
+  effect = net(opened, outcome, steps.renamings(history))
+  (effect.winners + effect.losers).map(change => "{change.label()} {change.gain()}").join(", ")
+}
+
+test "a renamed project is still itself in the net effect, whoever takes its old name" {
+  expect net_of(each("A>Z", "A>a", "A>Z B>A Z>B", "L>A")) == ""
+  expect net_of("A>Z +A") == "A (new) 7"
+  expect net_of("-A B>A") == "A (withdrawn) -1"
+  expect net_of("-A B>A +B") == "B (new) 7, A (withdrawn) -1"
+  expect net_of("A>Z -Z") == "A (withdrawn) -1"
+}
+
+test "a project that's withdrawn and added again is the same one, though it's renamed as well" {
+  expect net_of(each("-A +A A>Z", "A>Z -Z +Z")) == "Z 6"
+  expect net_of(each("-A +Z Z>A", "A>Z -Z +A", "-A B>A A>B +A")) == "A 6"
+  expect net_of("A>Z -Z +A +Z") == "A (new) 7, Z 6"
 }

@@ -74,8 +74,8 @@ pub fn accounts_in(account: Account) -> List<Account> {
   found
 }
 
-// An action of any kind, which may be one that's refused. A new project's name is one of a few, so
-// it's often one that's in use or was withdrawn, in another case.
+// An action of any kind, which may be one that's refused. A new name is one of a few, so it's often
+// one that's in use or was withdrawn, in another case.
 pub fn pick_action(plan: Plan, serial: Serial, edit rng: random.Rng) -> Action {
   id = Id(rng.below(plan.units.size))
   scale = plan.credits / 8 + 3
@@ -85,6 +85,10 @@ pub fn pick_action(plan: Plan, serial: Serial, edit rng: random.Rng) -> Action {
   weight = Weight(1 + rng.below(4))
   if rng.below(5) == 0 and pick_move(plan, u16(rng.below(1_000))) is some((unit, to)) {
     return :move(unit, to)
+  }
+
+  if rng.below(4) == 0 {
+    return :rename(id, "{plan.units[id].role.kind().first_bytes(1)}{rng.below(12)}")
   }
 
   match plan.units[id].role {
@@ -103,22 +107,45 @@ fn awards_by_name(plan: Plan) -> List<(Text, Int)> {
     .map(account => (plan.units[account.node.id].name, Int(account.award)))
 }
 
-// A slow model of the winners and losers: each one's name, with any mark, and its gain, sorted.
-pub fn changes_by_name(before: Plan, after: Plan) -> List<(Text, Int)> {
-  (was, now) = (awards_by_name(before), awards_by_name(after))
-  var changes = List<(Text, Int)>()
-  for (name, award) in now {
-    changes.push(match was.first_where(each => each.0.equals_no_case_ascii(name)) {
-      some(earlier) => (name, award - earlier.1)
-      none => ("{name} (new)", award)
-    })
-  }
+// The name that each of the first plan's projects answers to by the last plan. It's "" for a
+// withdrawn one whose name another of them has taken.
+fn latest_names(plans: [Plan]) -> List<Text> {
+  var names = awards_by_name(plans[0]).map(each => each.0)
+  for at in 1..plans.size {
+    for unit in plans[at].units.filter(each => each.role is :project(_)) {
+      earlier = plans[at - 1].units.first_where(each => each.serial == unit.serial) else continue
+      own = names.find_where(name => name.equals_no_case_ascii(earlier.name)) else continue
+      for edit name in names {
+        if name.equals_no_case_ascii(unit.name) { name = "" }
+      }
 
-  for (name, award) in was {
-    if not now.any(each => each.0.equals_no_case_ascii(name)) {
-      changes.push(("{name} (withdrawn)", -award))
+      names[own] = unit.name
     }
   }
 
+  names
+}
+
+// A slow model of the winners and losers: each one's name, with any mark, and its gain, sorted.
+// Each plan is at most one step from the one before it.
+pub fn changes_by_name(plans: [Plan]) -> List<(Text, Int)> {
+  (was, now) = (awards_by_name(plans[0]), awards_by_name(plans[plans.size - 1]))
+  latest = latest_names(plans)
+  var withdrawn = List<(Text, Int)>(), changes = List<(Text, Int)>()
+  for at, project in was {
+    if not now.any(each => each.0.equals_no_case_ascii(latest[at])) { withdrawn.push(project) }
+  }
+
+  for (name, award) in now {
+    if latest.find_where(each => each.equals_no_case_ascii(name)) is some(at) {
+      changes.push((name, award - was[at].1))
+    } else if withdrawn.find_where(each => each.0.equals_no_case_ascii(name)) is some(at) {
+      changes.push((name, award - withdrawn.remove(at).1))
+    } else {
+      changes.push(("{name} (new)", award))
+    }
+  }
+
+  for (name, award) in withdrawn { changes.push(("{name} (withdrawn)", -award)) }
   changes.filter(change => change.1 != 0).sorted()
 }

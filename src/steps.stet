@@ -1,6 +1,6 @@
 // The steps by which a plan is revised, and who gains and loses by each.
 import ./division { Credits, Weight }
-import ./effects { Effect }
+import ./effects { Effect, Renaming }
 import ./figures
 import ./outcome { Outcome }
 import ./plan { Plan, Unit, closing, has_one_way_in, past }
@@ -40,6 +40,12 @@ pub data Step {
   // later step may renumber, rename or withdraw the units.
   subject: Text,
   effect: Frozen<Effect>,
+  // What the net effect has to follow, if it's a rename.
+  renaming: Renaming?,
+}
+
+pub fn renamings(history: [Frozen<Step>]) -> List<Renaming> {
+  history.filter_map(step => step.renaming)
 }
 
 // As in "Moved Kelp from Botany to Marine Biology".
@@ -123,6 +129,7 @@ pub fn make(before: Outcome, action: Action) -> (Outcome, Step) {
     opposite: action.opposite(before.plan),
     subject: action.subject(before, after),
     effect: Frozen.of(effects.between(before, after, action.origins(after.plan))),
+    renaming: action.renaming(before.plan, after.plan),
   }
 
   (after, step)
@@ -177,6 +184,11 @@ fn Action.opposite(self, before: Plan) -> Action {
     :add(unit, _) => :withdraw(unit)
     :withdraw(unit) => :add(unit, before.units[unit])
   }
+}
+
+fn Action.renaming(self, before: Plan, after: Plan) -> Renaming? {
+  :rename(id, _) = self else return none
+  Renaming { was: before.units[id].key(), now: after.units[id].key() }
 }
 
 // The id that each unit had before the action.

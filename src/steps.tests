@@ -92,7 +92,7 @@ test "in any plan, a step of any kind lists the real changes, and can be undone"
     (after, step) = make(before, action) catch _ { continue }
     listed = step.effect.winners + step.effect.losers
     expect listed.map(change => (change.label(), change.gain())).sorted()
-      == changes_by_name(before.plan, after.plan)
+      == changes_by_name([before.plan, after.plan])
     expect listed.sum(change => change.gain()) == after.university.award - before.university.award
     expect step.undo(after) == before
     before = after

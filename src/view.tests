@@ -629,16 +629,16 @@ test "after any keys, what's shown is real, and what's written opens with the aw
     expect app.outcome.value == Outcome.new(plans[app.history.size])
 
     if app.shown_effect() is some(effect) {
-      before = match app.panel {
-        :net(_) => plans[0]
-        :preview(_) => app.outcome.plan
-        else => plans[plans.size - 2]
+      compared: List<Plan> = match app.panel {
+        :net(_) => plans
+        :preview(_) => [app.outcome.plan, app.shown_outcome().plan]
+        else => copy plans.last_items(2)
       }
 
       expect (effect.winners + effect.losers)
           .map(change => (change.label(), change.gain()))
           .sorted()
-        == changes_by_name(before, app.shown_outcome().plan)
+        == changes_by_name(compared)
     }
 
     if keys == "w" and app.panel is not :preview(_) {
