@@ -46,6 +46,8 @@ pub fn Panel.form(self) -> Form? {
   if self is :preview(preview) and preview.choice is :form(form) { form } else { none }
 }
 
+pub fn Panel.is_renaming(self) -> Bool { @form()?.purpose is some(:renaming(_)) }
+
 pub type Question = replace_statement(file_name: Text) | quit_unsaved
 
 pub data Notice { text: Text, is_problem: Bool }
@@ -236,6 +238,14 @@ pub fn App.start_edit(edit self) {
   @preview_form(unit, Form.new(:revision(unit), @outcome.plan))
 }
 
+pub fn App.start_rename(edit self) {
+  claim identical(@outcome, old @outcome)
+  claim @panel.form() is some(form) and form.purpose == :renaming(old @rows[@selected_row].id)
+
+  unit = @selected()
+  @preview_form(unit, Form.new(:renaming(unit), @outcome.plan))
+}
+
 pub fn App.start_addition(edit self) {
   claim identical(@outcome, old @outcome)
 
@@ -311,8 +321,9 @@ pub fn App.confirm(edit self) {
     :ready(ready) => ready
     :refused(reason) => return @warn("Refused: {reason}.")
     :unchanged => {
+      is_rename = @panel.is_renaming()
       @panel = :why
-      return @tell("No figure was changed.")
+      return @tell(if is_rename { "The name wasn't changed." } else { "No figure was changed." })
     }
   }
 

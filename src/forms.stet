@@ -8,15 +8,17 @@ import ./tree { Id, Role }
 
 pub data Field { column: Text, text: Text }
 
-pub type Purpose = revision(unit: Id) | addition(lab: Id, serial: Serial)
+pub type Purpose = revision(unit: Id) | renaming(unit: Id) | addition(lab: Id, serial: Serial)
 
 pub data Form { purpose: Purpose, fields: List<Field> }
 
-// An edit starts from the unit's present figures, and an addition from nothing.
+// An edit starts from the unit's present figures, a rename from its name, and an addition from
+// nothing.
 pub fn Form.new(purpose: Purpose, plan: Plan) -> Form {
   fields = match purpose {
     :revision(id) =>
       figures.of(plan, id).map(figure => Field { column: figure.column, text: figure.digits() })
+    :renaming(id) => [Field { column: "name", text: plan.units[id].name }]
     :addition(_, _) =>
       ["name", "weight", "request", "minimum", "ceiling"].map(column => Field { column, text: "" })
   }
@@ -27,16 +29,21 @@ pub fn Form.new(purpose: Purpose, plan: Plan) -> Form {
 pub fn Form.title(self, plan: Plan) -> Text {
   match @purpose {
     :revision(id) => "Edit {plan.units[id].name}"
+    :renaming(id) => "Rename {plan.units[id].name}"
     :addition(lab, _) => "Add a project to {plan.units[lab].name}"
   }
 }
 
-// Returns none for an edit that changes no figure.
+// Returns none for an edit that changes no figure, or a name that's exactly as it was.
 pub fn Form.action(self, plan: Plan) -> Action? {
   claim if succeeds and result is some(action) { @purpose.is_served_by(action, plan) }
 
   match @purpose {
     :revision(id) => read_edit(@fields, plan, id)
+    :renaming(id) => {
+      name = cells.read_name("name", typed(@fields, "name"))
+      if name == plan.units[id].name { none } else { :rename(id, name) }
+    }
     :addition(lab, serial) => {
       name = cells.read_name("name", typed(@fields, "name"))
       weight = cells.read_weight(typed(@fields, "weight"))
@@ -45,11 +52,13 @@ pub fn Form.action(self, plan: Plan) -> Action? {
   }
 }
 
-// Whether it edits this unit and no other, or makes a project of this lab the plan's last row.
+// Whether it edits or renames this unit and no other, or makes a project of this lab the plan's
+// last row.
 pub spec fn Purpose.is_served_by(self, action: Action, plan: Plan) -> Bool {
   match (self, action) {
     (:revision(id), :set_credits(_)) => id == plan.university
     (:revision(id), :set_figures(unit, _, _)) => unit == id
+    (:renaming(id), :rename(unit, _)) => unit == id
     (:addition(lab, _), :add(id, project)) => id == plan.units.size and project.parent == lab
     else => false
   }

@@ -196,6 +196,69 @@ test "an added project opens again with its name and its award" {
   ) == [8_000, 32_250, 15_000, 10_750]
 }
 
+test "w writes a rename into its own cell, and after an undo the file is as it was" {
+  rename = "{down.repeat(4)}r{clear}Whale Acoustics\r"
+  expect run_typing([rename, "w", "q"]) == 0
+  expect file("plan.csv") == northfield_csv.replace("Whale Song", "Whale Acoustics")
+
+  Fs.files["plan.csv"] = copy northfield_csv.bytes
+  expect run_typing([rename, "w", "u", "w", "q"]) == 0 and file("plan.csv") == northfield_csv
+}
+
+test "a new name's letters aren't commands, and it opens again without the spaces around it" {
+  name = `Songs, "quux" and tales`
+  expect run_typing(["\x1b[Fr{clear} {name} \r", "w", "q"]) == 0
+  expect not Fs.files.has("award-statement.txt")
+  expect file("plan.csv") == northfield_csv.replace("Oral Histories", `"Songs, ""quux"" and tales"`)
+
+  reopened = App.new(plan_file.parse(file("plan.csv"))).outcome
+  expect reopened.award(samples.id_of(reopened.plan, name)) == 7_000
+}
+
+test "q asks about a rename, and Ctrl-C lists it and leaves the file" {
+  expect run_typing(["{down.repeat(3)}r{clear}Reef Genomes\r", "q", "\x03"]) == 130
+  expect Stdout.out.contains("Quit?") and file("plan.csv") == northfield_csv
+  expect Log.lines == ["Not saved: the rename of Coral Genomes to Reef Genomes (project)"]
+}
+
+test "a renamed project keeps its row, its notes and the odd credit" {
+  Fs.files["plan.csv"] = copy three_with_notes.bytes
+  expect run_typing(["{down.repeat(3)}r{clear}Z\r", "w", "q"]) == 0
+  expect file("plan.csv") == three_with_notes.replace(",A,", ",Z,")
+  expect awards_in_file() == [4, 3, 3]
+}
+
+test "the statement has the new names, but earlier steps keep their words" {
+  renames = "r{clear}Robot Surgery\r\x1b[Ar{clear}Archives\r"
+  expect run_typing([move_arm, renames, "s", "qd"]) == 0
+  (awards, some(steps)) =
+    file("award-statement.txt").cut_text("STEPS IN THIS SESSION\n\n") else panic("it has steps")
+  expect awards.contains("Robot Surgery (project") and awards.contains("Archives (lab)")
+  expect not awards.contains("Surgical Arm") and not awards.contains("Digital")
+  changes = """
+      Drone Swarms     +5,800  18,200  →  24,000
+      Dark Matter Map  -4,550  36,800  →  32,250
+      Oral Histories   -1,000   7,000  →   6,000
+      Pulsar Timing      -250  11,000  →  10,750
+    """
+  expect steps == """
+    1. Moved Surgical Arm from Robotics to Digital Archives
+    {changes}
+
+    2. Renamed Surgical Arm to Robot Surgery
+      No project's award changed.
+
+    3. Renamed Digital Archives to Archives
+      No project's award changed.
+
+    NET EFFECT
+
+    Against the plan as it was opened
+    {changes}
+
+    """
+}
+
 test "a project that's withdrawn and added again is the last row, with no notes" {
   Fs.files["plan.csv"] = copy three_with_notes.bytes
   expect run_typing(["{down.repeat(3)}x\r", "aA\t1\t10\r", "w", "q"]) == 0

@@ -79,7 +79,7 @@ fn question(step: Step) -> Text { "{step.action.kind().verb} {step.subject}?" }
 fn choose_destination(among: [Id], tried: Size, trial: Trial) -> Size {
   var position = tried
   titled_panel(question(trial.step), () => ui.row(gap: 2, () => {
-    ui.column(width: :percent(24), () => {
+    ui.column(width: :percent(25), () => {
       ui.label("Move to", Style { bold: true })
       position = ui.list(destination_list, among.size, position, item => {
         ui.label(trial.outcome.name(among[item]))
@@ -110,7 +110,9 @@ fn form(edit app: App, title: Str, fields: [Field], verdict: Verdict) {
 
     ui.column(width: :fill, () => match verdict {
       :ready(trial) => winners_and_losers(trial.step.subject, trial.step.effect)
-      :unchanged => ui.text("No figure has changed.")
+      :unchanged => ui.text(
+        if app.panel.is_renaming() { "The name hasn't changed." } else { "No figure has changed." }
+      )
       :refused(reason) => ui.text("Can't be done: {reason}.", Style { color: :red })
     })
 

@@ -43,7 +43,9 @@ pub fn show(edit app: App) -> Request? {
 fn key_help(app: App, screen_rows: Size) {
   ui.row(height: if screen_rows < short_screen { :fixed(1) } else { :fit }, gap: 2, () => {
     // A field takes Enter for itself, so the library doesn't list it.
-    if app.panel.form() is not none { ui.label("↑↓ field  enter confirm") }
+    if app.panel.form() is not none {
+      ui.label(if app.panel.is_renaming() { "enter confirm" } else { "↑↓ field  enter confirm" })
+    }
 
     ui.column(width: :fill, () => ui.key_help())
   })
@@ -75,11 +77,12 @@ fn browsing_keys(edit app: App) -> Request? {
   }
 
   if ui.is_pressed(:char('e'), help: "edit") { app.start_edit() }
+  if ui.is_pressed(:char('r'), help: "rename") { app.start_rename() }
   if ui.is_pressed(:char('a'), help: "add") { app.start_addition() }
   if ui.is_pressed(:char('x'), help: "withdraw") { app.start_withdrawal() }
   if ui.is_pressed(:char('u'), help: "undo") { app.undo() }
   if ui.is_pressed(:char('l'), help: "last step") { app.toggle_last_step() }
-  if ui.is_pressed(:char('n'), help: "net") { app.toggle_net() }
+  if ui.is_pressed(:char('n'), help: "net effect") { app.toggle_net() }
   if ui.is_pressed(:char('s'), help: "save statement") { request = :statement }
   if ui.is_pressed(:char('w'), help: "write plan") { request = :plan }
   if ui.is_pressed(:char('q'), help: "quit") {

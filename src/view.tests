@@ -141,7 +141,19 @@ test "after any keys and clicks, the plan is the first one with the history's st
 
 test "a screen of any size can be drawn" (columns: u8, rows: u8) {
   var desk = Desk.new((Int(columns), Int(rows)))
-  for keys in [try_arm[..], "\r", down, "aP{tab}1{tab}5", "\r", "e0", escape, "x", "\r"] {
+  for keys in [
+    try_arm[..],
+    "\r",
+    down,
+    "aP{tab}1{tab}5",
+    "\r",
+    "e0",
+    escape,
+    "x",
+    "\r",
+    "rZ",
+    "\r",
+  ] {
     _ = desk.press(keys)
   }
 }
@@ -580,11 +592,102 @@ test "the net effect isn't left on the screen once it's out of date" {
   expect not desk.press("u").contains("Net effect") and desk.app.shown_effect() is none
 }
 
+test "a rename starts from the present name, is previewed, and leaves the unit where it was" {
+  var desk = Desk.new()
+  desk.select("Whale Song")
+  expect panel_text(desk.press("r"))
+    == "Rename Whale Song name Whale Song The name hasn't changed. ╰ ╯ enter confirm escape cancel"
+  rows = """
+    │ │ ├ Coral Genomes 1 4,000 10,000 -6,000 4,000
+    │ │ └ Whale Acoustics 1 13,000 10,000 +3,000 13,000
+    """
+  expect desk.press("{"\x7f".repeat(4)}Acoustics").contains(rows)
+  expect desk.app.outcome.plan == northfield()
+
+  screen = desk.press("\r")
+  expect screen.contains(rows) and screen.contains("· unsaved")
+  expect ui.highlighted_text(desk.frame()).contains("Whale Acoustics")
+  expect panel_text(screen)
+    .starts_with("Renamed Whale Song to Whale Acoustics No project's award changes.")
+  expect panel_text(desk.press("n")).contains("opened No project's award changes.")
+  expect desk.press("{home}u").contains("Undid the rename of Whale Song to Whale Acoustics.")
+  expect desk.selected_name() == "Whale Song" and not desk.app.has_unsaved()
+}
+
+test "a new name that's empty or taken is refused with the reason, and her typing stays" {
+  (name, wrong, reason) = each(
+    ("Whale Song", "", `"name" is empty`),
+    ("Whale Song", "  ", `"name" is empty`),
+    ("Whale Song", "a\u{202e}b", `"name" has a line break or a control character`),
+    ("Whale Song", "coral genomes", `there's already a project called "Coral Genomes"`),
+    ("Robotics", "materials", `there's already a lab called "Materials"`),
+    ("Science", " HUMANITIES ", `there's already a faculty called "Humanities"`),
+  )
+
+  var desk = small_desk_on(name)
+  before = desk.press("")
+  expect desk.press("r{clear}{wrong}\r").contains("Refused: {reason}.")
+  expect desk.app.panel.form()?.fields[0].text == wrong
+  expect desk.press(escape) == before and not desk.app.has_unsaved()
+  expect desk.press("r2\r").contains("Renamed {name} to {name}2")
+}
+
+test "any unit can take another case of its own name, or the name of a unit of another kind" {
+  (was, now) = each(
+    ("Whale Song", "WHALE SONG"),
+    ("Whale Song", "Robotics"),
+    ("Robotics", "Science"),
+    ("Science", "Natural Sciences"),
+    ("Northfield University", "Southfield"),
+  )
+
+  var desk = small_desk_on(was)
+  unit = desk.app.selected()
+  expect desk.press("r{clear}{now}\r").contains("Renamed {was} to {now}")
+  expect desk.app.selected() == unit and desk.selected_name() == now
+  expect desk.app.history.size == 1 and desk.app.has_unsaved()
+}
+
+test "leaving the name as it was is no step" {
+  var desk = small_desk_on("Pulsar Timing")
+  keys = each("r", "r ", "rs\x7f")
+  expect desk.press("{keys}\r").contains("The name wasn't changed.")
+  expect desk.press("u").contains("There's no step to undo.")
+  _ = desk.press("q")
+  expect desk.session.has_quit()
+}
+
+test "a renamed lab keeps its projects, and is a destination under its new name" {
+  var desk = Desk.new()
+  desk.select("Robotics")
+  expect desk.press("r{clear}Autonomous Systems\r").contains("""
+    │ ├ Autonomous Systems 1 42,000 20,000 +7,200 27,200
+    │ │ ├ Drone Swarms 3 30,000 11,000 +7,200 18,200
+    │ │ └ Surgical Arm 1 12,000 9,000 9,000
+    """)
+
+  desk.select("Battery Search")
+  screen = desk.press("m")
+  expect panel_text(screen).contains("Autonomous Systems") and not screen.contains("Robotics")
+  expect panel_text(desk.press("{down}{down}\r")).starts_with(
+    "Moved Battery Search from Materials to Autonomous Systems 1 winner 1 loser +7,450 Drone Swarms -7,450 Battery Search"
+  )
+}
+
+test "the end of a name that's wider than its field can be seen and corrected" {
+  var desk = small_desk_on("Whale Song")
+  name = "Long-Term Acoustic Monitoring of Baleen Whales in the North Atlantic"
+  _ = desk.press("r{clear}{name}k\r")
+  expect panel_text(desk.press("r")).contains("Atlantick The name hasn't changed.")
+  _ = desk.press("\x7f\r")
+  expect desk.selected_name() == name
+}
+
 test "every key is listed at 80 by 24" {
   screen = screen_after("", (80, 24))
   for help in [
-    "m move", "e edit", "a add", "x withdraw", "u undo", "l last", "n net", "s save statement",
-    "w write plan", "q quit",
+    "m move", "e edit", "r rename", "a add", "x withdraw", "u undo", "l last", "n net effect",
+    "s save statement", "w write plan", "q quit",
   ] {
     expect screen.contains(help)
   }
@@ -593,7 +696,7 @@ test "every key is listed at 80 by 24" {
 // One of the things that she might type. Many are refused, and some are left half done.
 fn pick_keys(edit rng: random.Rng) -> Text {
   figure = ["", "0", "1", "3", "40", "5000", "1.5"][rng.below(7)]
-  match rng.below(12) {
+  match rng.below(14) {
     0 | 1 => home + down.repeat(rng.below(30))
     2 => "m{down.repeat(rng.below(3))}"
     3 => "e{down.repeat(rng.below(4))}{clear}{figure}"
@@ -603,6 +706,7 @@ fn pick_keys(edit rng: random.Rng) -> Text {
     7 => "n"
     8 => "w"
     9 => escape
+    10 | 11 => "r{clear}{["p", "l", "f"][rng.below(3)]}{rng.below(12)}"
     else => "\r"
   }
 }
