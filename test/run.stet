@@ -86,6 +86,17 @@ fn play_revisions() {
   ])
 }
 
+fn play_renames() {
+  play(northfield_csv, [
+    ("{down.repeat(9)}r{clear}materials\r", "Refused: there's already a lab called"),
+    ("{clear}Autonomous Systems\r", "Renamed Robotics to Autonomous Systems"),
+    ("{end}r{clear} Songs, \"quux\" and tales \r", "Renamed Oral Histories"),
+    ("w", "Saved the steps"),
+  ])
+  check_file("plan.csv", "project,Drone Swarms,Autonomous Systems,3,30000,,,\n")
+  play(io.read_text("plan.csv"), [(end, "Songs, \"quux\" and tales (project")])
+}
+
 // Half of the 100,000 projects are in one lab, and the rest are spread over 2,000.
 fn play_large_plan() {
   var plan = "kind,name,parent,weight,request,minimum,ceiling,credits\n"
@@ -106,10 +117,13 @@ fn play_large_plan() {
     ("{"0".repeat(18)}\r", "Edited U"),
     ("{down.repeat(3)}x\r", "Withdrew P0"),
     ("aExtra\t5\t5\r", "Added Extra"),
+    ("{home}{down}{down}ra\r", "Renamed L0 to L0a"),
+    ("{down}r\x7f4", "Can't be done"),
+    ("a\r", "Renamed P1 to P4a"),
     ("n", "Net effect"),
     ("s", "Saved the statement"),
     ("w", "Saved the steps"),
-    ("uuuu", "Undid the move"),
+    ("uuuuuu", "Undid the move"),
     ("w", "Saved the steps"),
   ])
   if io.read_text("award-statement.txt").count(" (project, ") != 100_000 {
@@ -135,6 +149,7 @@ fn play_close_rates() {
 fn main() {
   play_example()
   play_revisions()
+  play_renames()
   play_large_plan()
   play_close_rates()
 }
