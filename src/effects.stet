@@ -113,7 +113,28 @@ pub fn counterparts(before: Plan, after: Plan, renamings: [Renaming]) -> List<Id
   (keys, wanted) = (before.keys(), after.keys())
   followed = positions(keys, renamings, wanted)
   var spare = Map<Key, Id>()
-  for id in left_out(followed, keys.size) { spare[keys[id]] = id }
+  unfollowed = left_out(followed, keys.size)
+  for done, id in unfollowed {
+    invariant every key, found in spare {
+      found < keys.size and keys[found] == key and not is_origin(found, followed)
+    }
+
+    invariant every each in unfollowed[..done] { is_same_id(spare.get(keys[each]), each) }
+
+    spare[keys[id]] = id
+  }
+
+  prove every was in 0..keys.size {
+    if not is_origin(was, followed) { is_same_id(spare.get(keys[was]), was) }
+  } by {
+    prove unfollowed.has(was)
+  }
+
+  spec latest = latest_of(keys, renamings)
+  prove every id, now in wanted { latest.has(now) == (followed[id] is not none) }
+  prove every was in 0..keys.size {
+    is_origin(was, followed) == any each in wanted { latest[was] == each }
+  }
 
   List.filled_by(wanted.size, id => followed[id] else spare.get(wanted[id]))
 }
@@ -157,11 +178,20 @@ fn positions(keys: [Key], renamings: [Renaming], wanted: [Key]) -> List<Id?> {
     ids[key] = id
   }
 
-  for renaming in renamings {
+  for done, renaming in renamings {
+    invariant is_index_of(ids, latest_of(keys, renamings[..done]))
+    invariant every key, id in ids { id < keys.size and keys[id].parent_level == key.parent_level }
+
     if ids.swap_remove(renaming.was) is some(id) { ids[renaming.now] = id }
   }
 
   wanted.map(key => ids.get(key))
+}
+
+spec fn is_index_of(ids: Map<Key, Id>, keys: [Key?]) -> Bool {
+  (every key, id in ids { id < keys.size and keys[id] == key }) and every id, key in keys {
+    if key is some(known) { is_same_id(ids.get(known), id) }
+  }
 }
 
 // What each key has become. It's none for a withdrawn project whose key another of them has taken.
