@@ -3,7 +3,7 @@ part proofs/outcome
 
 import ./allocation { Account }
 import ./division { Credits }
-import ./plan { Plan, Unit, adds_up_by_tree, children_of, is_tree_of }
+import ./plan { Plan, Unit, adds_up_by_tree, children_of, is_the_same_tree, is_tree_of }
 import ./tree { Id, depth }
 
 pub type Outcome {
@@ -12,6 +12,7 @@ pub type Outcome {
   pub readonly largest_weight: Size,
 }
   // The awards are never left over from another plan.
+  claim @plan.accounts() returns _
   claim identical(@university, @plan.accounts())
   claim @largest_weight == largest_weight_in(@plan)
   claim is_tree_of(@university.node, @plan.units) and @university.node.id == @plan.university
@@ -68,6 +69,19 @@ pub proof fn projects_get_everything(outcome: Outcome) {
 
   award_is_that_of_projects(outcome, outcome.university)
   adds_up_by_tree(outcome.university.node, outcome.plan, outcome.project_awards())
+}
+
+// What the units are called has no bearing on any account.
+pub proof fn names_change_no_award(one: Outcome, other: Outcome) {
+  require one.plan.has_figures_of(other.plan)
+
+  claim identical(one.university, other.university)
+  claim every id in 0..one.plan.units.size { one.award_of(id) == other.award_of(id) }
+
+  is_the_same_tree(one.university.node, other.university.node, one.plan.units, other.plan.units)
+  prove every id in 0..one.plan.units.size { one.award_of(id) == other.award_of(id) } by {
+    is_found_alike(one, other, id)
+  }
 }
 
 // Each project's award by its id, with 0 for the other units.

@@ -303,10 +303,23 @@ pub fn Plan.accounts(self) -> Account {
   claim is_tree_of(result.node, @units) and result.node.id == @university
   claim result.award == min(@credits, result.node.capacity)
   claim result.node.capacity == @capacity() and result.share == @credits
+  claim identical(result, allocate(result.node, @credits))
 
   university = grow(@units, families(@units), @university)
   proof has_the_same_totals(university, self)
   allocate(university, @credits)
+}
+
+// Whether each unit has the same row, figures and parent in both, whatever it's called.
+pub spec fn Plan.has_figures_of(self, other: Plan) -> Bool {
+  @credits == other.credits
+    and @university == other.university
+    and differ_only_in_names(@units, other.units)
+}
+
+spec fn differ_only_in_names(units: [Unit], others: [Unit]) -> Bool {
+  units.size == others.size
+    and every id, unit in units { Unit { ..others[id], name: unit.name } == unit }
 }
 
 // The tree has every unit of the plan once, and nothing else.

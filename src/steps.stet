@@ -1,8 +1,8 @@
 // The steps by which a plan is revised, and who gains and loses by each.
 import ./division { Credits, Weight }
-import ./effects { Effect, Renaming }
+import ./effects { Effect, Renaming, lists_nobody }
 import ./figures
-import ./outcome { Outcome }
+import ./outcome { Outcome, names_change_no_award }
 import ./plan { Plan, Unit, closing, has_one_way_in, past }
 import ./tree { Id, Role }
 
@@ -56,6 +56,12 @@ pub spec fn Step.is_between(self, before: Outcome, after: Outcome) -> Bool {
   @action.leads(before.plan, after.plan)
     and @opposite.leads(after.plan, before.plan)
     and @effect.is_between(before, after, @action.origins(after.plan))
+    and match @action {
+      :rename(id, _) => @renaming is some(keys)
+        and before.plan.units[id].has_key(keys.was)
+        and after.plan.units[id].has_key(keys.now)
+      else => @renaming is none
+    }
 }
 
 // Whether the plans differ in what the action names, and in nothing else.
@@ -123,13 +129,32 @@ pub fn make(before: Outcome, action: Action) -> (Outcome, Step) {
       and result.1.effect.winners.is_empty() == result.1.effect.losers.is_empty()
   }
 
+  // A rename changes no figure and no account, so nobody wins or loses.
+  claim if succeeds and action is :rename(_, _) {
+    before.plan.has_figures_of(result.0.plan)
+      and identical(result.0.university, before.university)
+      and result.1.effect.is_empty()
+      and every gain in result.1.effect.gains { gain == 0 }
+  }
+
   after = Outcome.new(action.apply(before.plan))
+  prove if action is :rename(_, _) {
+    identical(before.university, after.university)
+      and every id in 0..after.plan.units.size { before.award_of(id) == after.award_of(id) }
+  } by {
+    names_change_no_award(before, after)
+  }
+
   step = Step {
     action,
     opposite: action.opposite(before.plan),
     subject: action.subject(before, after),
     effect: Frozen.of(effects.between(before, after, action.origins(after.plan))),
     renaming: action.renaming(before.plan, after.plan),
+  }
+
+  prove if action is :rename(_, _) { step.effect.is_empty() } by {
+    lists_nobody(step.effect, before, after, action.origins(after.plan))
   }
 
   (after, step)

@@ -14,8 +14,9 @@ type Difference =
   | withdrawn(was: Id)
 
 fn differences(saved: Plan, plan: Plan) -> List<Difference> {
-  // No unit's move is left out.
+  // No unit's move or rename is left out.
   claim every now in 0..plan.units.size { is_placed_or_listed(now, saved, plan, result) }
+  claim every now in 0..plan.units.size { is_named_or_listed(now, saved, plan, result) }
 
   var ids = Map<Serial, Id>()
   for id, unit in saved.units {
@@ -28,6 +29,7 @@ fn differences(saved: Plan, plan: Plan) -> List<Difference> {
   var found = left_out(origins, saved.units.size).map(was => Difference.withdrawn(was))
   for now, origin in origins {
     invariant every done in 0..now { is_placed_or_listed(done, saved, plan, found) }
+    invariant every done in 0..now { is_named_or_listed(done, saved, plan, found) }
 
     was = origin else {
       found.push(:added(now))
@@ -40,6 +42,16 @@ fn differences(saved: Plan, plan: Plan) -> List<Difference> {
   }
 
   found
+}
+
+// Whether the file has this unit under the same name, or else it's listed as renamed or added.
+spec fn is_named_or_listed(now: Int, saved: Plan, plan: Plan, listed: [Difference]) -> Bool {
+  require 0 <= now < plan.units.size
+
+  (any difference in listed { difference is :renamed(_, id) | :added(id) and id == now })
+    or any unit in saved.units {
+      unit.serial == plan.units[now].serial and unit.name == plan.units[now].name
+    }
 }
 
 // Whether the file has this unit under the same parent, or else it's listed as moved or added.

@@ -221,3 +221,37 @@ proof fn splits_by_sign(projects: [Change], winners: [Change], losers: [Change])
   claim winners.sum(change => change.gain()) >= winners.size
   claim losers.sum(change => change.gain()) <= -losers.size
 }
+
+// If every unit is still there with the same award, there's nobody to list.
+pub proof fn lists_nobody(effect: Effect, before: Outcome, after: Outcome, origins: [Id?]) {
+  require effect.is_between(before, after, origins), origins.size == before.plan.units.size
+  require origins.size == after.plan.units.size
+  require every id, origin in origins {
+    origin is some(was) and was == id and before.award_of(id) == after.award_of(id)
+  }
+
+  claim effect.is_empty() and every gain in effect.gains { gain == 0 }
+
+  has_nobody(effect.winners, :up, before, after, origins)
+  has_nobody(effect.losers, :down, before, after, origins)
+}
+
+proof fn has_nobody(
+  listed: [Change],
+  direction: Direction,
+  before: Outcome,
+  after: Outcome,
+  origins: [Id?],
+) {
+  require lists_all(listed, direction, before, after, origins)
+  require origins.size == before.plan.units.size, origins.size == after.plan.units.size
+  require every id in 0..origins.size {
+    is_same_id(origins[id], id) and real_gain(id, before, after, origins) == 0
+  }
+
+  claim listed.is_empty()
+
+  if listed.first() is some(first) and first.now is some(id) {
+    prove listed.count(change => change.is_present_as(id)) == 0
+  }
+}

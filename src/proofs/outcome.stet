@@ -45,3 +45,13 @@ proof fn is_found(outcome: Outcome, parent: Account, child: Account) {
 
   is_among_siblings(parent, outcome.plan.units, child.node.id)
 }
+
+proof fn is_found_alike(one: Outcome, other: Outcome, id: Int) {
+  require one.plan.has_figures_of(other.plan), identical(one.university, other.university)
+  require 0 <= id < one.plan.units.size
+  decreases depth(one.plan.units[id].role)
+
+  claim identical(one.account_of(id), other.account_of(id))
+
+  if one.plan.units[id].parent is some(parent) { is_found_alike(one, other, parent) }
+}

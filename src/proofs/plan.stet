@@ -159,3 +159,17 @@ pub proof fn has_one_way_in(smaller: Plan, gap: Int, one: Plan, other: Plan) {
     }
   }
 }
+
+// The tree has no names, so plans that differ only in those grow the same one.
+pub proof fn is_the_same_tree(one: Node, other: Node, units: [Unit], others: [Unit]) {
+  require is_tree_of(one, units), is_tree_of(other, others), one.id == other.id
+  require differ_only_in_names(units, others)
+
+  claim identical(one, other)
+
+  prove children_of(one.id, units) == children_of(one.id, others)
+  prove one.children.size == other.children.size
+  prove every i, child in one.children { identical(child, other.children[i]) } by {
+    is_the_same_tree(child, other.children[i], units, others)
+  }
+}
