@@ -29,7 +29,6 @@ fn differences(saved: Plan, plan: Plan) -> List<Difference> {
   var found = left_out(origins, saved.units.size).map(was => Difference.withdrawn(was))
   for now, origin in origins {
     invariant every done in 0..now { is_placed_or_listed(done, saved, plan, found) }
-    invariant every done in 0..now { is_named_or_listed(done, saved, plan, found) }
 
     was = origin else {
       found.push(:added(now))

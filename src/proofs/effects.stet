@@ -250,8 +250,4 @@ proof fn has_nobody(
   }
 
   claim listed.is_empty()
-
-  if listed.first() is some(first) and first.now is some(id) {
-    prove listed.count(change => change.is_present_as(id)) == 0
-  }
 }

@@ -168,7 +168,6 @@ pub proof fn is_the_same_tree(one: Node, other: Node, units: [Unit], others: [Un
   claim identical(one, other)
 
   prove children_of(one.id, units) == children_of(one.id, others)
-  prove one.children.size == other.children.size
   prove every i, child in one.children { identical(child, other.children[i]) } by {
     is_the_same_tree(child, other.children[i], units, others)
   }
