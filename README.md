@@ -1,6 +1,6 @@
 # Shares of Research Credit
 
-A full-screen terminal program that divides a university's computing credits among faculties, labs and projects by weight, and passes unused credit to the nearest relatives that can use it. Move a project or a lab, edit figures, and add or withdraw projects. See who wins and who loses by each step and by all of them together, and save a statement that explains every award.
+A full-screen terminal program that divides a university's computing credits among faculties, labs and projects by weight, and passes unused credit to the nearest relatives that can use it. Move a project or a lab, edit figures, correct names, and add or withdraw projects. See who wins and who loses by each step and by all of them together, and save a statement that explains every award.
 
     stet build
     cp examples/northfield.csv tmp/plan.csv
@@ -16,6 +16,7 @@ In the tree, *Share* is what a unit has by weight once guarantees are met. *Flow
 | Tab | Switch between the tree and the panel, to scroll it |
 | m | Move the selected project or lab. ↑ and ↓ preview the winners and losers of each destination, Enter makes the move, and Esc cancels it |
 | e | Edit the selected row's figures. A project's minimum and ceiling may be emptied |
+| r | Rename the selected project, lab, faculty or university |
 | a | Add a project to the selected lab, or to the selected project's lab |
 | x | Withdraw the selected project |
 | l | Show or hide the last step's winners and losers |
@@ -49,11 +50,12 @@ The awards:
 - Credit comes from the relatives that it's said to. What's received within a lab, a faculty or the university is exactly what its own children left unused, less what it passed on.
 
 The steps and the net effect:
-- A step changes only what it names: one parent, the credits, one unit's figures, or one project's row. It leaves one tree of faculties, labs and projects, in which no two units of a kind share a name.
+- A step changes only what it names: one parent, one name, the credits, one unit's figures, or one project's row. It leaves one tree of faculties, labs and projects, in which no two units of a kind share a name.
+- A rename changes no figure, parent, row order or account, and lists no winners or losers. Once its typing has been read, it's refused exactly when another unit of that kind has the name.
 - Once its typing has been read, an edit or an addition is refused exactly when it would break one of those two limits on the totals, or the name is taken. A move or a withdrawal is never refused.
 - The winners of a step, or of the net effect, are exactly the projects whose awards rose, and the losers those whose awards fell. A new project counts from 0, and a withdrawn one goes to 0. Each is listed once, with its real awards before and after, and the largest change is first. Every unit's *Change* is real too.
 - The gains less the losses equal the change in the total awarded. After a move, that's 0.
-- The net effect in the panel is between the plan as it was opened and the plan as it now is, with units matched by kind and name. What counts as the same name is up to the Unicode library.
+- The net effect in the panel is between the plan as it was opened and the plan as it now is, with units matched by kind and name, following the renames that it's given as NOTES.md describes. Each rename step records its unit's real names before and after, but collecting those from the history is only tested. What counts as the same name is up to the Unicode library.
 - Any project or lab that has somewhere else to go gets a preview when a move is started, and so does any project when it's withdrawn.
 - A preview is of the selected unit or its lab, and changes nothing until it's confirmed. The step that's then made is the one that was previewed, and an added project is the last row. Refusing or canceling it changes no figure or award, and undoing it restores the plan and every account.
 - The awards that are kept with a plan are always that plan's, and the rows are always those of the tree that's shown.
@@ -75,6 +77,7 @@ That a written plan opens again as the one on the screen is checked on every wri
 ### Only tested
 - Reading the CSV and what's typed, and that a write leaves the rest of the file alone and puts a withdrawn row back. Saving is tested with power cuts, a failing disk and two writers at once.
 - Who gets the odd credit in rounding.
+- That the net effect compares a row that was there all along with itself, whatever names have changed hands.
 - Turning figures into words and cells, on the screen and in the statement. That includes the sentences that name who gave credit to whom, the reasons for a shortfall, the marks "new" and "withdrawn", the statement's steps and net effect, the list on standard error, and that no entry is printed twice.
 - Which key does what, and the questions that are asked before replacing a file or quitting.
 
