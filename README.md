@@ -40,32 +40,36 @@ A plan is a UTF-8 CSV file with these columns. Rows and columns can be in any or
 
 ## How sure it is
 ### Proved, for any plan that has been read
+A *unit* is the university, a faculty, a lab or a project.
+
 The awards:
 - Awards are whole, and each parent's is the sum of its children's. The university awards all its credits, or all that its projects can accept.
-- No project gets more than its request or its ceiling, or less than its minimum, unless it asked for less.
-- A plan's guarantees can all be met, before and after any step. A plan is refused for its totals exactly when the guarantees exceed the credits, or the requests don't fit in 64 bits.
+- No project gets more than its request or its ceiling. Each gets at least its minimum, or its whole request if that's less.
+- A plan's guarantees can all be met, before and after any step.
 - A branch gets less than its share only if every project in it has reached its request or its ceiling. Its share is what's left after paying toward relatives' guarantees, so a branch that wants more can still get less than the weights alone would give it.
-- Each split by weight is less than a credit from the exact fraction. Only its own guarantee lifts a share above that.
-- A unit that receives unused credit is never ahead, for its weight, of a sibling that could accept more, apart from a credit of rounding on each side. That also holds for each offer by itself: the lab's, the faculty's and the university's.
-- Credit comes from the relatives that it's said to. What's received within a lab, a faculty or the university is exactly what its own children left unused, less what it passed on.
+- Each split by weight is less than a credit from the exact fraction. Only a unit's own guarantees lift its share above that.
+- A unit that receives unused credit is never ahead, for its weight, of a sibling that could accept more, apart from a credit of rounding on each side. That holds at each stage, as the credit is offered in the lab, then the faculty, then the university.
+- Unused credit goes to the nearest relatives first. What a branch hands out among its children is exactly what they left unused, less what none of them can accept.
 
-The steps and the net effect:
-- A step changes only what it names: one parent, one name, the credits, one unit's figures, or one project's row. It leaves one tree of faculties, labs and projects, in which no two units of a kind share a name.
-- A rename changes no figure, parent, row order or account, and lists no winners or losers. Once its typing has been read, it's refused exactly when another unit of that kind has the name.
-- Once its typing has been read, an edit or an addition is refused exactly when it would break one of those two limits on the totals, or the name is taken. A move or a withdrawal is never refused.
-- The winners of a step, or of the net effect, are exactly the projects whose awards rose, and the losers those whose awards fell. A new project counts from 0, and a withdrawn one goes to 0. Each is listed once, with its real awards before and after, and the largest change is first. Every unit's *Change* is real too.
-- The gains less the losses equal the change in the total awarded. After a move, that's 0.
-- The net effect in the panel is between the plan as it was opened and the plan as it now is, with units matched by kind and name, following the renames that it's given as NOTES.md describes. Each rename step records its unit's real names before and after, but collecting those from the history is only tested. What counts as the same name is up to the Unicode library.
-- Any project or lab that has somewhere else to go gets a preview when a move is started, and so does any project when it's withdrawn.
-- A preview is of the selected unit or its lab, and changes nothing until it's confirmed. The step that's then made is the one that was previewed, and an added project is the last row. Refusing or canceling it changes no figure or award, and undoing it restores the plan and every account.
-- The awards that are kept with a plan are always that plan's, and the rows are always those of the tree that's shown.
+The steps:
+- A step changes only what it names: one parent, one name, the credits, one unit's figures, or one project's row. An added project is the last row.
+- The plan stays one tree of faculties, labs and projects, in which no two units of a kind share a name, ignoring case. Names that only look alike, as when one has an extra space inside, count as different.
+- A rename changes no figure, award, parent or row order, and lists no winners or losers.
+- Any project or lab that has somewhere else to go can be moved, and any project can be withdrawn.
+- The check on a plan's totals fails exactly when the guarantees exceed the credits, or the requests add up to more than a signed 64-bit number. The check on a new name fails exactly when another unit of that kind has it. That the screen accepts every edit, rename and addition that passes these checks is only tested.
+- A preview is of the selected unit or its lab, and changes nothing until it's confirmed. The step that's then made is the one that was previewed.
+- A step that's refused or canceled changes no figure or award. Undoing one restores the plan and every award.
 
-The explanations and the files:
-- Looking a unit up always finds that unit's own account.
-- Every unit has exactly one row in the tree. The statement has an entry for every unit, with its heading and its working.
-- The steps that explain an award add up to it, and each figure is under its own reason.
-- Saving writes the plan only when it's asked to, and replaces a statement only when it's asked to replace one, having found that it isn't the plan. Each is written to its own path.
-- Steps are marked as saved only after a write has succeeded. The plan counts as unsaved exactly when it differs from the one that's recorded as saved, or from one that's recorded for a failed write. Recording the right plans is only tested.
+The winners and losers:
+- A step's winners are exactly the projects whose awards rose, and its losers those whose awards fell. A new project counts from 0, and a withdrawn one goes to 0. Each is listed once, with its real awards before and after, and the largest change is first. Every unit's *Change* is real too.
+- The same holds for the net effect, between the plan as it was opened and the plan as it now is, if no rename is among the steps. With renames, the awards that it compares are real, but it isn't proved that they're the same project's. They may not be, when a rename takes a withdrawn project's name (bug 1 in REVIEWS.md).
+- For a step or the net effect, the gains less the losses equal the change in the total awarded. For a move, that's 0.
+
+The tree, the statement and the files:
+- The awards and the tree's rows are never left over from an earlier plan. Every unit has exactly one row, and looking up its award never finds another unit's.
+- The statement has an explanation for every unit. Its figures add up to the award, and each is under the right reason.
+- The plan's file is written only on a request to write it. A statement replaces a file only on a request to replace it, and after a check that the file isn't the plan. Each goes to its own path.
+- Steps are marked as saved only after a write has succeeded. The plan counts as unsaved exactly when it differs from what the program remembers the file to hold, or from what a failed write may have left there. That it remembers those correctly is only tested.
 
 ### Where the proofs stop
 They start from the units and figures that were read or typed, and end at the figures and lists that are handed to the screen and the statement. They assume that the code returns, and doesn't run out of memory or stack.
@@ -75,10 +79,12 @@ These are checked at run time, and would panic: that the units read from a file 
 That a written plan opens again as the one on the screen is checked on every write, by reading the new text before it's saved. If it wouldn't, nothing is written.
 
 ### Only tested
-- Reading the CSV and what's typed, and that a write leaves the rest of the file alone and puts a withdrawn row back. Saving is tested with power cuts, a failing disk and two writers at once.
+- Reading the CSV and what's typed.
+- That a write leaves the rest of the file alone, puts a withdrawn row back, and refuses if somebody else has changed the units or figures. Saving is tested with power cuts, a failing disk and two writers at once.
 - Who gets the odd credit in rounding.
-- That the net effect compares a row that was there all along with itself, whatever names have changed hands.
-- Turning figures into words and cells, on the screen and in the statement. That includes the sentences that name who gave credit to whom, the reasons for a shortfall, the marks "new" and "withdrawn", the statement's steps and net effect, the list on standard error, and that no entry is printed twice.
+- That after renames, the net effect compares a project that was never withdrawn with itself.
+- Turning figures into words and cells, on the screen and in the statement. That includes the sentences that name who gave credit to whom, the reasons for a shortfall, the marks "new" and "withdrawn", the statement's steps and net effect, and that no entry is printed twice.
+- The list of unsaved steps on standard error. It can miss one when units of different kinds share a name (bug 2 in REVIEWS.md).
 - Which key does what, and the questions that are asked before replacing a file or quitting.
 
 The tests compare the division with two slow models. They read the screen and the statement back for drawn plans of up to 36 units in any order, play drawn sessions of steps, undos and writes, and run the built program on 100,000 projects.
