@@ -55,7 +55,7 @@ The steps:
 - A step changes only what it names: one parent, one name, the credits, one unit's figures, or one project's row. An added project is the last row.
 - The plan stays one tree of faculties, labs and projects, in which no two units of a kind share a name, ignoring case. Names that only look alike, as when one has an extra space inside, count as different.
 - A rename changes no figure, award, parent or row order, and lists no winners or losers.
-- Any project or lab that has somewhere else to go can be moved, and any project can be withdrawn.
+- Starting a move gives a preview for any project or lab that has somewhere else to go, and so does starting to withdraw any project. Neither can break a rule of the plan.
 - The check on a plan's totals fails exactly when the guarantees exceed the credits, or the requests add up to more than a signed 64-bit number. The check on a new name fails exactly when another unit of that kind has it. That the screen accepts every edit, rename and addition that passes these checks is only tested.
 - A preview is of the selected unit or its lab, and changes nothing until it's confirmed. The step that's then made is the one that was previewed.
 - A step that's refused or canceled changes no figure or award. Undoing one restores the plan and every award.
