@@ -56,3 +56,45 @@ I saw each of these. They aren't counted as bugs.
 - **Steps can't be saved once somebody else has changed any figure in the file.** `w` refuses, and there's nowhere else to write the plan. In the other order, if an older copy replaces the file after `w`, another `w` says "There are no steps to save", though the file lacks them.
 - **A name such as `=1+1` is written as it is,** so a spreadsheet that opens the plan may take it for a formula.
 - **Typing lags on a very large plan.** With 100,000 projects, a name of 28 letters took 10 s. `w`, `n` and `s` each took under a second.
+
+## 2027-01-09, at bfb6985
+A second review of the same code, which looked where the first didn't. Two smaller bugs, both on the screen, numbered on from the first review's. I found no wrong award and no damage to the plan's file.
+
+### What I tried
+All of it was typed into the built program, on a terminal.
+- 8,000 drawn sessions of steps, undos and writes. Every award was less than 3 credits from a separate model in exact fractions, and every sentence about who gave credit to whom added up.
+- The net effect of those sessions, against a model that follows each project. It differed in 102, and in each of those a rename had taken a withdrawn project's name, as in bug 1.
+- Keys that are typed ahead or held down, clicks and the wheel during a preview, screens of 8 to 18 rows, and names of 90 letters.
+- A plan or a statement that's a pipe, a device, a folder or a hard link, writes that fail, and two copies of the program on one plan.
+- Pasted figures and names, the row numbers in refusals, and notes that hold another separator.
+- 3,000 steps in one session, 30,000 faculties, and a name of 100,000 letters.
+
+### Bug 3: Esc is lost if another key follows while the program is busy, so a canceled step can be made
+**Input.** Open a plan with 10 faculties, 200 labs and 50,000 projects, and select a project.
+1. Press `m`, and hold ↓ for about two seconds (60 presses). The preview falls behind.
+2. Press Esc, and half a second later `x`.
+3. Press Enter.
+
+**Right answer.** The move is canceled, and the project is withdrawn. README.md says that Esc cancels a preview, and NOTES.md that a canceled step leaves the plan as it was (rule 6). That's what the same keys did with 20,000 projects.
+
+**What the program did.** It ignored both Esc and `x`, and Enter made the move that she had canceled: "Moved P0 from L0 to L61". That happened on all four tries, with 50,000 and 100,000 projects. Esc was also lost before ↓, Enter or `q`. The preview stays on the screen, so she can notice if she waits for it, and `u` undoes the step.
+
+**Another input.** On any plan, it's enough that the two keys arrive together, as they may over a slow connection. In the Northfield example, select Whale Song and press `x`. Send Esc and `m` at once, or 30 ms apart, and then Enter. Whale Song is withdrawn, where it should have been moved to Astrophysics.
+
+### Bug 4: on a screen of 14 rows or fewer, the winners and losers may not be listed at all
+**Input.** Open the Northfield example at 80 by 12. Edit the university's credits to 200000, and press `n`.
+
+**Right answer.** The three winners, at least one at a time. SPEC.md says that she sees the winners and losers, and NOTES.md provides for screens of 12 rows and fewer. At this size, a move does list them.
+
+**What the program did.** It showed "The total awarded rises by 38,000." and "3 winners  0 losers …", with no names or amounts. Tab, ↓, Page Down, End and the wheel don't bring any into view. They're still in the statement, and in the tree's *Change* column unless they've been withdrawn.
+
+**Other inputs.**
+- At 80 by 13 or 14, make that edit, and then withdraw Surgical Arm. The panel says "1 loser" and doesn't list it. At 15 rows it does.
+- At 80 by 10 or 11, give Surgical Arm the name `Force Feedback for a Remote Surgical Arm`, and press `m` on it. The preview lists no destinations, winners or losers, though Enter would make the move.
+
+### For the owner to decide
+I saw each of these. They aren't counted as bugs, since NOTES.md allows them or they follow from it.
+- **After a failed `w`, the list on standard error can have steps that she never made.** Withdraw Whale Song, press `w` while the file can't be written, undo, edit its weight to 2, and press Ctrl-C. Beside the edit, it lists "the addition of Whale Song to Marine Biology", though the file is unchanged and has that project. Edits of one project with failed writes between them get a line each. Nothing says that these lines apply only if a failed write landed.
+- **A statement can disagree with the plan's file, and nothing says so.** One that's saved with unsaved steps doesn't mark them as unsaved, and they can then be discarded. In the other order, press `s`, withdraw Whale Song, and press `w` and `q`. The statement still awards it 13,000, and `q` asks nothing.
+- **A guarantee can leave a sibling lab with nothing, while unused credit goes to another faculty.** Three faculties of equal weight share 300. The first has two labs of equal weight: one with a project that asks for 150 and is guaranteed it, and one with a project that asks for 200. The second faculty asks for 200, and the third for nothing. The lab without the guarantee gets 0, where its weight gives 50, and the second faculty gets 150, where its weight gives 100. SPEC.md's "Credit leaves a branch only when nothing inside it can accept more" has no exception for guarantees. NOTES.md's rule 4 adds one.
+- **More credits can make a project a loser.** Three projects in one lab have weights 6, 6 and 2, and each asks for 100. Raising the credits from 10 to 11 takes the third from 2 to 1, through rounding. The statement lists the loss, and doesn't say why.
