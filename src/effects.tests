@@ -105,3 +105,12 @@ test "a project that's withdrawn and added again is the same one, though it's re
   expect net_of(each("-A +Z Z>A", "A>Z -Z +A", "-A B>A A>B +A")) == "A 6"
   expect net_of("A>Z -Z +A +Z") == "A (new) 7, Z 6"
 }
+
+test "of the withdrawn projects that last had a name, the one withdrawn last comes back first" {
+  expect net_of("A>Z -Z B>Z -Z +Z") == "Z 5, A (withdrawn) -1"
+  expect net_of("B>Z -Z A>Z -Z +Z") == "Z 6, B (withdrawn) -2"
+  expect net_of("A>Z -Z B>Z -Z +Z Z>Y +Z") == "Z 6, Y 5"
+
+  // It may be one that was added in this session.
+  expect net_of("A>Z -Z +Y Y>Z -Z +Z") == "Z (new) 7, A (withdrawn) -1"
+}

@@ -8,6 +8,7 @@ import ./plan { Plan, Unit }
 import ./plan_file
 import ./samples { Sketch, accounts_in, changes_by_name, header, id_of, northfield, northfield_csv }
 import ./wording { signed }
+import ./statement
 
 const up = "\x1b[A"
 const down = "\x1b[B"
@@ -681,6 +682,41 @@ test "the end of a name that's wider than its field can be seen and corrected" {
   expect panel_text(desk.press("r")).contains("Atlantick The name hasn't changed.")
   _ = desk.press("\x7f\r")
   expect desk.selected_name() == name
+}
+
+// The net effect on the screen, and in the statement, each as one line.
+fn Desk.net_effects(edit self) -> (Text, Text) {
+  shown =
+    panel_text(@press("n")).trim_prefix("Net effect since the plan was opened ").cut_text(" ╰")
+  text = statement.write(@app.opened, @app.outcome, @app.history)
+  (_, some(written)) = text.cut_text("as it was opened\n") else panic("it has a net effect")
+  (shown.0, written.words().list().join(" "))
+}
+
+test "a new project that borrows a withdrawn one's name for a while doesn't become that one" {
+  var desk = Desk.new((100, 24))
+  desk.select("Whale Song")
+  _ = desk.press("x\raKelp{tab}1{tab}2000\rr{clear}Whale Song\rr{clear}Kelp\r")
+  expect desk.net_effects()
+    == (
+      "2 winners 1 loser +11,000 Dark Matter Map -13,000 Whale Song (withdrawn) +2,000 Kelp (new)",
+      "Dark Matter Map +11,000 36,800 → 47,800 Kelp (new) +2,000 0 → 2,000 Whale Song (withdrawn) -13,000 13,000 → 0",
+    )
+
+  _ = desk.press("aWhale Song{tab}1{tab}13000\r")
+  expect desk.net_effects()
+    == (
+      "1 winner 1 loser +2,000 Kelp (new) -2,000 Dark Matter Map",
+      "Kelp (new) +2,000 0 → 2,000 Dark Matter Map -2,000 36,800 → 34,800",
+    )
+}
+
+test "a withdrawn project comes back under its last name, though another has borrowed it since" {
+  var desk = small_desk_on("Whale Song")
+  _ = desk.press("r{clear}Reef\rx\r")
+  _ = desk.press("r{clear}Reef\rr{clear}Coral Genomes\raReef{tab}1{tab}13000\r")
+  expect desk.app.history.size == 5
+  expect desk.net_effects() == ("No project's award changes.", "No project's award changed.")
 }
 
 test "every key is listed at 80 by 24" {
