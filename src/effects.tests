@@ -1,5 +1,5 @@
 import random
-import ./plan { Unit }
+import ./plan { Serial, Unit }
 import ./plan_file
 import ./samples { Sketch, changes_by_name, header, id_of, pick_action }
 import ./steps { Action, Step }
@@ -69,26 +69,23 @@ test "after any steps, the net effect is the difference between two fresh alloca
 // The net effect of steps such as "A>Z -B +C", which renames A, withdraws B and adds C. At first A
 // has 1 credit and B has 2, and an added project gets 7.
 fn net_of(script: Str) -> Text {
-  opened = outcome_with(100, "project,A,L,1,1,,,\nproject,B,L,1,2,,,\n")
-  var outcome = opened, history = List<Frozen<Step>>()
+  var session = Session.new()
   for word in script.words() {
-    plan = outcome.plan
+    plan = session.now().plan
     action: Action = if word.cut('>') is (was, some(name)) {
       :rename(id_of(plan, was), name)
     } else if word.strip_prefix("-") is some(name) {
       :withdraw(id_of(plan, name))
     } else {
       role = tree.Role.project(Needs { request: 7 })
-      serial = 5 + history.size
+      serial = 5 + session.history.size
       :add(plan.units.size, Unit { serial, name: word[1..], role, weight: 1, parent: 2 })
     }
 
-    (after, step) = steps.make(outcome, action)
-    outcome = after
-    history.push(Frozen.of(step))
+    session.make(action)
   }
 
-  effect = net(opened, outcome, steps.renamings(history))
+  effect = session.net()
   (effect.winners + effect.losers).map(change => "{change.label()} {change.gain()}").join(", ")
 }
 
@@ -113,4 +110,66 @@ test "of the withdrawn projects that last had a name, the one withdrawn last com
 
   // It may be one that was added in this session.
   expect net_of("A>Z -Z +Y Y>Z -Z +Z") == "Z (new) 7, A (withdrawn) -1"
+}
+
+// So few that a name is soon used again, often in another case.
+const few_names: [Str] = ["A", "a", "B", "C", "D", "E"]
+
+// A rename, an addition or a withdrawal, which may be refused. No two projects ask for the same.
+fn pick_use_of_a_name(plan: Plan, serial: Serial, edit rng: random.Rng) -> Action {
+  name = few_names[rng.below(few_names.size)]
+  if plan.units.size == 3 or rng.below(3) == 0 {
+    role = tree.Role.project(Needs { request: serial })
+    return :add(plan.units.size, Unit { serial, name, role, weight: 1, parent: 2 })
+  }
+
+  id = Id(3 + rng.below(plan.units.size - 3))
+  if rng.below(2) == 0 { :withdraw(id) } else { :rename(id, name) }
+}
+
+// The outcome after each step, with the opened one first.
+type Session { outcomes: List<Outcome>, history: List<Frozen<Step>> = [] }
+
+fn Session.new() -> Session {
+  Session { outcomes: [outcome_with(1_000, "project,A,L,1,1,,,\nproject,B,L,1,2,,,\n")] }
+}
+
+fn Session.now(self) -> read Outcome { @outcomes[@history.size] }
+
+fn Session.make(edit self, action: Action) {
+  (after, step) = steps.make(@now(), action)
+  @outcomes.push(after)
+  @history.push(Frozen.of(step))
+}
+
+fn Session.net(self) -> Effect { net(@outcomes[0], @now(), steps.renamings(@history)) }
+
+test "however names change hands, the net effect compares each project with itself" (seed: u64) {
+  var session = Session.new(), rng = random.new(seed)
+  for serial in 5..45 {
+    session.make(pick_use_of_a_name(session.now().plan, serial, edit rng)) catch _ { continue }
+    effect = session.net()
+    expect (effect.winners + effect.losers).map(change => (change.label(), change.gain())).sorted()
+      == changes_by_name(session.outcomes.map(outcome => outcome.plan))
+  }
+}
+
+test "renaming a unit and renaming it straight back never changes the net effect, then or later" (
+  seed: u64,
+) {
+  var plain = Session.new(), roundabout = Session.new(), rng = random.new(seed)
+  for serial in 5..35 {
+    action = pick_use_of_a_name(plain.now().plan, serial, edit rng)
+    plain.make(action) catch _ { continue }
+    roundabout.make(action)
+
+    units = plain.now().plan.units
+    id = Id(rng.below(units.size))
+    {
+      roundabout.make(:rename(id, few_names[rng.below(few_names.size)]))
+      roundabout.make(:rename(id, units[id].name))
+    } catch _ {}
+
+    expect roundabout.net() == plain.net()
+  }
 }

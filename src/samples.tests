@@ -100,52 +100,58 @@ pub fn pick_action(plan: Plan, serial: Serial, edit rng: random.Rng) -> Action {
   }
 }
 
-// Each project's name and award.
-fn awards_by_name(plan: Plan) -> List<(Text, Int)> {
-  accounts_in(plan.accounts())
-    .filter(account => account.node.role is :project(_))
-    .map(account => (plan.units[account.node.id].name, Int(account.award)))
+data Awarded { serial: Serial, name: Text, award: Int }
+
+fn projects_in(plan: Plan) -> List<Awarded> {
+  accounts_in(plan.accounts()).filter(account => account.node.role is :project(_)).map(account => {
+    unit = plan.units[account.node.id]
+    Awarded { serial: unit.serial, name: unit.name, award: account.award }
+  })
 }
 
-// The name that each of the first plan's projects answers to by the last plan. It's "" for a
-// withdrawn one whose name another of them has taken.
-fn latest_names(plans: [Plan]) -> List<Text> {
-  var names = awards_by_name(plans[0]).map(each => each.0)
-  for at in 1..plans.size {
-    for unit in plans[at].units.filter(each => each.role is :project(_)) {
-      earlier = plans[at - 1].units.first_where(each => each.serial == unit.serial) else continue
-      own = names.find_where(name => name.equals_no_case_ascii(earlier.name)) else continue
-      for edit name in names {
-        if name.equals_no_case_ascii(unit.name) { name = "" }
-      }
+fn only_in(plan: Plan, other: Plan) -> List<Unit> {
+  plan.units.filter(unit => not other.units.any(each => each.serial == unit.serial))
+}
 
-      names[own] = unit.name
+// For each row that brought a withdrawn project back, the serial of that project's first row. A
+// rename keeps its row, so it has no part in this.
+fn first_serials(plans: [Plan]) -> Map<Serial, Serial> {
+  var firsts = Map<Serial, Serial>(), withdrawn = List<Unit>()
+  for at in 1..plans.size {
+    withdrawn.append(only_in(plans[at - 1], plans[at]))
+    for added in only_in(plans[at], plans[at - 1]) {
+      last =
+        withdrawn.find_last_where(each => each.name.equals_no_case_ascii(added.name)) else continue
+      serial = withdrawn.remove(last).serial
+      firsts[added.serial] = firsts.get(serial) else serial
     }
   }
 
-  names
+  firsts
 }
 
 // A slow model of the winners and losers: each one's name, with any mark, and its gain, sorted.
 // Each plan is at most one step from the one before it.
 pub fn changes_by_name(plans: [Plan]) -> List<(Text, Int)> {
-  (was, now) = (awards_by_name(plans[0]), awards_by_name(plans[plans.size - 1]))
-  latest = latest_names(plans)
-  var withdrawn = List<(Text, Int)>(), changes = List<(Text, Int)>()
-  for at, project in was {
-    if not now.any(each => each.0.equals_no_case_ascii(latest[at])) { withdrawn.push(project) }
-  }
-
-  for (name, award) in now {
-    if latest.find_where(each => each.equals_no_case_ascii(name)) is some(at) {
-      changes.push((name, award - was[at].1))
-    } else if withdrawn.find_where(each => each.0.equals_no_case_ascii(name)) is some(at) {
-      changes.push((name, award - withdrawn.remove(at).1))
+  firsts = first_serials(plans)
+  var withdrawn = projects_in(plans[0]), added = List<Awarded>(), changes = List<(Text, Int)>()
+  for project in projects_in(plans[plans.size - 1]) {
+    serial = firsts.get(project.serial) else project.serial
+    if withdrawn.find_where(each => each.serial == serial) is some(at) {
+      changes.push((project.name, project.award - withdrawn.remove(at).award))
     } else {
-      changes.push(("{name} (new)", award))
+      added.push(project)
     }
   }
 
-  for (name, award) in withdrawn { changes.push(("{name} (withdrawn)", -award)) }
+  for project in added {
+    if withdrawn.find_where(each => each.name.equals_no_case_ascii(project.name)) is some(at) {
+      changes.push((project.name, project.award - withdrawn.remove(at).award))
+    } else {
+      changes.push(("{project.name} (new)", project.award))
+    }
+  }
+
+  for project in withdrawn { changes.push(("{project.name} (withdrawn)", -project.award)) }
   changes.filter(change => change.1 != 0).sorted()
 }
