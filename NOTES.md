@@ -1,7 +1,7 @@
 # Notes
 
 ## Open questions about the spec
-- **How should the net effect match projects, now that names can change?** The ticket for renaming doesn't say. By name alone, a renamed project would lose its whole award and win it back as a new one, against rule 7. So here the match follows renames, as the rules below say.
+- **Should a rename join a new project to a withdrawn one in the list?** Withdraw Whale Song, add Kelp, and rename it to `Whale Song`. The owner has said both that a rename never changes which project is which, and that the rules below stand. By those, two projects that would be listed under one name count as one. So here they share a line for as long as they share the name, and part again if it changes.
 
 ## Rules that must always hold
 1. No credit is made up or lost. Awards are whole, each parent's total is the sum of its children's, and the university keeps credit back only when nobody can accept more.
@@ -15,6 +15,7 @@
 9. After any steps, undos and writes, the plan that I last wrote opens again with exactly the awards that I saw when I wrote it.
 10. A rename changes no figure and no award.
 11. No two units of a kind ever share a name.
+12. Renaming a unit and renaming it straight back never changes the net effect.
 
 ## Other rules
 - A guarantee wins over its branch's share. It's paid from the shares of the nearest relatives, even if they want more, and credit from further away doesn't repay them first. A branch's *share* is what it has after that.
@@ -34,7 +35,7 @@
 - An added project's award counts from 0, and a withdrawn one's goes to 0. So one whose award is 0 is neither a winner nor a loser.
 - A withdrawal selects the row above. Undoing a step selects its unit, or the lab of a project that's gone.
 - The net effect is against the plan as it was opened, whatever has been written since. It stays while the selection moves, and l, an undo or starting a step closes it.
-- The net effect matches units by name, ignoring case, and follows renames. So a renamed unit is still itself, whoever takes its old name, and even if it takes a withdrawn project's. A project that's withdrawn and added again under its latest name is the same one too. Failing those, a new project and a withdrawn one that would be listed under one name count as one.
+- The net effect matches units by name, ignoring case, and follows renames. So a renamed unit is still itself, whoever takes its old name, and even if it takes a withdrawn project's. A project that's withdrawn and added again under its latest name is the same one too, whoever has had that name in between. If several withdrawn projects last had it, the one withdrawn last comes back, even if that one was added in this session. Failing those, a new project and a withdrawn one count as one for as long as they would be listed under one name.
 - The net effect lists a project under its present name, and a withdrawn one under its name in the plan as it was opened.
 - Steps reach the plan's file only by w. It changes just the cells whose values changed, removes withdrawn projects' rows, and appends added ones with any other columns empty. It refuses if the units or figures in the file have been changed by somebody else since.
 - Writing a rename also changes the parent cell of each unit directly below. A cell that's written, undone and written again gets its value back, but maybe not its spelling: one that needed quotes keeps them.

@@ -62,7 +62,7 @@ The steps:
 
 The winners and losers:
 - A step's winners are exactly the projects whose awards rose, and its losers those whose awards fell. A new project counts from 0, and a withdrawn one goes to 0. Each is listed once, with its real awards before and after, and the largest change is first. Every unit's *Change* is real too.
-- The same holds for the net effect, between the plan as it was opened and the plan as it now is, if no rename is among the steps. With renames, the awards that it compares are real, but it isn't proved that they're the same project's. They may not be, when a rename takes a withdrawn project's name (bug 1 in REVIEWS.md).
+- The same holds for the net effect, between the plan as it was opened and the plan as it now is, with projects matched by the rules in NOTES.md: a project follows its renames, and an addition brings back the one that was last withdrawn under that name. Renaming a unit and renaming it straight back never changes which projects are matched.
 - For a step or the net effect, the gains less the losses equal the change in the total awarded. For a move, that's 0.
 
 The tree, the statement and the files:
@@ -82,7 +82,7 @@ That a written plan opens again as the one on the screen is checked on every wri
 - Reading the CSV and what's typed.
 - That a write leaves the rest of the file alone, puts a withdrawn row back, and refuses if somebody else has changed the units or figures. Saving is tested with power cuts, a failing disk and two writers at once.
 - Who gets the odd credit in rounding.
-- That after renames, the net effect compares a project that was never withdrawn with itself.
+- That following names, as the net effect does, always ends at the same row for a project that was never withdrawn.
 - Turning figures into words and cells, on the screen and in the statement. That includes the sentences that name who gave credit to whom, the reasons for a shortfall, the marks "new" and "withdrawn", the statement's steps and net effect, and that no entry is printed twice.
 - The list of unsaved steps on standard error. It can miss one when units of different kinds share a name (bug 2 in REVIEWS.md).
 - Which key does what, and the questions that are asked before replacing a file or quitting.

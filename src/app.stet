@@ -6,7 +6,7 @@ import ./outcome { Outcome }
 import ./outline { Row, ids_of }
 import ./plan { NameTaken, Plan, Serial, Unaffordable, closing }
 import ./rewriting { Memory }
-import ./steps { Action, Step, renamings }
+import ./steps { Action, Step, namings }
 import ./tree { Id, depth }
 
 // What she's been asked for, to settle a step.
@@ -96,7 +96,7 @@ pub type App {
     effect.is_between(
       @opened,
       @outcome,
-      counterparts(@opened.plan, @outcome.plan, renamings(@history)),
+      counterparts(@opened.plan, @outcome.plan, namings(@history)),
     )
   }
 
@@ -376,7 +376,7 @@ pub fn App.toggle_net(edit self) {
   @panel = if @panel is :net(_) {
     :why
   } else {
-    :net(Frozen.of(effects.net(@opened, @outcome, renamings(@history))))
+    :net(Frozen.of(effects.net(@opened, @outcome, namings(@history))))
   }
 }
 

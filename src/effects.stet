@@ -2,6 +2,7 @@
 part proofs/effects
 
 import ./division { Credits }
+import ./lineage { Naming, first_keys, has_become }
 import ./outcome { Outcome, projects_get_everything }
 import ./plan { Key, Plan, are_distinct, is_once_in_range }
 import ./tree { Id, figure_at }
@@ -85,24 +86,21 @@ pub fn between(before: Outcome, after: Outcome, origins: [Id?]) -> Effect {
   }
 }
 
-// A unit's key before and after it was renamed.
-pub data Renaming { was: Key, now: Key } where was.parent_level == now.parent_level
+// What any number of steps come to together. `namings` has what they did to names, oldest first.
+pub fn net(opened: Outcome, now: Outcome, namings: [Naming]) -> Effect {
+  claim result.is_between(opened, now, counterparts(opened.plan, now.plan, namings))
 
-// What any number of steps come to together. `renamings` has those among them, oldest first.
-pub fn net(opened: Outcome, now: Outcome, renamings: [Renaming]) -> Effect {
-  claim result.is_between(opened, now, counterparts(opened.plan, now.plan, renamings))
-
-  between(opened, now, counterparts(opened.plan, now.plan, renamings))
+  between(opened, now, counterparts(opened.plan, now.plan, namings))
 }
 
-// For each unit of `after`, the unit of `before` that has its kind and has come to have its name,
-// ignoring case. Failing that, it's one that had its name at first and is nobody else's.
-pub fn counterparts(before: Plan, after: Plan, renamings: [Renaming]) -> List<Id?> {
+// For each unit of `after`, the unit of `before` that has come to be it. Failing that, it's one
+// that had its name at first, ignoring case, and is nobody else's.
+pub fn counterparts(before: Plan, after: Plan, namings: [Naming]) -> List<Id?> {
   claim are_origins(result, before, after)
-  claim are_matched(result, before.keys(), renamings, after.keys())
+  claim are_matched(result, before.keys(), namings, after.keys())
 
   // If nothing has been renamed, names alone decide.
-  claim if renamings.is_empty() {
+  claim if every naming in namings { naming is not :rename(_) } {
     every id, unit in after.units {
       every was, earlier in before.units {
         is_same_id(result[id], was) == earlier.is_namesake_of(unit)
@@ -111,7 +109,7 @@ pub fn counterparts(before: Plan, after: Plan, renamings: [Renaming]) -> List<Id
   }
 
   (keys, wanted) = (before.keys(), after.keys())
-  followed = positions(keys, renamings, wanted)
+  followed = positions(keys, namings, wanted)
   var spare = Map<Key, Id>()
   unfollowed = left_out(followed, keys.size)
   for done, id in unfollowed {
@@ -130,36 +128,29 @@ pub fn counterparts(before: Plan, after: Plan, renamings: [Renaming]) -> List<Id
     prove unfollowed.has(was)
   }
 
-  spec latest = latest_of(keys, renamings)
-  prove every id, now in wanted { latest.has(now) == (followed[id] is not none) }
-  prove every was in 0..keys.size {
-    is_origin(was, followed) == any each in wanted { latest[was] == each }
-  }
-
   List.filled_by(wanted.size, id => followed[id] else spare.get(wanted[id]))
 }
 
-spec fn are_matched(origins: [Id?], keys: [Key], renamings: [Renaming], wanted: [Key]) -> Bool {
-  latest = latest_of(keys, renamings)
+spec fn are_matched(origins: [Id?], keys: [Key], namings: [Naming], wanted: [Key]) -> Bool {
   origins.size == wanted.size and every id, now in wanted {
     every was, key in keys {
       is_same_id(origins[id], was)
-        == if latest.has(now) {
-          latest[was] == now
+        == if any each in keys { has_become(each, namings, now) } {
+          has_become(key, namings, now)
         } else {
-          key == now and every each in wanted { latest[was] != each }
+          key == now and every each in wanted { not has_become(key, namings, each) }
         }
     }
   }
 }
 
-// Where each wanted key is among the others, once they've been renamed.
-fn positions(keys: [Key], renamings: [Renaming], wanted: [Key]) -> List<Id?> {
+// Where the unit that now has each wanted key was among the first keys.
+fn positions(keys: [Key], namings: [Naming], wanted: [Key]) -> List<Id?> {
   proved require are_distinct(keys), are_distinct(wanted)
 
   claim result.size == wanted.size
   claim every i, found in result {
-    every id, key in latest_of(keys, renamings) { is_same_id(found, id) == (key == wanted[i]) }
+    every id, key in keys { is_same_id(found, id) == has_become(key, namings, wanted[i]) }
   }
 
   claim every i, found in result {
@@ -178,37 +169,7 @@ fn positions(keys: [Key], renamings: [Renaming], wanted: [Key]) -> List<Id?> {
     ids[key] = id
   }
 
-  for done, renaming in renamings {
-    invariant is_index_of(ids, latest_of(keys, renamings[..done]))
-    invariant every key, id in ids { id < keys.size and keys[id].parent_level == key.parent_level }
-
-    if ids.swap_remove(renaming.was) is some(id) { ids[renaming.now] = id }
-  }
-
-  wanted.map(key => ids.get(key))
-}
-
-spec fn is_index_of(ids: Map<Key, Id>, keys: [Key?]) -> Bool {
-  (every key, id in ids { id < keys.size and keys[id] == key }) and every id, key in keys {
-    if key is some(known) { is_same_id(ids.get(known), id) }
-  }
-}
-
-// What each key has become. It's none for a withdrawn project whose key another of them has taken.
-spec fn latest_of(keys: [Key], renamings: [Renaming]) -> [Key?] {
-  claim result.size == keys.size
-
-  last = renamings.last() else return keys.map(key => some(key))
-  earlier = latest_of(keys, renamings[..renamings.size - 1])
-  if not earlier.has(last.was) { return earlier }
-
-  earlier.map(key => last.apply(key))
-}
-
-spec fn Renaming.apply(self, key: Key?) -> Key? {
-  if key == @was { return @now }
-
-  if key == @now { none } else { key }
+  first_keys(wanted, namings).map(first => ids.get(try first))
 }
 
 fn Change.is_of_project(self, before: Plan, after: Plan) -> Bool {

@@ -53,7 +53,7 @@ test "after any steps, the net effect is the difference between two fresh alloca
     outcome = after
     plans.push(after.plan)
     history.push(Frozen.of(step))
-    effect = net(opened, outcome, steps.renamings(history))
+    effect = net(opened, outcome, steps.namings(history))
     listed = effect.winners + effect.losers
     expect listed.map(change => (change.label(), change.gain())).sorted() == changes_by_name(plans)
     expect listed.sum(change => change.gain()) == outcome.university.award - opened.university.award
@@ -142,7 +142,7 @@ fn Session.make(edit self, action: Action) {
   @history.push(Frozen.of(step))
 }
 
-fn Session.net(self) -> Effect { net(@outcomes[0], @now(), steps.renamings(@history)) }
+fn Session.net(self) -> Effect { net(@outcomes[0], @now(), steps.namings(@history)) }
 
 test "however names change hands, the net effect compares each project with itself" (seed: u64) {
   var session = Session.new(), rng = random.new(seed)

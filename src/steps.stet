@@ -1,7 +1,8 @@
 // The steps by which a plan is revised, and who gains and loses by each.
 import ./division { Credits, Weight }
-import ./effects { Effect, Renaming, lists_nobody }
+import ./effects { Effect, lists_nobody }
 import ./figures
+import ./lineage { Naming, Renaming }
 import ./outcome { Outcome, names_change_no_award }
 import ./plan { Plan, Unit, closing, has_one_way_in, past }
 import ./tree { Id, Role }
@@ -40,13 +41,11 @@ pub data Step {
   // later step may renumber, rename or withdraw the units.
   subject: Text,
   effect: Frozen<Effect>,
-  // What the net effect has to follow, if it's a rename.
-  renaming: Renaming?,
+  // What the net effect has to follow, unless it's a move or an edit.
+  naming: Naming?,
 }
 
-pub fn renamings(history: [Frozen<Step>]) -> List<Renaming> {
-  history.filter_map(step => step.renaming)
-}
+pub fn namings(history: [Frozen<Step>]) -> List<Naming> { history.filter_map(step => step.naming) }
 
 // As in "Moved Kelp from Botany to Marine Biology".
 pub fn Step.heading(self) -> Text { "{@action.kind().done} {@subject}" }
@@ -57,10 +56,12 @@ pub spec fn Step.is_between(self, before: Outcome, after: Outcome) -> Bool {
     and @opposite.leads(after.plan, before.plan)
     and @effect.is_between(before, after, @action.origins(after.plan))
     and match @action {
-      :rename(id, _) => @renaming is some(keys)
+      :rename(id, _) => @naming is some(:rename(keys))
         and before.plan.units[id].has_key(keys.was)
         and after.plan.units[id].has_key(keys.now)
-      else => @renaming is none
+      :withdraw(id) => @naming is some(:withdrawal(key)) and before.plan.units[id].has_key(key)
+      :add(_, project) => @naming is some(:addition(key)) and project.has_key(key)
+      else => @naming is none
     }
 }
 
@@ -150,7 +151,7 @@ pub fn make(before: Outcome, action: Action) -> (Outcome, Step) {
     opposite: action.opposite(before.plan),
     subject: action.subject(before, after),
     effect: Frozen.of(effects.between(before, after, action.origins(after.plan))),
-    renaming: action.renaming(before.plan, after.plan),
+    naming: action.naming(before.plan, after.plan),
   }
 
   prove if action is :rename(_, _) { step.effect.is_empty() } by {
@@ -211,9 +212,13 @@ fn Action.opposite(self, before: Plan) -> Action {
   }
 }
 
-fn Action.renaming(self, before: Plan, after: Plan) -> Renaming? {
-  :rename(id, _) = self else return none
-  Renaming { was: before.units[id].key(), now: after.units[id].key() }
+fn Action.naming(self, before: Plan, after: Plan) -> Naming? {
+  match self {
+    :rename(id, _) => :rename(Renaming { was: before.units[id].key(), now: after.units[id].key() })
+    :withdraw(id) => :withdrawal(before.units[id].key())
+    :add(_, project) => :addition(project.key())
+    :move(_, _) | :set_credits(_) | :set_figures(_, _, _) => none
+  }
 }
 
 // The id that each unit had before the action.
