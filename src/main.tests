@@ -266,3 +266,27 @@ test "a project that's withdrawn and added again is the last row, with no notes"
     == three_with_notes.replace("project,A,L,1,10,,,,first\n", "") + "project,A,L,1,10,,,,\n"
   expect awards_in_file() == [4, 3, 3]
 }
+
+const escape = "\x1b"
+const withdraw_whale = "{down.repeat(4)}x"
+
+test "Esc cancels a withdrawal though m arrives with it, and Enter then makes the move" {
+  expect run_typing([withdraw_whale, "{escape}m", "\r", "s", "qd"]) == 0
+  expect file("award-statement.txt").contains("""
+    1. Moved Whale Song from Marine Biology to Astrophysics
+      Dark Matter Map  +550  36,800  →  37,350
+      Whale Song       -550  13,000  →  12,450
+
+    NET EFFECT
+    """)
+}
+
+test "Esc cancels a withdrawal though the down arrow arrives with it, and that selects the next row" {
+  expect run_typing([withdraw_whale, escape + down, "r2\r", "\x03"]) == 130
+  expect Log.lines == ["Not saved: the rename of Astrophysics to Astrophysics2 (lab)"]
+}
+
+test "Esc cancels a withdrawal though Enter or q arrives with it" {
+  expect run_typing([withdraw_whale, escape + each("\rq", "q"), "\r", "\x03"]) == 0
+  expect Log.lines.is_empty()
+}

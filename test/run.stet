@@ -133,6 +133,24 @@ fn play_large_plan() {
   if io.read_text("plan.csv") != plan { panic("the undone plan isn't the original") }
 }
 
+// The preview falls behind, so Esc and x are both waiting by the time that they're read.
+fn play_canceling_while_busy() {
+  var plan = "kind,name,parent,weight,request,minimum,ceiling,credits\nuniversity,U,,,,,,9000000\n"
+  for n in 0..10 { plan.add("faculty,F{n},U,1,,,,\n") }
+  for n in 0..200 { plan.add("lab,L{n},F{n % 10},{n % 7 + 1},,,,\n") }
+  for n in 0..50_000 {
+    plan.add("project,P{n},L{n % 200},{n % 5 + 1},{n % 400 + 1},,,\n")
+  }
+
+  play(plan, [
+    ("{down.repeat(3)}m", "Move P0 from L0 to L1?"),
+    ("{down.repeat(60)}\x1bx\r", "Withdrew P0"),
+    ("s", "Saved the statement"),
+    ("uu", "There's no step to undo."),
+  ])
+  check_file("award-statement.txt", "1. Withdrew P0 from L0")
+}
+
 // The requests for each unit of weight are too close for a float to tell apart. They rise and then
 // fall, so the middle one in the plan's order is always the largest.
 fn play_close_rates() {
@@ -151,5 +169,6 @@ fn main() {
   play_revisions()
   play_renames()
   play_large_plan()
+  play_canceling_while_busy()
   play_close_rates()
 }
