@@ -290,3 +290,25 @@ test "Esc cancels a withdrawal though Enter or q arrives with it" {
   expect run_typing([withdraw_whale, escape + each("\rq", "q"), "\r", "\x03"]) == 0
   expect Log.lines.is_empty()
 }
+
+// Every ASCII key but Ctrl-C and Ctrl-Z, a letter that isn't ASCII, special keys and a paste.
+fn every_key() -> List<Text> {
+  var keys = List.filled_by(128, code => "{Char(u8(code))}")
+  keys.retain(key => key is not "\x03" | "\x1a")
+  keys + ["é", "\x1b[A", down, "\x1bOB", "\x1b[F", "\x1b[6~", "\x1b[Z", "\x1b[200~m\x1b[201~"]
+}
+
+// What these keys leave in the plan's file and the unsaved list. She then presses Enter, and
+// renames whatever is selected. With a move unsaved, q only asks.
+fn result_of(groups: List<Str>) -> (Text, List<Text>) {
+  Fs.files = disk_with_plan().files
+  Log.lines.clear()
+  expect run_typing([move_arm[..]] + groups + ["\r", escape, "r2\r", "\x03"]) == 130
+  (file("plan.csv"), Log.lines.map(line => Text(line)))
+}
+
+test "Esc and any key do the same together as a second apart, in any preview or question" {
+  start = each("x", "m", "e0", "rs", "aKelp\t1\t5", "q")
+  key = each(every_key())
+  expect result_of([start, escape + key]) == result_of([start, escape, key])
+}
