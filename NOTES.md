@@ -16,6 +16,7 @@
 10. A rename changes no figure and no award.
 11. No two units of a kind ever share a name.
 12. Renaming a unit and renaming it straight back never changes the net effect.
+13. A step that I cancel is never made, however fast I type, unless Esc and what follows can't be told from a special key.
 
 ## Other rules
 - A guarantee wins over its branch's share. It's paid from the shares of the nearest relatives, even if they want more, and credit from further away doesn't repay them first. A branch's *share* is what it has after that.

@@ -28,6 +28,8 @@ In the tree, *Share* is what a unit has by weight once guarantees are met. *Flow
 
 Every step is previewed first. Enter confirms it, and Esc cancels it. While you type, ↑, ↓ and Tab go between the fields, Ctrl-U clears up to the cursor, and the preview follows each key. A step that breaks a rule of the plan's file is refused with the reason, and your typing stays there.
 
+Esc counts however soon another key follows it, and so does that key. Alt with a key counts as Esc and then that key. There's one limit, since a terminal sends an arrow or another special key as Esc, then `[` or `O`, then more. If you type Esc and `[` or `O`, and they reach the program together with a further key, they may be read as a special key, and then cancel nothing. Keys that begin like a terminal's reply, such as Esc, `]` and a digit, do cancel, but what arrives with them may be dropped.
+
 ## The plan
 A plan is a UTF-8 CSV file with these columns. Rows and columns can be in any order, and other columns are left alone. `minimum` and `ceiling` may be empty.
 

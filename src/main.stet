@@ -26,8 +26,10 @@ const time_to_stop = 5s
 
 // Takes over the terminal, runs the view until it ends, and then puts the terminal back.
 fn run_on_screen(edit app: App, files: Files) -> ui.Ending {
+  // There are no Alt keys, so Esc counts however soon another key follows it.
+  options = ui.Options { uses_alt: false }
   (ending, received) = terminal.full_screen(time_to_stop, screen => with ScreenIo = screen.io() {
-    ui.run(edit app, (edit draft, edit provider) => with ui.View = edit provider {
+    ui.run(edit app, options, (edit draft, edit provider) => with ui.View = edit provider {
       request = view.show(edit draft) else return
       saving.carry_out(request, files, edit draft)
       if request is :plan_and_quit and not draft.has_unsaved() { ui.quit() }

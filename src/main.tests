@@ -299,11 +299,13 @@ fn every_key() -> List<Text> {
 }
 
 // What these keys leave in the plan's file and the unsaved list. She then presses Enter, and
-// renames whatever is selected. With a move unsaved, q only asks.
+// renames whatever is selected. With an edit unsaved, q only asks.
 fn result_of(groups: List<Str>) -> (Text, List<Text>) {
-  Fs.files = disk_with_plan().files
+  plan = three_with_notes.replace("lab,L,", "lab,M,F,1,,,,,\nlab,L,")
+  Fs.files = Map.of_pairs([("plan.csv", copy plan.bytes)])
+  (Terminal.columns, Terminal.rows) = (40, 10)  // A small screen is quicker to draw.
   Log.lines.clear()
-  expect run_typing([move_arm[..]] + groups + ["\r", escape, "r2\r", "\x03"]) == 130
+  expect run_typing(["\x1b[Fe0\r"] + groups + ["\r", escape, "r2\r", "\x03"]) == 130
   (file("plan.csv"), Log.lines.map(line => Text(line)))
 }
 
@@ -311,4 +313,14 @@ test "Esc and any key do the same together as a second apart, in any preview or 
   start = each("x", "m", "e0", "rs", "aKelp\t1\t5", "q")
   key = each(every_key())
   expect result_of([start, escape + key]) == result_of([start, escape, key])
+}
+
+test "Esc cancels a step though the keys that arrive with it begin like a terminal's reply" {
+  start = each("x", "e0")
+  expect result_of([start, escape + each("P1", "]l", "_G")]) == result_of([start, escape])
+}
+
+test "a special key that the program has no use for doesn't cancel a step" {
+  key = each("\x1b[E", "\x1bOP", "\x1b[1;3C", "\x1b[25~")
+  expect result_of(["x", key]) == result_of(["x"])
 }

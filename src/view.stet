@@ -100,7 +100,7 @@ fn preview_keys(edit app: App, choice: Choice) {
   }
 
   if ui.is_pressed(:enter, help: help) { app.confirm() }
-  if ui.is_pressed(:escape, help: "cancel") { app.cancel() }
+  if is_pressed(:escape, "cancel") { app.cancel() }
   if app.panel is not :preview(_) { ui.focus(tree_view.name) }
 }
 
@@ -127,8 +127,32 @@ fn ask(edit app: App, question: Question) -> Request? {
 
 // Any answer closes the question.
 fn is_answered(edit app: App, key: tui.Key, help: Str) -> Bool {
-  if not ui.is_pressed(key, help: help) { return false }
+  if not is_pressed(key, help) { return false }
 
   app.question = none
   true
+}
+
+fn is_pressed(key: tui.Key, help: Str) -> Bool {
+  var is_found = ui.is_pressed(key, help: help)
+  if key is :escape {
+    ui.on_event(event => {
+      if not hides_escape(event) { return false }
+
+      is_found = true
+      true
+    })
+  }
+
+  is_found
+}
+
+// The library joins Esc to the keys after it if they begin like an arrow or a terminal's reply. If
+// they turn out not to be a special key, the Esc still counts. No such beginning is a command.
+fn hides_escape(event: tui.Event) -> Bool {
+  match event {
+    :key(:char('[' | 'O'), :alt) => true
+    :unknown(['\x1b', next, ..]) => next is not '[' | 'O'
+    else => false
+  }
 }

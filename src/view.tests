@@ -30,7 +30,7 @@ fn Desk.frame(edit self) -> tui.Frame {
 // Types the keys, and returns the screen with each run of spaces as one.
 fn Desk.press(edit self, keys: Str) -> Text {
   _ = @frame()
-  @session.send_keys(keys)
+  @session.send_keys(keys, uses_alt: false)
   @frame().text().lines().map(line => line.words().list().join(" ")).join("\n")
 }
 

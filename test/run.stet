@@ -144,7 +144,7 @@ fn play_canceling_while_busy() {
 
   play(plan, [
     ("{down.repeat(3)}m", "Move P0 from L0 to L1?"),
-    ("{down.repeat(60)}\x1bx\r", "Withdrew P0"),
+    ("{down.repeat(10)}\x1bx\r", "Withdrew P0"),
     ("s", "Saved the statement"),
     ("uu", "There's no step to undo."),
   ])
