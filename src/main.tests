@@ -324,3 +324,48 @@ test "a special key that the program has no use for doesn't cancel a step" {
   key = each("\x1b[E", "\x1bOP", "\x1b[1;3C", "\x1b[25~")
   expect result_of(["x", key]) == result_of(["x"])
 }
+
+test "edits of a faculty and a lab of one name are both listed and headed with their kinds" {
+  rows = """
+    university,U,,,,,,1000
+    faculty,Law,U,1,,,,
+    faculty,Science,U,1,,,,
+    lab,Law,Law,1,,,,
+    lab,Policy,Law,1,,,,
+    lab,Optics,Science,1,,,,
+    project,A,Law,1,1000,,,
+    project,B,Policy,1,1000,,,
+    project,C,Optics,1,1000,,,
+    """
+  Fs.files["plan.csv"] = copy (samples.header + rows).bytes
+  edit_next = "{down}e{clear}2\r"
+  expect run_typing([edit_next, edit_next, "s", "\x03"]) == 130
+  expect Log.lines == [
+    "Not saved: the edit of Law (faculty) (weight 1 → 2)",
+    "Not saved: the edit of Law (lab) (weight 1 → 2)",
+  ]
+
+  text = file("award-statement.txt")
+  expect text.contains("\n1. Edited Law (faculty) (weight 1 → 2)\n")
+  expect text.contains("\n2. Edited Law (lab) (weight 1 → 2)\n")
+  words = text.words().list().join(" ")
+  expect ["A 1,000 445", "B 1,000 222", "C 1,000 333"].all(award => words.contains(award))
+}
+
+test "moves of a project and a lab of one name, to parents of one name, are both listed" {
+  rows = """
+    university,U,,,,,,1000
+    faculty,Law,U,1,,,,
+    faculty,Arts,U,1,,,,
+    lab,Law,Law,1,,,,
+    lab,Ethics,Arts,1,,,,
+    project,Ethics,Ethics,1,1000,,,
+    """
+  Fs.files["plan.csv"] = copy (samples.header + rows).bytes
+  move_last = "\x1b[Fm\r"
+  expect run_typing([move_last, move_last, "\x03"]) == 130
+  expect Log.lines == [
+    "Not saved: the move of Ethics (lab) to Law",
+    "Not saved: the move of Ethics (project) to Law",
+  ]
+}
