@@ -61,6 +61,25 @@ pub fn Sketch.plan(self) -> Plan {
   plan_file.parse(@csv()) catch e { panic("{e.message}") }
 }
 
+// Each kind has most of the same names, and a line such as "A to B to C" can be read in two ways.
+pub fn Sketch.plan_with_namesakes(self) -> Plan {
+  var rng = random.new(@seed), text = "{header}university,A,,,,,,1000\n"
+  var parents: List<Text> = ["A"]
+  for kind in ["faculty", "lab", "project"] {
+    var names: List<Text> = ["A", "C", "A to B", "B to C", ["law", "Law"][rng.below(2)], "D"]
+    rng.shuffle(edit names)
+    _ = names.pop()
+    request = if kind == "project" { "100" } else { "" }
+    for name in names {
+      text.add("{kind},{name},{parents[rng.below(parents.size)]},1,{request},,,\n")
+    }
+
+    parents = names
+  }
+
+  plan_file.parse(text) catch e { panic("{e.message}") }
+}
+
 // One of the plan's possible moves, as a unit and its new parent, or none if it has none.
 pub fn pick_move(plan: Plan, choice: u16) -> (Id, Id)? {
   possible = plan.ids().flat_map(id => plan.destinations(id).map(to => (id, to)))

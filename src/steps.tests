@@ -109,3 +109,31 @@ test "in any plan, renaming any unit changes no account, and can be undone" (ske
     expect step.undo(after) == before
   }
 }
+
+test "a heading gives the unit's kind exactly when a unit of another kind had its name" (
+  sketch: Sketch,
+) {
+  var before = Outcome.new(sketch.plan_with_namesakes()), rng = random.new(sketch.seed)
+  for number in 0..12 {
+    var action = pick_action(before.plan, 100 + number, edit rng)
+    if action is :add(id, project) and rng.below(2) == 0 {
+      action = :add(id, Unit { ..project, name: before.name(rng.below(id)) })
+    }
+
+    (after, step) = make(before, action) catch _ { continue }
+    unit = if action is :add(_, project) {
+      project
+    } else {
+      before.plan.units[action.unit(before.plan)]
+    }
+
+    is_shared = before.plan.units.any(
+      other => other.role.kind() != unit.role.kind() and other.name.equals_no_case_ascii(unit.name)
+    )
+    for kind in ["university", "faculty", "lab", "project"] {
+      expect step.heading().contains("({kind})") == (is_shared and kind == unit.role.kind())
+    }
+
+    before = after
+  }
+}
