@@ -17,6 +17,7 @@
 11. No two units of a kind ever share a name.
 12. Renaming a unit and renaming it straight back never changes the net effect.
 13. A step that I cancel is never made, however fast I type, unless Esc and what follows can't be told from a special key.
+14. Every change that the file lacks is listed, and I can tell which unit it's about.
 
 ## Other rules
 - A guarantee wins over its branch's share. It's paid from the shares of the nearest relatives, even if they want more, and credit from further away doesn't repay them first. A branch's *share* is what it has after that.
@@ -45,7 +46,8 @@
 - A minimum of 0 is the same as none, so it's shown and written as an empty cell.
 - Undoing a withdrawal puts the row back in its old place, with its other columns, even if the withdrawal had been written. If somebody has changed the columns since, its cells go under the same headings.
 - A write that fails may still have replaced the file. So until w succeeds, those steps count as unsaved even if they're undone, and w accepts the file with or without them.
-- q asks about unsaved steps, and Ctrl-C and signals don't. Either way, what the file lacks is listed on standard error, so two edits or two renames of one project come to one line. A rename's line has both names, and the unit's kind.
+- q asks about unsaved steps, and Ctrl-C and signals don't. Either way, what the file lacks is listed on standard error, so two edits or two renames of one project come to one line. A rename's line has both names. The line for a rename, an edit or a move gives the unit's kind, after its name.
+- A step's heading gives its unit's kind only if, just before the step, a unit of another kind had that name, ignoring case. For a rename, that's the old name. The preview's question and the notice of an undo have the same words.
 - The statement describes the tree on the screen, whether or not its steps are saved. It lists this session's steps, if there are any, and then their net effect. A withdrawn project appears only there. It asks before it replaces a file, and never replaces the plan.
 - On a narrow screen, the tree leaves columns out so that none of its numbers is cut short. Award is the last to stay.
 - The panel takes at most half of a short screen. A long title wraps, over at most half of the panel, and the names of winners and losers wrap too. Below 12 rows, the list of keys is cut to one row. If there's no room for two lists, winners and losers take turns in one.

@@ -86,7 +86,7 @@ That a written plan opens again as the one on the screen is checked on every wri
 - Who gets the odd credit in rounding.
 - That following names, as the net effect does, always ends at the same row for a project that was never withdrawn.
 - Turning figures into words and cells, on the screen and in the statement. That includes the sentences that name who gave credit to whom, the reasons for a shortfall, the marks "new" and "withdrawn", the statement's steps and net effect, and that no entry is printed twice.
-- The list of unsaved steps on standard error. It can miss one when units of different kinds share a name (bug 2 in REVIEWS.md).
+- The list of unsaved steps on standard error. That's tested on drawn plans in which units of different kinds share names.
 - Which key does what, and the questions that are asked before replacing a file or quitting.
 
 The tests compare the division with two slow models. They read the screen and the statement back for drawn plans of up to 36 units in any order, play drawn sessions of steps, undos and writes, and run the built program on 100,000 projects.

@@ -45,10 +45,14 @@ fn run_on_screen(edit app: App, files: Files) -> ui.Ending {
 fn list_unsaved(app: App) {
   var listed = Set<Text>()
   for plan in app.plans_on_disk() {
-    if plan.value != app.outcome.plan { listed.extend(unsaved.describe(plan, app.outcome.plan)) }
-  }
+    if plan.value == app.outcome.plan { continue }
 
-  for line in listed { Log.line("Not saved: {unquoted_line(line)}") }
+    // A change that several of these plans lack is listed once. One plan's lines are all different
+    // changes, even if they read alike.
+    lines = unsaved.describe(plan, app.outcome.plan).filter(line => not listed.has(line))
+    for line in lines { Log.line("Not saved: {unquoted_line(line)}") }
+    listed.extend(lines)
+  }
 }
 
 fn main() -> u8 {

@@ -114,7 +114,7 @@ test "q asks about unsaved moves" {
 
 test "Ctrl-C saves nothing, and lists the moves" {
   expect run_typing([move_arm, "\x03"]) == 130 and file("plan.csv") == northfield_csv
-  expect Log.lines.last() == "Not saved: the move of Surgical Arm to Digital Archives"
+  expect Log.lines.last() == "Not saved: the move of Surgical Arm (project) to Digital Archives"
 }
 
 test "the program stays open if the moves can't be written" {
@@ -370,6 +370,12 @@ test "moves of a project and a lab of one name, to parents of one name, are both
     "Not saved: the move of Ethics (lab) to Law",
     "Not saved: the move of Ethics (project) to Law",
   ]
+}
+
+test "two renames are both listed, though their lines read alike" {
+  Fs.files["plan.csv"] = copy three_with_notes.replace(",B,", ",A to B,").bytes
+  expect run_typing(["{down.repeat(3)}r{clear}B to Z\r", "{down}r{clear}Z\r", "\x03"]) == 130
+  expect Log.lines.count(line => line == "Not saved: the rename of A to B to Z (project)") == 2
 }
 
 // Moves the selected unit somewhere, or types a 2 after its name or its first figure.

@@ -129,6 +129,14 @@ pub fn Plan.parent_of(self, id: Id) -> Id {
 
 pub fn Plan.parent_name(self, id: Id) -> Str { @units[@parent_of(id)].name }
 
+// Whether a unit of another kind has this one's name, ignoring case.
+pub fn Plan.has_another_kind_named_like(self, unit: Unit) -> Bool {
+  key = unit.key()
+  @units.any(
+    other => parent_level(other.role) != key.parent_level and other.key().folded == key.folded
+  )
+}
+
 // Whether a unit has the same name, parent and figures as it has, under the id `was`, in another
 // plan.
 pub fn Plan.says_the_same(self, id: Id, other: Plan, was: Id) -> Bool {

@@ -244,26 +244,30 @@ pub fn Action.unit(self, plan: Plan) -> Id {
   }
 }
 
+// It gives the unit's kind only if the name alone could have meant another unit.
 fn Action.subject(self, before: Outcome, after: Outcome) -> Text {
   id = @unit(before.plan)
+  unit = if self is :add(_, project) { project } else { before.plan.units[id] }
+  kind = if before.plan.has_another_kind_named_like(unit) { " ({unit.role.kind()})" } else { "" }
+  name = unit.name + kind
   match @kind() {
-    :move => "{before.name(id)} from {before.plan.parent_name(id)} to {after.plan.parent_name(id)}"
-    :revision => revised(before.plan, id, after.plan, id)
-    :renaming => "{before.name(id)} to {after.name(id)}"
-    :addition => added(after.plan, id)
-    :withdrawal => withdrawn(before.plan, id)
+    :move => "{name} from {before.plan.parent_name(id)} to {after.plan.parent_name(id)}"
+    :revision => revised(name, before.plan, id, after.plan, id)
+    :renaming => "{unit.name} to {after.name(id)}{kind}"
+    :addition => added(name, after.plan, id)
+    :withdrawal => withdrawn(name, before.plan, id)
   }
 }
 
 // As in "Kelp (weight 1 → 2)", for a unit that has these ids in two plans.
-pub fn revised(before: Plan, was: Id, after: Plan, now: Id) -> Text {
-  "{after.units[now].name} ({figures.changes(figures.of(before, was), figures.of(after, now))})"
+pub fn revised(name: Str, before: Plan, was: Id, after: Plan, now: Id) -> Text {
+  "{name} ({figures.changes(figures.of(before, was), figures.of(after, now))})"
 }
 
-pub fn added(plan: Plan, id: Id) -> Text {
-  "{plan.units[id].name} to {plan.parent_name(id)} ({figures.listed(figures.of(plan, id))})"
+pub fn added(name: Str, plan: Plan, id: Id) -> Text {
+  "{name} to {plan.parent_name(id)} ({figures.listed(figures.of(plan, id))})"
 }
 
-pub fn withdrawn(plan: Plan, id: Id) -> Text {
-  "{plan.units[id].name} from {plan.parent_name(id)} ({figures.listed(figures.of(plan, id))})"
+pub fn withdrawn(name: Str, plan: Plan, id: Id) -> Text {
+  "{name} from {plan.parent_name(id)} ({figures.listed(figures.of(plan, id))})"
 }

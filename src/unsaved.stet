@@ -66,14 +66,19 @@ spec fn is_placed_or_listed(now: Int, saved: Plan, plan: Plan, listed: [Differen
 
 fn parent_serial(plan: Plan, id: Id) -> Serial? { plan.units[try plan.units[id].parent].serial }
 
-// Each is like "the move of Kelp to Botany", and says enough to make the step again.
+// Each is like "the move of Kelp (project) to Botany", and says enough to make the step again.
 pub fn describe(saved: Plan, plan: Plan) -> List<Text> {
   differences(saved, plan).map(difference => match difference {
-    // Units of different kinds can have the same names, both before and after.
-    :renamed(was, now) => "the rename of {saved.units[was].name} to {plan.units[now].name} ({plan.units[now].role.kind()})"
-    :moved(now) => "the move of {plan.units[now].name} to {plan.parent_name(now)}"
-    :edited(was, now) => "the edit of {steps.revised(saved, was, plan, now)}"
-    :added(now) => "the addition of {steps.added(plan, now)}"
-    :withdrawn(was) => "the withdrawal of {steps.withdrawn(saved, was)}"
+    :renamed(was, now) => "the rename of {saved.units[was].name} to {name_and_kind(plan, now)}"
+    :moved(now) => "the move of {name_and_kind(plan, now)} to {plan.parent_name(now)}"
+    :edited(was, now) =>
+      "the edit of {steps.revised(name_and_kind(plan, now), saved, was, plan, now)}"
+    :added(now) => "the addition of {steps.added(plan.units[now].name, plan, now)}"
+    :withdrawn(was) => "the withdrawal of {steps.withdrawn(saved.units[was].name, saved, was)}"
   })
+}
+
+// Units of different kinds can have the same name. Only a project can be added or withdrawn.
+fn name_and_kind(plan: Plan, id: Id) -> Text {
+  "{plan.units[id].name} ({plan.units[id].role.kind()})"
 }

@@ -22,9 +22,9 @@ test "each kind of difference is described, though a withdrawal has renumbered t
     .without_project(id_of(saved, "Coral Genomes"))
   expect describe(saved, plan) == [
     "the withdrawal of Coral Genomes from Marine Biology (weight 1, request 4,000)",
-    "the edit of Northfield University (credits 120,000 → 90,000)",
-    "the move of Whale Song to Materials",
-    "the edit of Whale Song (weight 1 → 2, minimum none → 100)",
+    "the edit of Northfield University (university) (credits 120,000 → 90,000)",
+    "the move of Whale Song (project) to Materials",
+    "the edit of Whale Song (project) (weight 1 → 2, minimum none → 100)",
     "the addition of Glass to Materials (weight 3, request 50)",
   ]
 }
