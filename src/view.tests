@@ -793,3 +793,61 @@ test "after any keys, what's shown is real, and what's written opens with the aw
     }
   }
 }
+
+// Tabs to the winners and losers, scrolls through them by rows, and returns all that came into view
+// below their heading. The focus ends where it began.
+fn Desk.scroll_through_lists(edit self) -> Text {
+  _ = @frame()
+  start = @session.focused_name()
+  var seen = ""
+  loop {
+    _ = @press(tab)
+    if @session.focused_name() == start { return seen }
+    if @session.focused_name()?.starts_with("effects") != true { continue }
+
+    var screen = @press(home), unmoved = 0
+
+    // A long name can have several rows in a row that are the same.
+    while unmoved < 4 {
+      seen.add(panel_text(screen).cut_text(" loser").1 else "")
+      earlier = replace(edit screen, @press(down))
+      unmoved = if screen == earlier { unmoved + 1 } else { 0 }
+    }
+  }
+}
+
+test "on a short screen, the net effect's winners and a withdrawal's loser can be reached" {
+  var desk = Desk.new((80, each(10..=16)))
+  _ = desk.press("e{clear}200000\rn")
+  seen = desk.scroll_through_lists()
+  for winner in ["+23,200 Dark Matter Map", "+11,800 Drone Swarms", "+3,000 Surgical Arm"] {
+    expect seen.contains(winner)
+  }
+
+  desk.select("Surgical Arm")
+  for keys in ["x", "\r"] {
+    _ = desk.press(keys)
+    expect desk.scroll_through_lists().contains("-12,000 Surgical Arm (withdrawn)")
+  }
+}
+
+test "at 80 by 10, a long name hides neither a move's destinations nor its winners and losers" {
+  var desk = Desk.new((80, 10))
+  desk.select("Surgical Arm")
+  _ = desk.press("r{clear}Force Feedback for a Remote Surgical Arm\rm")
+  seen = desk.scroll_through_lists()
+  for change in [
+    "+9,000 Drone Swarms",
+    "-4,400 Whale Song",
+    "-4,400 Dark Matter Map",
+    "-200 Pulsar Timing",
+  ] {
+    expect seen.contains(change)
+  }
+
+  for lab in ["Marine Biology", "Astrophysics", "Materials", "Digital Archives"] {
+    expect panel_text(desk.press("")).contains("to {lab}? Move to")
+    expect ui.highlighted_text(desk.frame()).contains(lab)
+    _ = desk.press(down)
+  }
+}
