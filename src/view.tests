@@ -851,3 +851,47 @@ test "at 80 by 10, a long name hides neither a move's destinations nor its winne
     _ = desk.press(down)
   }
 }
+
+// Every name has a prefix, and ends in a word of its own.
+fn expect_can_reach_changes(edit desk: Desk, prefix: Str) {
+  effect = desk.app.shown_effect() else return
+  seen = desk.scroll_through_lists()
+  for change in effect.winners + effect.losers {
+    expect seen.contains(" {signed(change.gain())} ")
+    expect seen.contains(" {change.name.trim_prefix(prefix)} ")
+  }
+}
+
+test "from 80 by 10 up, every winner, loser and destination of any step can be reached" (
+  sketch: Sketch,
+) {
+  var rng = random.new(sketch.seed), text = sketch.csv()
+  prefix = ["", "One Two Three ", "Force Feedback for a Remote Surgical Arm "][rng.below(3)].repeat(
+    1 + rng.below(3)
+  )
+  for letter in ["F", "L", "P"] { text = text.replace(",{letter}", ",{prefix}{letter}") }
+
+  // The smallest sizes are the likeliest.
+  var desk = Desk.new((80 + rng.below(2) * rng.below(40), 10 + rng.below(2) * rng.below(15)))
+  desk.app = App.new(plan_file.parse(text))
+  _ = desk.frame()
+  desk.app.select_row(if rng.below(6) == 0 { 0 } else { rng.below(desk.app.rows.size) })
+  _ = desk.press(["m", "x", "e0", "aNew{tab}1{tab}5000000000000"][rng.below(4)])
+  :preview(preview) = copy desk.app.panel else return
+  if preview.choice is :destination(among, _) {
+    for to in among {
+      name = Text(desk.app.outcome.name(to))
+      expect panel_text(desk.press("")).contains(" {name.trim_prefix(prefix)}? Move to ")
+      expect desk.session.focused_name() == panels.destination_list
+      _ = desk.press(down)
+    }
+  }
+
+  expect_can_reach_changes(edit desk, prefix)
+  if preview.verdict is not :ready(_) { return }
+
+  for keys in ["\r", "n"] {
+    _ = desk.press(keys)
+    expect_can_reach_changes(edit desk, prefix)
+  }
+}
