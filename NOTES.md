@@ -50,5 +50,5 @@
 - A step's heading gives its unit's kind only if, just before the step, a unit of another kind had that name, ignoring case. For a rename, that's the old name. The preview's question and the notice of an undo have the same words.
 - The statement describes the tree on the screen, whether or not its steps are saved. It lists this session's steps, if there are any, and then their net effect. A withdrawn project appears only there. It asks before it replaces a file, and never replaces the plan.
 - On a narrow screen, the tree leaves columns out so that none of its numbers is cut short. Award is the last to stay.
-- The panel takes at most half of a short screen. A long title wraps, over at most half of the panel, and the names of winners and losers wrap too. Below 12 rows, the list of keys is cut to one row. If there's no room for two lists, winners and losers take turns in one.
+- The panel takes at most half of a short screen, but a preview, the last step or the net effect can take more, and leave the tree one row. A long title wraps, over at most half of the panel, and the names of winners and losers wrap too. If the title has too little room, its start goes in the border, and as much of its end as fits goes below. Below 12 rows, the list of keys is cut to one row. If there's no room for two lists, winners and losers take turns in one.
 - During a preview, the tree stays on the step's unit, and can't be scrolled. Tab reaches the winners and losers, which start at the top for each step.

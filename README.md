@@ -8,7 +8,7 @@ A full-screen terminal program that divides a university's computing credits amo
 
 Without `--statement`, the statement goes to award-statement.txt.
 
-In the tree, *Share* is what a unit has by weight once guarantees are met. *Flow* is the unused credit that it receives or passes on, and the two add up to its *Award*. *Change* is what the last step did to it, or what all the steps did while the net effect is showing. The panel below explains the selected row, and names who gave credit to whom. A wide terminal also gets bars.
+In the tree, *Share* is what a unit has by weight once guarantees are met. *Flow* is the unused credit that it receives or passes on, and the two add up to its *Award*. *Change* is what the last step did to it, or what all the steps did while the net effect is showing. The panel below explains the selected row, and names who gave credit to whom. A wide terminal also gets bars. The smallest size that's supported is 80 columns by 10 rows, where every winner, loser and destination can still be reached by scrolling.
 
 | Key | What it does |
 |-|-|

@@ -1,6 +1,6 @@
 // The panels that go below the tree.
 import extra/term_ui as ui
-import extra/tui { Style }
+import extra/tui { Run, Style }
 import ./app { App, Preview, Trial, Verdict }
 import ./effects { Change, Effect }
 import ./explanation
@@ -19,15 +19,24 @@ const min_name_width = 14
 
 const label_width = "request".size
 
+// The rows or the columns that a panel's border takes.
+const border = 2
+
+// Beside a form, the line about the total may wrap, so the lists can need a row more than
+// elsewhere.
+const rows_for_form = 4
+
+// With this many rows, any panel has room to scroll through its winners and losers.
+pub const height_for_lists = border + rows_for_form
+
 pub fn show(edit app: App) {
   match app.panel {
     :why => why(app.outcome, app.selected())
     :last_step => {
       step = app.history.last() else panic("this panel only opens after a step")
-      titled_panel(step.heading(), () => winners_and_losers(step.subject, step.effect))
+      effect_panel(step.heading(), step.subject, step.effect)
     }
-    :net(effect) =>
-      titled_panel("Net effect since the plan was opened", () => winners_and_losers("net", effect))
+    :net(effect) => effect_panel("Net effect since the plan was opened", "net", effect)
     :preview(preview) => show_preview(edit app, preview)
   }
 }
@@ -38,24 +47,23 @@ fn show_preview(edit app: App, preview: Preview) {
       form(edit app, typing.title(app.outcome.plan), typing.fields, verdict)
     (:destination(among, position), :ready(trial)) =>
       app.try_destination(choose_destination(among, position, trial))
-    (:withdrawal, :ready(trial)) => titled_panel(
-      question(trial.step),
-      () => winners_and_losers(trial.step.subject, trial.step.effect),
-    )
+    (:withdrawal, :ready(trial)) =>
+      effect_panel(question(trial.step), trial.step.subject, trial.step.effect)
     else => panic("a move or a withdrawal is never refused")
   }
 }
 
 // A title that's too long for the border wraps below it, since its end has a project's terms or a
-// move's destination. It may take up to half of the panel.
-fn titled_panel(title: Str, children: fn()) {
+// move's destination. It may take up to half of the panel, but none of the rows that the children
+// need. If that's too few, the border has its start, and it's the middle that's left out.
+fn titled_panel(title: Str, rows_needed: Size, children: fn()) {
   ui.with_size((columns, rows) => {
+    room = min(max(rows / 2 - 1, 1), max(rows - border - rows_needed, 0))
     fits = tui.display_width("╭ {title} ╮") <= columns
-    ui.panel(if fits { title } else { "" }, height: :fill, () => {
-      if not fits {
-        ui.column(height: :at_most(max(rows / 2 - 1, 1)), () => ui.text(title, Style {
-          bold: true,
-        }))
+    wrapped = if fits { [] } else { tui.wrap([Run { text: title }], max(columns - border, 1)) }
+    ui.panel(if fits or wrapped.size > room { title } else { "" }, height: :fill, () => {
+      for runs in wrapped.last_items(room) {
+        ui.label(runs.map(run => run.text).join("").trim_end(), Style { bold: true })
       }
 
       children()
@@ -63,9 +71,13 @@ fn titled_panel(title: Str, children: fn()) {
   })
 }
 
+fn effect_panel(title: Str, cause: Str, effect: Effect) {
+  titled_panel(title, rows_for_lists(effect), () => winners_and_losers(cause, effect))
+}
+
 fn why(outcome: Outcome, id: Id) {
   // The id is in the name so that each unit's text starts at the top.
-  titled_panel(explanation.heading(outcome, id), () => ui.scroll("why {id}", () => {
+  titled_panel(explanation.heading(outcome, id), 1, () => ui.scroll("why {id}", () => {
     for line in explanation.working(outcome, id) { ui.text(line) }
     for line in flows.inside(outcome, id) + flows.around(outcome, id) {
       ui.text(line, Style { color: :cyan })
@@ -78,7 +90,7 @@ fn question(step: Step) -> Text { "{step.action.kind().verb} {step.subject}?" }
 // Returns the position of the destination that's selected.
 fn choose_destination(among: [Id], tried: Size, trial: Trial) -> Size {
   var position = tried
-  titled_panel(question(trial.step), () => ui.row(gap: 2, () => {
+  titled_panel(question(trial.step), rows_for_lists(trial.step.effect), () => ui.row(gap: 2, () => {
     ui.column(width: :percent(25), () => {
       ui.label("Move to", Style { bold: true })
       position = ui.list(destination_list, among.size, position, item => {
@@ -96,7 +108,7 @@ fn choose_destination(among: [Id], tried: Size, trial: Trial) -> Size {
 fn form(edit app: App, title: Str, fields: [Field], verdict: Verdict) {
   ui.autofocus(fields[0].column)
   var typed = copy fields, is_submitted = false
-  titled_panel(title, () => ui.with_size((columns, _) => ui.row(gap: 2, () => {
+  titled_panel(title, rows_for_form, () => ui.with_size((columns, _) => ui.row(gap: 2, () => {
     ui.scroll(
       "form",
       takes_focus: false,
@@ -178,6 +190,9 @@ fn winners_and_losers(cause: Str, effect: Effect) {
     })
   })
 }
+
+// One for any change in the total, one for the headings, and one to scroll in.
+fn rows_for_lists(effect: Effect) -> Size { Int(effect.total_gain() != 0) + 2 }
 
 // The largest change is first.
 fn figure_width(changes: [Change]) -> Size { signed((changes.first() else return 0).gain()).size }

@@ -8,6 +8,9 @@ import ./tree_view
 
 const max_panel_height = 10
 
+// Its headings, and the selected row.
+const min_tree_height = 2
+
 // On fewer rows than this, a second row of keys would crowd out the winners and losers.
 const short_screen = 12
 
@@ -24,7 +27,7 @@ pub fn show(edit app: App) -> Request? {
     headline(app)
     ui.with_size((_, rows) => {
       tree_view.show(edit app)
-      ui.column(height: :fixed(min(rows / 2, max_panel_height)), () => panels.show(edit app))
+      ui.column(height: :fixed(panel_height(app, rows)), () => panels.show(edit app))
     })
 
     if app.panel is :preview(preview) {
@@ -38,6 +41,14 @@ pub fn show(edit app: App) -> Request? {
 
   if app.question is some(question) { request = ask(edit app, question) }
   request
+}
+
+// The panel has half of the rows that it shares with the tree, or more if its lists need them.
+fn panel_height(app: App, rows: Size) -> Size {
+  half = min(rows / 2, max_panel_height)
+  if app.panel is :why { return half }
+
+  max(half, min(panels.height_for_lists, rows - min_tree_height))
 }
 
 fn key_help(app: App, screen_rows: Size) {
