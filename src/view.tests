@@ -895,3 +895,14 @@ test "from 80 by 10 up, every winner, loser and destination of any step can be r
     expect_can_reach_changes(edit desk, prefix)
   }
 }
+
+test "during a preview, the top line has the totals of the tree that's on the screen" {
+  var desk = Desk.new((80, 24))
+  expect desk.press("e{clear}200000").starts_with("158,000 of 200,000 credits awarded · preview")
+
+  // This is refused, so the tree is the present plan's.
+  screen = desk.press("{clear}5")
+  expect screen.starts_with("120,000 of 120,000 credits awarded · preview")
+  expect screen.contains("Northfield University 172,000 120,000 120,000")
+  expect desk.press("{clear}200000{escape}").starts_with("120,000 of 120,000 credits awarded ↑")
+}
