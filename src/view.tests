@@ -906,3 +906,17 @@ test "during a preview, the top line has the totals of the tree that's on the sc
   expect screen.contains("Northfield University 172,000 120,000 120,000")
   expect desk.press("{clear}200000{escape}").starts_with("120,000 of 120,000 credits awarded ↑")
 }
+
+test "after any keys, the top line agrees with the university's row of the tree" (sketch: Sketch) {
+  var desk = Desk.new((220, 70)), rng = random.new(sketch.seed)
+  desk.app = App.new(sketch.plan())
+  for _ in 0..12 {
+    lines = desk.press(pick_keys(edit rng)).lines().map(line => Text(line))
+    if desk.app.notice is not none { continue }
+
+    // After the name come the request, the share, any flow and the award.
+    figures = lines[2].words().list()[1..].map(word => Text(word))
+    award = if figures[2].starts_with("-") { figures[3] } else { figures[2] }
+    expect lines[0].starts_with("{award} of {figures[1]} credit")
+  }
+}
