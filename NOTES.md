@@ -51,4 +51,5 @@
 - The statement describes the tree on the screen, whether or not its steps are saved. It lists this session's steps, if there are any, and then their net effect. A withdrawn project appears only there. It asks before it replaces a file, and never replaces the plan.
 - On a narrow screen, the tree leaves columns out so that none of its numbers is cut short. Award is the last to stay.
 - The panel takes at most half of a short screen, but a preview, the last step or the net effect can take more, and leave the tree one row. A long title wraps, over at most half of the panel, and the names of winners and losers wrap too. If the title has too little room, its start goes in the border, and as much of its end as fits goes below. Below 12 rows, the list of keys is cut to one row. If there's no room for two lists, winners and losers take turns in one.
+- The top line has the totals of the tree that's on the screen, which may be a preview's. Its "unsaved" is only about steps that have been made.
 - During a preview, the tree stays on the step's unit, and can't be scrolled. Tab reaches the winners and losers, which start at the top for each step.

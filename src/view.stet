@@ -70,7 +70,7 @@ fn headline(app: App) {
     })
   }
 
-  university = app.outcome.university
+  university = app.shown_outcome().university
   var text = "{university.award.with_commas()} of {university.share.with_noun("credit")} awarded"
   if app.has_unsaved() { text.add(" · unsaved") }
   if app.panel is :preview(_) { text.add(" · preview") }
