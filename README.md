@@ -87,7 +87,8 @@ That a written plan opens again as the one on the screen is checked on every wri
 - That following names, as the net effect does, always ends at the same row for a project that was never withdrawn.
 - Turning figures into words and cells, on the screen and in the statement. That includes the sentences that name who gave credit to whom, the reasons for a shortfall, the marks "new" and "withdrawn", the statement's steps and net effect, and that no entry is printed twice.
 - The list of unsaved steps on standard error. That's tested on drawn plans in which units of different kinds share names.
-- Which key does what, and the questions that are asked before replacing a file or quitting.
+- That the top line agrees with the tree, and that every winner, loser and destination can be reached on a short screen.
+- Which key does what, that Esc counts when another key arrives with it, and the questions that are asked before replacing a file or quitting.
 
 The tests compare the division with two slow models. They read the screen and the statement back for drawn plans of up to 36 units in any order, play drawn sessions of steps, undos and writes, and run the built program on 100,000 projects.
 
