@@ -1,9 +1,9 @@
 import random
 import ./plan { Serial, Unit }
 import ./plan_file
-import ./samples { Sketch, changes_by_name, header, id_of, pick_action }
 import ./steps { Action, Step }
 import ./tree { Needs }
+import ./testing/samples { Sketch, changes_by_name, header, id_of, pick_action }
 
 fn outcome_with(credits: Credits, projects: Str) -> Outcome {
   top = "university,U,,,,,,{credits}\nfaculty,F,U,1,,,,\nlab,L,F,1,,,,\n"

@@ -1,6 +1,6 @@
 import ./plan { Plan }
 import ./plan_file
-import ./samples { Sketch, header, id_of, northfield }
+import ./testing/samples { Sketch, header, id_of, northfield }
 
 fn working_for(outcome: Outcome, name: Str) -> Text {
   working(outcome, id_of(outcome.plan, name)).join("\n")

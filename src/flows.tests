@@ -1,5 +1,5 @@
 import ./plan_file
-import ./samples { Sketch, header, id_of, northfield }
+import ./testing/samples { Sketch, header, id_of, northfield }
 
 fn around_in_northfield(name: Str) -> List<Text> {
   outcome = Outcome.new(northfield())

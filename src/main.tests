@@ -4,8 +4,9 @@ import sockets { FakeSignals }
 import system { FakeDisk, FakeEnv, FakeLog, FakeStdin, FakeStdout }
 import tasks
 import unix { FakeTerminal }
-import ./samples { Sketch, northfield_csv }
 import ./forms
+import ./testing/keys { back_tab, clear, ctrl_c, ctrl_z, down, end, escape, page_down, tab, up }
+import ./testing/samples { Sketch, header, id_of, northfield, northfield_csv }
 
 fn disk_with_plan() -> FakeDisk {
   var disk = FakeDisk.new()
@@ -22,7 +23,7 @@ with Env = FakeEnv { vars: Map(), arguments: ["plan.csv"] },
   Terminal = FakeTerminal.new()
 
 // Selects Surgical Arm, and moves it to Digital Archives.
-const move_arm = "{"\x1b[B".repeat(11)}m\x1b[F\r"
+const move_arm = "{down.repeat(11)}m{end}\r"
 
 // Runs the program, and types each group of keys a second after the one before it.
 fn run_typing(groups: [Str]) -> u8 {
@@ -43,7 +44,7 @@ test "q quits, and the terminal is put back" {
 
 test "Ctrl-C isn't a success" {
   run_as_written()
-  Stdin.after(1s, "\x03")
+  Stdin.after(1s, ctrl_c)
   expect main() == 130
 }
 
@@ -81,7 +82,7 @@ test "s saves a statement of the tree as it now is" {
 test "an earlier statement is replaced only after y" {
   Env.arguments = ["plan.csv", "--statement", "old.txt"]
   Fs.files["old.txt"] = copy "last year".bytes
-  expect run_typing(["s", "\x1b", "q"]) == 0 and file("old.txt") == "last year"
+  expect run_typing(["s", escape, "q"]) == 0 and file("old.txt") == "last year"
   expect run_typing(["s", "y", "q"]) == 0 and file("old.txt").starts_with("AWARD STATEMENT")
 }
 
@@ -107,19 +108,19 @@ test "w writes the moves into the plan, and an undo after that can be written to
 }
 
 test "q asks about unsaved moves" {
-  expect run_typing([move_arm, "q", "\x1b", "q", "d"]) == 0 and file("plan.csv") == northfield_csv
+  expect run_typing([move_arm, "q", escape, "q", "d"]) == 0 and file("plan.csv") == northfield_csv
   expect run_typing([move_arm, "u", "q"]) == 0
   expect run_typing([move_arm, "q", "w"]) == 0 and file("plan.csv") == with_arm_moved
 }
 
 test "Ctrl-C saves nothing, and lists the moves" {
-  expect run_typing([move_arm, "\x03"]) == 130 and file("plan.csv") == northfield_csv
+  expect run_typing([move_arm, ctrl_c]) == 130 and file("plan.csv") == northfield_csv
   expect Log.lines.last() == "Not saved: the move of Surgical Arm (project) to Digital Archives"
 }
 
 test "the program stays open if the moves can't be written" {
   Fs.free_bytes = 0
-  expect run_typing([move_arm, "q", "w", "\x03"]) == 130 and file("plan.csv") == northfield_csv
+  expect run_typing([move_arm, "q", "w", ctrl_c]) == 130 and file("plan.csv") == northfield_csv
   expect Stdout.out.contains("The steps weren't saved")
 }
 
@@ -147,10 +148,8 @@ test "a plan that has been removed isn't written again, and w with no moves writ
   expect Stdout.out.contains("There are no steps to save.")
 }
 
-const down = "\x1b[B"
-
 test "Ctrl-C lists a withdrawal, and leaves the file" {
-  expect run_typing(["{down.repeat(13)}x\r", "\x03"]) == 130 and file("plan.csv") == northfield_csv
+  expect run_typing(["{down.repeat(13)}x\r", ctrl_c]) == 130 and file("plan.csv") == northfield_csv
   expect Log.lines
     == ["Not saved: the withdrawal of Battery Search from Materials (weight 1, request 16,000)"]
 }
@@ -176,9 +175,6 @@ test "a withdrawal that was written can be undone, byte for byte" {
   expect file("plan.csv") == three_with_notes
 }
 
-// Ctrl-U, which empties a field.
-const clear = "\x15"
-
 test "w writes an edit into its own cells" {
   expect run_typing(["{down.repeat(7)}e{clear}2{down.repeat(3)}{clear}\r", "w", "q"]) == 0
   expect file("plan.csv")
@@ -187,14 +183,14 @@ test "w writes an edit into its own cells" {
 
 test "an added project opens again with its name and its award" {
   name = `Folk Songs, "quux"`
-  expect run_typing(["\x1b[Fa{name}\t1\t10000\r", "w", "q"]) == 0
+  expect run_typing(["{end}a{name}{tab}1{tab}10000\r", "w", "q"]) == 0
   expect file("plan.csv")
     == northfield_csv + `project,"Folk Songs, ""quux""",Digital Archives,1,10000,,,` + "\n"
   expect not Fs.files.has("award-statement.txt")
 
   reopened = App.new(plan_file.parse(file("plan.csv"))).outcome
   expect [name, "Dark Matter Map", "Drone Swarms", "Pulsar Timing"].map(
-    each => reopened.award(samples.id_of(reopened.plan, each))
+    each => reopened.award(id_of(reopened.plan, each))
   ) == [8_000, 32_250, 15_000, 10_750]
 }
 
@@ -209,16 +205,16 @@ test "w writes a rename into its own cell, and after an undo the file is as it w
 
 test "a new name's letters aren't commands, and it opens again without the spaces around it" {
   name = `Songs, "quux" and tales`
-  expect run_typing(["\x1b[Fr{clear} {name} \r", "w", "q"]) == 0
+  expect run_typing(["{end}r{clear} {name} \r", "w", "q"]) == 0
   expect not Fs.files.has("award-statement.txt")
   expect file("plan.csv") == northfield_csv.replace("Oral Histories", `"Songs, ""quux"" and tales"`)
 
   reopened = App.new(plan_file.parse(file("plan.csv"))).outcome
-  expect reopened.award(samples.id_of(reopened.plan, name)) == 7_000
+  expect reopened.award(id_of(reopened.plan, name)) == 7_000
 }
 
 test "q asks about a rename, and Ctrl-C lists it and leaves the file" {
-  expect run_typing(["{down.repeat(3)}r{clear}Reef Genomes\r", "q", "\x03"]) == 130
+  expect run_typing(["{down.repeat(3)}r{clear}Reef Genomes\r", "q", ctrl_c]) == 130
   expect Stdout.out.contains("Quit?") and file("plan.csv") == northfield_csv
   expect Log.lines == ["Not saved: the rename of Coral Genomes to Reef Genomes (project)"]
 }
@@ -231,7 +227,7 @@ test "a renamed project keeps its row, its notes and the odd credit" {
 }
 
 test "the statement has the new names, but earlier steps keep their words" {
-  renames = "r{clear}Robot Surgery\r\x1b[Ar{clear}Archives\r"
+  renames = "r{clear}Robot Surgery\r{up}r{clear}Archives\r"
   expect run_typing([move_arm, renames, "s", "qd"]) == 0
   (awards, some(steps)) =
     file("award-statement.txt").cut_text("STEPS IN THIS SESSION\n\n") else panic("it has steps")
@@ -263,13 +259,12 @@ test "the statement has the new names, but earlier steps keep their words" {
 
 test "a project that's withdrawn and added again is the last row, with no notes" {
   Fs.files["plan.csv"] = copy three_with_notes.bytes
-  expect run_typing(["{down.repeat(3)}x\r", "aA\t1\t10\r", "w", "q"]) == 0
+  expect run_typing(["{down.repeat(3)}x\r", "aA{tab}1{tab}10\r", "w", "q"]) == 0
   expect file("plan.csv")
     == three_with_notes.replace("project,A,L,1,10,,,,first\n", "") + "project,A,L,1,10,,,,\n"
   expect awards_in_file() == [4, 3, 3]
 }
 
-const escape = "\x1b"
 const withdraw_whale = "{down.repeat(4)}x"
 
 test "Esc cancels a withdrawal though m arrives with it, and Enter then makes the move" {
@@ -284,20 +279,20 @@ test "Esc cancels a withdrawal though m arrives with it, and Enter then makes th
 }
 
 test "Esc cancels a withdrawal though the down arrow arrives with it, and that selects the next row" {
-  expect run_typing([withdraw_whale, escape + down, "r2\r", "\x03"]) == 130
+  expect run_typing([withdraw_whale, escape + down, "r2\r", ctrl_c]) == 130
   expect Log.lines == ["Not saved: the rename of Astrophysics to Astrophysics2 (lab)"]
 }
 
 test "Esc cancels a withdrawal though Enter or q arrives with it" {
-  expect run_typing([withdraw_whale, escape + each("\rq", "q"), "\r", "\x03"]) == 0
+  expect run_typing([withdraw_whale, escape + each("\rq", "q"), "\r", ctrl_c]) == 0
   expect Log.lines.is_empty()
 }
 
 // Every ASCII key but Ctrl-C and Ctrl-Z, a letter that isn't ASCII, special keys and a paste.
 fn every_key() -> List<Text> {
   var keys = List.filled_by(128, code => "{Char(u8(code))}")
-  keys.retain(key => key is not "\x03" | "\x1a")
-  keys + ["é", "\x1b[A", down, "\x1bOB", "\x1b[F", "\x1b[6~", "\x1b[Z", "\x1b[200~m\x1b[201~"]
+  keys.retain(key => key != ctrl_c and key != ctrl_z)
+  keys + ["é", up, down, "\x1bOB", end, page_down, back_tab, "\x1b[200~m\x1b[201~"]
 }
 
 // What these keys leave in the plan's file and the unsaved list. She then presses Enter, and
@@ -307,12 +302,12 @@ fn result_of(groups: List<Str>) -> (Text, List<Text>) {
   Fs.files = Map.of_pairs([("plan.csv", copy plan.bytes)])
   (Terminal.columns, Terminal.rows) = (40, 10)  // A small screen is quicker to draw.
   Log.lines.clear()
-  expect run_typing(["\x1b[Fe0\r"] + groups + ["\r", escape, "r2\r", "\x03"]) == 130
+  expect run_typing(["{end}e0\r"] + groups + ["\r", escape, "r2\r", ctrl_c]) == 130
   (file("plan.csv"), Log.lines.map(line => Text(line)))
 }
 
 test "Esc and any key do the same together as a second apart, in any preview or question" {
-  start = each("x", "m", "e0", "rs", "aKelp\t1\t5", "q")
+  start = each("x", "m", "e0", "rs", "aKelp{tab}1{tab}5", "q")
   key = each(every_key())
   expect result_of([start, escape + key]) == result_of([start, escape, key])
 }
@@ -339,9 +334,9 @@ test "edits of a faculty and a lab of one name are both listed and headed with t
     project,B,Policy,1,1000,,,
     project,C,Optics,1,1000,,,
     """
-  Fs.files["plan.csv"] = copy (samples.header + rows).bytes
+  Fs.files["plan.csv"] = copy (header + rows).bytes
   edit_next = "{down}e{clear}2\r"
-  expect run_typing([edit_next, edit_next, "s", "\x03"]) == 130
+  expect run_typing([edit_next, edit_next, "s", ctrl_c]) == 130
   expect Log.lines == [
     "Not saved: the edit of Law (faculty) (weight 1 → 2)",
     "Not saved: the edit of Law (lab) (weight 1 → 2)",
@@ -363,9 +358,9 @@ test "moves of a project and a lab of one name, to parents of one name, are both
     lab,Ethics,Arts,1,,,,
     project,Ethics,Ethics,1,1000,,,
     """
-  Fs.files["plan.csv"] = copy (samples.header + rows).bytes
-  move_last = "\x1b[Fm\r"
-  expect run_typing([move_last, move_last, "\x03"]) == 130
+  Fs.files["plan.csv"] = copy (header + rows).bytes
+  move_last = "{end}m\r"
+  expect run_typing([move_last, move_last, ctrl_c]) == 130
   expect Log.lines == [
     "Not saved: the move of Ethics (lab) to Law",
     "Not saved: the move of Ethics (project) to Law",
@@ -374,7 +369,7 @@ test "moves of a project and a lab of one name, to parents of one name, are both
 
 test "two renames are both listed, though their lines read alike" {
   Fs.files["plan.csv"] = copy three_with_notes.replace(",B,", ",A to B,").bytes
-  expect run_typing(["{down.repeat(3)}r{clear}B to Z\r", "{down}r{clear}Z\r", "\x03"]) == 130
+  expect run_typing(["{down.repeat(3)}r{clear}B to Z\r", "{down}r{clear}Z\r", ctrl_c]) == 130
   expect Log.lines.count(line => line == "Not saved: the rename of A to B to Z (project)") == 2
 }
 
@@ -424,7 +419,7 @@ test "whatever the units are called, each unsaved change has its own line, which
 }
 
 test "a change is listed once, however many failed writes may also lack it" {
-  var app = App.new(samples.northfield())
+  var app = App.new(northfield())
   for row in [1, 2, 3] {
     if row > 1 { app.mark_in_doubt(none, app.memory) }
     app.select_row(row)

@@ -1,4 +1,4 @@
-import ./samples { Sketch, accounts_in, id_of, northfield }
+import ./testing/samples { Sketch, accounts_in, id_of, northfield }
 
 test "every unit's account is found" {
   outcome = Outcome.new(northfield())

@@ -1,5 +1,5 @@
-import ./samples { Sketch, id_of, northfield }
 import ./tree { Needs }
+import ./testing/samples { Sketch, id_of, northfield }
 
 // The projects come before their lab, and the university comes last.
 fn plan_with(credits: Credits, first: Needs, second: Needs) -> Plan {

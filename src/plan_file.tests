@@ -1,5 +1,5 @@
-import ./samples { header, id_of, northfield, northfield_csv }
 import ./tree { Needs }
+import ./testing/samples { header, id_of, northfield, northfield_csv }
 
 const top = "university,U,,,,,,100\nfaculty,F,U,1,,,,\nlab,L,F,1,,,,\n"
 

@@ -1,9 +1,9 @@
 import random
 import ./outcome { Outcome }
 import ./plan { Unit }
-import ./samples { Sketch, header, id_of, northfield, northfield_csv, pick_action, pick_move }
 import ./steps { Step }
 import ./tree { Needs }
+import ./testing/samples { Sketch, northfield, northfield_csv, pick_action, pick_move }
 
 // A file that's written again and again.
 type Written { text: Text, plan: Plan, memory: Memory }

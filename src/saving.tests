@@ -1,7 +1,7 @@
 import system { FakeDisk }
 import tasks
 import ./forms { Field }
-import ./samples { id_of, northfield, northfield_csv }
+import ./testing/samples { id_of, northfield, northfield_csv }
 
 fn disk_with_files() -> FakeDisk {
   var disk = FakeDisk.new()

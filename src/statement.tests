@@ -1,7 +1,7 @@
-import ./plan_file
-import ./samples { Sketch, accounts_in, header, id_of, northfield }
-import ./tree { Needs }
 import ./plan { Unit }
+import ./plan_file
+import ./tree { Needs }
+import ./testing/samples { Sketch, accounts_in, header, id_of, northfield }
 
 test "a whole statement" {
   rows = "university,U,,,,,,100\nfaculty,F,U,1,,,,\nlab,L,F,1,,,,\nproject,P,L,1,90,,,\nproject,Q,L,3,5,,,\n"

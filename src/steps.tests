@@ -1,6 +1,8 @@
 import random
 import ./effects { Change }
-import ./samples { Sketch, accounts_in, changes_by_name, id_of, northfield, pick_action, pick_move }
+import ./testing/samples {
+  Sketch, accounts_in, changes_by_name, id_of, northfield, pick_action, pick_move,
+}
 
 fn move_in_northfield(unit: Str, to: Str) -> (Outcome, Step) {
   plan = northfield()

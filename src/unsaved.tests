@@ -1,8 +1,8 @@
 import random
 import ./outcome { Outcome }
 import ./plan { Unit }
-import ./samples { Sketch, id_of, northfield, pick_action }
 import ./tree { Needs }
+import ./testing/samples { Sketch, id_of, northfield, pick_action }
 
 test "each kind of difference is described, though a withdrawal has renumbered the rows" {
   saved = northfield()

@@ -6,13 +6,12 @@ import ./explanation
 import ./outcome { Outcome }
 import ./plan { Plan, Unit }
 import ./plan_file
-import ./samples { Sketch, accounts_in, changes_by_name, header, id_of, northfield, northfield_csv }
-import ./wording { signed }
 import ./statement
-
-const up = "\x1b[A"
-const down = "\x1b[B"
-const escape = "\x1b"
+import ./wording { signed }
+import ./testing/keys { back_tab, backspace, clear, down, end, escape, home, tab, up }
+import ./testing/samples {
+  Sketch, accounts_in, changes_by_name, header, id_of, northfield, northfield_csv,
+}
 
 // Selects Surgical Arm, and previews moving it to Digital Archives.
 const try_arm = "{down.repeat(11)}m{down.repeat(3)}"
@@ -232,11 +231,6 @@ test "in any plan, the screen shows a move's real figures, in its preview and on
   expect_shows_move(desk.press("\r"), before, after)
 }
 
-const tab = "\t"
-const back_tab = "\x1b[Z"
-const home = "\x1b[H"
-const end = "\x1b[F"
-
 // Four labs of 20 hungry projects, so that a move has more winners than the panel has room for.
 fn crowded_desk() -> Desk {
   var text = "{header}university,U,,,,,,1000000\nfaculty,F,U,1,,,,\n"
@@ -404,9 +398,6 @@ test "withdrawing the only project has no winners, and the total falls" {
   expect desk.press("\r").contains("0 of 9 credits awarded") and desk.selected_name() == "L"
 }
 
-// Ctrl-U, which empties a field.
-const clear = "\x15"
-
 fn Desk.award(self, name: Str) -> Int { @app.outcome.award(id_of(@app.outcome.plan, name)) }
 
 test "an edit starts from the present figures, and changes several in one step" {
@@ -446,7 +437,7 @@ test "more credits have winners and no losers, and the panel says how the total 
 
 test "an edit that changes no figure is no step" {
   var desk = small_desk_on("Pulsar Timing")
-  keys = each("e", "e{clear} 01 ", "e{down}{down}0", "e5\x7f")
+  keys = each("e", "e{clear} 01 ", "e{down}{down}0", "e5{backspace}")
   expect desk.press("{keys}\r").contains("No figure was changed.")
   expect desk.app.history.is_empty() and desk.app.panel is :why
 }
@@ -602,7 +593,7 @@ test "a rename starts from the present name, is previewed, and leaves the unit w
     │ │ ├ Coral Genomes 1 4,000 10,000 -6,000 4,000
     │ │ └ Whale Acoustics 1 13,000 10,000 +3,000 13,000
     """
-  expect desk.press("{"\x7f".repeat(4)}Acoustics").contains(rows)
+  expect desk.press("{backspace.repeat(4)}Acoustics").contains(rows)
   expect desk.app.outcome.plan == northfield()
 
   screen = desk.press("\r")
@@ -651,7 +642,7 @@ test "any unit can take another case of its own name, or the name of a unit of a
 
 test "leaving the name as it was is no step" {
   var desk = small_desk_on("Pulsar Timing")
-  keys = each("r", "r ", "rs\x7f")
+  keys = each("r", "r ", "rs{backspace}")
   expect desk.press("{keys}\r").contains("The name wasn't changed.")
   expect desk.press("u").contains("There's no step to undo.")
   _ = desk.press("q")
@@ -680,7 +671,7 @@ test "the end of a name that's wider than its field can be seen and corrected" {
   name = "Long-Term Acoustic Monitoring of Baleen Whales in the North Atlantic"
   _ = desk.press("r{clear}{name}k\r")
   expect panel_text(desk.press("r")).contains("Atlantick The name hasn't changed.")
-  _ = desk.press("\x7f\r")
+  _ = desk.press("{backspace}\r")
   expect desk.selected_name() == name
 }
 

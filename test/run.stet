@@ -6,14 +6,9 @@ import net
 import settings
 import tasks
 import extra/tui
+import /src/testing/keys { backspace, clear, down, end, escape, home, tab }
 
 const northfield_csv: Str = embed "../examples/northfield.csv"
-const down = "\x1b[B"
-const home = "\x1b[H"
-const end = "\x1b[F"
-
-// Ctrl-U, which empties a field.
-const clear = "\x15"
 
 // Runs the program on a plan. Each step has keys to type, and then some text to wait for.
 fn play(plan: Str, steps: [(Str, Str)]) {
@@ -73,7 +68,7 @@ fn play_revisions() {
     ("e{clear}10999\r", "Refused: the guarantees come to 11,000"),
     ("{clear}200000", "The total awarded rises by 38,000."),
     ("\r", "158,000 of 200,000 credits awarded"),
-    ("{end}aFolk Songs, \"quux\"\t1\t10000\r", "Added Folk Songs"),
+    ("{end}aFolk Songs, \"quux\"{tab}1{tab}10000\r", "Added Folk Songs"),
     ("{home}{down.repeat(13)}x\r", "Withdrew Battery Search"),
     ("n", "Net effect"),
     ("s", "Saved the statement"),
@@ -116,9 +111,9 @@ fn play_large_plan() {
     ("{home}e{clear}3", "Can't be done"),
     ("{"0".repeat(18)}\r", "Edited U"),
     ("{down.repeat(3)}x\r", "Withdrew P0"),
-    ("aExtra\t5\t5\r", "Added Extra"),
+    ("aExtra{tab}5{tab}5\r", "Added Extra"),
     ("{home}{down}{down}ra\r", "Renamed L0 to L0a"),
-    ("{down}r\x7f4", "Can't be done"),
+    ("{down}r{backspace}4", "Can't be done"),
     ("a\r", "Renamed P1 to P4a"),
     ("n", "Net effect"),
     ("s", "Saved the statement"),
@@ -144,7 +139,7 @@ fn play_canceling_while_busy() {
 
   play(plan, [
     ("{down.repeat(3)}m", "Move P0 from L0 to L1?"),
-    ("{down.repeat(10)}\x1bx\r", "Withdrew P0"),
+    ("{down.repeat(10)}{escape}x\r", "Withdrew P0"),
     ("s", "Saved the statement"),
     ("uu", "There's no step to undo."),
   ])

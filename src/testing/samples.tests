@@ -1,13 +1,13 @@
 // Plans that several modules' tests use.
 import random
-import ./allocation { Account }
-import ./division { Credits, Weight, max_weight }
-import ./plan { Plan, Serial, Unit }
-import ./plan_file
-import ./steps { Action }
-import ./tree { Id, Needs, Role }
+import ../allocation { Account }
+import ../division { Credits, Weight, max_weight }
+import ../plan { Plan, Serial, Unit }
+import ../plan_file
+import ../steps { Action }
+import ../tree { Id, Needs, Role }
 
-pub const northfield_csv: Str = embed "../examples/northfield.csv"
+pub const northfield_csv: Str = embed "../../examples/northfield.csv"
 
 pub const header = "kind,name,parent,weight,request,minimum,ceiling,credits\n"
 
