@@ -1,18 +1,12 @@
 import random
 import ./plan { Serial, Unit }
-import ./plan_file
 import ./steps { Action, Step }
 import ./tree { Needs }
-import ./testing/samples { Sketch, changes_by_name, header, id_of, pick_action }
-
-fn outcome_with(credits: Credits, projects: Str) -> Outcome {
-  top = "university,U,,,,,,{credits}\nfaculty,F,U,1,,,,\nlab,L,F,1,,,,\n"
-  Outcome.new(plan_file.parse(header + top + projects))
-}
+import ./testing/samples { Sketch, changes_by_name, id_of, one_lab, pick_action }
 
 test "a new project counts from 0, and a withdrawn one goes to 0" {
-  before = outcome_with(10, "project,A,L,1,4,,,\nproject,B,L,1,3,,,\n")
-  after = outcome_with(10, "project,B,L,1,2,,,\nproject,C,L,1,9,,,\n")
+  before = Outcome.new(one_lab(10, "project,A,L,1,4,,,\nproject,B,L,1,3,,,\n"))
+  after = Outcome.new(one_lab(10, "project,B,L,1,2,,,\nproject,C,L,1,9,,,\n"))
   expect between(before, after, [0, 1, 2, 4, none]) == Effect {
     gains: [3, 3, 3, -1, 8],
     winners: [Change { name: "C", was: none, now: 4, before: 0, after: 8 }],
@@ -26,14 +20,14 @@ test "a new project counts from 0, and a withdrawn one goes to 0" {
 }
 
 test "a project that comes or goes with no award neither wins nor loses" {
-  before = outcome_with(0, "project,A,L,1,4,,,\n")
-  after = outcome_with(0, "project,B,L,1,4,,,\n")
+  before = Outcome.new(one_lab(0, "project,A,L,1,4,,,\n"))
+  after = Outcome.new(one_lab(0, "project,B,L,1,4,,,\n"))
   expect between(before, after, [0, 1, 2, none]).is_empty()
 }
 
 test "the net effect matches projects by name, ignoring case, and never with a lab" {
-  opened = outcome_with(9, "project,École,L,1,9,,,\n")
-  now = outcome_with(9, "project,L,L,2,9,,,\nproject,éCOLE,L,1,9,,,\n")
+  opened = Outcome.new(one_lab(9, "project,École,L,1,9,,,\n"))
+  now = Outcome.new(one_lab(9, "project,L,L,2,9,,,\nproject,éCOLE,L,1,9,,,\n"))
   effect = net(opened, now, [])
   expect (effect.winners + effect.losers).map(change => (change.label(), change.gain()))
     == [("L (new)", 6), ("éCOLE", -6)]
@@ -131,7 +125,7 @@ fn pick_use_of_a_name(plan: Plan, serial: Serial, edit rng: random.Rng) -> Actio
 type Session { outcomes: List<Outcome>, history: List<Frozen<Step>> = [] }
 
 fn Session.new() -> Session {
-  Session { outcomes: [outcome_with(1_000, "project,A,L,1,1,,,\nproject,B,L,1,2,,,\n")] }
+  Session { outcomes: [Outcome.new(one_lab(1_000, "project,A,L,1,1,,,\nproject,B,L,1,2,,,\n"))] }
 }
 
 fn Session.now(self) -> read Outcome { @outcomes[@history.size] }

@@ -1,6 +1,5 @@
 import ./plan { Plan }
-import ./plan_file
-import ./testing/samples { Sketch, header, id_of, northfield }
+import ./testing/samples { Sketch, id_of, northfield, one_lab }
 
 fn working_for(outcome: Outcome, name: Str) -> Text {
   working(outcome, id_of(outcome.plan, name)).join("\n")
@@ -28,8 +27,7 @@ test "each reason has its own words" {
 }
 
 test "credit that a ceiling turns away is kept back if nobody else wants it" {
-  rows = "university,U,,,,,,100\nfaculty,F,U,1,,,,\nlab,L,F,1,,,,\nproject,P,L,1,90,5,30,\n"
-  outcome = Outcome.new(plan_file.parse(header + rows))
+  outcome = Outcome.new(one_lab(100, "project,P,L,1,90,5,30,\n"))
   expect heading(outcome, 3) == "P (project, asks for 90, minimum 5, ceiling 30)"
   expect working_for(outcome, "P").contains("-70  passed on, as it's above the ceiling")
   expect working_for(outcome, "U") == """
@@ -54,8 +52,7 @@ test "in any plan, the first step is the fraction that its words give, rounded" 
 }
 
 test "what a ceiling rules out isn't blamed on a lack of credit" {
-  rows = "university,U,,,,,,29\nfaculty,F,U,1,,,,\nlab,L,F,1,,,,\nproject,P,L,1,90,,30,\n"
-  outcome = Outcome.new(plan_file.parse(header + rows))
+  outcome = Outcome.new(one_lab(29, "project,P,L,1,90,,30,\n"))
   expect working_for(outcome, "P")
     .ends_with("61 short: 60 above its ceiling, 1 as no more credit reaches it")
   expect working_for(outcome, "L")

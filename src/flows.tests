@@ -1,5 +1,4 @@
-import ./plan_file
-import ./testing/samples { Sketch, header, id_of, northfield }
+import ./testing/samples { Sketch, id_of, northfield, one_lab }
 
 fn around_in_northfield(name: Str) -> List<Text> {
   outcome = Outcome.new(northfield())
@@ -23,12 +22,7 @@ test "a project that gains is shown each source, and only those" {
 }
 
 test "a guarantee that a lab can't cover is followed outside it" {
-  outcome = Outcome.new(
-    plan_file.parse(
-      "{header}university,U,,,,,,100\nfaculty,F,U,1,,,,\nlab,L,F,1,,,,\nlab,M,F,1,,,,\n"
-        + "project,P,L,1,70,70,,\nproject,Q,M,1,70,,,\n"
-    )
-  )
+  outcome = Outcome.new(one_lab(100, "lab,M,F,1,,,,\nproject,P,L,1,70,70,,\nproject,Q,M,1,70,,,\n"))
   expect around(outcome, id_of(outcome.plan, "P"))
     == ["Guarantees in L: 20 from outside → 20 to P", "Guarantees in F: 20 from M → 20 to L"]
   expect inside(outcome, id_of(outcome.plan, "M"))
@@ -40,10 +34,10 @@ test "a guarantee that a lab can't cover is followed outside it" {
 }
 
 test "a long list is summed up, and what nobody takes is kept back" {
-  var text = "{header}university,U,,,,,,150\nfaculty,F,U,1,,,,\nlab,L,F,1,,,,\n"
-  for weight in 1..=5 { text.add("project,P{weight},L,{weight},0,,,\n") }
+  var rows = ""
+  for weight in 1..=5 { rows.add("project,P{weight},L,{weight},0,,,\n") }
 
-  outcome = Outcome.new(plan_file.parse(text))
+  outcome = Outcome.new(one_lab(150, rows))
   expect inside(outcome, 2)
     == ["Unused in L: 50 from P5, 40 from P4, 30 from P3, 30 from 2 others → 150 up to F"]
   expect inside(outcome, 0) == ["Unused in U: 150 from F → 150 kept back"]

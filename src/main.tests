@@ -6,7 +6,8 @@ import tasks
 import unix { FakeTerminal }
 import ./forms
 import ./testing/keys { back_tab, clear, ctrl_c, ctrl_z, down, end, escape, page_down, tab, up }
-import ./testing/samples { Sketch, header, id_of, northfield, northfield_csv }
+import ./testing/plan_texts { header, northfield_csv, three_with_notes }
+import ./testing/samples { Sketch, id_of, northfield }
 
 fn disk_with_plan() -> FakeDisk {
   var disk = FakeDisk.new()
@@ -153,10 +154,6 @@ test "Ctrl-C lists a withdrawal, and leaves the file" {
   expect Log.lines
     == ["Not saved: the withdrawal of Battery Search from Materials (weight 1, request 16,000)"]
 }
-
-const three_with_notes = "kind,name,parent,weight,request,minimum,ceiling,credits,notes\n"
-  + "university,U,,,,,,10,\nfaculty,F,U,1,,,,,\nlab,L,F,1,,,,,\n"
-  + "project,A,L,1,10,,,,first\nproject,B,L,1,10,,,,second\nproject,C,L,1,10,,,,third\n"
 
 // The projects' awards, in the order of the file's rows.
 fn awards_in_file() -> List<Int> {

@@ -1,7 +1,6 @@
 import ./tree { Needs }
-import ./testing/samples { header, id_of, northfield, northfield_csv }
-
-const top = "university,U,,,,,,100\nfaculty,F,U,1,,,,\nlab,L,F,1,,,,\n"
+import ./testing/plan_texts { header, northfield_csv, one_lab_csv }
+import ./testing/samples { id_of, northfield }
 
 fn problem(text: Str) -> Text {
   _ = parse(text) catch e { return e.message }
@@ -9,7 +8,7 @@ fn problem(text: Str) -> Text {
 }
 
 // The problem with a fifth row, after the header, a university, a faculty and a lab.
-fn problem_with(row: Str) -> Text { problem("{header}{top}{row}\n") }
+fn problem_with(row: Str) -> Text { problem(one_lab_csv(100, "{row}\n")) }
 
 test "the example is read" {
   plan = northfield()
@@ -69,7 +68,7 @@ test "requests that add up to too much are refused" {
 }
 
 test "a missing column or a short row is refused" {
-  expect problem(header.replace("ceiling", "cieling") + top)
+  expect problem(one_lab_csv(100).replace("ceiling", "cieling"))
     == `the first row has no column called "ceiling"`
   expect problem("") == `the first row has no column called "kind"`
   expect problem_with("project,P").contains("line 5")

@@ -3,7 +3,8 @@ import ./outcome { Outcome }
 import ./plan { Unit }
 import ./steps { Step }
 import ./tree { Needs }
-import ./testing/samples { Sketch, northfield, northfield_csv, pick_action, pick_move }
+import ./testing/plan_texts { northfield_csv, one_lab_with_notes }
+import ./testing/samples { Sketch, northfield, pick_action, pick_move }
 
 // A file that's written again and again.
 type Written { text: Text, plan: Plan, memory: Memory }
@@ -94,8 +95,7 @@ test "a new row goes last with its other columns empty, and can be taken off aga
   expect file.write(opened) == untidy
 }
 
-const top = "kind,name,parent,weight,request,minimum,ceiling,credits,notes\n"
-  + "university,U,,,,,,10,\nfaculty,F,U,1,,,,,\nlab,L,F,1,,,,,\n"
+const top = one_lab_with_notes("")
 
 test "a row that comes back has the figures that it had when it was withdrawn" {
   var file = Written.new("{top}project,A,l,01,10,0,,,\"one\ntwo\"\nproject,B,L,1,10,,,,\n")

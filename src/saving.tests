@@ -1,7 +1,8 @@
 import system { FakeDisk }
 import tasks
 import ./forms { Field }
-import ./testing/samples { id_of, northfield, northfield_csv }
+import ./testing/plan_texts { northfield_csv }
+import ./testing/samples { id_of, northfield }
 
 fn disk_with_files() -> FakeDisk {
   var disk = FakeDisk.new()

@@ -1,11 +1,11 @@
 import ./plan { Unit }
-import ./plan_file
 import ./tree { Needs }
-import ./testing/samples { Sketch, accounts_in, header, id_of, northfield }
+import ./testing/plan_texts { header }
+import ./testing/samples { Sketch, accounts_in, id_of, northfield, one_lab, two_labs }
+import ./plan_file
 
 test "a whole statement" {
-  rows = "university,U,,,,,,100\nfaculty,F,U,1,,,,\nlab,L,F,1,,,,\nproject,P,L,1,90,,,\nproject,Q,L,3,5,,,\n"
-  outcome = Outcome.new(plan_file.parse(header + rows))
+  outcome = Outcome.new(one_lab(100, "project,P,L,1,90,,,\nproject,Q,L,3,5,,,\n"))
   expect write(outcome, outcome, []) == """
     AWARD STATEMENT
     U
@@ -131,9 +131,7 @@ test "in any plan, each unit has one line of the table and one entry, with its o
 }
 
 test "a move that changes no award says so" {
-  rows =
-    "university,U,,,,,,9\nfaculty,F,U,1,,,,\nlab,L,F,1,,,,\nlab,M,F,1,,,,\nproject,P,L,1,5,,,\n"
-  before = Outcome.new(plan_file.parse(header + rows))
+  before = Outcome.new(two_labs())
   (after, move) = steps.make(before, :move(4, 3))
   expect write(before, after, [Frozen.of(move)]).ends_with(
     "1. Moved P from L to M\n  No project's award changed.\n"
@@ -143,8 +141,7 @@ test "a move that changes no award says so" {
 
 test "the totals tell apart what's available, requested, awarded and kept back" {
   credits = each(20, 100)
-  rows = "university,U,,,,,,{credits}\nfaculty,F,U,1,,,,\nlab,L,F,1,,,,\nproject,P,L,1,90,,30,\n"
-  lines = totals(Outcome.new(plan_file.parse(header + rows))).lines()
+  lines = totals(Outcome.new(one_lab(credits, "project,P,L,1,90,,30,\n"))).lines()
   expect lines.map(line => line.words().list().join(" ")) == [
     "Available {credits}",
     "Requested 90",
@@ -154,7 +151,6 @@ test "the totals tell apart what's available, requested, awarded and kept back" 
 }
 
 test "each step is listed with its old and new figures, and any change in the total" {
-  rows = "university,U,,,,,,10\nfaculty,F,U,1,,,,\nlab,L,F,1,,,,\nproject,P,L,1,9000,,6,\n"
   newcomer = Unit {
     serial: 4,
     name: "Q",
@@ -170,7 +166,7 @@ test "each step is listed with its old and new figures, and any change in the to
     :set_credits(3),
   ]
 
-  opened = Outcome.new(plan_file.parse(header + rows))
+  opened = Outcome.new(one_lab(10, "project,P,L,1,9000,,6,\n"))
   var outcome = opened, history = List<Frozen<Step>>()
   for action in actions {
     (after, step) = steps.make(outcome, action)

@@ -9,8 +9,9 @@ import ./plan_file
 import ./statement
 import ./wording { signed }
 import ./testing/keys { back_tab, backspace, clear, down, end, escape, home, tab, up }
+import ./testing/plan_texts { header, northfield_csv, one_lab_csv, three_with_notes }
 import ./testing/samples {
-  Sketch, accounts_in, changes_by_name, header, id_of, northfield, northfield_csv,
+  Sketch, accounts_in, changes_by_name, id_of, northfield, one_lab, two_labs,
 }
 
 // Selects Surgical Arm, and previews moving it to Digital Archives.
@@ -108,8 +109,7 @@ test "a key that can't be acted on says why" {
   expect screen_after("l").contains("Nothing has been changed yet.")
 
   var desk = Desk.new()
-  desk.app =
-    App.new(plan_file.parse("{header}university,U,,,,,,9\nfaculty,F,U,1,,,,\nlab,L,F,1,,,,\n"))
+  desk.app = App.new(one_lab(9))
   expect desk.press("{down}{down}m").contains("There's nowhere else for it to go.")
 }
 
@@ -159,10 +159,8 @@ test "a screen of any size can be drawn" (columns: u8, rows: u8) {
 }
 
 test "a move that changes no award says so" {
-  rows =
-    "university,U,,,,,,9\nfaculty,F,U,1,,,,\nlab,L,F,1,,,,\nlab,M,F,1,,,,\nproject,P,L,1,5,,,\n"
   var desk = Desk.new()
-  desk.app = App.new(plan_file.parse(header + rows))
+  desk.app = App.new(two_labs())
   screen = desk.press("{down.repeat(3)}m")
   expect screen.contains("No project's award changes.")
     and screen.contains("5 of 9 credits awarded")
@@ -388,11 +386,8 @@ test "only a project can be withdrawn" {
 
 test "withdrawing the only project has no winners, and the total falls" {
   var desk = Desk.new((80, 24))
-  desk.app = App.new(
-    plan_file.parse(
-      "{header}project,P,L,1,5,,,\nuniversity,U,,,,,,9\nfaculty,F,U,1,,,,\nlab,L,F,1,,,,\n"
-    )
-  )
+  with_project_first = one_lab_csv(9).replace(header, "{header}project,P,L,1,5,,,\n")
+  desk.app = App.new(plan_file.parse(with_project_first))
   expect panel_text(desk.press("{end}x"))
     .contains("The total awarded falls by 5. 0 winners 1 loser -5 P (withdrawn)")
   expect desk.press("\r").contains("0 of 9 credits awarded") and desk.selected_name() == "L"
@@ -569,9 +564,7 @@ test "n shows what several steps come to, in the panel and the tree, and l shows
 
 test "a project that's withdrawn and added again is the same one in the net effect" {
   var desk = Desk.new((80, 24))
-  var text = "{header}university,U,,,,,,10\nfaculty,F,U,1,,,,\nlab,L,F,1,,,,\n"
-  for name in ["A", "B", "C"] { text.add("project,{name},L,1,10,,,\n") }
-  desk.app = App.new(plan_file.parse(text))
+  desk.app = App.new(plan_file.parse(three_with_notes))
   _ = desk.press("{down.repeat(3)}x\raA{tab}1{tab}10\r")
   expect ["A", "B", "C"].map(name => desk.award(name)) == [3, 4, 3]
   expect panel_text(desk.press("n")).contains("1 winner 1 loser +1 B -1 A ╰")

@@ -7,8 +7,7 @@ import settings
 import tasks
 import extra/tui
 import /src/testing/keys { backspace, clear, down, end, escape, home, tab }
-
-const northfield_csv: Str = embed "../examples/northfield.csv"
+import /src/testing/plan_texts { header, northfield_csv, one_lab_csv }
 
 // Runs the program on a plan. Each step has keys to type, and then some text to wait for.
 fn play(plan: Str, steps: [(Str, Str)]) {
@@ -94,8 +93,7 @@ fn play_renames() {
 
 // Half of the 100,000 projects are in one lab, and the rest are spread over 2,000.
 fn play_large_plan() {
-  var plan = "kind,name,parent,weight,request,minimum,ceiling,credits\n"
-  plan.add("university,U,,,,,,4000000000000000000\n")
+  var plan = "{header}university,U,,,,,,4000000000000000000\n"
   for n in 0..20 { plan.add("faculty,F{n},U,{1_000_000_000 - n},,,,\n") }
   for n in 0..2_000 { plan.add("lab,L{n},F{n % 20},{n % 7 + 1},,,,\n") }
   for n in 0..100_000 {
@@ -130,7 +128,7 @@ fn play_large_plan() {
 
 // The preview falls behind, so Esc and x are both waiting by the time that they're read.
 fn play_canceling_while_busy() {
-  var plan = "kind,name,parent,weight,request,minimum,ceiling,credits\nuniversity,U,,,,,,9000000\n"
+  var plan = "{header}university,U,,,,,,9000000\n"
   for n in 0..10 { plan.add("faculty,F{n},U,1,,,,\n") }
   for n in 0..200 { plan.add("lab,L{n},F{n % 10},{n % 7 + 1},,,,\n") }
   for n in 0..50_000 {
@@ -149,8 +147,7 @@ fn play_canceling_while_busy() {
 // The requests for each unit of weight are too close for a float to tell apart. They rise and then
 // fall, so the middle one in the plan's order is always the largest.
 fn play_close_rates() {
-  var plan = "kind,name,parent,weight,request,minimum,ceiling,credits\n"
-  plan.add("university,U,,,,,,0\nfaculty,F,U,1,,,,\nlab,L,F,1,,,,\n")
+  var plan = one_lab_csv(0)
   for n in 0..200_000 {
     weight = 1_000_000_000 - min(n, 200_000 - n)
     plan.add("project,P{n},L,{weight},{weight * 10_000 + 1},,,\n")

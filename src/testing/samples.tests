@@ -6,14 +6,18 @@ import ../plan { Plan, Serial, Unit }
 import ../plan_file
 import ../steps { Action }
 import ../tree { Id, Needs, Role }
+import ./plan_texts { header, northfield_csv, one_lab_csv }
 
-pub const northfield_csv: Str = embed "../../examples/northfield.csv"
-
-pub const header = "kind,name,parent,weight,request,minimum,ceiling,credits\n"
-
-pub fn northfield() -> Plan {
-  plan_file.parse(northfield_csv) catch e { panic("{e.message}") }
+fn parsed(text: Str) -> Plan {
+  plan_file.parse(text) catch e { panic("{e.message}") }
 }
+
+pub fn northfield() -> Plan { parsed(northfield_csv) }
+
+pub fn one_lab(credits: Int, rows: Str = "") -> Plan { parsed(one_lab_csv(credits, rows)) }
+
+// Moving P, whose id is 4, from L to M, whose id is 3, changes no award.
+pub fn two_labs() -> Plan { one_lab(9, "lab,M,F,1,,,,\nproject,P,L,1,5,,,\n") }
 
 pub fn id_of(plan: Plan, name: Str) -> Id {
   plan.units.find_where(unit => unit.name == name) else panic("there's no {name}")
@@ -57,9 +61,7 @@ pub fn Sketch.csv(self) -> Text {
   header + rows.join("")
 }
 
-pub fn Sketch.plan(self) -> Plan {
-  plan_file.parse(@csv()) catch e { panic("{e.message}") }
-}
+pub fn Sketch.plan(self) -> Plan { parsed(@csv()) }
 
 // Each kind has most of the same names, and a line such as "A to B to C" can be read in two ways.
 pub fn Sketch.plan_with_namesakes(self) -> Plan {
@@ -77,7 +79,7 @@ pub fn Sketch.plan_with_namesakes(self) -> Plan {
     parents = names
   }
 
-  plan_file.parse(text) catch e { panic("{e.message}") }
+  parsed(text)
 }
 
 // One of the plan's possible moves, as a unit and its new parent, or none if it has none.
