@@ -1,39 +1,13 @@
-// These tests run the real main on a fake terminal. Time is simulated, so waiting takes no time.
 import random
-import sockets { FakeSignals }
-import system { FakeDisk, FakeEnv, FakeLog, FakeStdin, FakeStdout }
 import tasks
-import unix { FakeTerminal }
-import ./forms
-import ./testing/keys { back_tab, clear, ctrl_c, ctrl_z, down, end, escape, page_down, tab, up }
-import ./testing/plan_texts { header, northfield_csv, three_with_notes }
+import ./testing/app_steps { submit }
+import ./testing/keys {
+  back_tab, clear, ctrl_c, ctrl_z, down, end, escape, move_arm, page_down, tab, up,
+}
+import ./testing/plan_texts { header, northfield_csv, three_with_notes, with_arm_moved }
 import ./testing/samples { Sketch, id_of, northfield }
 
-fn disk_with_plan() -> FakeDisk {
-  var disk = FakeDisk.new()
-  disk.files["plan.csv"] = copy northfield_csv.bytes
-  disk
-}
-
-with Env = FakeEnv { vars: Map(), arguments: ["plan.csv"] },
-  Fs, Disk, FileInfo, FileControl = disk_with_plan(),
-  Log = FakeLog.new(),
-  Signals = FakeSignals.new(),
-  Stdin = FakeStdin { input: [], stays_open: true },
-  Stdout, Console = FakeStdout.new(),
-  Terminal = FakeTerminal.new()
-
-// Selects Surgical Arm, and moves it to Digital Archives.
-const move_arm = "{down.repeat(11)}m{end}\r"
-
-// Runs the program, and types each group of keys a second after the one before it.
-fn run_typing(groups: [Str]) -> u8 {
-  run_as_written()  // If a key were lost, the program would rightly keep running.
-  for position, keys in groups { Stdin.after(1s * (position + 1), keys) }
-  main()
-}
-
-fn file(name: Str) -> Text { Fs.files[name].utf8_lossy() }
+with main
 
 test "q quits, and the terminal is put back" {
   // If the q were lost, the program would rightly keep running.
@@ -63,7 +37,7 @@ test "it says so if there's no terminal" {
 
 test "a plan that's missing or has a mistake is reported before the screen opens" {
   run_as_written()
-  Fs.files["plan.csv"] = copy northfield_csv.replace("Science,2", "Sience,2").bytes
+  put_plan(northfield_csv.replace("Science,2", "Sience,2"))
   expect main() == 1
   expect Log.lines.last()?.ends_with(`row 7: there's no faculty called "Sience"`) == true
 
@@ -82,7 +56,6 @@ test "s saves a statement of the tree as it now is" {
 
 test "an earlier statement is replaced only after y" {
   Env.arguments = ["plan.csv", "--statement", "old.txt"]
-  Fs.files["old.txt"] = copy "last year".bytes
   expect run_typing(["s", escape, "q"]) == 0 and file("old.txt") == "last year"
   expect run_typing(["s", "y", "q"]) == 0 and file("old.txt").starts_with("AWARD STATEMENT")
 }
@@ -99,12 +72,10 @@ test "a statement that can't be saved is reported, and the program carries on" {
   expect Stdout.out.contains("The statement wasn't saved")
 }
 
-const with_arm_moved = northfield_csv.replace("Arm,Robotics", "Arm,Digital Archives")
-
 test "w writes the moves into the plan, and an undo after that can be written too" {
   expect run_typing([move_arm, "w", "q"]) == 0 and file("plan.csv") == with_arm_moved
 
-  Fs.files["plan.csv"] = copy northfield_csv.bytes
+  put_plan(northfield_csv)
   expect run_typing([move_arm, "w", "u", "w", "q"]) == 0 and file("plan.csv") == northfield_csv
 }
 
@@ -162,12 +133,12 @@ fn awards_in_file() -> List<Int> {
 }
 
 test "a withdrawal that was written can be undone, byte for byte" {
-  Fs.files["plan.csv"] = copy three_with_notes.bytes
+  put_plan(three_with_notes)
   expect awards_in_file() == [4, 3, 3]
   expect run_typing(["{down.repeat(3)}x\r", "w", "q"]) == 0 and awards_in_file() == [5, 5]
   expect file("plan.csv") == three_with_notes.replace("project,A,L,1,10,,,,first\n", "")
 
-  Fs.files["plan.csv"] = copy three_with_notes.bytes
+  put_plan(three_with_notes)
   expect run_typing(["{down.repeat(3)}x\r", "w", "u", "w", "q"]) == 0
   expect file("plan.csv") == three_with_notes
 }
@@ -196,7 +167,7 @@ test "w writes a rename into its own cell, and after an undo the file is as it w
   expect run_typing([rename, "w", "q"]) == 0
   expect file("plan.csv") == northfield_csv.replace("Whale Song", "Whale Acoustics")
 
-  Fs.files["plan.csv"] = copy northfield_csv.bytes
+  put_plan(northfield_csv)
   expect run_typing([rename, "w", "u", "w", "q"]) == 0 and file("plan.csv") == northfield_csv
 }
 
@@ -217,7 +188,7 @@ test "q asks about a rename, and Ctrl-C lists it and leaves the file" {
 }
 
 test "a renamed project keeps its row, its notes and the odd credit" {
-  Fs.files["plan.csv"] = copy three_with_notes.bytes
+  put_plan(three_with_notes)
   expect run_typing(["{down.repeat(3)}r{clear}Z\r", "w", "q"]) == 0
   expect file("plan.csv") == three_with_notes.replace(",A,", ",Z,")
   expect awards_in_file() == [4, 3, 3]
@@ -255,7 +226,7 @@ test "the statement has the new names, but earlier steps keep their words" {
 }
 
 test "a project that's withdrawn and added again is the last row, with no notes" {
-  Fs.files["plan.csv"] = copy three_with_notes.bytes
+  put_plan(three_with_notes)
   expect run_typing(["{down.repeat(3)}x\r", "aA{tab}1{tab}10\r", "w", "q"]) == 0
   expect file("plan.csv")
     == three_with_notes.replace("project,A,L,1,10,,,,first\n", "") + "project,A,L,1,10,,,,\n"
@@ -331,7 +302,7 @@ test "edits of a faculty and a lab of one name are both listed and headed with t
     project,B,Policy,1,1000,,,
     project,C,Optics,1,1000,,,
     """
-  Fs.files["plan.csv"] = copy (header + rows).bytes
+  put_plan(header + rows)
   edit_next = "{down}e{clear}2\r"
   expect run_typing([edit_next, edit_next, "s", ctrl_c]) == 130
   expect Log.lines == [
@@ -355,7 +326,7 @@ test "moves of a project and a lab of one name, to parents of one name, are both
     lab,Ethics,Arts,1,,,,
     project,Ethics,Ethics,1,1000,,,
     """
-  Fs.files["plan.csv"] = copy (header + rows).bytes
+  put_plan(header + rows)
   move_last = "{end}m\r"
   expect run_typing([move_last, move_last, ctrl_c]) == 130
   expect Log.lines == [
@@ -365,7 +336,7 @@ test "moves of a project and a lab of one name, to parents of one name, are both
 }
 
 test "two renames are both listed, though their lines read alike" {
-  Fs.files["plan.csv"] = copy three_with_notes.replace(",B,", ",A to B,").bytes
+  put_plan(three_with_notes.replace(",B,", ",A to B,"))
   expect run_typing(["{down.repeat(3)}r{clear}B to Z\r", "{down}r{clear}Z\r", ctrl_c]) == 130
   expect Log.lines.count(line => line == "Not saved: the rename of A to B to Z (project)") == 2
 }
@@ -421,8 +392,7 @@ test "a change is listed once, however many failed writes may also lack it" {
     if row > 1 { app.mark_in_doubt(none, app.memory) }
     app.select_row(row)
     app.start_rename()
-    app.retype([forms.Field { column: "name", text: "N{row}" }])
-    app.confirm()
+    submit(edit app, ["N{row}"])
   }
 
   list_unsaved(app)

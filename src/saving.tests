@@ -1,41 +1,23 @@
-import system { FakeDisk }
 import tasks
-import ./forms { Field }
-import ./testing/plan_texts { northfield_csv }
-import ./testing/samples { id_of, northfield }
+import ./main { file, files, put_plan }
+import ./testing/app_steps { move, select, submit, withdraw }
+import ./testing/plan_texts { northfield_csv, with_arm_moved }
+import ./testing/samples { northfield }
 
-fn disk_with_files() -> FakeDisk {
-  var disk = FakeDisk.new()
-  disk.files["plan.csv"] = copy northfield_csv.bytes
-  disk.files["old.txt"] = copy "last year".bytes
-  disk
-}
+with main
 
-with Fs, Disk, FileInfo, FileControl = disk_with_files()
-
-fn files() -> Files { Files { plan: "plan.csv", statement: "old.txt" } }
-
-fn file(name: Str) -> Text { Fs.files[name].utf8_lossy() }
-
-// Moves a project to the first other lab, which for these tests is Marine Biology.
 fn app_having_moved(project: Str) -> App {
   var app = App.new(northfield())
-  id = id_of(app.outcome.plan, project)
-  app.select_row(app.rows.find_where(row => row.id == id) else panic("it has a row"))
-  app.start_move()
-  app.confirm()
+  move(edit app, project, "Digital Archives")
   app
 }
 
-const with_arm_moved = northfield_csv.replace("Arm,Robotics", "Arm,Marine Biology")
-
 test "the saved statement lists all of the session's moves" {
   var app = app_having_moved("Surgical Arm")
-  app.start_move()
-  app.confirm()
+  move(edit app, "Surgical Arm", "Astrophysics")
   carry_out(:replace_statement, files(), edit app)
-  expect file("old.txt").contains("1. Moved Surgical Arm from Robotics to Marine Biology")
-  expect file("old.txt").contains("2. Moved Surgical Arm from Marine Biology to Astrophysics")
+  expect file("old.txt").contains("1. Moved Surgical Arm from Robotics to Digital Archives")
+  expect file("old.txt").contains("2. Moved Surgical Arm from Digital Archives to Astrophysics")
 }
 
 test "a power cut leaves the old plan or the new one, and the new one if it was said to be saved" {
@@ -95,41 +77,27 @@ test "of two administrators who write at once, one succeeds and the other is ref
     == if arm {
       with_arm_moved
     } else {
-      northfield_csv.replace("Swarms,Robotics", "Swarms,Marine Biology")
+      northfield_csv.replace("Swarms,Robotics", "Swarms,Digital Archives")
     }
 }
 
 test "moves aren't saved into a file that holds another plan, or none" {
   var app = app_having_moved("Surgical Arm")
   theirs = each(northfield_csv.replace("13000", "14000"), "shopping list")
-  Fs.files["plan.csv"] = copy theirs.bytes
+  put_plan(theirs)
   carry_out(:plan, files(), edit app)
   expect file("plan.csv") == theirs and app.has_unsaved()
-}
-
-fn select(edit app: App, name: Str) {
-  app.select_row(
-    app.rows.find_where(row => app.outcome.name(row.id) == name) else panic("it has a row")
-  )
-}
-
-fn add(edit app: App, typed: [Str]) {
-  app.start_addition()
-  form = app.panel.form() else panic("a lab or a project is selected")
-  app.retype(List.filled_by(5, at => Field { ..form.fields[at], text: typed[at] }))
-  app.confirm()
 }
 
 const with_notes = northfield_csv.replace("\n", ",note\n")
 
 // Before and after the two steps, the file's units and figures are the same.
 test "a withdrawn row keeps its notes through failed writes, though it was added again" {
-  Fs.files["plan.csv"] = copy with_notes.bytes
+  put_plan(with_notes)
   var app = App.new(northfield())
-  select(edit app, "Oral Histories")
-  app.start_withdrawal()
-  app.confirm()
-  add(edit app, ["Oral Histories", "1", "7000", "2000", ""])
+  withdraw(edit app, "Oral Histories")
+  app.start_addition()
+  submit(edit app, ["Oral Histories", "1", "7000", "2000", ""])
   Fs.failing_changes = [each(0..10)]
   carry_out(:plan, files(), edit app)
   Fs.failing_changes = []
@@ -146,12 +114,10 @@ test "a withdrawn row keeps its notes through failed writes, though it was added
 
 test "notes that somebody else has changed are kept, in a withdrawn row too" {
   var app = App.new(northfield())
-  select(edit app, "Whale Song")
-  app.start_withdrawal()
-  app.confirm()
-  Fs.files["plan.csv"] = copy with_notes.bytes
+  withdraw(edit app, "Whale Song")
+  put_plan(with_notes)
   carry_out(:plan, files(), edit app)
-  Fs.files["plan.csv"] = copy file("plan.csv").replace("4000,,,,note", "4000,,,,theirs").bytes
+  put_plan(file("plan.csv").replace("4000,,,,note", "4000,,,,theirs"))
   app.undo()
   carry_out(:plan, files(), edit app)
   expect file("plan.csv") == with_notes.replace("4000,,,,note", "4000,,,,theirs")
@@ -161,11 +127,9 @@ test "a plan isn't written if it would then be read with another separator" {
   many = ";".repeat(20)
   theirs = "kind,name,parent,weight,request,minimum,ceiling,credits,n{many}\n"
     + "university,U,,,,,,9,;\nfaculty,F,U,1,,,,,;\nlab,L,F,1,,,,,;\nproject,P,L,1,5,,,,\n"
-  Fs.files["plan.csv"] = copy theirs.bytes
+  put_plan(theirs)
   var app = App.new(plan_file.parse(theirs))
-  select(edit app, "P")
-  app.start_withdrawal()
-  app.confirm()
+  withdraw(edit app, "P")
   carry_out(:plan, files(), edit app)
   expect file("plan.csv") == theirs and app.notice?.text.contains("wouldn't open again") == true
 }
@@ -173,12 +137,12 @@ test "a plan isn't written if it would then be read with another separator" {
 test "the statement has every step and then the net effect, though the plan was written between" {
   var app = App.new(northfield())
   select(edit app, "Digital Archives")
-  add(edit app, ["Folk Songs", "1", "10000", "", ""])
+  app.start_addition()
+  submit(edit app, ["Folk Songs", "1", "10000", "", ""])
   carry_out(:plan, files(), edit app)
   select(edit app, "Humanities")
   app.start_edit()
-  app.retype([Field { column: "weight", text: "2" }])
-  app.confirm()
+  submit(edit app, ["2"])
   carry_out(:replace_statement, files(), edit app)
   expect file("old.txt").ends_with("""
     STEPS IN THIS SESSION

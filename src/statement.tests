@@ -1,8 +1,8 @@
 import ./plan { Unit }
+import ./plan_file
 import ./tree { Needs }
 import ./testing/plan_texts { header }
 import ./testing/samples { Sketch, accounts_in, id_of, northfield, one_lab, two_labs }
-import ./plan_file
 
 test "a whole statement" {
   outcome = Outcome.new(one_lab(100, "project,P,L,1,90,,,\nproject,Q,L,3,5,,,\n"))

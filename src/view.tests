@@ -1,21 +1,19 @@
 // A Session runs the view with no terminal.
 import random
-import system { FakeDisk }
 import ./effects { Change }
 import ./explanation
+import ./main { file, files, put_plan }
 import ./outcome { Outcome }
 import ./plan { Plan, Unit }
 import ./plan_file
 import ./statement
 import ./wording { signed }
-import ./testing/keys { back_tab, backspace, clear, down, end, escape, home, tab, up }
+import ./testing/app_steps { move, row_of }
+import ./testing/keys { back_tab, backspace, clear, down, end, escape, home, tab, try_arm, up }
 import ./testing/plan_texts { header, northfield_csv, one_lab_csv, three_with_notes }
 import ./testing/samples {
   Sketch, accounts_in, changes_by_name, id_of, northfield, one_lab, two_labs,
 }
-
-// Selects Surgical Arm, and previews moving it to Digital Archives.
-const try_arm = "{down.repeat(11)}m{down.repeat(3)}"
 
 type Desk { app: App, session: ui.Session }
 
@@ -346,11 +344,7 @@ test "a screen that's too narrow for two lists still has whole figures, and name
   expect screen.contains("-4,550,000,000,000,000 Dark Matter Map")
 }
 
-fn Desk.select(edit self, name: Str) {
-  row = @app.rows.find_where(each => @app.outcome.name(each.id) == name)
-    else panic("there's no {name}")
-  _ = @press(home + down.repeat(row))
-}
+fn Desk.select(edit self, name: Str) { _ = @press(home + down.repeat(row_of(@app, name))) }
 
 fn small_desk_on(name: Str) -> Desk {
   var desk = Desk.new((80, 24))
@@ -733,8 +727,8 @@ fn pick_keys(edit rng: random.Rng) -> Text {
 
 test "after any keys, what's shown is real, and what's written opens with the awards that were seen" (
   sketch: Sketch,
-) with Fs, Disk, FileInfo, FileControl = FakeDisk.new() {
-  Fs.files["plan.csv"] = copy sketch.csv().bytes
+) with main {
+  put_plan(sketch.csv())
   var desk = Desk.new((80, 24)), rng = random.new(sketch.seed)
   desk.app = App.new(sketch.plan())
 
@@ -766,14 +760,9 @@ test "after any keys, what's shown is real, and what's written opens with the aw
     }
 
     if keys == "w" and app.panel is not :preview(_) {
-      saving.carry_out(
-        :plan,
-        saving.Files { plan: "plan.csv", statement: "awards.txt" },
-        edit desk.app,
-      )
+      saving.carry_out(:plan, files(), edit desk.app)
       expect not desk.app.has_unsaved()
-      expect plan_file.parse(Fs.files["plan.csv"].utf8_lossy()).accounts()
-        == desk.app.outcome.university
+      expect plan_file.parse(file("plan.csv")).accounts() == desk.app.outcome.university
     }
   }
 }

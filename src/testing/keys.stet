@@ -13,3 +13,9 @@ pub const ctrl_z = "\x1a"
 
 // Ctrl-U, which empties a field.
 pub const clear = "\x15"
+
+// In the Northfield example, these select Surgical Arm and preview its move to Digital Archives.
+pub const try_arm = "{down.repeat(11)}m{down.repeat(3)}"
+
+// These make that move, and reach the destination by End.
+pub const move_arm = "{down.repeat(11)}m{end}\r"

@@ -1,6 +1,8 @@
 // Plans as their files have them, for both the tests and the script.
 pub const northfield_csv: Str = embed "../../examples/northfield.csv"
 
+pub const with_arm_moved = northfield_csv.replace("Arm,Robotics", "Arm,Digital Archives")
+
 pub const header = "kind,name,parent,weight,request,minimum,ceiling,credits\n"
 
 // The university U, its faculty F and that one's lab L, which have the ids 0 to 2, and then `rows`.
