@@ -1,8 +1,10 @@
 import random
 import ./plan { Serial, Unit }
-import ./steps { Action, Step }
+import ./steps { Action }
 import ./tree { Needs }
-import ./testing/samples { Sketch, changes_by_name, id_of, one_lab, pick_action }
+import ./testing/changes_model { changes_by_name, changes_in }
+import ./testing/samples { Sketch, id_of, one_lab }
+import ./testing/sessions { Session, pick_action, play }
 
 test "a new project counts from 0, and a withdrawn one goes to 0" {
   before = Outcome.new(one_lab(10, "project,A,L,1,4,,,\nproject,B,L,1,3,,,\n"))
@@ -36,34 +38,26 @@ test "the net effect matches projects by name, ignoring case, and never with a l
 test "after any steps, the net effect is the difference between two fresh allocations" (
   sketch: Sketch,
 ) {
-  opened = Outcome.new(sketch.plan())
-  var outcome = opened, rng = random.new(sketch.seed)
-  var plans: List<Plan> = [opened.plan], history = List<Frozen<Step>>()
-  for number in 0..16 {
-    (after, step) = steps.make(outcome, pick_action(outcome.plan, 100 + number, edit rng)) catch _ {
-      continue
-    }
-
-    outcome = after
-    plans.push(after.plan)
-    history.push(Frozen.of(step))
-    effect = net(opened, outcome, steps.namings(history))
-    listed = effect.winners + effect.losers
-    expect listed.map(change => (change.label(), change.gain())).sorted() == changes_by_name(plans)
-    expect listed.sum(change => change.gain()) == outcome.university.award - opened.university.award
+  play(sketch.plan(), sketch.seed, 16, pick_action, (edit session) => {
+    (opened, now, effect) = (session.opened(), session.now(), session.net())
+    expect changes_in(effect) == changes_by_name(session.plans())
+    expect (effect.winners + effect.losers).sum(change => change.gain())
+      == now.university.award - opened.university.award
 
     // Whatever names have changed hands, a row that was there all along is compared with itself.
-    for id, unit in outcome.plan.units {
+    for id, unit in now.plan.units {
       was = opened.plan.units.find_where(each => each.serial == unit.serial) else continue
-      expect effect.gains[id] == outcome.award(id) - opened.award(was)
+      expect effect.gains[id] == now.award(id) - opened.award(was)
     }
-  }
+  })
 }
+
+fn a_and_b() -> Plan { one_lab(1_000, "project,A,L,1,1,,,\nproject,B,L,1,2,,,\n") }
 
 // The net effect of steps such as "A>Z -B +C", which renames A, withdraws B and adds C. At first A
 // has 1 credit and B has 2, and an added project gets 7.
 fn net_of(script: Str) -> Text {
-  var session = Session.new()
+  var session = Session.new(a_and_b())
   for word in script.words() {
     plan = session.now().plan
     action: Action = if word.cut('>') is (was, some(name)) {
@@ -121,49 +115,26 @@ fn pick_use_of_a_name(plan: Plan, serial: Serial, edit rng: random.Rng) -> Actio
   if rng.below(2) == 0 { :withdraw(id) } else { :rename(id, name) }
 }
 
-// The outcome after each step, with the opened one first.
-type Session { outcomes: List<Outcome>, history: List<Frozen<Step>> = [] }
-
-fn Session.new() -> Session {
-  Session { outcomes: [Outcome.new(one_lab(1_000, "project,A,L,1,1,,,\nproject,B,L,1,2,,,\n"))] }
-}
-
-fn Session.now(self) -> read Outcome { @outcomes[@history.size] }
-
-fn Session.make(edit self, action: Action) {
-  (after, step) = steps.make(@now(), action)
-  @outcomes.push(after)
-  @history.push(Frozen.of(step))
-}
-
-fn Session.net(self) -> Effect { net(@outcomes[0], @now(), steps.namings(@history)) }
-
 test "however names change hands, the net effect compares each project with itself" (seed: u64) {
-  var session = Session.new(), rng = random.new(seed)
-  for serial in 5..45 {
-    session.make(pick_use_of_a_name(session.now().plan, serial, edit rng)) catch _ { continue }
-    effect = session.net()
-    expect (effect.winners + effect.losers).map(change => (change.label(), change.gain())).sorted()
-      == changes_by_name(session.outcomes.map(outcome => outcome.plan))
-  }
+  play(a_and_b(), seed, 40, pick_use_of_a_name, (edit session) => {
+    expect changes_in(session.net()) == changes_by_name(session.plans())
+  })
 }
 
 test "renaming a unit and renaming it straight back never changes the net effect, then or later" (
   seed: u64,
 ) {
-  var plain = Session.new(), roundabout = Session.new(), rng = random.new(seed)
-  for serial in 5..35 {
-    action = pick_use_of_a_name(plain.now().plan, serial, edit rng)
-    plain.make(action) catch _ { continue }
-    roundabout.make(action)
+  var roundabout = Session.new(a_and_b()), rng = random.new(~seed)
+  play(a_and_b(), seed, 30, pick_use_of_a_name, (edit plain) => {
+    (_, step, after) = plain.last()
+    roundabout.make(step.action)
 
-    units = plain.now().plan.units
-    id = Id(rng.below(units.size))
+    id = Id(rng.below(after.plan.units.size))
     {
       roundabout.make(:rename(id, few_names[rng.below(few_names.size)]))
-      roundabout.make(:rename(id, units[id].name))
+      roundabout.make(:rename(id, after.name(id)))
     } catch _ {}
 
     expect roundabout.net() == plain.net()
-  }
+  })
 }

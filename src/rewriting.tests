@@ -1,10 +1,10 @@
 import random
 import ./outcome { Outcome }
 import ./plan { Unit }
-import ./steps { Step }
 import ./tree { Needs }
 import ./testing/plan_texts { northfield_csv, one_lab_with_notes }
-import ./testing/samples { Sketch, northfield, pick_action, pick_move }
+import ./testing/samples { Sketch, northfield }
+import ./testing/sessions { pick_action, pick_move, play }
 
 // A file that's written again and again.
 type Written { text: Text, plan: Plan, memory: Memory }
@@ -154,39 +154,33 @@ fn notes_of(text: Str) -> List<Text> {
     .map(row => row[8])[1..]
 }
 
+fn expect_writes(edit file: Written, outcome: Outcome, notes: [Text]) {
+  reopened = Outcome.new(plan_file.parse(file.write(outcome.plan)))
+  expect reopened.university == outcome.university
+  expect reopened.plan.units.map(unit => Unit { ..unit, serial: 0 })
+    == outcome.plan.units.map(unit => Unit { ..unit, serial: 0 })
+  expect notes_of(file.text) == outcome.plan.units.map(unit => Text(notes.get(unit.serial) else ""))
+}
+
 test "after any steps, undos and writes, the file has the plan and each row's own note" (
   sketch: Sketch,
 ) {
   var rng = random.new(sketch.seed)
   original = with_notes(sketch, edit rng)
-  var file = Written.new(original), history = List<Step>()
-  var outcome = Outcome.new(file.plan)
+  var file = Written.new(original)
   opened = file.plan
-  for number in 0..16 {
-    if rng.below(3) == 0 and history.pop() is some(step) {
-      outcome = step.undo(outcome)
-    } else {
-      (after, step) = steps.make(
-        outcome,
-        pick_action(outcome.plan, 100 + number, edit rng),
-      ) catch _ {
-        continue
-      }
+  play(
+    opened,
+    sketch.seed,
+    16,
+    pick_action,
+    (edit session) => loop {
+      if rng.below(2) == 0 { expect_writes(edit file, session.now(), notes_of(original)) }
+      if session.history.is_empty() or rng.below(3) > 0 { break }
 
-      outcome = after
-      history.push(step)
-    }
-
-    if rng.below(2) == 0 { continue }
-
-    reopened = Outcome.new(plan_file.parse(file.write(outcome.plan)))
-    expect reopened.university == outcome.university
-    expect reopened.plan.units.map(unit => Unit { ..unit, serial: 0 })
-      == outcome.plan.units.map(unit => Unit { ..unit, serial: 0 })
-    notes = notes_of(original)
-    expect notes_of(file.text)
-      == outcome.plan.units.map(unit => Text(notes.get(unit.serial) else ""))
-  }
+      session.undo()
+    },
+  )
 
   expect file.write(opened) == original
 }

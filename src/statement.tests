@@ -1,8 +1,10 @@
-import ./plan { Unit }
+import ./plan { Plan, Unit }
 import ./plan_file
+import ./steps { Action }
 import ./tree { Needs }
 import ./testing/plan_texts { header }
 import ./testing/samples { Sketch, accounts_in, id_of, northfield, one_lab, two_labs }
+import ./testing/sessions { Session }
 
 test "a whole statement" {
   outcome = Outcome.new(one_lab(100, "project,P,L,1,90,,,\nproject,Q,L,3,5,,,\n"))
@@ -59,14 +61,18 @@ test "a whole statement" {
     """
 }
 
+fn statement_after(plan: Plan, actions: [Action]) -> Text {
+  var session = Session.new(plan)
+  for action in actions { session.make(action) }
+  write(session.opened(), session.now(), session.history)
+}
+
 test "each move is listed with its winners and losers" {
   plan = northfield()
-  (middle, first) = steps.make(
-    Outcome.new(plan),
+  text = statement_after(plan, [
     :move(id_of(plan, "Surgical Arm"), id_of(plan, "Digital Archives")),
-  )
-  (last, second) = steps.make(middle, :move(id_of(plan, "Coral Genomes"), id_of(plan, "Materials")))
-  text = write(Outcome.new(plan), last, [Frozen.of(first), Frozen.of(second)])
+    :move(id_of(plan, "Coral Genomes"), id_of(plan, "Materials")),
+  ])
   expect text.contains("""
     1. Moved Surgical Arm from Robotics to Digital Archives
       Drone Swarms     +5,800  18,200  →  24,000
@@ -131,9 +137,7 @@ test "in any plan, each unit has one line of the table and one entry, with its o
 }
 
 test "a move that changes no award says so" {
-  before = Outcome.new(two_labs())
-  (after, move) = steps.make(before, :move(4, 3))
-  expect write(before, after, [Frozen.of(move)]).ends_with(
+  expect statement_after(two_labs(), [:move(4, 3)]).ends_with(
     "1. Moved P from L to M\n  No project's award changed.\n"
       + "\nNET EFFECT\n\nAgainst the plan as it was opened\n  No project's award changed.\n"
   )
@@ -159,23 +163,15 @@ test "each step is listed with its old and new figures, and any change in the to
     parent: 2,
   }
 
-  actions: List<steps.Action> = [
+  actions: List<Action> = [
     :set_figures(3, 4, :project(Needs { request: 9_000 })),
     :add(4, newcomer),
     :withdraw(3),
     :set_credits(3),
   ]
 
-  opened = Outcome.new(one_lab(10, "project,P,L,1,9000,,6,\n"))
-  var outcome = opened, history = List<Frozen<Step>>()
-  for action in actions {
-    (after, step) = steps.make(outcome, action)
-    outcome = after
-    history.push(Frozen.of(step))
-  }
-
-  (awards, some(listed)) =
-    write(opened, outcome, history).cut_text("STEPS IN THIS SESSION\n\n") else panic("it has steps")
+  text = statement_after(one_lab(10, "project,P,L,1,9000,,6,\n"), actions)
+  (awards, some(listed)) = text.cut_text("STEPS IN THIS SESSION\n\n") else panic("it has steps")
   expect not awards.words().has("P")
   expect listed == """
     1. Edited P (weight 1 → 4, ceiling 6 → none)

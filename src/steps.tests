@@ -1,8 +1,9 @@
 import random
 import ./effects { Change }
-import ./testing/samples {
-  Sketch, accounts_in, changes_by_name, id_of, northfield, pick_action, pick_move,
-}
+import ./plan { Serial }
+import ./testing/changes_model { changes_by_name, changes_in }
+import ./testing/samples { Sketch, accounts_in, id_of, northfield }
+import ./testing/sessions { pick_action, pick_move, play }
 
 fn move_in_northfield(unit: Str, to: Str) -> (Outcome, Step) {
   plan = northfield()
@@ -88,17 +89,13 @@ test "in any plan, a move lists the difference between two fresh allocations, an
 }
 
 test "in any plan, a step of any kind lists the real changes, and can be undone" (sketch: Sketch) {
-  var before = Outcome.new(sketch.plan()), rng = random.new(sketch.seed)
-  for number in 0..8 {
-    action = pick_action(before.plan, 100 + number, edit rng)
-    (after, step) = make(before, action) catch _ { continue }
-    listed = step.effect.winners + step.effect.losers
-    expect listed.map(change => (change.label(), change.gain())).sorted()
-      == changes_by_name([before.plan, after.plan])
-    expect listed.sum(change => change.gain()) == after.university.award - before.university.award
+  play(sketch.plan(), sketch.seed, 8, pick_action, (edit session) => {
+    (before, step, after) = session.last()
+    expect changes_in(step.effect) == changes_by_name([before.plan, after.plan])
+    expect (step.effect.winners + step.effect.losers).sum(change => change.gain())
+      == after.university.award - before.university.award
     expect step.undo(after) == before
-    before = after
-  }
+  })
 }
 
 test "in any plan, renaming any unit changes no account, and can be undone" (sketch: Sketch) {
@@ -112,21 +109,25 @@ test "in any plan, renaming any unit changes no account, and can be undone" (ske
   }
 }
 
+// Half of the additions take the name of any unit that's there.
+fn pick_with_namesakes(plan: Plan, serial: Serial, edit rng: random.Rng) -> Action {
+  action = pick_action(plan, serial, edit rng)
+  if action is :add(id, project) and rng.below(2) == 0 {
+    return :add(id, Unit { ..project, name: plan.units[rng.below(id)].name })
+  }
+
+  action
+}
+
 test "a heading gives the unit's kind exactly when a unit of another kind had its name" (
   sketch: Sketch,
 ) {
-  var before = Outcome.new(sketch.plan_with_namesakes()), rng = random.new(sketch.seed)
-  for number in 0..12 {
-    var action = pick_action(before.plan, 100 + number, edit rng)
-    if action is :add(id, project) and rng.below(2) == 0 {
-      action = :add(id, Unit { ..project, name: before.name(rng.below(id)) })
-    }
-
-    (after, step) = make(before, action) catch _ { continue }
-    unit = if action is :add(_, project) {
+  play(sketch.plan_with_namesakes(), sketch.seed, 12, pick_with_namesakes, (edit session) => {
+    (before, step, _) = session.last()
+    unit = if step.action is :add(_, project) {
       project
     } else {
-      before.plan.units[action.unit(before.plan)]
+      before.plan.units[step.action.unit(before.plan)]
     }
 
     is_shared = before.plan.units.any(
@@ -135,7 +136,5 @@ test "a heading gives the unit's kind exactly when a unit of another kind had it
     for kind in ["university", "faculty", "lab", "project"] {
       expect step.heading().contains("({kind})") == (is_shared and kind == unit.role.kind())
     }
-
-    before = after
-  }
+  })
 }

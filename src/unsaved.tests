@@ -1,8 +1,7 @@
-import random
-import ./outcome { Outcome }
 import ./plan { Unit }
 import ./tree { Needs }
-import ./testing/samples { Sketch, id_of, northfield, pick_action }
+import ./testing/samples { Sketch, id_of, northfield }
+import ./testing/sessions { pick_action, play }
 
 test "each kind of difference is described, though a withdrawal has renumbered the rows" {
   saved = northfield()
@@ -40,15 +39,10 @@ test "renames come to one line for each unit, and those below a renamed one have
 }
 
 test "in any plan, one step makes one difference, unless it changes nothing" (sketch: Sketch) {
-  var before = Outcome.new(sketch.plan()), rng = random.new(sketch.seed)
-  for number in 0..8 {
-    (after, step) = steps.make(before, pick_action(before.plan, 100 + number, edit rng)) catch _ {
-      continue
-    }
-
+  play(sketch.plan(), sketch.seed, 8, pick_action, (edit session) => {
+    (before, step, after) = session.last()
     lines = describe(before.plan, after.plan)
     expect lines.size == Int(before.plan != after.plan)
     expect lines.all(line => line.starts_with("the {step.action.kind().noun} of "))
-    before = after
-  }
+  })
 }

@@ -9,11 +9,10 @@ import ./plan_file
 import ./statement
 import ./wording { signed }
 import ./testing/app_steps { move, row_of }
+import ./testing/changes_model { changes_by_name, changes_in }
 import ./testing/keys { back_tab, backspace, clear, down, end, escape, home, tab, try_arm, up }
 import ./testing/plan_texts { header, northfield_csv, one_lab_csv, three_with_notes }
-import ./testing/samples {
-  Sketch, accounts_in, changes_by_name, id_of, northfield, one_lab, two_labs,
-}
+import ./testing/samples { Sketch, accounts_in, id_of, northfield, one_lab, two_labs }
 
 type Desk { app: App, session: ui.Session }
 
@@ -753,10 +752,7 @@ test "after any keys, what's shown is real, and what's written opens with the aw
         else => copy plans.last_items(2)
       }
 
-      expect (effect.winners + effect.losers)
-          .map(change => (change.label(), change.gain()))
-          .sorted()
-        == changes_by_name(compared)
+      expect changes_in(effect) == changes_by_name(compared)
     }
 
     if keys == "w" and app.panel is not :preview(_) {
