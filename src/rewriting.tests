@@ -2,8 +2,8 @@ import random
 import ./outcome { Outcome }
 import ./plan { Unit }
 import ./tree { Needs }
-import ./testing/plan_texts { northfield_csv, one_lab_with_notes }
-import ./testing/samples { Sketch, northfield }
+import ./testing/plan_texts { one_lab_with_notes }
+import ./testing/samples { Sketch }
 import ./testing/sessions { pick_action, pick_move, play }
 
 // A file that's written again and again.
@@ -34,19 +34,8 @@ test "saving moves changes only the parents' cells" {
   expect with_moves(untidy, plan.moved(4, 3)) == untidy.replace("P;L;", `P;"M; N";`)
 }
 
-test "a plan reads back the same after any moves are saved" (choices: List<(u8, u8)>) {
-  var plan = northfield()
-  for (which, where_to) in choices {
-    unit = which % plan.units.size
-    if plan.destinations(unit).get(where_to % 4) is some(to) { plan = plan.moved(unit, to) }
-  }
-
-  expect plan_file.parse(with_moves(northfield_csv, plan)) == plan
-}
-
 test "any plan reads back the same after its moves are saved, however its labs are named" (
   sketch: Sketch,
-  choices: (u16, u16),
 ) {
   separator = each(",", ";", "\t")
   var text = sketch.csv().replace(",", separator)
@@ -54,9 +43,9 @@ test "any plan reads back the same after its moves are saved, however its labs a
     text = text.replace("L{number}", name)
   }
 
-  var plan = plan_file.parse(text)
-  for choice in [choices.0, choices.1] {
-    if pick_move(plan, choice) is some((unit, to)) { plan = plan.moved(unit, to) }
+  var plan = plan_file.parse(text), rng = random.new(sketch.seed)
+  for _ in 0..each(2, 30) {
+    if pick_move(plan, edit rng) is some((unit, to)) { plan = plan.moved(unit, to) }
   }
 
   expect plan_file.parse(with_moves(text, plan)) == plan

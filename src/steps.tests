@@ -33,26 +33,6 @@ test "a lab takes its projects and its weight with it" {
   expect move.subject == "Astrophysics from Science to Humanities"
 }
 
-test "winners gain what losers lose, and undoing restores every account" (choices: List<(u8, u8)>) {
-  var before = Outcome.new(northfield())
-  for (which, where_to) in choices.first_items(8) {
-    unit = which % before.plan.units.size
-    destinations = before.plan.destinations(unit)
-    if destinations.is_empty() { continue }
-
-    (after, move) = make(before, :move(unit, destinations[where_to % destinations.size]))
-    listed = move.effect.winners + move.effect.losers
-    expect listed.sum(change => change.gain()) == 0
-    for id, each in after.plan.units {
-      has_changed = each.role is :project(_) and after.award(id) != before.award(id)
-      expect listed.count(change => change.now == id) == if has_changed { 1 } else { 0 }
-    }
-
-    expect move.undo(after) == before
-    before = after
-  }
-}
-
 // Every unit's award, by its id, for a plan that's made afresh from these units.
 fn fresh_awards(plan: Plan, units: [Unit]) -> List<Int> {
   university = Plan.new(plan.credits, units, plan.university).accounts()
@@ -61,11 +41,10 @@ fn fresh_awards(plan: Plan, units: [Unit]) -> List<Int> {
 
 test "in any plan, a move lists the difference between two fresh allocations, and can be undone" (
   sketch: Sketch,
-  choices: (u16, u16, u16),
 ) {
-  var before = Outcome.new(sketch.plan())
-  for choice in [choices.0, choices.1, choices.2] {
-    (unit, to) = pick_move(before.plan, choice) else return
+  var before = Outcome.new(sketch.plan()), rng = random.new(sketch.seed)
+  for _ in 0..8 {
+    (unit, to) = pick_move(before.plan, edit rng) else return
     var units = copy before.plan.units
     was = fresh_awards(before.plan, units)
     units[unit].parent = to
@@ -82,6 +61,7 @@ test "in any plan, a move lists the difference between two fresh allocations, an
     (after, move) = make(before, :move(unit, to))
     expect move.effect.winners == changes.filter(change => change.after > change.before)
     expect move.effect.losers == changes.filter(change => change.after < change.before)
+    expect (move.effect.winners + move.effect.losers).sum(change => change.gain()) == 0
     expect move.effect.gains == List.filled_by(units.size, id => now[id] - was[id])
     expect after.plan.units == units and move.undo(after) == before
     before = after

@@ -56,9 +56,9 @@ pub fn play(
 }
 
 // One of the plan's possible moves, as a unit and its new parent, or none if it has none.
-pub fn pick_move(plan: Plan, choice: u16) -> (Id, Id)? {
+pub fn pick_move(plan: Plan, edit rng: random.Rng) -> (Id, Id)? {
   possible = plan.ids().flat_map(id => plan.destinations(id).map(to => (id, to)))
-  if possible.is_empty() { none } else { possible[choice % possible.size] }
+  if possible.is_empty() { none } else { possible[rng.below(possible.size)] }
 }
 
 // An action of any kind, which may be one that's refused. A new name is one of a few, so it's often
@@ -70,9 +70,7 @@ pub fn pick_action(plan: Plan, serial: Serial, edit rng: random.Rng) -> Action {
   ceiling: Credits? = if rng.below(3) == 0 { minimum + rng.below(scale) } else { none }
   role = Role.project(Needs { request: rng.below(scale), minimum, ceiling })
   weight = Weight(1 + rng.below(4))
-  if rng.below(5) == 0 and pick_move(plan, u16(rng.below(1_000))) is some((unit, to)) {
-    return :move(unit, to)
-  }
+  if rng.below(5) == 0 and pick_move(plan, edit rng) is some((unit, to)) { return :move(unit, to) }
 
   if rng.below(4) == 0 {
     return :rename(id, "{plan.units[id].role.kind().first_bytes(1)}{rng.below(12)}")
