@@ -1,4 +1,3 @@
-// A Session runs the view with no terminal.
 import random
 import ./effects { Change }
 import ./explanation
@@ -8,33 +7,11 @@ import ./plan { Plan, Unit }
 import ./plan_file
 import ./statement
 import ./wording { signed }
-import ./testing/app_steps { move, row_of }
 import ./testing/changes_model { changes_by_name, changes_in }
+import ./testing/desk { Desk, panel_text, pick_keys, screen_after, small_desk_on }
 import ./testing/keys { back_tab, backspace, clear, down, end, escape, home, tab, try_arm, up }
 import ./testing/plan_texts { header, northfield_csv, one_lab_csv, three_with_notes }
-import ./testing/samples { Sketch, accounts_in, id_of, northfield, one_lab, two_labs }
-
-type Desk { app: App, session: ui.Session }
-
-fn Desk.new(size: (Int, Int) = (80, 40)) -> Desk {
-  Desk { app: App.new(northfield()), session: ui.Session.new(size) }
-}
-
-fn Desk.frame(edit self) -> tui.Frame {
-  @session.render((edit provider) => with ui.View = edit provider { _ = show(edit @app) })
-}
-
-// Types the keys, and returns the screen with each run of spaces as one.
-fn Desk.press(edit self, keys: Str) -> Text {
-  _ = @frame()
-  @session.send_keys(keys, uses_alt: false)
-  @frame().text().lines().map(line => line.words().list().join(" ")).join("\n")
-}
-
-fn screen_after(keys: Str, size: (Int, Int) = (80, 40)) -> Text {
-  var desk = Desk.new(size)
-  desk.press(keys)
-}
+import ./testing/samples { Sketch, accounts_in, northfield, one_lab, two_labs }
 
 test "the tree shows each unit's share, what flows in or out, and its award" {
   screen = screen_after("")
@@ -105,8 +82,7 @@ test "a key that can't be acted on says why" {
   expect screen_after(each("m", "{down}m")).contains("Select a project or a lab to move.")
   expect screen_after("l").contains("Nothing has been changed yet.")
 
-  var desk = Desk.new()
-  desk.app = App.new(one_lab(9))
+  var desk = Desk.on(one_lab(9))
   expect desk.press("{down}{down}m").contains("There's nowhere else for it to go.")
 }
 
@@ -156,8 +132,7 @@ test "a screen of any size can be drawn" (columns: u8, rows: u8) {
 }
 
 test "a move that changes no award says so" {
-  var desk = Desk.new()
-  desk.app = App.new(two_labs())
+  var desk = Desk.on(two_labs())
   screen = desk.press("{down.repeat(3)}m")
   expect screen.contains("No project's award changes.")
     and screen.contains("5 of 9 credits awarded")
@@ -212,8 +187,7 @@ test "in any plan, the screen shows a move's real figures, in its preview and on
   destination: u8,
 ) {
   before = Outcome.new(sketch.plan())
-  var desk = Desk.new((220, 52))
-  desk.app = App.new(before.plan)
+  var desk = Desk.on(before.plan, (220, 52))
   _ = desk.frame()
   desk.app.select_row(row % desk.app.rows.size)
   unit = desk.app.selected()
@@ -234,9 +208,7 @@ fn crowded_desk() -> Desk {
     text.add("project,P{n},L{n / 20},{30 - n % 20},1000000,,,\n")
   }
 
-  var desk = Desk.new((80, 24))
-  desk.app = App.new(plan_file.parse(text))
-  desk
+  Desk.on(plan_file.parse(text), (80, 24))
 }
 
 test "the next destination's lists start at the top, though the last one's were scrolled" {
@@ -264,21 +236,12 @@ test "after any keys, a move that has just come into the panel shows its largest
   }
 }
 
-// What's in the panel, without its border, as one line.
-fn panel_text(screen: Str) -> Text {
-  (_, some(panel)) = screen.cut_text("╭") else panic("there's a panel")
-  var text = Text(panel)
-  for mark in ["│", "─", "╮", "┃"] { text = text.replace(mark, " ") }
-  text.words().list().join(" ")
-}
-
 test "long names hide neither a project's ceiling nor where it's about to go" {
   text = northfield_csv
     .replace("Pulsar Timing", "Pulsar Timing Arrays for Gravitational Waves")
     .replace("Marine Biology", "Laboratory for Computational Biology")
     .replace("Robotics", "Laboratory for Computational Robotics")
-  var desk = Desk.new((80, 24))
-  desk.app = App.new(plan_file.parse(text))
+  var desk = Desk.on(plan_file.parse(text), (80, 24))
   expect panel_text(desk.press(down.repeat(7))).contains("ceiling 11,000")
   expect panel_text(desk.press("m{down}")).contains("to Laboratory for Computational Robotics?")
 }
@@ -291,11 +254,7 @@ fn has_wrapped(panel: Str, text: Str) -> Bool {
 test "in any plan, the panel tells apart names that differ only at the end" (sketch: Sketch) {
   var rng = random.new(sketch.seed)
   prefix = ["Research ", "計算科学 "][rng.below(2)].repeat(rng.below(7))
-  var text = sketch.csv()
-  for letter in ["F", "L", "P"] { text = text.replace(",{letter}", ",{prefix}{letter}") }
-
-  var desk = Desk.new((60 + rng.below(60), 24))
-  desk.app = App.new(plan_file.parse(text))
+  var desk = Desk.on(sketch.plan_with_prefix(prefix), (60 + rng.below(60), 24))
   outcome = desk.app.outcome
   why = panel_text(desk.press(down.repeat(rng.below(desk.app.rows.size))))
   expect has_wrapped(why, explanation.heading(outcome, desk.app.selected()))
@@ -332,26 +291,12 @@ test "at any height from 10 rows, both the selected row and a move's largest cha
 }
 
 test "a screen that's too narrow for two lists still has whole figures, and names" {
-  var desk = Desk.new((60, 24))
-  desk.app = App.new(
-    plan_file.parse(
-      northfield_csv.replace("000\n", "000000000000000\n").replace("000,", "000000000000000,")
-    )
-  )
+  text = northfield_csv.replace("000\n", "000000000000000\n").replace("000,", "000000000000000,")
+  var desk = Desk.on(plan_file.parse(text), (60, 24))
   screen = desk.press(try_arm)
   expect screen.contains("+5,800,000,000,000,000 Drone Swarms")
   expect screen.contains("-4,550,000,000,000,000 Dark Matter Map")
 }
-
-fn Desk.select(edit self, name: Str) { _ = @press(home + down.repeat(row_of(@app, name))) }
-
-fn small_desk_on(name: Str) -> Desk {
-  var desk = Desk.new((80, 24))
-  desk.select(name)
-  desk
-}
-
-fn Desk.selected_name(self) -> Text { @app.shown_outcome().name(@app.selected()) }
 
 test "a withdrawal is previewed, and then canceled, or made and undone" {
   var desk = small_desk_on("Battery Search")
@@ -378,15 +323,12 @@ test "only a project can be withdrawn" {
 }
 
 test "withdrawing the only project has no winners, and the total falls" {
-  var desk = Desk.new((80, 24))
   with_project_first = one_lab_csv(9).replace(header, "{header}project,P,L,1,5,,,\n")
-  desk.app = App.new(plan_file.parse(with_project_first))
+  var desk = Desk.on(plan_file.parse(with_project_first), (80, 24))
   expect panel_text(desk.press("{end}x"))
     .contains("The total awarded falls by 5. 0 winners 1 loser -5 P (withdrawn)")
   expect desk.press("\r").contains("0 of 9 credits awarded") and desk.selected_name() == "L"
 }
-
-fn Desk.award(self, name: Str) -> Int { @app.outcome.award(id_of(@app.outcome.plan, name)) }
 
 test "an edit starts from the present figures, and changes several in one step" {
   var desk = small_desk_on("Pulsar Timing")
@@ -556,8 +498,7 @@ test "n shows what several steps come to, in the panel and the tree, and l shows
 }
 
 test "a project that's withdrawn and added again is the same one in the net effect" {
-  var desk = Desk.new((80, 24))
-  desk.app = App.new(plan_file.parse(three_with_notes))
+  var desk = Desk.on(plan_file.parse(three_with_notes), (80, 24))
   _ = desk.press("{down.repeat(3)}x\raA{tab}1{tab}10\r")
   expect ["A", "B", "C"].map(name => desk.award(name)) == [3, 4, 3]
   expect panel_text(desk.press("n")).contains("1 winner 1 loser +1 B -1 A ╰")
@@ -706,30 +647,11 @@ test "every key is listed at 80 by 24" {
   }
 }
 
-// One of the things that she might type. Many are refused, and some are left half done.
-fn pick_keys(edit rng: random.Rng) -> Text {
-  figure = ["", "0", "1", "3", "40", "5000", "1.5"][rng.below(7)]
-  match rng.below(14) {
-    0 | 1 => home + down.repeat(rng.below(30))
-    2 => "m{down.repeat(rng.below(3))}"
-    3 => "e{down.repeat(rng.below(4))}{clear}{figure}"
-    4 => "ap{rng.below(12)}{tab}2{tab}70{tab}{figure}"
-    5 => "x"
-    6 => "u"
-    7 => "n"
-    8 => "w"
-    9 => escape
-    10 | 11 => "r{clear}{["p", "l", "f"][rng.below(3)]}{rng.below(12)}"
-    else => "\r"
-  }
-}
-
 test "after any keys, what's shown is real, and what's written opens with the awards that were seen" (
   sketch: Sketch,
 ) with main {
   put_plan(sketch.csv())
-  var desk = Desk.new((80, 24)), rng = random.new(sketch.seed)
-  desk.app = App.new(sketch.plan())
+  var desk = Desk.on(sketch.plan(), (80, 24)), rng = random.new(sketch.seed)
 
   // The plan before each step, and the present one.
   var plans: List<Plan> = [sketch.plan()]
@@ -834,15 +756,16 @@ fn expect_can_reach_changes(edit desk: Desk, prefix: Str) {
 test "from 80 by 10 up, every winner, loser and destination of any step can be reached" (
   sketch: Sketch,
 ) {
-  var rng = random.new(sketch.seed), text = sketch.csv()
+  var rng = random.new(sketch.seed)
   prefix = ["", "One Two Three ", "Force Feedback for a Remote Surgical Arm "][rng.below(3)].repeat(
     1 + rng.below(3)
   )
-  for letter in ["F", "L", "P"] { text = text.replace(",{letter}", ",{prefix}{letter}") }
 
   // The smallest sizes are the likeliest.
-  var desk = Desk.new((80 + rng.below(2) * rng.below(40), 10 + rng.below(2) * rng.below(15)))
-  desk.app = App.new(plan_file.parse(text))
+  var desk = Desk.on(
+    sketch.plan_with_prefix(prefix),
+    (80 + rng.below(2) * rng.below(40), 10 + rng.below(2) * rng.below(15)),
+  )
   _ = desk.frame()
   desk.app.select_row(if rng.below(6) == 0 { 0 } else { rng.below(desk.app.rows.size) })
   _ = desk.press(["m", "x", "e0", "aNew{tab}1{tab}5000000000000"][rng.below(4)])
@@ -877,8 +800,7 @@ test "during a preview, the top line has the totals of the tree that's on the sc
 }
 
 test "after any keys, the top line agrees with the university's row of the tree" (sketch: Sketch) {
-  var desk = Desk.new((220, 70)), rng = random.new(sketch.seed)
-  desk.app = App.new(sketch.plan())
+  var desk = Desk.on(sketch.plan(), (220, 70)), rng = random.new(sketch.seed)
   for _ in 0..12 {
     lines = desk.press(pick_keys(edit rng)).lines().map(line => Text(line))
     if desk.app.notice is not none { continue }

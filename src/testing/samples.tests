@@ -62,6 +62,13 @@ pub fn Sketch.csv(self) -> Text {
 
 pub fn Sketch.plan(self) -> Plan { parsed(@csv()) }
 
+// The names of its faculties, labs and projects all begin with the prefix.
+pub fn Sketch.plan_with_prefix(self, prefix: Str) -> Plan {
+  var text = @csv()
+  for letter in ["F", "L", "P"] { text = text.replace(",{letter}", ",{prefix}{letter}") }
+  parsed(text)
+}
+
 // Each kind has most of the same names, and a line such as "A to B to C" can be read in two ways.
 pub fn Sketch.plan_with_namesakes(self) -> Plan {
   var rng = random.new(@seed), text = "{header}university,A,,,,,,1000\n"
