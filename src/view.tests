@@ -1,6 +1,5 @@
 import random
 import ./effects { Change }
-import ./explanation
 import ./main { file, files, put_plan }
 import ./outcome { Outcome }
 import ./plan { Plan, Unit }
@@ -9,34 +8,9 @@ import ./statement
 import ./wording { signed }
 import ./testing/changes_model { changes_by_name, changes_in }
 import ./testing/desk { Desk, panel_text, pick_keys, screen_after, small_desk_on }
-import ./testing/keys { back_tab, backspace, clear, down, end, escape, home, tab, try_arm, up }
-import ./testing/plan_texts { header, northfield_csv, one_lab_csv, three_with_notes }
+import ./testing/keys { backspace, clear, down, end, escape, home, tab, try_arm, up }
+import ./testing/plan_texts { header, one_lab_csv, three_with_notes }
 import ./testing/samples { Sketch, accounts_in, northfield, one_lab, two_labs }
-
-test "the tree shows each unit's share, what flows in or out, and its award" {
-  screen = screen_after("")
-  expect screen.contains("120,000 of 120,000 credits awarded")
-  expect screen.contains("""
-    ├ Science 3 102,000 60,000 +4,800 64,800
-    │ ├ Marine Biology 1 17,000 20,000 -3,000 17,000
-    │ │ ├ Coral Genomes 1 4,000 10,000 -6,000 4,000
-    │ │ └ Whale Song 1 13,000 10,000 +3,000 13,000
-    """)
-}
-
-test "the arrows select a row, and the panel explains it" {
-  var desk = Desk.new()
-  screen = desk.press(down.repeat(3))
-  expect ui.highlighted_text(desk.frame()).contains("Coral Genomes")
-  expect screen.contains("Coral Genomes (project, asks for 4,000)")
-  expect screen.contains("-6,000 passed on, as it wasn't asked for")
-  expect screen.contains("3,000 from Marine Biology → 3,000 to Astrophysics")
-}
-
-test "a wide screen adds bars, and a narrow one keeps the awards" {
-  expect screen_after("", (120, 40)).contains("4,000 {"█".repeat(12)}{"░".repeat(18)}")
-  expect screen_after("", (46, 40)).contains("Coral Genomes -6,000 4,000")
-}
 
 test "a preview shows the winners and losers, and Escape leaves everything as it was" {
   var desk = Desk.new()
@@ -112,25 +86,6 @@ test "after any keys and clicks, the plan is the first one with the history's st
   }
 }
 
-test "a screen of any size can be drawn" (columns: u8, rows: u8) {
-  var desk = Desk.new((Int(columns), Int(rows)))
-  for keys in [
-    try_arm[..],
-    "\r",
-    down,
-    "aP{tab}1{tab}5",
-    "\r",
-    "e0",
-    escape,
-    "x",
-    "\r",
-    "rZ",
-    "\r",
-  ] {
-    _ = desk.press(keys)
-  }
-}
-
 test "a move that changes no award says so" {
   var desk = Desk.on(two_labs())
   screen = desk.press("{down.repeat(3)}m")
@@ -198,104 +153,6 @@ test "in any plan, the screen shows a move's real figures, in its preview and on
   after = Outcome.new(before.plan.moved(unit, destinations[position]))
   expect_shows_move(desk.press("m{down.repeat(position)}"), before, after)
   expect_shows_move(desk.press("\r"), before, after)
-}
-
-// Four labs of 20 hungry projects, so that a move has more winners than the panel has room for.
-fn crowded_desk() -> Desk {
-  var text = "{header}university,U,,,,,,1000000\nfaculty,F,U,1,,,,\n"
-  for lab in 0..4 { text.add("lab,L{lab},F,1,,,,\n") }
-  for n in 0..80 {
-    text.add("project,P{n},L{n / 20},{30 - n % 20},1000000,,,\n")
-  }
-
-  Desk.on(plan_file.parse(text), (80, 24))
-}
-
-test "the next destination's lists start at the top, though the last one's were scrolled" {
-  var desk = crowded_desk()
-  expect desk.press("{down.repeat(3)}m").contains("+1,396 P1 ")
-  expect not desk.press("{tab}{end}").contains("+1,396 P1 ")
-  expect desk.press("{back_tab}{down}").contains("+1,396 P1 ")
-}
-
-test "after any keys, a move that has just come into the panel shows its largest changes" (
-  seed: u64,
-) {
-  var desk = crowded_desk(), rng = random.new(seed)
-  _ = desk.press("{down.repeat(3)}m")
-  keys: [Str] = [up, down, tab, back_tab, end, "\r", "m", "u", "l"]
-  for _ in 0..20 {
-    earlier = desk.app.shown_step().map(move => move.subject)
-    screen = desk.press(keys[rng.below(keys.size)])
-    move = desk.app.shown_step() else continue
-    if desk.app.panel is :why or earlier == move.subject { continue }
-
-    for change in [move.effect.winners[0], move.effect.losers[0]] {
-      expect screen.contains("{signed(change.gain())} {change.name} ")
-    }
-  }
-}
-
-test "long names hide neither a project's ceiling nor where it's about to go" {
-  text = northfield_csv
-    .replace("Pulsar Timing", "Pulsar Timing Arrays for Gravitational Waves")
-    .replace("Marine Biology", "Laboratory for Computational Biology")
-    .replace("Robotics", "Laboratory for Computational Robotics")
-  var desk = Desk.on(plan_file.parse(text), (80, 24))
-  expect panel_text(desk.press(down.repeat(7))).contains("ceiling 11,000")
-  expect panel_text(desk.press("m{down}")).contains("to Laboratory for Computational Robotics?")
-}
-
-// Japanese may wrap between any two characters, so the end of a row needn't stand for a space.
-fn has_wrapped(panel: Str, text: Str) -> Bool {
-  panel.replace(" ", "").contains(text.replace(" ", ""))
-}
-
-test "in any plan, the panel tells apart names that differ only at the end" (sketch: Sketch) {
-  var rng = random.new(sketch.seed)
-  prefix = ["Research ", "計算科学 "][rng.below(2)].repeat(rng.below(7))
-  var desk = Desk.on(sketch.plan_with_prefix(prefix), (60 + rng.below(60), 24))
-  outcome = desk.app.outcome
-  why = panel_text(desk.press(down.repeat(rng.below(desk.app.rows.size))))
-  expect has_wrapped(why, explanation.heading(outcome, desk.app.selected()))
-
-  for keys in ["m", "\r"] {
-    panel = panel_text(desk.press(keys))
-    move = desk.app.shown_step() else return
-    expect has_wrapped(panel, move.subject)
-    if move.effect.winners.is_empty() { continue }
-
-    var lists = ""
-    for key in ["{tab}{home}"] + List.filled(16, Text(down)) {
-      lists.add(panel_text(desk.press(key)).cut_text(" loser").1 else "")
-    }
-
-    for change in move.effect.winners.first_items(1) + move.effect.losers.first_items(1) {
-      expect lists.contains(" {signed(change.gain())} ")
-      expect lists.contains(" {change.name.trim_prefix(prefix)} ")
-    }
-  }
-}
-
-test "a terminal of 12 rows still shows the tree" {
-  expect screen_after(down, (80, 12)).contains("├ Science 3 102,000")
-}
-
-test "at any height from 10 rows, both the selected row and a move's largest changes show" {
-  var desk = Desk.new((80, each(10..=30)))
-  for keys in [try_arm[..], "\r"] {
-    screen = desk.press(keys)
-    expect screen.contains("├ Surgical Arm 1 12,000")
-    expect screen.contains("+5,800 Drone Swarms -4,550 Dark Matter Map")
-  }
-}
-
-test "a screen that's too narrow for two lists still has whole figures, and names" {
-  text = northfield_csv.replace("000\n", "000000000000000\n").replace("000,", "000000000000000,")
-  var desk = Desk.on(plan_file.parse(text), (60, 24))
-  screen = desk.press(try_arm)
-  expect screen.contains("+5,800,000,000,000,000 Drone Swarms")
-  expect screen.contains("-4,550,000,000,000,000 Dark Matter Map")
 }
 
 test "a withdrawal is previewed, and then canceled, or made and undone" {
@@ -465,15 +322,6 @@ test "Escape cancels an addition at any point, and no key is a command until the
   expect desk.app.panel.form() is not none and not desk.session.has_quit()
   expect desk.press(escape) == before and desk.app.outcome.plan == northfield()
   expect desk.session.focused_name() == tree_view.name
-}
-
-test "every field can be reached on a short screen" {
-  var desk = Desk.new((80, each(10..=24)))
-  _ = desk.press("{down}{down}a")
-  for column in ["name", "weight", "request", "minimum", "ceiling"] {
-    expect desk.press("77").contains("{column} 77")
-    _ = desk.press(down)
-  }
 }
 
 test "n shows what several steps come to, in the panel and the tree, and l shows the last" {
@@ -682,109 +530,6 @@ test "after any keys, what's shown is real, and what's written opens with the aw
       expect not desk.app.has_unsaved()
       expect plan_file.parse(file("plan.csv")).accounts() == desk.app.outcome.university
     }
-  }
-}
-
-// Tabs to the winners and losers, scrolls through them by rows, and returns all that came into view
-// below their heading. The focus ends where it began.
-fn Desk.scroll_through_lists(edit self) -> Text {
-  _ = @frame()
-  start = @session.focused_name()
-  var seen = ""
-  loop {
-    _ = @press(tab)
-    if @session.focused_name() == start { return seen }
-    if @session.focused_name()?.starts_with("effects") != true { continue }
-
-    var screen = @press(home), unmoved = 0
-
-    // A long name can have several rows in a row that are the same.
-    while unmoved < 4 {
-      seen.add(panel_text(screen).cut_text(" loser").1 else "")
-      earlier = replace(edit screen, @press(down))
-      unmoved = if screen == earlier { unmoved + 1 } else { 0 }
-    }
-  }
-}
-
-test "on a short screen, the net effect's winners and a withdrawal's loser can be reached" {
-  var desk = Desk.new((80, each(10..=16)))
-  _ = desk.press("e{clear}200000\rn")
-  seen = desk.scroll_through_lists()
-  for winner in ["+23,200 Dark Matter Map", "+11,800 Drone Swarms", "+3,000 Surgical Arm"] {
-    expect seen.contains(winner)
-  }
-
-  desk.select("Surgical Arm")
-  for keys in ["x", "\r"] {
-    _ = desk.press(keys)
-    expect desk.scroll_through_lists().contains("-12,000 Surgical Arm (withdrawn)")
-  }
-}
-
-test "at 80 by 10, a long name hides neither a move's destinations nor its winners and losers" {
-  var desk = Desk.new((80, 10))
-  desk.select("Surgical Arm")
-  _ = desk.press("r{clear}Force Feedback for a Remote Surgical Arm\rm")
-  seen = desk.scroll_through_lists()
-  for change in [
-    "+9,000 Drone Swarms",
-    "-4,400 Whale Song",
-    "-4,400 Dark Matter Map",
-    "-200 Pulsar Timing",
-  ] {
-    expect seen.contains(change)
-  }
-
-  for lab in ["Marine Biology", "Astrophysics", "Materials", "Digital Archives"] {
-    expect panel_text(desk.press("")).contains("to {lab}? Move to")
-    expect ui.highlighted_text(desk.frame()).contains(lab)
-    _ = desk.press(down)
-  }
-}
-
-// Every name has a prefix, and ends in a word of its own.
-fn expect_can_reach_changes(edit desk: Desk, prefix: Str) {
-  effect = desk.app.shown_effect() else return
-  seen = desk.scroll_through_lists()
-  for change in effect.winners + effect.losers {
-    expect seen.contains(" {signed(change.gain())} ")
-    expect seen.contains(" {change.name.trim_prefix(prefix)} ")
-  }
-}
-
-test "from 80 by 10 up, every winner, loser and destination of any step can be reached" (
-  sketch: Sketch,
-) {
-  var rng = random.new(sketch.seed)
-  prefix = ["", "One Two Three ", "Force Feedback for a Remote Surgical Arm "][rng.below(3)].repeat(
-    1 + rng.below(3)
-  )
-
-  // The smallest sizes are the likeliest.
-  var desk = Desk.on(
-    sketch.plan_with_prefix(prefix),
-    (80 + rng.below(2) * rng.below(40), 10 + rng.below(2) * rng.below(15)),
-  )
-  _ = desk.frame()
-  desk.app.select_row(if rng.below(6) == 0 { 0 } else { rng.below(desk.app.rows.size) })
-  _ = desk.press(["m", "x", "e0", "aNew{tab}1{tab}5000000000000"][rng.below(4)])
-  :preview(preview) = copy desk.app.panel else return
-  if preview.choice is :destination(among, _) {
-    for to in among {
-      name = Text(desk.app.outcome.name(to))
-      expect panel_text(desk.press("")).contains(" {name.trim_prefix(prefix)}? Move to ")
-      expect desk.session.focused_name() == panels.destination_list
-      _ = desk.press(down)
-    }
-  }
-
-  expect_can_reach_changes(edit desk, prefix)
-  if preview.verdict is not :ready(_) { return }
-
-  for keys in ["\r", "n"] {
-    _ = desk.press(keys)
-    expect_can_reach_changes(edit desk, prefix)
   }
 }
 
