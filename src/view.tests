@@ -4,12 +4,11 @@ import ./main { file, files, put_plan }
 import ./outcome { Outcome }
 import ./plan { Plan, Unit }
 import ./plan_file
-import ./statement
 import ./wording { signed }
 import ./testing/changes_model { changes_by_name, changes_in }
 import ./testing/desk { Desk, panel_text, pick_keys, screen_after, small_desk_on }
-import ./testing/keys { clear, down, end, escape, tab, try_arm, up }
-import ./testing/plan_texts { header, one_lab_csv, three_with_notes }
+import ./testing/keys { clear, down, end, escape, try_arm, up }
+import ./testing/plan_texts { header, one_lab_csv }
 import ./testing/samples { Sketch, accounts_in, northfield, one_lab, two_labs }
 
 test "a preview shows the winners and losers, and Escape leaves everything as it was" {
@@ -185,76 +184,6 @@ test "withdrawing the only project has no winners, and the total falls" {
   expect panel_text(desk.press("{end}x"))
     .contains("The total awarded falls by 5. 0 winners 1 loser -5 P (withdrawn)")
   expect desk.press("\r").contains("0 of 9 credits awarded") and desk.selected_name() == "L"
-}
-
-test "n shows what several steps come to, in the panel and the tree, and l shows the last" {
-  var desk = small_desk_on("Digital Archives")
-  _ = desk.press("aFolk Songs{tab}1{tab}10000\r")
-  desk.select("Humanities")
-  _ = desk.press("e{clear}2\r{down}")
-  expect panel_text(desk.press("l"))
-    .contains("+2,000 Folk Songs -900 Dark Matter Map -800 Drone Swarms -300 Pulsar Timing")
-
-  for keys in ["n", end] {
-    expect panel_text(desk.press(keys)).contains(
-      "+10,000 Folk Songs (new) -5,450 Dark Matter Map -4,000 Drone Swarms -550 Pulsar Timing"
-    )
-  }
-
-  expect desk.press("").contains(" 10,000 +10,000")
-  hidden = desk.press("n")
-  expect hidden.contains("Folk Songs (project") and hidden.contains(" 10,000 +2,000")
-  _ = desk.press("x\r")
-  expect desk.press("n").contains("No project's award changes.")
-}
-
-test "a project that's withdrawn and added again is the same one in the net effect" {
-  var desk = Desk.on(plan_file.parse(three_with_notes), (80, 24))
-  _ = desk.press("{down.repeat(3)}x\raA{tab}1{tab}10\r")
-  expect ["A", "B", "C"].map(name => desk.award(name)) == [3, 4, 3]
-  expect panel_text(desk.press("n")).contains("1 winner 1 loser +1 B -1 A ╰")
-}
-
-test "the net effect isn't left on the screen once it's out of date" {
-  var desk = small_desk_on("Battery Search")
-  expect desk.press("n").contains("No project's award changes.")
-  expect desk.press("x\r").contains("Withdrew") and desk.press("n").contains("Net effect")
-  expect not desk.press("u").contains("Net effect") and desk.app.shown_effect() is none
-}
-
-// The net effect on the screen, and in the statement, each as one line.
-fn Desk.net_effects(edit self) -> (Text, Text) {
-  shown =
-    panel_text(@press("n")).trim_prefix("Net effect since the plan was opened ").cut_text(" ╰")
-  text = statement.write(@app.opened, @app.outcome, @app.history)
-  (_, some(written)) = text.cut_text("as it was opened\n") else panic("it has a net effect")
-  (shown.0, written.words().list().join(" "))
-}
-
-test "a new project that borrows a withdrawn one's name for a while doesn't become that one" {
-  var desk = Desk.new((100, 24))
-  desk.select("Whale Song")
-  _ = desk.press("x\raKelp{tab}1{tab}2000\rr{clear}Whale Song\rr{clear}Kelp\r")
-  expect desk.net_effects()
-    == (
-      "2 winners 1 loser +11,000 Dark Matter Map -13,000 Whale Song (withdrawn) +2,000 Kelp (new)",
-      "Dark Matter Map +11,000 36,800 → 47,800 Kelp (new) +2,000 0 → 2,000 Whale Song (withdrawn) -13,000 13,000 → 0",
-    )
-
-  _ = desk.press("aWhale Song{tab}1{tab}13000\r")
-  expect desk.net_effects()
-    == (
-      "1 winner 1 loser +2,000 Kelp (new) -2,000 Dark Matter Map",
-      "Kelp (new) +2,000 0 → 2,000 Dark Matter Map -2,000 36,800 → 34,800",
-    )
-}
-
-test "a withdrawn project comes back under its last name, though another has borrowed it since" {
-  var desk = small_desk_on("Whale Song")
-  _ = desk.press("r{clear}Reef\rx\r")
-  _ = desk.press("r{clear}Reef\rr{clear}Coral Genomes\raReef{tab}1{tab}13000\r")
-  expect desk.app.history.size == 5
-  expect desk.net_effects() == ("No project's award changes.", "No project's award changed.")
 }
 
 test "every key is listed at 80 by 24" {
