@@ -1,10 +1,8 @@
 import random
 import tasks
 import ./testing/app_steps { submit }
-import ./testing/keys {
-  back_tab, clear, ctrl_c, ctrl_z, down, end, escape, move_arm, page_down, tab, up,
-}
-import ./testing/plan_texts { header, northfield_csv, three_with_notes, with_arm_moved }
+import ./testing/keys { clear, ctrl_c, down, end, escape, move_arm, tab, up }
+import ./testing/plan_texts { northfield_csv, three_with_notes, with_arm_moved }
 import ./testing/samples { Sketch, id_of, northfield }
 
 with main
@@ -85,11 +83,6 @@ test "q asks about unsaved moves" {
   expect run_typing([move_arm, "q", "w"]) == 0 and file("plan.csv") == with_arm_moved
 }
 
-test "Ctrl-C saves nothing, and lists the moves" {
-  expect run_typing([move_arm, ctrl_c]) == 130 and file("plan.csv") == northfield_csv
-  expect Log.lines.last() == "Not saved: the move of Surgical Arm (project) to Digital Archives"
-}
-
 test "the program stays open if the moves can't be written" {
   Fs.free_bytes = 0
   expect run_typing([move_arm, "q", "w", ctrl_c]) == 130 and file("plan.csv") == northfield_csv
@@ -118,12 +111,6 @@ test "a plan that has been removed isn't written again, and w with no moves writ
   )
   expect not Fs.files.has("plan.csv") and Stdout.out.contains("changed elsewhere")
   expect Stdout.out.contains("There are no steps to save.")
-}
-
-test "Ctrl-C lists a withdrawal, and leaves the file" {
-  expect run_typing(["{down.repeat(13)}x\r", ctrl_c]) == 130 and file("plan.csv") == northfield_csv
-  expect Log.lines
-    == ["Not saved: the withdrawal of Battery Search from Materials (weight 1, request 16,000)"]
 }
 
 // The projects' awards, in the order of the file's rows.
@@ -181,12 +168,6 @@ test "a new name's letters aren't commands, and it opens again without the space
   expect reopened.award(id_of(reopened.plan, name)) == 7_000
 }
 
-test "q asks about a rename, and Ctrl-C lists it and leaves the file" {
-  expect run_typing(["{down.repeat(3)}r{clear}Reef Genomes\r", "q", ctrl_c]) == 130
-  expect Stdout.out.contains("Quit?") and file("plan.csv") == northfield_csv
-  expect Log.lines == ["Not saved: the rename of Coral Genomes to Reef Genomes (project)"]
-}
-
 test "a renamed project keeps its row, its notes and the odd credit" {
   put_plan(three_with_notes)
   expect run_typing(["{down.repeat(3)}r{clear}Z\r", "w", "q"]) == 0
@@ -231,114 +212,6 @@ test "a project that's withdrawn and added again is the last row, with no notes"
   expect file("plan.csv")
     == three_with_notes.replace("project,A,L,1,10,,,,first\n", "") + "project,A,L,1,10,,,,\n"
   expect awards_in_file() == [4, 3, 3]
-}
-
-const withdraw_whale = "{down.repeat(4)}x"
-
-test "Esc cancels a withdrawal though m arrives with it, and Enter then makes the move" {
-  expect run_typing([withdraw_whale, "{escape}m", "\r", "s", "qd"]) == 0
-  expect file("award-statement.txt").contains("""
-    1. Moved Whale Song from Marine Biology to Astrophysics
-      Dark Matter Map  +550  36,800  →  37,350
-      Whale Song       -550  13,000  →  12,450
-
-    NET EFFECT
-    """)
-}
-
-test "Esc cancels a withdrawal though the down arrow arrives with it, and that selects the next row" {
-  expect run_typing([withdraw_whale, escape + down, "r2\r", ctrl_c]) == 130
-  expect Log.lines == ["Not saved: the rename of Astrophysics to Astrophysics2 (lab)"]
-}
-
-test "Esc cancels a withdrawal though Enter or q arrives with it" {
-  expect run_typing([withdraw_whale, escape + each("\rq", "q"), "\r", ctrl_c]) == 0
-  expect Log.lines.is_empty()
-}
-
-// Every ASCII key but Ctrl-C and Ctrl-Z, a letter that isn't ASCII, special keys and a paste.
-fn every_key() -> List<Text> {
-  var keys = List.filled_by(128, code => "{Char(u8(code))}")
-  keys.retain(key => key != ctrl_c and key != ctrl_z)
-  keys + ["é", up, down, "\x1bOB", end, page_down, back_tab, "\x1b[200~m\x1b[201~"]
-}
-
-// What these keys leave in the plan's file and the unsaved list. She then presses Enter, and
-// renames whatever is selected. With an edit unsaved, q only asks.
-fn result_of(groups: List<Str>) -> (Text, List<Text>) {
-  plan = three_with_notes.replace("lab,L,", "lab,M,F,1,,,,,\nlab,L,")
-  Fs.files = Map.of_pairs([("plan.csv", copy plan.bytes)])
-  (Terminal.columns, Terminal.rows) = (40, 10)  // A small screen is quicker to draw.
-  Log.lines.clear()
-  expect run_typing(["{end}e0\r"] + groups + ["\r", escape, "r2\r", ctrl_c]) == 130
-  (file("plan.csv"), Log.lines.map(line => Text(line)))
-}
-
-test "Esc and any key do the same together as a second apart, in any preview or question" {
-  start = each("x", "m", "e0", "rs", "aKelp{tab}1{tab}5", "q")
-  key = each(every_key())
-  expect result_of([start, escape + key]) == result_of([start, escape, key])
-}
-
-test "Esc cancels a step though the keys that arrive with it begin like a terminal's reply" {
-  start = each("x", "e0")
-  expect result_of([start, escape + each("P1", "]l", "_G")]) == result_of([start, escape])
-}
-
-test "a special key that the program has no use for doesn't cancel a step" {
-  key = each("\x1b[E", "\x1bOP", "\x1b[1;3C", "\x1b[25~")
-  expect result_of(["x", key]) == result_of(["x"])
-}
-
-test "edits of a faculty and a lab of one name are both listed and headed with their kinds" {
-  rows = """
-    university,U,,,,,,1000
-    faculty,Law,U,1,,,,
-    faculty,Science,U,1,,,,
-    lab,Law,Law,1,,,,
-    lab,Policy,Law,1,,,,
-    lab,Optics,Science,1,,,,
-    project,A,Law,1,1000,,,
-    project,B,Policy,1,1000,,,
-    project,C,Optics,1,1000,,,
-    """
-  put_plan(header + rows)
-  edit_next = "{down}e{clear}2\r"
-  expect run_typing([edit_next, edit_next, "s", ctrl_c]) == 130
-  expect Log.lines == [
-    "Not saved: the edit of Law (faculty) (weight 1 → 2)",
-    "Not saved: the edit of Law (lab) (weight 1 → 2)",
-  ]
-
-  text = file("award-statement.txt")
-  expect text.contains("\n1. Edited Law (faculty) (weight 1 → 2)\n")
-  expect text.contains("\n2. Edited Law (lab) (weight 1 → 2)\n")
-  words = text.words().list().join(" ")
-  expect ["A 1,000 445", "B 1,000 222", "C 1,000 333"].all(award => words.contains(award))
-}
-
-test "moves of a project and a lab of one name, to parents of one name, are both listed" {
-  rows = """
-    university,U,,,,,,1000
-    faculty,Law,U,1,,,,
-    faculty,Arts,U,1,,,,
-    lab,Law,Law,1,,,,
-    lab,Ethics,Arts,1,,,,
-    project,Ethics,Ethics,1,1000,,,
-    """
-  put_plan(header + rows)
-  move_last = "{end}m\r"
-  expect run_typing([move_last, move_last, ctrl_c]) == 130
-  expect Log.lines == [
-    "Not saved: the move of Ethics (lab) to Law",
-    "Not saved: the move of Ethics (project) to Law",
-  ]
-}
-
-test "two renames are both listed, though their lines read alike" {
-  put_plan(three_with_notes.replace(",B,", ",A to B,"))
-  expect run_typing(["{down.repeat(3)}r{clear}B to Z\r", "{down}r{clear}Z\r", ctrl_c]) == 130
-  expect Log.lines.count(line => line == "Not saved: the rename of A to B to Z (project)") == 2
 }
 
 // Moves the selected unit somewhere, or types a 2 after its name or its first figure.

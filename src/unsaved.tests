@@ -1,7 +1,12 @@
+import ./main { file, put_plan, run_typing }
 import ./plan { Unit }
 import ./tree { Needs }
+import ./testing/keys { clear, ctrl_c, down, end, move_arm }
+import ./testing/plan_texts { header, northfield_csv, three_with_notes }
 import ./testing/samples { Sketch, id_of, northfield }
 import ./testing/sessions { pick_action, play }
+
+with main
 
 test "each kind of difference is described, though a withdrawal has renumbered the rows" {
   saved = northfield()
@@ -45,4 +50,72 @@ test "in any plan, one step makes one difference, unless it changes nothing" (sk
     expect lines.size == Int(before.plan != after.plan)
     expect lines.all(line => line.starts_with("the {step.action.kind().noun} of "))
   })
+}
+
+test "Ctrl-C saves nothing, and lists the moves" {
+  expect run_typing([move_arm, ctrl_c]) == 130 and file("plan.csv") == northfield_csv
+  expect Log.lines.last() == "Not saved: the move of Surgical Arm (project) to Digital Archives"
+}
+
+test "Ctrl-C lists a withdrawal, and leaves the file" {
+  expect run_typing(["{down.repeat(13)}x\r", ctrl_c]) == 130 and file("plan.csv") == northfield_csv
+  expect Log.lines
+    == ["Not saved: the withdrawal of Battery Search from Materials (weight 1, request 16,000)"]
+}
+
+test "q asks about a rename, and Ctrl-C lists it and leaves the file" {
+  expect run_typing(["{down.repeat(3)}r{clear}Reef Genomes\r", "q", ctrl_c]) == 130
+  expect Stdout.out.contains("Quit?") and file("plan.csv") == northfield_csv
+  expect Log.lines == ["Not saved: the rename of Coral Genomes to Reef Genomes (project)"]
+}
+
+test "edits of a faculty and a lab of one name are both listed and headed with their kinds" {
+  rows = """
+    university,U,,,,,,1000
+    faculty,Law,U,1,,,,
+    faculty,Science,U,1,,,,
+    lab,Law,Law,1,,,,
+    lab,Policy,Law,1,,,,
+    lab,Optics,Science,1,,,,
+    project,A,Law,1,1000,,,
+    project,B,Policy,1,1000,,,
+    project,C,Optics,1,1000,,,
+    """
+  put_plan(header + rows)
+  edit_next = "{down}e{clear}2\r"
+  expect run_typing([edit_next, edit_next, "s", ctrl_c]) == 130
+  expect Log.lines == [
+    "Not saved: the edit of Law (faculty) (weight 1 → 2)",
+    "Not saved: the edit of Law (lab) (weight 1 → 2)",
+  ]
+
+  text = file("award-statement.txt")
+  expect text.contains("\n1. Edited Law (faculty) (weight 1 → 2)\n")
+  expect text.contains("\n2. Edited Law (lab) (weight 1 → 2)\n")
+  words = text.words().list().join(" ")
+  expect ["A 1,000 445", "B 1,000 222", "C 1,000 333"].all(award => words.contains(award))
+}
+
+test "moves of a project and a lab of one name, to parents of one name, are both listed" {
+  rows = """
+    university,U,,,,,,1000
+    faculty,Law,U,1,,,,
+    faculty,Arts,U,1,,,,
+    lab,Law,Law,1,,,,
+    lab,Ethics,Arts,1,,,,
+    project,Ethics,Ethics,1,1000,,,
+    """
+  put_plan(header + rows)
+  move_last = "{end}m\r"
+  expect run_typing([move_last, move_last, ctrl_c]) == 130
+  expect Log.lines == [
+    "Not saved: the move of Ethics (lab) to Law",
+    "Not saved: the move of Ethics (project) to Law",
+  ]
+}
+
+test "two renames are both listed, though their lines read alike" {
+  put_plan(three_with_notes.replace(",B,", ",A to B,"))
+  expect run_typing(["{down.repeat(3)}r{clear}B to Z\r", "{down}r{clear}Z\r", ctrl_c]) == 130
+  expect Log.lines.count(line => line == "Not saved: the rename of A to B to Z (project)") == 2
 }
