@@ -1,6 +1,9 @@
+// When a file is replaced, and when it's left alone. statement.tests and rewriting.tests check what
+// goes into the files.
 import tasks
-import ./main { file, files, put_plan }
-import ./testing/app_steps { move, select, submit, withdraw }
+import ./main { file, files, put_plan, run_typing }
+import ./testing/app_steps { move, submit, withdraw }
+import ./testing/keys { ctrl_c, escape, move_arm }
 import ./testing/plan_texts { northfield_csv, with_arm_moved }
 import ./testing/samples { northfield }
 
@@ -12,21 +15,22 @@ fn app_having_moved(project: Str) -> App {
   app
 }
 
-test "the saved statement lists all of the session's moves" {
-  var app = app_having_moved("Surgical Arm")
-  move(edit app, "Surgical Arm", "Astrophysics")
-  carry_out(:replace_statement, files(), edit app)
-  expect file("old.txt").contains("1. Moved Surgical Arm from Robotics to Digital Archives")
-  expect file("old.txt").contains("2. Moved Surgical Arm from Digital Archives to Astrophysics")
+test "an earlier statement is replaced only after y" {
+  Env.arguments = ["plan.csv", "--statement", "old.txt"]
+  expect run_typing(["s", escape, "q"]) == 0 and file("old.txt") == "last year"
+  expect run_typing(["s", "y", "q"]) == 0 and file("old.txt").starts_with("AWARD STATEMENT")
 }
 
-test "a power cut leaves the old plan or the new one, and the new one if it was said to be saved" {
-  var app = app_having_moved("Surgical Arm")
-  Disk.power_loss_after = each(0..10)
-  carry_out(:plan, files(), edit app)
-  Disk.restart(each(0..10))
-  expect file("plan.csv") == with_arm_moved
-    or (file("plan.csv") == northfield_csv and app.has_unsaved())
+test "a statement never replaces the plan" {
+  Env.arguments = ["plan.csv", "--statement", "./plan.csv"]
+  expect run_typing(["s", "y", "q"]) == 0 and file("plan.csv") == northfield_csv
+  expect Stdout.out.contains("is the plan itself")
+}
+
+test "a statement that can't be saved is reported, and the program carries on" {
+  Fs.free_bytes = 0
+  expect run_typing(["s", "q"]) == 0 and not Fs.files.has("award-statement.txt")
+  expect Stdout.out.contains("The statement wasn't saved")
 }
 
 test "a power cut leaves the old statement or the whole new one" {
@@ -36,6 +40,51 @@ test "a power cut leaves the old statement or the whole new one" {
   Disk.restart(each(0..10))
   expect file("old.txt") == statement.write(app.opened, app.outcome, app.history)
     or (file("old.txt") == "last year" and app.notice?.is_problem == true)
+}
+
+test "q asks about unsaved moves" {
+  expect run_typing([move_arm, "q", escape, "q", "d"]) == 0 and file("plan.csv") == northfield_csv
+  expect run_typing([move_arm, "u", "q"]) == 0
+  expect run_typing([move_arm, "q", "w"]) == 0 and file("plan.csv") == with_arm_moved
+}
+
+test "the program stays open if the moves can't be written" {
+  Fs.free_bytes = 0
+  expect run_typing([move_arm, "q", "w", ctrl_c]) == 130 and file("plan.csv") == northfield_csv
+  expect Stdout.out.contains("The steps weren't saved")
+}
+
+test "a plan that somebody else has changed isn't overwritten" {
+  theirs = northfield_csv.replace("13000", "14000")
+  _ = tasks.all(
+    () => run_typing([move_arm, "w", "qd"]),
+    () => {
+      _ = tasks.sleep(1500ms)
+      io.save("plan.csv", theirs)
+    },
+  )
+  expect file("plan.csv") == theirs and Stdout.out.contains("changed elsewhere")
+}
+
+test "a plan that has been removed isn't written again, and w with no moves writes nothing" {
+  _ = tasks.all(
+    () => run_typing(["w", move_arm, "w", "qd"]),
+    () => {
+      _ = tasks.sleep(2500ms)
+      io.remove("plan.csv")
+    },
+  )
+  expect not Fs.files.has("plan.csv") and Stdout.out.contains("changed elsewhere")
+  expect Stdout.out.contains("There are no steps to save.")
+}
+
+test "a power cut leaves the old plan or the new one, and the new one if it was said to be saved" {
+  var app = app_having_moved("Surgical Arm")
+  Disk.power_loss_after = each(0..10)
+  carry_out(:plan, files(), edit app)
+  Disk.restart(each(0..10))
+  expect file("plan.csv") == with_arm_moved
+    or (file("plan.csv") == northfield_csv and app.has_unsaved())
 }
 
 // One of these failures comes after the file has been replaced.
@@ -132,40 +181,4 @@ test "a plan isn't written if it would then be read with another separator" {
   withdraw(edit app, "P")
   carry_out(:plan, files(), edit app)
   expect file("plan.csv") == theirs and app.notice?.text.contains("wouldn't open again") == true
-}
-
-test "the statement has every step and then the net effect, though the plan was written between" {
-  var app = App.new(northfield())
-  select(edit app, "Digital Archives")
-  app.start_addition()
-  submit(edit app, ["Folk Songs", "1", "10000", "", ""])
-  carry_out(:plan, files(), edit app)
-  select(edit app, "Humanities")
-  app.start_edit()
-  submit(edit app, ["2"])
-  carry_out(:replace_statement, files(), edit app)
-  expect file("old.txt").ends_with("""
-    STEPS IN THIS SESSION
-
-    1. Added Folk Songs to Digital Archives (weight 1, request 10,000)
-      Folk Songs (new)  +8,000       0  →   8,000
-      Dark Matter Map   -4,550  36,800  →  32,250
-      Drone Swarms      -3,200  18,200  →  15,000
-      Pulsar Timing       -250  11,000  →  10,750
-
-    2. Edited Humanities (weight 1 → 2)
-      Folk Songs       +2,000   8,000  →  10,000
-      Dark Matter Map    -900  32,250  →  31,350
-      Drone Swarms       -800  15,000  →  14,200
-      Pulsar Timing      -300  10,750  →  10,450
-
-    NET EFFECT
-
-    Against the plan as it was opened
-      Folk Songs (new)  +10,000       0  →  10,000
-      Dark Matter Map    -5,450  36,800  →  31,350
-      Drone Swarms       -4,000  18,200  →  14,200
-      Pulsar Timing        -550  11,000  →  10,450
-
-    """)
 }

@@ -1,10 +1,17 @@
+import ./app { App }
+import ./main { file, files, run_typing }
 import ./plan { Plan, Unit }
 import ./plan_file
+import ./saving { carry_out }
 import ./steps { Action }
 import ./tree { Needs }
-import ./testing/plan_texts { header }
+import ./testing/app_steps { move, select, submit }
+import ./testing/keys { clear, move_arm, up }
+import ./testing/plan_texts { header, northfield_csv }
 import ./testing/samples { Sketch, accounts_in, id_of, northfield, one_lab, two_labs }
 import ./testing/sessions { Session }
+
+with main
 
 test "a whole statement" {
   outcome = Outcome.new(one_lab(100, "project,P,L,1,90,,,\nproject,Q,L,3,5,,,\n"))
@@ -199,4 +206,88 @@ test "each step is listed with its old and new figures, and any change in the to
       The total awarded fell by 3, from 6 to 3.
 
     """
+}
+
+test "s saves a statement of the tree as it now is" {
+  expect run_typing([move_arm, "s", "qd"]) == 0
+  expect file("award-statement.txt")
+    .contains("Moved Surgical Arm from Robotics to Digital Archives")
+  expect file("award-statement.txt").contains("=   24,000  awarded, 6,000 short")
+  expect file("plan.csv") == northfield_csv
+}
+
+test "the statement has the new names, but earlier steps keep their words" {
+  renames = "r{clear}Robot Surgery\r{up}r{clear}Archives\r"
+  expect run_typing([move_arm, renames, "s", "qd"]) == 0
+  (awards, some(steps)) =
+    file("award-statement.txt").cut_text("STEPS IN THIS SESSION\n\n") else panic("it has steps")
+  expect awards.contains("Robot Surgery (project") and awards.contains("Archives (lab)")
+  expect not awards.contains("Surgical Arm") and not awards.contains("Digital")
+  changes = """
+      Drone Swarms     +5,800  18,200  →  24,000
+      Dark Matter Map  -4,550  36,800  →  32,250
+      Oral Histories   -1,000   7,000  →   6,000
+      Pulsar Timing      -250  11,000  →  10,750
+    """
+  expect steps == """
+    1. Moved Surgical Arm from Robotics to Digital Archives
+    {changes}
+
+    2. Renamed Surgical Arm to Robot Surgery
+      No project's award changed.
+
+    3. Renamed Digital Archives to Archives
+      No project's award changed.
+
+    NET EFFECT
+
+    Against the plan as it was opened
+    {changes}
+
+    """
+}
+
+test "the saved statement lists all of the session's moves" {
+  var app = App.new(northfield())
+  move(edit app, "Surgical Arm", "Digital Archives")
+  move(edit app, "Surgical Arm", "Astrophysics")
+  carry_out(:replace_statement, files(), edit app)
+  expect file("old.txt").contains("1. Moved Surgical Arm from Robotics to Digital Archives")
+  expect file("old.txt").contains("2. Moved Surgical Arm from Digital Archives to Astrophysics")
+}
+
+test "the statement has every step and then the net effect, though the plan was written between" {
+  var app = App.new(northfield())
+  select(edit app, "Digital Archives")
+  app.start_addition()
+  submit(edit app, ["Folk Songs", "1", "10000", "", ""])
+  carry_out(:plan, files(), edit app)
+  select(edit app, "Humanities")
+  app.start_edit()
+  submit(edit app, ["2"])
+  carry_out(:replace_statement, files(), edit app)
+  expect file("old.txt").ends_with("""
+    STEPS IN THIS SESSION
+
+    1. Added Folk Songs to Digital Archives (weight 1, request 10,000)
+      Folk Songs (new)  +8,000       0  →   8,000
+      Dark Matter Map   -4,550  36,800  →  32,250
+      Drone Swarms      -3,200  18,200  →  15,000
+      Pulsar Timing       -250  11,000  →  10,750
+
+    2. Edited Humanities (weight 1 → 2)
+      Folk Songs       +2,000   8,000  →  10,000
+      Dark Matter Map    -900  32,250  →  31,350
+      Drone Swarms       -800  15,000  →  14,200
+      Pulsar Timing      -300  10,750  →  10,450
+
+    NET EFFECT
+
+    Against the plan as it was opened
+      Folk Songs (new)  +10,000       0  →  10,000
+      Dark Matter Map    -5,450  36,800  →  31,350
+      Drone Swarms       -4,000  18,200  →  14,200
+      Pulsar Timing        -550  11,000  →  10,450
+
+    """)
 }
