@@ -3,7 +3,7 @@ import extra/term_ui as ui
 import ./tree_view
 import ./testing/desk { Desk, panel_text, small_desk_on }
 import ./testing/keys { backspace, clear, down, escape, home, tab, up }
-import ./testing/samples { northfield }
+import ./testing/samples { northfield, one_lab }
 
 test "an edit starts from the present figures, and changes several in one step" {
   var desk = small_desk_on("Pulsar Timing")
@@ -38,6 +38,14 @@ test "more credits have winners and no losers, and the panel says how the total 
   expect desk.press(down).contains("120,000 of 120,000 credits awarded ↑")
   _ = desk.press("q")
   expect desk.session.has_quit()
+}
+
+test "one more credit can cost a project one, through rounding" {
+  rows = "project,A,L,6,100,,,\nproject,B,L,6,100,,,\nproject,C,L,2,100,,,\n"
+  var desk = Desk.on(one_lab(10, rows))
+  expect ["A", "B", "C"].map(name => desk.award(name)) == [4, 4, 2]
+  expect panel_text(desk.press("e{clear}11"))
+    .contains("The total awarded rises by 1. 2 winners 1 loser +1 A -1 C +1 B ╰")
 }
 
 test "an edit that changes no figure is no step" {
@@ -112,6 +120,18 @@ test "a project is added to the selected project's lab, and its name's letters a
   expect desk.app.selected() == 18 and desk.selected_name() == name
   expect desk.press("u").contains("Undid the addition of {name} to Digital Archives")
   expect desk.selected_name() == "Digital Archives" and desk.app.outcome.plan == northfield()
+}
+
+test "a project with a lab's name is given its kind in a heading, a question and a notice" {
+  var desk = Desk.new((100, 24))
+  desk.select("Materials")
+  figures = "Materials (weight 1, request 4,000)"
+  expect panel_text(desk.press("arobotics{tab}1{tab}4000\r")).starts_with(
+    "Added robotics (project) to {figures} 1 winner 1 loser +4,000 robotics (new) -4,000 Drone Swarms ╰"
+  )
+  expect panel_text(desk.press("x")).starts_with("Withdraw robotics (project) from {figures}?")
+  expect desk.press("{escape}u")
+    .starts_with("Undid the addition of robotics (project) to {figures}.")
 }
 
 test "a project can be added only to a lab" {
@@ -231,4 +251,17 @@ test "the end of a name that's wider than its field can be seen and corrected" {
   expect panel_text(desk.press("r")).contains("Atlantick The name hasn't changed.")
   _ = desk.press("{backspace}\r")
   expect desk.selected_name() == name
+}
+
+test "every form's fields start in the same column, and only a rename's keys leave out the arrows" {
+  (name, key, field, keys) = each(
+    ("Northfield University", "e", "│credits 120000", "↑↓ field enter confirm"),
+    ("Science", "e", "│weight  3", "↑↓ field enter confirm"),
+    ("Science", "r", "│name    Science", "enter confirm"),
+    ("Materials", "a", "│ceiling none", "↑↓ field enter confirm"),
+  )
+
+  var desk = small_desk_on(name)
+  expect desk.press(key).ends_with("╯\n{keys} escape cancel")
+  expect desk.frame().text().contains(field)
 }

@@ -44,6 +44,13 @@ test "a plan that's missing or has a mistake is reported before the screen opens
   expect Stdout.out.is_empty()
 }
 
+test "a plan is refused if two of its other columns have the same heading, ignoring case" {
+  run_as_written()
+  put_plan(northfield_csv.replace("\n", ",,\n").replace("credits,,", "credits,notes,Notes"))
+  expect main() == 1
+  expect Log.lines.last()?.ends_with("two columns have the same name, on line 1") == true
+}
+
 // Moves the selected unit somewhere, or types a 2 after its name or its first figure.
 fn make_any_step(edit app: App, edit rng: random.Rng) {
   match rng.below(6) {

@@ -1,6 +1,7 @@
 // The net effect: what it shows, and which project it takes for which.
 import random
 import ./effects { net }
+import ./main { run_typing }
 import ./outcome { Outcome }
 import ./plan { Plan, Serial, Unit }
 import ./plan_file
@@ -9,7 +10,7 @@ import ./steps { Action }
 import ./tree { Id, Needs }
 import ./testing/changes_model { changes_by_name, changes_in }
 import ./testing/desk { Desk, panel_text, small_desk_on }
-import ./testing/keys { clear, down, end, tab }
+import ./testing/keys { clear, down, end, escape, tab }
 import ./testing/plan_texts { three_with_notes }
 import ./testing/samples { Sketch, id_of, one_lab }
 import ./testing/sessions { Session, pick_action, play }
@@ -42,6 +43,23 @@ test "the net effect isn't left on the screen once it's out of date" {
   expect not desk.press("u").contains("Net effect") and desk.app.shown_effect() is none
 }
 
+test "l takes the net effect's place, and it doesn't come back after a canceled step" with main {
+  var desk = small_desk_on("Whale Song")
+  groups: [Str] = ["m\rn", "l", "n", "e", escape]
+  for at, title in [
+    "Net effect",
+    "Moved Whale Song from Marine Biology to Astrophysics",
+    "Net effect",
+    "Edit Whale Song",
+    "Whale Song (project, asks for 13,000)",
+  ] {
+    expect panel_text(desk.press(groups[at])).starts_with(title)
+  }
+
+  expect run_typing([down.repeat(4), groups.join(""), "qd"]) == 0
+  expect Log.lines == ["Not saved: the move of Whale Song (project) to Astrophysics"]
+}
+
 test "a project that's withdrawn and added again is the same one in the net effect" {
   var desk = Desk.on(plan_file.parse(three_with_notes), (80, 24))
   _ = desk.press("{down.repeat(3)}x\raA{tab}1{tab}10\r")
@@ -56,6 +74,16 @@ fn Desk.net_effects(edit self) -> (Text, Text) {
   text = statement.write(@app.opened, @app.outcome, @app.history)
   (_, some(written)) = text.cut_text("as it was opened\n") else panic("it has a net effect")
   (shown.0, written.words().list().join(" "))
+}
+
+test "a new project and a withdrawn one share a line while they have one name" {
+  var desk = small_desk_on("Whale Song")
+  _ = desk.press("x\raKelp{tab}1{tab}2000\rr{clear}Whale Song\r")
+  expect desk.net_effects()
+    == (
+      "1 winner 1 loser +11,000 Dark Matter Map -11,000 Whale Song",
+      "Dark Matter Map +11,000 36,800 → 47,800 Whale Song -11,000 13,000 → 2,000",
+    )
 }
 
 test "a new project that borrows a withdrawn one's name for a while doesn't become that one" {

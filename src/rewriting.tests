@@ -223,6 +223,12 @@ test "w writes a rename into its own cell, and after an undo the file is as it w
   expect run_typing([rename, "w", "u", "w", "q"]) == 0 and file("plan.csv") == northfield_csv
 }
 
+test "a name that needed quotes leaves them in its cells after an undo, and nothing is unsaved" {
+  expect run_typing(["{down.repeat(9)}r{clear}Robots, Inc\r", "w", "u", "w", "q"]) == 0
+  expect file("plan.csv") == northfield_csv.replace("Robotics", `"Robotics"`)
+  expect Log.lines.is_empty() and not Stdout.out.contains("Quit?")
+}
+
 test "an added project opens again with its name and its award" {
   name = `Folk Songs, "quux"`
   expect run_typing(["{end}a{name}{tab}1{tab}10000\r", "w", "q"]) == 0

@@ -69,6 +69,24 @@ test "q asks about a rename, and Ctrl-C lists it and leaves the file" {
   expect Log.lines == ["Not saved: the rename of Coral Genomes to Reef Genomes (project)"]
 }
 
+test "SIGTERM leaves the file, and lists a unit's rename and then its edit under the new name" {
+  Signals.after(2s, :term)
+  _ = run_typing(["{down.repeat(14)}e{clear}2\rr{clear}Arts\r"])
+  expect file("plan.csv") == northfield_csv and Signals.exit_signal == :term
+  expect Log.lines == [
+    "Not saved: the rename of Humanities to Arts (faculty)",
+    "Not saved: the edit of Arts (faculty) (weight 1 → 2)",
+  ]
+}
+
+test "a withdrawal that's written and then undone is listed as an addition" {
+  expect run_typing(["{down.repeat(4)}x\r", "w", "u", "q", "d"]) == 0
+  expect file("plan.csv")
+    == northfield_csv.replace("project,Whale Song,Marine Biology,1,13000,,,\n", "")
+  expect Log.lines
+    == ["Not saved: the addition of Whale Song to Marine Biology (weight 1, request 13,000)"]
+}
+
 test "edits of a faculty and a lab of one name are both listed and headed with their kinds" {
   rows = """
     university,U,,,,,,1000
