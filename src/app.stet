@@ -356,7 +356,7 @@ pub fn App.undo(edit self) {
   }
 
   (@rows, @selected_row) = rows_and_position(@outcome, unit)
-  @tell("Undid the {step.action.kind().noun} of {step.subject}.")
+  @tell("Undid {step.phrase.as_noun()}.")
 }
 
 // A preview has rows of its own, so it has to be confirmed or canceled first.

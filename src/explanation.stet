@@ -2,7 +2,7 @@
 import ./allocation { Account }
 import ./outcome { Outcome }
 import ./tree { Id, Level, Needs }
-import ./wording { signed }
+import ./wording { name_and_kind, signed }
 
 type Reason = weight | guarantees | passed_on | received(Level)
 data Step { reason: Reason, credits: Int }
@@ -105,8 +105,5 @@ fn terms(needs: Needs) -> Text {
 
 pub fn heading(outcome: Outcome, id: Id) -> Text {
   unit = outcome.plan.units[id]
-  match unit.role {
-    :project(needs) => "{unit.name} (project, {terms(needs)})"
-    :branch(level) => "{unit.name} ({level.name})"
-  }
+  if unit.role is :project(needs) { name_and_kind(unit, terms(needs)) } else { name_and_kind(unit) }
 }

@@ -7,7 +7,6 @@ import ./explanation
 import ./flows
 import ./forms { Field }
 import ./outcome { Outcome }
-import ./steps { Step }
 import ./tree { Id }
 import ./tree_view { change_style }
 import ./wording { signed }
@@ -34,7 +33,7 @@ pub fn show(edit app: App) {
     :why => why(app.outcome, app.selected())
     :last_step => {
       step = app.history.last() else panic("this panel only opens after a step")
-      effect_panel(step.heading(), step.subject, step.effect)
+      effect_panel(step.phrase.heading(), step.phrase.subject, step.effect)
     }
     :net(effect) => effect_panel("Net effect since the plan was opened", "net", effect)
     :preview(preview) => show_preview(edit app, preview)
@@ -48,7 +47,7 @@ fn show_preview(edit app: App, preview: Preview) {
     (:destination(among, position), :ready(trial)) =>
       app.try_destination(choose_destination(among, position, trial))
     (:withdrawal, :ready(trial)) =>
-      effect_panel(question(trial.step), trial.step.subject, trial.step.effect)
+      effect_panel(trial.step.phrase.question(), trial.step.phrase.subject, trial.step.effect)
     else => panic("a move or a withdrawal is never refused")
   }
 }
@@ -85,21 +84,23 @@ fn why(outcome: Outcome, id: Id) {
   }))
 }
 
-fn question(step: Step) -> Text { "{step.action.kind().verb} {step.subject}?" }
-
 // Returns the position of the destination that's selected.
 fn choose_destination(among: [Id], tried: Size, trial: Trial) -> Size {
   var position = tried
-  titled_panel(question(trial.step), rows_for_lists(trial.step.effect), () => ui.row(gap: 2, () => {
-    ui.column(width: :percent(25), () => {
-      ui.label("Move to", Style { bold: true })
-      position = ui.list(destination_list, among.size, position, item => {
-        ui.label(trial.outcome.name(among[item]))
+  titled_panel(
+    trial.step.phrase.question(),
+    rows_for_lists(trial.step.effect),
+    () => ui.row(gap: 2, () => {
+      ui.column(width: :percent(25), () => {
+        ui.label("Move to", Style { bold: true })
+        position = ui.list(destination_list, among.size, position, item => {
+          ui.label(trial.outcome.name(among[item]))
+        })
       })
-    })
 
-    winners_and_losers(trial.step.subject, trial.step.effect)
-  }))
+      winners_and_losers(trial.step.phrase.subject, trial.step.effect)
+    }),
+  )
 
   position
 }
@@ -121,7 +122,7 @@ fn form(edit app: App, title: Str, fields: [Field], verdict: Verdict) {
     )
 
     ui.column(width: :fill, () => match verdict {
-      :ready(trial) => winners_and_losers(trial.step.subject, trial.step.effect)
+      :ready(trial) => winners_and_losers(trial.step.phrase.subject, trial.step.effect)
       :unchanged => ui.text(
         if app.panel.is_renaming() { "The name hasn't changed." } else { "No figure has changed." }
       )

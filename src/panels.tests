@@ -30,10 +30,10 @@ test "after any keys, a move that has just come into the panel shows its largest
   _ = desk.press("{down.repeat(3)}m")
   keys: [Str] = [up, down, tab, back_tab, end, "\r", "m", "u", "l"]
   for _ in 0..20 {
-    earlier = desk.app.shown_step().map(move => move.subject)
+    earlier = desk.app.shown_step().map(move => move.phrase.subject)
     screen = desk.press(keys[rng.below(keys.size)])
     move = desk.app.shown_step() else continue
-    if desk.app.panel is :why or earlier == move.subject { continue }
+    if desk.app.panel is :why or earlier == move.phrase.subject { continue }
 
     for change in [move.effect.winners[0], move.effect.losers[0]] {
       expect screen.contains("{signed(change.gain())} {change.name} ")
@@ -67,7 +67,7 @@ test "in any plan, the panel tells apart names that differ only at the end" (ske
   for keys in ["m", "\r"] {
     panel = panel_text(desk.press(keys))
     move = desk.app.shown_step() else return
-    expect has_wrapped(panel, move.subject)
+    expect has_wrapped(panel, move.phrase.subject)
     if move.effect.winners.is_empty() { continue }
 
     var lists = ""

@@ -40,7 +40,7 @@ pub fn write(opened: Outcome, outcome: Outcome, history: [Frozen<Step>]) -> Text
 fn session(opened: Outcome, outcome: Outcome, history: [Frozen<Step>]) -> Text {
   var text = "STEPS IN THIS SESSION\n"
   for position, step in history {
-    text.add("\n{position + 1}. {step.heading()}\n{winners_and_losers(step.effect)}")
+    text.add("\n{position + 1}. {step.phrase.heading()}\n{winners_and_losers(step.effect)}")
   }
 
   text.add("\nNET EFFECT\n\nAgainst the plan as it was opened\n")

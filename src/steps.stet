@@ -1,11 +1,11 @@
 // The steps by which a plan is revised, and who gains and loses by each.
 import ./division { Credits, Weight }
 import ./effects { Effect, lists_nobody }
-import ./figures
 import ./lineage { Naming, Renaming }
 import ./outcome { Outcome, names_change_no_award }
 import ./plan { Plan, Unit, closing, has_one_way_in, past }
 import ./tree { Id, Role }
+import ./wording { Difference, Phrase }
 
 pub type Action =
   | move(unit: Id, to: Id)
@@ -15,40 +15,18 @@ pub type Action =
   | add(unit: Id, project: Unit)
   | withdraw(unit: Id)
 
-pub table Kind | verb: Str  | done: Str  | noun: Str {
-  move         | "Move"     | "Moved"    | "move"
-  revision     | "Edit"     | "Edited"   | "edit"
-  renaming     | "Rename"   | "Renamed"  | "rename"
-  addition     | "Add"      | "Added"    | "addition"
-  withdrawal   | "Withdraw" | "Withdrew" | "withdrawal"
-}
-
-pub fn Action.kind(self) -> Kind {
-  match self {
-    :move(_, _) => :move
-    :set_credits(_) | :set_figures(_, _, _) => :revision
-    :rename(_, _) => :renaming
-    :add(_, _) => :addition
-    :withdraw(_) => :withdrawal
-  }
-}
-
 pub data Step {
   action: Action,
   // What undoes it.
   opposite: Action,
-  // What follows the verb, as in "Kelp from Botany to Marine Biology". It's kept in words, since a
-  // later step may renumber, rename or withdraw the units.
-  subject: Text,
+  // It's kept in words, since a later step may renumber, rename or withdraw the units.
+  phrase: Phrase,
   effect: Frozen<Effect>,
   // What the net effect has to follow, unless it's a move or an edit.
   naming: Naming?,
 }
 
 pub fn namings(history: [Frozen<Step>]) -> List<Naming> { history.filter_map(step => step.naming) }
-
-// As in "Moved Kelp from Botany to Marine Biology".
-pub fn Step.heading(self) -> Text { "{@action.kind().done} {@subject}" }
 
 // Whether a step tells the truth about what happened between two outcomes.
 pub spec fn Step.is_between(self, before: Outcome, after: Outcome) -> Bool {
@@ -149,7 +127,7 @@ pub fn make(before: Outcome, action: Action) -> (Outcome, Step) {
   step = Step {
     action,
     opposite: action.opposite(before.plan),
-    subject: action.subject(before, after),
+    phrase: action.difference(before.plan).phrase(before.plan, after.plan, :step),
     effect: Frozen.of(effects.between(before, after, action.origins(after.plan))),
     naming: action.naming(before.plan, after.plan),
   }
@@ -244,30 +222,13 @@ pub fn Action.unit(self, plan: Plan) -> Id {
   }
 }
 
-// It gives the unit's kind only if the name alone could have meant another unit.
-fn Action.subject(self, before: Outcome, after: Outcome) -> Text {
-  id = @unit(before.plan)
-  unit = if self is :add(_, project) { project } else { before.plan.units[id] }
-  kind = if before.plan.has_another_kind_named_like(unit) { " ({unit.role.kind()})" } else { "" }
-  name = unit.name + kind
-  match @kind() {
-    :move => "{name} from {before.plan.parent_name(id)} to {after.plan.parent_name(id)}"
-    :revision => revised(name, before.plan, id, after.plan, id)
-    :renaming => "{unit.name} to {after.name(id)}{kind}"
-    :addition => added(name, after.plan, id)
-    :withdrawal => withdrawn(name, before.plan, id)
+fn Action.difference(self, before: Plan) -> Difference {
+  match self {
+    :move(id, _) => :moved(id, id)
+    :set_credits(_) => :edited(before.university, before.university)
+    :set_figures(id, _, _) => :edited(id, id)
+    :rename(id, _) => :renamed(id, id)
+    :add(id, _) => :added(id)
+    :withdraw(id) => :withdrawn(id)
   }
-}
-
-// As in "Kelp (weight 1 → 2)", for a unit that has these ids in two plans.
-pub fn revised(name: Str, before: Plan, was: Id, after: Plan, now: Id) -> Text {
-  "{name} ({figures.changes(figures.of(before, was), figures.of(after, now))})"
-}
-
-pub fn added(name: Str, plan: Plan, id: Id) -> Text {
-  "{name} to {plan.parent_name(id)} ({figures.listed(figures.of(plan, id))})"
-}
-
-pub fn withdrawn(name: Str, plan: Plan, id: Id) -> Text {
-  "{name} from {plan.parent_name(id)} ({figures.listed(figures.of(plan, id))})"
 }

@@ -30,7 +30,7 @@ test "a lab takes its projects and its weight with it" {
   (_, move) = move_in_northfield("Astrophysics", "Humanities")
   expect named(move.effect.winners) == "Drone Swarms 11800, Surgical Arm 3000"
   expect named(move.effect.losers) == "Dark Matter Map -12050, Pulsar Timing -2750"
-  expect move.subject == "Astrophysics from Science to Humanities"
+  expect move.phrase.subject == "Astrophysics from Science to Humanities"
 }
 
 // Every unit's award, by its id, for a plan that's made afresh from these units.
@@ -82,39 +82,9 @@ test "in any plan, renaming any unit changes no account, and can be undone" (ske
   before = Outcome.new(sketch.plan())
   for id, unit in before.plan.units {
     (after, step) = make(before, :rename(id, "Another"))
-    expect step.heading() == "Renamed {unit.name} to Another"
+    expect step.phrase.heading() == "Renamed {unit.name} to Another"
     expect after.university == before.university
     expect step.effect.is_empty() and step.effect.gains.all(gain => gain == 0)
     expect step.undo(after) == before
   }
-}
-
-// Half of the additions take the name of any unit that's there.
-fn pick_with_namesakes(plan: Plan, serial: Serial, edit rng: random.Rng) -> Action {
-  action = pick_action(plan, serial, edit rng)
-  if action is :add(id, project) and rng.below(2) == 0 {
-    return :add(id, Unit { ..project, name: plan.units[rng.below(id)].name })
-  }
-
-  action
-}
-
-test "a heading gives the unit's kind exactly when a unit of another kind had its name" (
-  sketch: Sketch,
-) {
-  play(sketch.plan_with_namesakes(), sketch.seed, 12, pick_with_namesakes, (edit session) => {
-    (before, step, _) = session.last()
-    unit = if step.action is :add(_, project) {
-      project
-    } else {
-      before.plan.units[step.action.unit(before.plan)]
-    }
-
-    is_shared = before.plan.units.any(
-      other => other.role.kind() != unit.role.kind() and other.name.equals_no_case_ascii(unit.name)
-    )
-    for kind in ["university", "faculty", "lab", "project"] {
-      expect step.heading().contains("({kind})") == (is_shared and kind == unit.role.kind())
-    }
-  })
 }

@@ -2,16 +2,8 @@
 import ./effects { left_out }
 import ./figures
 import ./plan { Plan, Serial }
-import ./steps
 import ./tree { Id }
-
-// `was` is an id of the file's plan, and `now` an id of the revised one.
-type Difference =
-  | renamed(was: Id, now: Id)
-  | moved(now: Id)
-  | edited(was: Id, now: Id)
-  | added(now: Id)
-  | withdrawn(was: Id)
+import ./wording { Difference }
 
 fn differences(saved: Plan, plan: Plan) -> List<Difference> {
   // No unit's move or rename is left out.
@@ -36,7 +28,7 @@ fn differences(saved: Plan, plan: Plan) -> List<Difference> {
     }
 
     if saved.units[was].name != plan.units[now].name { found.push(:renamed(was, now)) }
-    if parent_serial(saved, was) != parent_serial(plan, now) { found.push(:moved(now)) }
+    if parent_serial(saved, was) != parent_serial(plan, now) { found.push(:moved(was, now)) }
     if figures.of(saved, was) != figures.of(plan, now) { found.push(:edited(was, now)) }
   }
 
@@ -57,7 +49,7 @@ spec fn is_named_or_listed(now: Int, saved: Plan, plan: Plan, listed: [Differenc
 spec fn is_placed_or_listed(now: Int, saved: Plan, plan: Plan, listed: [Difference]) -> Bool {
   require 0 <= now < plan.units.size
 
-  (any difference in listed { difference is :moved(id) | :added(id) and id == now })
+  (any difference in listed { difference is :moved(_, id) | :added(id) and id == now })
     or any was, unit in saved.units {
       unit.serial == plan.units[now].serial
         and parent_serial(saved, was) == parent_serial(plan, now)
@@ -68,17 +60,5 @@ fn parent_serial(plan: Plan, id: Id) -> Serial? { plan.units[try plan.units[id].
 
 // Each is like "the move of Kelp (project) to Botany", and says enough to make the step again.
 pub fn describe(saved: Plan, plan: Plan) -> List<Text> {
-  differences(saved, plan).map(difference => match difference {
-    :renamed(was, now) => "the rename of {saved.units[was].name} to {name_and_kind(plan, now)}"
-    :moved(now) => "the move of {name_and_kind(plan, now)} to {plan.parent_name(now)}"
-    :edited(was, now) =>
-      "the edit of {steps.revised(name_and_kind(plan, now), saved, was, plan, now)}"
-    :added(now) => "the addition of {steps.added(plan.units[now].name, plan, now)}"
-    :withdrawn(was) => "the withdrawal of {steps.withdrawn(saved.units[was].name, saved, was)}"
-  })
-}
-
-// Units of different kinds can have the same name. Only a project can be added or withdrawn.
-fn name_and_kind(plan: Plan, id: Id) -> Text {
-  "{plan.units[id].name} ({plan.units[id].role.kind()})"
+  differences(saved, plan).map(each => each.phrase(saved, plan, :unsaved_list).as_noun())
 }

@@ -48,7 +48,15 @@ test "in any plan, one step makes one difference, unless it changes nothing" (sk
     (before, step, after) = session.last()
     lines = describe(before.plan, after.plan)
     expect lines.size == Int(before.plan != after.plan)
-    expect lines.all(line => line.starts_with("the {step.action.kind().noun} of "))
+    noun = match step.action {
+      :move(_, _) => "move"
+      :set_credits(_) | :set_figures(_, _, _) => "edit"
+      :rename(_, _) => "rename"
+      :add(_, _) => "addition"
+      :withdraw(_) => "withdrawal"
+    }
+
+    expect lines.all(line => line.starts_with("the {noun} of "))
   })
 }
 
