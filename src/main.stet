@@ -43,15 +43,8 @@ fn run_on_screen(edit app: App, files: Files) -> ui.Ending {
 
 // Steps may be experiments, so they're never saved unasked. This lets her make them again.
 fn list_unsaved(app: App) {
-  var listed = Set<Text>()
-  for plan in app.plans_on_disk() {
-    if plan.value == app.outcome.plan { continue }
-
-    // A change that several of these plans lack is listed once. One plan's lines are all different
-    // changes, even if they read alike.
-    lines = unsaved.describe(plan, app.outcome.plan).filter(line => not listed.has(line))
-    for line in lines { Log.line("Not saved: {unquoted_line(line)}") }
-    listed.extend(lines)
+  for line in unsaved.lines(app.plans_on_disk(), app.outcome.plan) {
+    Log.line("Not saved: {unquoted_line(line)}")
   }
 }
 

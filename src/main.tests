@@ -1,9 +1,6 @@
-import random
 import tasks
-import ./testing/app_steps { submit }
 import ./testing/keys { ctrl_c }
 import ./testing/plan_texts { northfield_csv }
-import ./testing/samples { Sketch, northfield }
 
 with main
 
@@ -49,62 +46,4 @@ test "a plan is refused if two of its other columns have the same heading, ignor
   put_plan(northfield_csv.replace("\n", ",,\n").replace("credits,,", "credits,notes,Notes"))
   expect main() == 1
   expect Log.lines.last()?.ends_with("two columns have the same name, on line 1") == true
-}
-
-// Moves the selected unit somewhere, or types a 2 after its name or its first figure.
-fn make_any_step(edit app: App, edit rng: random.Rng) {
-  match rng.below(6) {
-    0 => app.start_edit()
-    1 => app.start_rename()
-    else => app.start_move()
-  }
-
-  if app.panel.form() is some(form) {
-    var fields = copy form.fields
-    fields[0].text.add("2")
-    app.retype(fields)
-  } else {
-    app.try_destination(rng.below(4))
-  }
-
-  app.confirm()
-}
-
-test "whatever the units are called, each unsaved change has its own line, which says whose it is" (
-  sketch: Sketch,
-) {
-  saved = sketch.plan_with_namesakes()
-  var app = App.new(saved), rng = random.new(sketch.seed)
-  for _ in 0..20 {
-    app.select_row(rng.below(app.rows.size))
-    make_any_step(edit app, edit rng)
-  }
-
-  var wanted = List<(Text, Text)>()
-  for id, unit in app.outcome.plan.units {
-    whose = "{unit.name} ({unit.role.kind()})"
-    has_new_credits = id == saved.university and app.outcome.plan.credits != saved.credits
-    if unit.name != saved.units[id].name { wanted.push(("rename", whose)) }
-    if unit.parent != saved.units[id].parent { wanted.push(("move", whose)) }
-    if unit.weight != saved.units[id].weight or has_new_credits { wanted.push(("edit", whose)) }
-  }
-
-  list_unsaved(app)
-  expect Log.lines.size == wanted.size
-  for at, (noun, whose) in wanted {
-    expect Log.lines[at].starts_with("Not saved: the {noun} of ") and Log.lines[at].contains(whose)
-  }
-}
-
-test "a change is listed once, however many failed writes may also lack it" {
-  var app = App.new(northfield())
-  for row in [1, 2, 3] {
-    if row > 1 { app.mark_in_doubt(none, app.memory) }
-    app.select_row(row)
-    app.start_rename()
-    submit(edit app, ["N{row}"])
-  }
-
-  list_unsaved(app)
-  expect Log.lines.size == 3
 }

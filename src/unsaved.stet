@@ -5,6 +5,26 @@ import ./plan { Plan, Serial }
 import ./tree { Id }
 import ./wording { Difference }
 
+// After a failed write, the file may hold any of several plans. A change that more than one of them
+// lacks is listed once. One plan's lines are all different changes, even if they read alike.
+pub fn lines(on_disk: [Frozen<Plan>], plan: Plan) -> List<Text> {
+  var found = List<Text>(), listed = Set<Text>()
+  for saved in on_disk {
+    if saved.value == plan { continue }
+
+    new_lines = describe(saved, plan).filter(line => not listed.has(line))
+    listed.extend(new_lines)
+    found.append(new_lines)
+  }
+
+  found
+}
+
+// Each is like "the move of Kelp (project) to Botany", and says enough to make the step again.
+fn describe(saved: Plan, plan: Plan) -> List<Text> {
+  differences(saved, plan).map(each => each.phrase(saved, plan, :unsaved_list).as_noun())
+}
+
 fn differences(saved: Plan, plan: Plan) -> List<Difference> {
   // No unit's move or rename is left out.
   claim every now in 0..plan.units.size { is_placed_or_listed(now, saved, plan, result) }
@@ -57,8 +77,3 @@ spec fn is_placed_or_listed(now: Int, saved: Plan, plan: Plan, listed: [Differen
 }
 
 fn parent_serial(plan: Plan, id: Id) -> Serial? { plan.units[try plan.units[id].parent].serial }
-
-// Each is like "the move of Kelp (project) to Botany", and says enough to make the step again.
-pub fn describe(saved: Plan, plan: Plan) -> List<Text> {
-  differences(saved, plan).map(each => each.phrase(saved, plan, :unsaved_list).as_noun())
-}

@@ -1,6 +1,9 @@
+import random
+import ./app { App }
 import ./main { file, put_plan, run_typing }
 import ./plan { Unit }
 import ./tree { Needs }
+import ./testing/app_steps { submit }
 import ./testing/keys { clear, ctrl_c, down, end, move_arm }
 import ./testing/plan_texts { header, northfield_csv, three_with_notes }
 import ./testing/samples { Sketch, id_of, northfield }
@@ -46,8 +49,8 @@ test "renames come to one line for each unit, and those below a renamed one have
 test "in any plan, one step makes one difference, unless it changes nothing" (sketch: Sketch) {
   play(sketch.plan(), sketch.seed, 8, pick_action, (edit session) => {
     (before, step, after) = session.last()
-    lines = describe(before.plan, after.plan)
-    expect lines.size == Int(before.plan != after.plan)
+    listed = describe(before.plan, after.plan)
+    expect listed.size == Int(before.plan != after.plan)
     noun = match step.action {
       :move(_, _) => "move"
       :set_credits(_) | :set_figures(_, _, _) => "edit"
@@ -56,9 +59,68 @@ test "in any plan, one step makes one difference, unless it changes nothing" (sk
       :withdraw(_) => "withdrawal"
     }
 
-    expect lines.all(line => line.starts_with("the {noun} of "))
+    expect listed.all(line => line.starts_with("the {noun} of "))
   })
 }
+
+// Moves the selected unit somewhere, or types a 2 after its name or its first figure.
+fn make_any_step(edit app: App, edit rng: random.Rng) {
+  match rng.below(6) {
+    0 => app.start_edit()
+    1 => app.start_rename()
+    else => app.start_move()
+  }
+
+  if app.panel.form() is some(form) {
+    var fields = copy form.fields
+    fields[0].text.add("2")
+    app.retype(fields)
+  } else {
+    app.try_destination(rng.below(4))
+  }
+
+  app.confirm()
+}
+
+test "whatever the units are called, each unsaved change has its own line, which says whose it is" (
+  sketch: Sketch,
+) {
+  saved = sketch.plan_with_namesakes()
+  var app = App.new(saved), rng = random.new(sketch.seed)
+  for _ in 0..20 {
+    app.select_row(rng.below(app.rows.size))
+    make_any_step(edit app, edit rng)
+  }
+
+  var wanted = List<(Text, Text)>()
+  for id, unit in app.outcome.plan.units {
+    whose = "{unit.name} ({unit.role.kind()})"
+    has_new_credits = id == saved.university and app.outcome.plan.credits != saved.credits
+    if unit.name != saved.units[id].name { wanted.push(("rename", whose)) }
+    if unit.parent != saved.units[id].parent { wanted.push(("move", whose)) }
+    if unit.weight != saved.units[id].weight or has_new_credits { wanted.push(("edit", whose)) }
+  }
+
+  listed = lines(app.plans_on_disk(), app.outcome.plan)
+  expect listed.size == wanted.size
+  for at, (noun, whose) in wanted {
+    expect listed[at].starts_with("the {noun} of ") and listed[at].contains(whose)
+  }
+}
+
+test "a change is listed once, however many failed writes may also lack it" {
+  var app = App.new(northfield())
+  for row in [1, 2, 3] {
+    if row > 1 { app.mark_in_doubt(none, app.memory) }
+    app.select_row(row)
+    app.start_rename()
+    submit(edit app, ["N{row}"])
+  }
+
+  expect lines(app.plans_on_disk(), app.outcome.plan).size == 3
+}
+
+// The tests from here on run the whole program, and read its standard error.
 
 test "Ctrl-C saves nothing, and lists the moves" {
   expect run_typing([move_arm, ctrl_c]) == 130 and file("plan.csv") == northfield_csv
