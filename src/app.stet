@@ -9,28 +9,32 @@ import ./rewriting { Memory }
 import ./steps { Action, Step, namings }
 import ./tree { Id, depth }
 
-// What she's been asked for, to settle a step.
-pub type Choice = destination(among: Frozen<List<Id>>, position: Size) | withdrawal | form(Form)
-
+// A step that's been worked out, and the outcome that it would lead to.
 pub data Trial { outcome: Frozen<Outcome>, step: Frozen<Step> }
 
-// What a choice comes to.
+// What the typing in a form comes to.
 pub type Verdict = ready(Trial) | unchanged | refused(reason: Text)
+
+// What she has chosen, and what it comes to. Only a form can fail to give a step.
+pub type Choice =
+  | destination(among: Frozen<List<Id>>, position: Size, trial: Trial)
+  | withdrawal(Trial)
+  | form(Form, Verdict)
 
 // A step that's being tried out. Nothing has changed until it's confirmed.
 pub data Preview {
   // The unit that was selected when it began.
   unit: Id,
   choice: Choice,
-  verdict: Verdict,
 }
 
 // Whether the action is the one that's been chosen for this unit.
 spec fn Preview.asks_for(self, action: Action, plan: Plan) -> Bool {
   match @choice {
-    :destination(among, position) => among.get(position) is some(to) and action == :move(@unit, to)
-    :withdrawal => action == :withdraw(@unit)
-    :form(form) => form.purpose.is_served_by(action, plan)
+    :destination(among, position, _) =>
+      among.get(position) is some(to) and action == :move(@unit, to)
+    :withdrawal(_) => action == :withdraw(@unit)
+    :form(form, _) => form.purpose.is_served_by(action, plan)
   }
 }
 
@@ -39,11 +43,15 @@ pub type Panel = why | last_step | net(Frozen<Effect>) | preview(Preview)
 
 // The step that Enter would make.
 fn Panel.trial(self) -> Trial? {
-  if self is :preview(preview) and preview.verdict is :ready(trial) { trial } else { none }
+  :preview(preview) = self else return none
+  match preview.choice {
+    :destination(_, _, trial) | :withdrawal(trial) | :form(_, :ready(trial)) => trial
+    :form(_, :unchanged | :refused(_)) => none
+  }
 }
 
 pub fn Panel.form(self) -> Form? {
-  if self is :preview(preview) and preview.choice is :form(form) { form } else { none }
+  if self is :preview(preview) and preview.choice is :form(form, _) { form } else { none }
 }
 
 pub fn Panel.is_renaming(self) -> Bool { @form()?.purpose is some(:renaming(_)) }
@@ -79,7 +87,7 @@ pub type App {
   pub question: Question? = none,
 }
   // A preview is of the step that's been chosen, from the outcome as it now is.
-  claim if @panel is :preview(preview) and preview.verdict is :ready(trial) {
+  claim if @panel is :preview(preview) and @panel.trial() is some(trial) {
     trial.step.is_between(@outcome, trial.outcome)
       and preview.asks_for(trial.step.action, @outcome.plan)
   }
@@ -156,7 +164,7 @@ fn rows_and_position(outcome: Outcome, id: Id) -> (Frozen<List<Row>>, Size) {
 pub fn App.start_move(edit self) {
   claim identical(@outcome, old @outcome)
   claim if old @panel is not :preview(_) and @panel is :preview(now) {
-    now.unit == old @rows[@selected_row].id and now.choice is :destination(_, _)
+    now.unit == old @rows[@selected_row].id and now.choice is :destination(_, _, _)
   }
 
   // Whatever has somewhere else to go can be moved.
@@ -183,15 +191,15 @@ spec fn App.has_destination(self) -> Bool {
 
 pub fn App.try_destination(edit self, position: Size) {
   claim identical(@outcome, old @outcome)
-  claim if old @panel is :preview(shown) and shown.choice is :destination(_, _) {
+  claim if old @panel is :preview(shown) and shown.choice is :destination(_, _, _) {
     @panel is :preview(now)
       and now.unit == shown.unit
-      and now.choice is :destination(_, tried)
+      and now.choice is :destination(_, tried, _)
       and tried == position
   }
 
   if @panel is :preview(preview)
-      and preview.choice is :destination(among, tried)
+      and preview.choice is :destination(among, tried, _)
       and tried != position {
     @preview_move(preview.unit, among, position)
   }
@@ -203,7 +211,7 @@ fn App.preview_move(edit self, unit: Id, take among: Frozen<List<Id>>, position:
   }
 
   (@rows, @selected_row) = rows_and_position(trial.outcome, unit)
-  @panel = :preview(Preview { unit, choice: :destination(among, position), verdict: :ready(trial) })
+  @panel = :preview(Preview { unit, choice: :destination(among, position, trial) })
 }
 
 fn try_out(outcome: Outcome, action: Action) -> Trial {
@@ -216,7 +224,7 @@ pub fn App.start_withdrawal(edit self) {
   claim if (old @outcome.plan.units.get(@rows[@selected_row].id))?.role is some(:project(_)) {
     @panel is :preview(now)
       and now.unit == old @rows[@selected_row].id
-      and now.choice is :withdrawal
+      and now.choice is :withdrawal(_)
   }
 
   unit = @selected()
@@ -227,7 +235,7 @@ pub fn App.start_withdrawal(edit self) {
   trial = try_out(@outcome, :withdraw(unit)) catch _ { panic("a withdrawal is never refused") }
   above = closing(unit, @rows[@selected_row - 1].id)
   (@rows, @selected_row) = rows_and_position(trial.outcome, above)
-  @panel = :preview(Preview { unit, choice: :withdrawal, verdict: :ready(trial) })
+  @panel = :preview(Preview { unit, choice: :withdrawal(trial) })
 }
 
 pub fn App.start_edit(edit self) {
@@ -274,7 +282,7 @@ pub fn App.retype(edit self, take fields: List<Field>) {
   claim identical(@outcome, old @outcome)
   claim if (old @panel).form() is some(shown) { @panel.form() == Form { ..shown, fields } }
 
-  if @panel is :preview(preview) and preview.choice is :form(form) and form.fields != fields {
+  if @panel is :preview(preview) and preview.choice is :form(form, _) and form.fields != fields {
     @preview_form(preview.unit, Form { purpose: form.purpose, fields })
   }
 }
@@ -300,7 +308,7 @@ fn App.preview_form(edit self, unit: Id, take form: Form) {
     rows_and_position(@outcome, unit)
   }
 
-  @panel = :preview(Preview { unit, choice: :form(form), verdict })
+  @panel = :preview(Preview { unit, choice: :form(form, verdict) })
 }
 
 pub fn App.confirm(edit self) {
@@ -312,15 +320,15 @@ pub fn App.confirm(edit self) {
   }
 
   // What's refused stays there to be corrected.
-  claim if old @panel is :preview(shown) and shown.verdict is :refused(_) {
+  claim if old @panel is :preview(shown) and shown.choice is :form(_, :refused(_)) {
     identical(@panel, old @panel)
   }
 
   :preview(preview) = @panel else return
-  trial = match preview.verdict {
-    :ready(ready) => ready
-    :refused(reason) => return @warn("Refused: {reason}.")
-    :unchanged => {
+  trial = match preview.choice {
+    :destination(_, _, ready) | :withdrawal(ready) | :form(_, :ready(ready)) => ready
+    :form(_, :refused(reason)) => return @warn("Refused: {reason}.")
+    :form(_, :unchanged) => {
       is_rename = @panel.is_renaming()
       @panel = :why
       return @tell(if is_rename { "The name wasn't changed." } else { "No figure was changed." })

@@ -1,7 +1,7 @@
 // The panels that go below the tree.
 import extra/term_ui as ui
 import extra/tui { Run, Style }
-import ./app { App, Preview, Trial, Verdict }
+import ./app { App, Choice, Trial, Verdict }
 import ./effects { Change, Effect }
 import ./explanation
 import ./flows
@@ -36,19 +36,17 @@ pub fn show(edit app: App) {
       effect_panel(step.phrase.heading(), step.phrase.subject, step.effect)
     }
     :net(effect) => effect_panel("Net effect since the plan was opened", "net", effect)
-    :preview(preview) => show_preview(edit app, preview)
+    :preview(preview) => show_preview(edit app, preview.choice)
   }
 }
 
-fn show_preview(edit app: App, preview: Preview) {
-  match (preview.choice, preview.verdict) {
-    (:form(typing), verdict) =>
-      form(edit app, typing.title(app.outcome.plan), typing.fields, verdict)
-    (:destination(among, position), :ready(trial)) =>
+fn show_preview(edit app: App, choice: Choice) {
+  match choice {
+    :destination(among, position, trial) =>
       app.try_destination(choose_destination(among, position, trial))
-    (:withdrawal, :ready(trial)) =>
+    :withdrawal(trial) =>
       effect_panel(trial.step.phrase.question(), trial.step.phrase.subject, trial.step.effect)
-    else => panic("a move or a withdrawal is never refused")
+    :form(typing, verdict) => form(edit app, typing.title(app.outcome.plan), typing.fields, verdict)
   }
 }
 

@@ -133,7 +133,7 @@ test "from 80 by 10 up, every winner, loser and destination of any step can be r
   desk.app.select_row(if rng.below(6) == 0 { 0 } else { rng.below(desk.app.rows.size) })
   _ = desk.press(["m", "x", "e0", "aNew{tab}1{tab}5000000000000"][rng.below(4)])
   :preview(preview) = copy desk.app.panel else return
-  if preview.choice is :destination(among, _) {
+  if preview.choice is :destination(among, _, _) {
     for to in among {
       name = Text(desk.app.outcome.name(to))
       expect panel_text(desk.press("")).contains(" {name.trim_prefix(prefix)}? Move to ")
@@ -143,7 +143,7 @@ test "from 80 by 10 up, every winner, loser and destination of any step can be r
   }
 
   expect_can_reach_changes(edit desk, prefix)
-  if preview.verdict is not :ready(_) { return }
+  if preview.choice is :form(_, :unchanged | :refused(_)) { return }
 
   for keys in ["\r", "n"] {
     _ = desk.press(keys)

@@ -105,9 +105,9 @@ fn browsing_keys(edit app: App) -> Request? {
 
 fn preview_keys(edit app: App, choice: Choice) {
   help = match choice {
-    :destination(_, _) => "move here"
-    :withdrawal => "withdraw it"
-    :form(_) => ""
+    :destination(_, _, _) => "move here"
+    :withdrawal(_) => "withdraw it"
+    :form(_, _) => ""
   }
 
   if ui.is_pressed(:enter, help: help) { app.confirm() }
