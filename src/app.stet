@@ -54,8 +54,6 @@ pub fn Panel.form(self) -> Form? {
   if self is :preview(preview) and preview.choice is :form(form, _) { form } else { none }
 }
 
-pub fn Panel.is_renaming(self) -> Bool { @form()?.purpose is some(:renaming(_)) }
-
 pub type Question = replace_statement(file_name: Text) | quit_unsaved
 
 pub data Notice { text: Text, is_problem: Bool }
@@ -240,18 +238,18 @@ pub fn App.start_withdrawal(edit self) {
 
 pub fn App.start_edit(edit self) {
   claim identical(@outcome, old @outcome)
-  claim @panel.form() is some(form) and form.purpose == :revision(old @rows[@selected_row].id)
+  claim @panel.form() is some(form) and form.purpose == :new_figures(old @rows[@selected_row].id)
 
   unit = @selected()
-  @preview_form(unit, Form.new(:revision(unit), @outcome.plan))
+  @preview_form(unit, Form.new(:new_figures(unit), @outcome.plan))
 }
 
 pub fn App.start_rename(edit self) {
   claim identical(@outcome, old @outcome)
-  claim @panel.form() is some(form) and form.purpose == :renaming(old @rows[@selected_row].id)
+  claim @panel.form() is some(form) and form.purpose == :new_name(old @rows[@selected_row].id)
 
   unit = @selected()
-  @preview_form(unit, Form.new(:renaming(unit), @outcome.plan))
+  @preview_form(unit, Form.new(:new_name(unit), @outcome.plan))
 }
 
 pub fn App.start_addition(edit self) {
@@ -261,7 +259,7 @@ pub fn App.start_addition(edit self) {
   spec id = old @rows[@selected_row].id
   claim if @outcome.plan.units.get(id) is some(unit) and depth(unit.role) >= 2 {
     @panel.form() is some(form)
-      and form.purpose is :addition(lab, _)
+      and form.purpose is :new_project(lab, _)
       and if unit.role is :project(_) { unit.parent == lab } else { id == lab }
   }
 
@@ -272,7 +270,7 @@ pub fn App.start_addition(edit self) {
     :branch(_) => return @warn("Select a lab, or one of its projects, to add a project to it.")
   }
 
-  form = Form.new(:addition(lab, @next_serial), @outcome.plan)
+  form = Form.new(:new_project(lab, @next_serial), @outcome.plan)
   @next_serial += 1
   @preview_form(unit, form)
 }
@@ -328,10 +326,10 @@ pub fn App.confirm(edit self) {
   trial = match preview.choice {
     :destination(_, _, ready) | :withdrawal(ready) | :form(_, :ready(ready)) => ready
     :form(_, :refused(reason)) => return @warn("Refused: {reason}.")
-    :form(_, :unchanged) => {
-      is_rename = @panel.is_renaming()
+    :form(form, :unchanged) => {
+      words = form.words()
       @panel = :why
-      return @tell(if is_rename { "The name wasn't changed." } else { "No figure was changed." })
+      return @tell(words.left_unchanged)
     }
   }
 

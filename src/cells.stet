@@ -4,6 +4,16 @@ import ./division { Credits, Weight, max_weight }
 import ./plan { Unaffordable }
 import ./tree { Needs }
 
+// The columns of the plan's file that can also be typed into a form.
+pub table Column | may_be_empty: Bool {
+  name           | false
+  weight         | false
+  request        | false
+  minimum        | true
+  ceiling        | true
+  credits        | false
+}
+
 pub data Mistake { message: Text }
 
 fn mistake(column: Str, problem: Str) -> Mistake { Mistake { message: "\"{column}\" {problem}" } }

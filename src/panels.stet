@@ -5,7 +5,7 @@ import ./app { App, Choice, Trial, Verdict }
 import ./effects { Change, Effect }
 import ./explanation
 import ./flows
-import ./forms { Field }
+import ./forms { Field, Form, label_width, placeholder }
 import ./outcome { Outcome }
 import ./tree { Id }
 import ./tree_view { change_style }
@@ -15,8 +15,6 @@ pub const destination_list = "destinations"
 
 // The room that a winner's or a loser's name needs, with the gaps on either side of it.
 const min_name_width = 14
-
-const label_width = "request".size
 
 // The rows or the columns that a panel's border takes.
 const border = 2
@@ -46,7 +44,7 @@ fn show_preview(edit app: App, choice: Choice) {
       app.try_destination(choose_destination(among, position, trial))
     :withdrawal(trial) =>
       effect_panel(trial.step.phrase.question(), trial.step.phrase.subject, trial.step.effect)
-    :form(typing, verdict) => form(edit app, typing.title(app.outcome.plan), typing.fields, verdict)
+    :form(form, verdict) => show_form(edit app, form, verdict)
   }
 }
 
@@ -104,8 +102,10 @@ fn choose_destination(among: [Id], tried: Size, trial: Trial) -> Size {
 }
 
 // Previews each key that's typed into a field.
-fn form(edit app: App, title: Str, fields: [Field], verdict: Verdict) {
-  ui.autofocus(fields[0].column)
+fn show_form(edit app: App, form: Form, verdict: Verdict) {
+  title = form.title(app.outcome.plan)
+  fields = form.fields
+  ui.autofocus(fields[0].column.name)
   var typed = copy fields, is_submitted = false
   titled_panel(title, rows_for_form, () => ui.with_size((columns, _) => ui.row(gap: 2, () => {
     ui.scroll(
@@ -121,15 +121,15 @@ fn form(edit app: App, title: Str, fields: [Field], verdict: Verdict) {
 
     ui.column(width: :fill, () => match verdict {
       :ready(trial) => winners_and_losers(trial.step.phrase.subject, trial.step.effect)
-      :unchanged => ui.text(
-        if app.panel.is_renaming() { "The name hasn't changed." } else { "No figure has changed." }
-      )
+      :unchanged => ui.text(form.words().while_unchanged)
       :refused(reason) => ui.text("Can't be done: {reason}.", Style { color: :red })
     })
 
-    if fields.find_where(field => ui.has_focus(field.column)) is some(position) {
-      if ui.is_pressed(:up) { ui.focus(fields[max(position - 1, 0)].column) }
-      if ui.is_pressed(:down) { ui.focus(fields[min(position + 1, fields.size - 1)].column) }
+    if fields.find_where(field => ui.has_focus(field.column.name)) is some(position) {
+      if ui.is_pressed(:up) { ui.focus(fields[max(position - 1, 0)].column.name) }
+      if ui.is_pressed(:down) {
+        ui.focus(fields[min(position + 1, fields.size - 1)].column.name)
+      }
     }
   })))
 
@@ -149,9 +149,9 @@ fn form_width(fields: [Field]) -> Size {
 fn input(edit field: Field) -> Bool {
   var is_submitted = false
   ui.row(gap: 1, () => {
-    ui.label(field.column, Style { bold: true }, width: :fixed(label_width))
-    placeholder = if field.column is "minimum" | "ceiling" { "none" } else { "" }
-    is_submitted = ui.text_input(field.column, edit field.text, placeholder: placeholder)
+    column = field.column
+    ui.label(column.name, Style { bold: true }, width: :fixed(label_width))
+    is_submitted = ui.text_input(column.name, edit field.text, placeholder: placeholder(column))
   })
 
   is_submitted

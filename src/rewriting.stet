@@ -108,7 +108,7 @@ fn values(plan: Plan, id: Id) -> List<Cell> {
   ]
 
   for figure in figures.of(plan, id) {
-    cells.push(Cell { column: figure.column, text: figure.digits() })
+    cells.push(Cell { column: figure.column.name, text: figure.digits() })
   }
 
   cells

@@ -54,9 +54,7 @@ fn panel_height(app: App, rows: Size) -> Size {
 fn key_help(app: App, screen_rows: Size) {
   ui.row(height: if screen_rows < short_screen { :fixed(1) } else { :fit }, gap: 2, () => {
     // A field takes Enter for itself, so the library doesn't list it.
-    if app.panel.form() is not none {
-      ui.label(if app.panel.is_renaming() { "enter confirm" } else { "↑↓ field  enter confirm" })
-    }
+    if app.panel.form() is some(form) { ui.label(form.words().keys) }
 
     ui.column(width: :fill, () => ui.key_help())
   })
