@@ -296,7 +296,7 @@ fn App.preview_form(edit self, unit: Id, take form: Form) {
     :refused(match e {
       Mistake(mistake) => mistake.message
       Unaffordable(reason) => cells.explain(reason).message
-      NameTaken(namesake) => "there's already a {namesake.kind} called \"{namesake.name}\""
+      NameTaken(namesake) => "there's already a {namesake.kind.name} called \"{namesake.name}\""
     })
   }
 

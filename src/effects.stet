@@ -156,7 +156,7 @@ fn positions(keys: [Key], namings: [Naming], wanted: [Key]) -> List<Id?> {
   claim every i, found in result {
     if found is some(id) {
       id < keys.size
-        and keys[id].parent_level == wanted[i].parent_level
+        and keys[id].kind == wanted[i].kind
         and every other in 0..i { result[other] != id }
     }
   }

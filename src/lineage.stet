@@ -2,7 +2,7 @@
 import ./plan { Key }
 
 // A unit's key before and after it was renamed.
-pub data Renaming { was: Key, now: Key } where was.parent_level == now.parent_level
+pub data Renaming { was: Key, now: Key } where was.kind == now.kind
 
 // What a step did to the names that are in use.
 pub type Naming = rename(Renaming) | withdrawal(Key) | addition(Key)
@@ -91,7 +91,7 @@ pub proof fn renaming_back_changes_nothing(
 spec data Place { key: Key, turn: Int }
 
 spec fn place_after(first: Key, namings: [Naming]) -> Place {
-  claim result.key.parent_level == first.parent_level
+  claim result.key.kind == first.kind
   claim if every naming in namings { naming is not :rename(_) } { result.key == first }
 
   last = namings.last() else return Place { key: first, turn: 0 }

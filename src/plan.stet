@@ -4,7 +4,7 @@ part proofs/plan
 import unicode
 import ./allocation { Account, allocate }
 import ./division { Credits, Weight }
-import ./tree { Id, Level, Node, Role, can_hold, depth, figure_at, parent_level }
+import ./tree { Id, Kind, Node, Role, can_hold, depth, figure_at }
 
 // Tells a row from every other in a session. Unlike an id, it stays when an earlier row goes.
 pub type Serial = Size
@@ -13,12 +13,12 @@ pub type Serial = Size
 pub data Unit { serial: Serial, name: Text, role: Role, weight: Weight, parent: Id? }
 
 // A parent's kind is always known, so a name only has to be unique among its own kind.
-pub data Key { parent_level: Level?, folded: Text }
+pub data Key { kind: Kind, folded: Text }
 
 pub fn key_of(role: Role, name: Str) -> Key {
-  claim result.parent_level == parent_level(role) and folded(name) == result.folded
+  claim result.kind == role.kind() and folded(name) == result.folded
 
-  Key { parent_level: parent_level(role), folded: unicode.name_key(name) }
+  Key { kind: role.kind(), folded: unicode.name_key(name) }
 }
 
 pub fn Unit.key(self) -> Key { key_of(@role, @name) }
@@ -27,7 +27,7 @@ pub fn Unit.key(self) -> Key { key_of(@role, @name) }
 pub fn folded(name: Str) -> Text? { unicode.name_key(name) }
 
 pub spec fn Unit.has_key(self, key: Key) -> Bool {
-  parent_level(@role) == key.parent_level and folded(@name) == key.folded
+  @role.kind() == key.kind and folded(@name) == key.folded
 }
 
 // Whether they're of one kind and have one name, ignoring case.
@@ -132,9 +132,7 @@ pub fn Plan.parent_name(self, id: Id) -> Str { @units[@parent_of(id)].name }
 // Whether a unit of another kind has this one's name, ignoring case.
 pub fn Plan.has_another_kind_named_like(self, unit: Unit) -> Bool {
   key = unit.key()
-  @units.any(
-    other => parent_level(other.role) != key.parent_level and other.key().folded == key.folded
-  )
+  @units.any(other => other.role.kind() != key.kind and other.key().folded == key.folded)
 }
 
 // Whether a unit has the same name, parent and figures as it has, under the id `was`, in another
@@ -188,7 +186,7 @@ pub fn Plan.with_credits(self, credits: Credits) -> Plan {
 
 // A project's needs are in its role.
 pub fn Plan.with_figures(self, id: Id, weight: Weight, role: Role) -> Plan {
-  require id < @units.size, parent_level(role) == parent_level(@units[id].role)
+  require id < @units.size, role.kind() == @units[id].role.kind()
 
   claim fails == @is_overdrawn_by(
     guaranteed_to(role) - guaranteed_to(@units[id].role),
@@ -213,7 +211,7 @@ spec fn Plan.is_overdrawn_by(self, guaranteed: Int, requested: Int) -> Bool {
 }
 
 // `name` is as the plan has it.
-pub data NameTaken { kind: Text, name: Text }
+pub data NameTaken { kind: Kind, name: Text }
 
 pub fn Plan.renamed(self, id: Id, name: Str) -> Plan {
   require id < @units.size

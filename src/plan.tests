@@ -63,7 +63,7 @@ test "a new project needs a name of its own among projects, and room in the tota
   plan = plan_with(100, Needs { request: 90, minimum: 70 }, Needs { request: 50 })
   expect plan.with_project(5, newcomer("Marine", Needs { request: 1 })).units.size == 6
   expect plan.with_project(5, newcomer("KELP", Needs { request: 1 })) fails NameTaken {
-    kind: "project",
+    kind: :project,
     name: "Kelp",
   }
 
@@ -83,16 +83,16 @@ test "a unit can take any name but that of another of its kind" {
   name = each("Whale Acoustics", "WHALE SONG", "Robotics")
   expect plan.renamed(whale, name).units[whale] == Unit { ..plan.units[whale], name }
   expect plan.renamed(whale, "coral genomes") fails NameTaken {
-    kind: "project",
+    kind: :project,
     name: "Coral Genomes",
   }
 
-  expect plan.renamed(robotics, "materials") fails NameTaken { kind: "lab", name: "Materials" }
+  expect plan.renamed(robotics, "materials") fails NameTaken { kind: :lab, name: "Materials" }
 }
 
 test "a name is taken however its accents are typed" {
   plan = plan_with(100, Needs { request: 5 }, Needs { request: 5 }).renamed(0, "École")
-  expect plan.renamed(1, "e\u{301}cole") fails NameTaken { kind: "project", name: "École" }
+  expect plan.renamed(1, "e\u{301}cole") fails NameTaken { kind: :project, name: "École" }
 }
 
 fn parents_by_name(plan: Plan) -> List<(Text, Text?)> {

@@ -95,14 +95,14 @@ fn ids_by_name(rows: [Row]) -> Map<Key, Id> {
     invariant are_named_apart(rows[..id])
     invariant every other in 0..id {
       folded(rows[other].name) is some(name)
-        and ids.has(Key { parent_level: parent_level(rows[other].role), folded: name })
+        and ids.has(Key { kind: rows[other].role.kind(), folded: name })
     }
 
     key = key_of(row.role, row.name)
     if ids.get(key) is some(first) {
       fail mistake(
         row.number,
-        "row {rows[first].number} already has a {row.role.kind()} called \"{row.name}\"",
+        "row {rows[first].number} already has a {row.role.kind().name} called \"{row.name}\"",
       )
     }
 
@@ -123,7 +123,7 @@ spec fn are_named_apart(rows: [Row]) -> Bool {
 fn find_parent(row: Row, ids: Map<Key, Id>) -> Id? {
   role = Role.branch(try parent_level(row.role))
   id = ids.get(key_of(role, row.parent))
-    else fail mistake(row.number, "there's no {role.kind()} called \"{row.parent}\"")
+    else fail mistake(row.number, "there's no {role.kind().name} called \"{row.parent}\"")
   id
 }
 
@@ -160,7 +160,7 @@ fn read_row(reader: csv.Reader) -> Row {
   role = read_role(reader)
   for column in unused_columns(role) {
     if not cell(reader, column).is_empty() {
-      fail Mistake { message: "leave \"{column}\" empty for a {role.kind()}" }
+      fail Mistake { message: "leave \"{column}\" empty for a {role.kind().name}" }
     }
   }
 

@@ -102,7 +102,7 @@ fn split_rows(text: Str) -> List<Str> {
 fn values(plan: Plan, id: Id) -> List<Cell> {
   unit = plan.units[id]
   var cells: List<Cell> = [
-    Cell { column: "kind", text: unit.role.kind() },
+    Cell { column: "kind", text: unit.role.kind().name },
     Cell { column: "name", text: unit.name },
     Cell { column: "parent", text: if unit.parent is none { "" } else { plan.parent_name(id) } },
   ]

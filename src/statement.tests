@@ -136,7 +136,7 @@ test "in any plan, each unit has one line of the table and one entry, with its o
     unit = outcome.plan.units[account.node.id]
     expect lines[position].words().list().last_items(3).join(" ")
       == "{unit.name} {account.node.requested.with_commas()} {account.award.with_commas()}"
-    expect entries[position].starts_with("{unit.name} ({unit.role.kind()}")
+    expect entries[position].starts_with("{unit.name} ({unit.role.kind().name}")
 
     figures = entries[position].lines()[1..].filter_map(line => figure(line))
     expect figures[..figures.size - 1].sum() == account.award and figures.last() == account.award

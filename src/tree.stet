@@ -7,10 +7,15 @@ pub type Id = Size
 pub type Level = university | faculty | lab
 pub type Role = branch(Level) | project(Needs)
 
-pub fn Role.kind(self) -> Text {
+// A role without its figures. Its name is the word for it in the plan's file and on the screen.
+pub type Kind = university | faculty | lab | project
+
+pub fn Role.kind(self) -> Kind {
   match self {
-    :branch(level) => level.name
-    :project(_) => "project"
+    :branch(:university) => :university
+    :branch(:faculty) => :faculty
+    :branch(:lab) => :lab
+    :project(_) => :project
   }
 }
 

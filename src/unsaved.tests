@@ -94,7 +94,7 @@ test "whatever the units are called, each unsaved change has its own line, which
 
   var wanted = List<(Text, Text)>()
   for id, unit in app.outcome.plan.units {
-    whose = "{unit.name} ({unit.role.kind()})"
+    whose = "{unit.name} ({unit.role.kind().name})"
     has_new_credits = id == saved.university and app.outcome.plan.credits != saved.credits
     if unit.name != saved.units[id].name { wanted.push(("rename", whose)) }
     if unit.parent != saved.units[id].parent { wanted.push(("move", whose)) }

@@ -75,7 +75,7 @@ fn parent_and_figures(plan: Plan, id: Id) -> Text {
 
 // As in "Kelp (project)", or with details, "Kelp (project, asks for 90)".
 pub fn name_and_kind(unit: Unit, details: Str = "") -> Text {
-  "{unit.name} ({unit.role.kind()}{if details.is_empty() { "" } else { ", " }}{details})"
+  "{unit.name} ({unit.role.kind().name}{if details.is_empty() { "" } else { ", " }}{details})"
 }
 
 // As in "+1,200" or "-40".

@@ -29,7 +29,8 @@ test "a heading gives the unit's kind exactly when a unit of another kind had it
       other => other.role.kind() != unit.role.kind() and other.name.equals_no_case_ascii(unit.name)
     )
     for kind in ["university", "faculty", "lab", "project"] {
-      expect step.phrase.heading().contains("({kind})") == (is_shared and kind == unit.role.kind())
+      expect step.phrase.heading().contains("({kind})")
+        == (is_shared and kind == unit.role.kind().name)
     }
   })
 }

@@ -73,7 +73,7 @@ pub fn pick_action(plan: Plan, serial: Serial, edit rng: random.Rng) -> Action {
   if rng.below(5) == 0 and pick_move(plan, edit rng) is some((unit, to)) { return :move(unit, to) }
 
   if rng.below(4) == 0 {
-    return :rename(id, "{plan.units[id].role.kind().first_bytes(1)}{rng.below(12)}")
+    return :rename(id, "{plan.units[id].role.kind().name.first_bytes(1)}{rng.below(12)}")
   }
 
   match plan.units[id].role {
