@@ -4,10 +4,12 @@ import ./effects { Effect, counterparts }
 import ./forms { Field, Form }
 import ./outcome { Outcome }
 import ./outline { Row, ids_of }
-import ./plan { NameTaken, Plan, Serial, Unaffordable, closing }
+import ./plan { NameTaken, Plan, Unaffordable }
+import ./renumbering { id_after_removal }
 import ./rewriting { Memory }
 import ./steps { Action, Step, namings }
 import ./tree { Id, depth }
+import ./unit { Serial }
 
 // A step that's been worked out, and the outcome that it would lead to.
 pub data Trial { outcome: Frozen<Outcome>, step: Frozen<Step> }
@@ -231,7 +233,7 @@ pub fn App.start_withdrawal(edit self) {
   }
 
   trial = try_out(@outcome, :withdraw(unit)) catch _ { panic("a withdrawal is never refused") }
-  above = closing(unit, @rows[@selected_row - 1].id)
+  above = id_after_removal(unit, @rows[@selected_row - 1].id)
   (@rows, @selected_row) = rows_and_position(trial.outcome, above)
   @panel = :preview(Preview { unit, choice: :withdrawal(trial) })
 }
@@ -357,7 +359,7 @@ pub fn App.undo(edit self) {
   @earlier = proof_only(@earlier[..@history.size])
   @panel = :why
   unit = match step.action {
-    :add(id, project) => closing(id, project.parent else panic("a project has a lab"))
+    :add(id, project) => id_after_removal(id, project.parent else panic("a project has a lab"))
     else => step.action.unit(@outcome.plan)
   }
 

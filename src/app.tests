@@ -3,9 +3,9 @@ import random
 import extra/term_ui as ui
 import ./effects { Change }
 import ./main { file, files, put_plan }
-import ./plan { Unit }
 import ./plan_file
 import ./saving
+import ./unit { Unit }
 import ./wording { signed }
 import ./testing/changes_model { changes_by_name, changes_in }
 import ./testing/desk { Desk, panel_text, pick_keys, small_desk_on }

@@ -4,8 +4,9 @@ part proofs/effects
 import ./division { Credits }
 import ./lineage { Naming, first_keys, has_become }
 import ./outcome { Outcome, projects_get_everything }
-import ./plan { Key, Plan, are_distinct, is_once_in_range }
+import ./plan { Plan, is_once_in_range }
 import ./tree { Id, figure_at }
+import ./unit { Key, are_distinct }
 
 // `was` and `now` are the project's ids in the two plans. In a plan that lacks it, its award is 0.
 pub data Change { name: Text, was: Id?, now: Id?, before: Credits, after: Credits }

@@ -2,9 +2,10 @@
 import unicode
 import ./cells { Column }
 import ./figures
-import ./plan { Plan, Serial, Unit }
+import ./plan { Plan }
 import ./steps { Action }
 import ./tree { Id, Role }
+import ./unit { Serial, Unit }
 
 // A field's label is the name of its column.
 pub data Field { column: Column, text: Text }

@@ -1,5 +1,6 @@
+import ./unit { Key }
+
 // Which unit is which, after renames, withdrawals and additions.
-import ./plan { Key }
 
 // A unit's key before and after it was renamed.
 pub data Renaming { was: Key, now: Key } where was.kind == now.kind

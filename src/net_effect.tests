@@ -3,11 +3,12 @@ import random
 import ./effects { net }
 import ./main { run_typing }
 import ./outcome { Outcome }
-import ./plan { Plan, Serial, Unit }
+import ./plan { Plan }
 import ./plan_file
 import ./statement
 import ./steps { Action }
 import ./tree { Id, Needs }
+import ./unit { Serial, Unit }
 import ./testing/changes_model { changes_by_name, changes_in }
 import ./testing/desk { Desk, panel_text, small_desk_on }
 import ./testing/keys { clear, down, end, escape, tab }

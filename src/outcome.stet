@@ -3,8 +3,9 @@ part proofs/outcome
 
 import ./allocation { Account }
 import ./division { Credits }
-import ./plan { Plan, Unit, adds_up_by_tree, children_of, is_the_same_tree, is_tree_of }
+import ./plan { Plan, adds_up_by_tree, children_of, is_the_same_tree, is_tree_of }
 import ./tree { Id, depth }
+import ./unit { Unit }
 
 pub type Outcome {
   pub readonly plan: Plan,

@@ -1,45 +1,11 @@
 // What the university has agreed: its credits, and who sits under whom with what weight and needs.
 part proofs/plan
 
-import unicode
 import ./allocation { Account, allocate }
 import ./division { Credits, Weight }
+import ./renumbering { id_after_insertion, id_after_removal }
 import ./tree { Id, Kind, Node, Role, can_hold, depth, figure_at }
-
-// Tells a row from every other in a session. Unlike an id, it stays when an earlier row goes.
-pub type Serial = Size
-
-// The university, a faculty, a lab or a project.
-pub data Unit { serial: Serial, name: Text, role: Role, weight: Weight, parent: Id? }
-
-// A parent's kind is always known, so a name only has to be unique among its own kind.
-pub data Key { kind: Kind, folded: Text }
-
-pub fn key_of(role: Role, name: Str) -> Key {
-  claim result.kind == role.kind() and folded(name) == result.folded
-
-  Key { kind: role.kind(), folded: unicode.name_key(name) }
-}
-
-pub fn Unit.key(self) -> Key { key_of(@role, @name) }
-
-// For claims. It's optional because the library doesn't claim that it always returns.
-pub fn folded(name: Str) -> Text? { unicode.name_key(name) }
-
-pub spec fn Unit.has_key(self, key: Key) -> Bool {
-  @role.kind() == key.kind and folded(@name) == key.folded
-}
-
-// Whether they're of one kind and have one name, ignoring case.
-pub spec fn Unit.is_namesake_of(self, other: Unit) -> Bool {
-  depth(@role) == depth(other.role) and folded(@name) == folded(other.name)
-}
-
-pub spec fn has_distinct_names(units: [Unit]) -> Bool {
-  every id, unit in units {
-    every other in 0..id { not units[other].is_namesake_of(unit) }
-  }
-}
+import ./unit { Key, Unit, are_distinct, has_distinct_names, key_of }
 
 // Whether there's one unit with no parent, and every other is one level below its parent. That
 // leaves no room for a cycle or an orphan.
@@ -115,12 +81,6 @@ pub fn Plan.keys(self) -> List<Key> {
   claim every id, unit in @units { unit.has_key(result[id]) }
 
   @units.map(unit => unit.key())
-}
-
-pub spec fn are_distinct(keys: [Key]) -> Bool {
-  every id, key in keys {
-    every other in 0..id { keys[other] != key }
-  }
 }
 
 pub fn Plan.parent_of(self, id: Id) -> Id {
@@ -258,9 +218,13 @@ pub fn Plan.with_project(self, id: Id, take project: Unit) -> Plan {
     if unit.key() == key { fail NameTaken { kind: unit.role.kind(), name: unit.name } }
   }
 
-  var units = @units.map(unit => Unit { ..unit, parent: unit.parent.map(each => past(id, each)) })
+  var units = @units.map(unit => Unit {
+    ..unit,
+    parent: unit.parent.map(each => id_after_insertion(id, each)),
+  })
+
   units.insert(id, project)
-  Plan.new(@credits, units, past(id, @university))
+  Plan.new(@credits, units, id_after_insertion(id, @university))
 }
 
 pub fn Plan.without_project(self, id: Id) -> Plan {
@@ -270,18 +234,11 @@ pub fn Plan.without_project(self, id: Id) -> Plan {
 
   var units = copy @units
   _ = units.remove(id)
-  for edit unit in units { unit.parent = unit.parent.map(each => closing(id, each)) }
-  Plan { credits: @credits, units, university: closing(id, @university) }
-}
+  for edit unit in units {
+    unit.parent = unit.parent.map(each => id_after_removal(id, each))
+  }
 
-// What an id becomes when a row is put in at `gap`.
-pub fn past(gap: Id, id: Id) -> Id {
-  if id < gap { id } else { id + 1 }
-}
-
-// What an id becomes when the row at `gap` is taken out.
-pub fn closing(gap: Id, id: Id) -> Id {
-  if id <= gap { id } else { id - 1 }
+  Plan { credits: @credits, units, university: id_after_removal(id, @university) }
 }
 
 // Whether it's the smaller plan with a project at `gap`. Every other unit is the same, in the same

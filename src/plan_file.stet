@@ -3,8 +3,9 @@ import csv
 import unicode
 import ./cells { Mistake }
 import ./division { Credits, Weight }
-import ./plan { Key, Plan, Unit, folded, key_of }
+import ./plan { Plan }
 import ./tree { Id, Level, Role, depth, parent_level }
+import ./unit { Key, Unit, folded, key_of }
 
 // Every column has to be there, so that a misspelled heading can't drop a ceiling or a guarantee.
 const columns: [Str] = [

@@ -1,9 +1,10 @@
 // Writes a revised plan into the text of its file, and leaves the rest byte for byte as it was.
 import csv
 import ./figures
-import ./plan { Plan, Serial }
+import ./plan { Plan }
 import ./plan_file { Sheet }
 import ./tree { Id }
+import ./unit { Serial }
 
 data Layout { separator: csv.Separator, columns: List<Text>, ending: csv.LineEnding }
 data Cell { column: Text, text: Text }

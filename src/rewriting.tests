@@ -2,8 +2,8 @@ import random
 import ./app { App }
 import ./main { file, put_plan, run_typing }
 import ./outcome { Outcome }
-import ./plan { Unit }
 import ./tree { Needs }
+import ./unit { Unit }
 import ./testing/keys { clear, down, end, move_arm, tab }
 import ./testing/plan_texts { northfield_csv, one_lab_with_notes, three_with_notes, with_arm_moved }
 import ./testing/samples { Sketch, id_of }

@@ -1,10 +1,11 @@
 import ./app { App }
 import ./main { file, files, run_typing }
-import ./plan { Plan, Unit }
+import ./plan { Plan }
 import ./plan_file
 import ./saving { carry_out }
 import ./steps { Action }
 import ./tree { Needs }
+import ./unit { Unit }
 import ./testing/app_steps { move, select, submit }
 import ./testing/keys { clear, move_arm, up }
 import ./testing/plan_texts { header, northfield_csv }

@@ -3,8 +3,10 @@ import ./division { Credits, Weight }
 import ./effects { Effect, lists_nobody }
 import ./lineage { Naming, Renaming }
 import ./outcome { Outcome, names_change_no_award }
-import ./plan { Plan, Unit, closing, has_one_way_in, past }
+import ./plan { Plan, has_one_way_in }
+import ./renumbering { id_after_removal, id_after_insertion }
 import ./tree { Id, Role }
+import ./unit { Unit }
 import ./wording { Difference, Phrase }
 
 pub type Action =
@@ -205,8 +207,8 @@ fn Action.origins(self, after: Plan) -> List<Id?> { after.ids().map(id => @origi
 fn Action.origin(self, id: Id) -> Id? {
   match self {
     :move(_, _) | :set_credits(_) | :set_figures(_, _, _) | :rename(_, _) => id
-    :add(gap, _) => if id == gap { none } else { closing(gap, id) }
-    :withdraw(gap) => past(gap, id)
+    :add(gap, _) => if id == gap { none } else { id_after_removal(gap, id) }
+    :withdraw(gap) => id_after_insertion(gap, id)
   }
 }
 

@@ -1,6 +1,6 @@
 import random
 import ./effects { Change }
-import ./plan { Serial }
+import ./unit { Serial }
 import ./testing/changes_model { changes_by_name, changes_in }
 import ./testing/samples { Sketch, accounts_in, id_of, northfield }
 import ./testing/sessions { pick_action, pick_move, play }

@@ -1,8 +1,9 @@
 // What a plan has that its file lacks, however many steps and undos led there.
 import ./effects { left_out }
 import ./figures
-import ./plan { Plan, Serial }
+import ./plan { Plan }
 import ./tree { Id }
+import ./unit { Serial }
 import ./wording { Difference }
 
 // After a failed write, the file may hold any of several plans. A change that more than one of them

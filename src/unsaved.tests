@@ -1,8 +1,8 @@
 import random
 import ./app { App }
 import ./main { file, put_plan, run_typing }
-import ./plan { Unit }
 import ./tree { Needs }
+import ./unit { Unit }
 import ./testing/app_steps { submit }
 import ./testing/keys { clear, ctrl_c, down, end, move_arm }
 import ./testing/plan_texts { header, northfield_csv, three_with_notes }

@@ -1,7 +1,8 @@
 // The words for a step, a unit and a change in an award, wherever they appear.
 import ./figures
-import ./plan { Plan, Unit }
+import ./plan { Plan }
 import ./tree { Id }
+import ./unit { Unit }
 
 // One way in which two plans differ. `was` is the unit's id in the earlier plan, and `now` its id
 // in the later one.

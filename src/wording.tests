@@ -1,6 +1,6 @@
 import random
-import ./plan { Serial }
 import ./steps { Action }
+import ./unit { Serial }
 import ./testing/samples { Sketch }
 import ./testing/sessions { pick_action, play }
 

@@ -1,6 +1,7 @@
 // A slow model of the winners and losers, which shares no code with effects.stet or lineage.stet.
 import ../effects { Effect }
-import ../plan { Plan, Serial, Unit }
+import ../plan { Plan }
+import ../unit { Serial, Unit }
 import ./samples { accounts_in }
 
 data Awarded { serial: Serial, name: Text, award: Int }

@@ -3,9 +3,10 @@ import random
 import ../division { Credits, Weight }
 import ../effects { Effect }
 import ../outcome { Outcome }
-import ../plan { Plan, Serial, Unit }
+import ../plan { Plan }
 import ../steps { Action, Step }
 import ../tree { Id, Needs, Role }
+import ../unit { Serial, Unit }
 
 // `outcomes` has the opened one, and then the one after each step.
 pub data Session { outcomes: List<Outcome>, history: List<Frozen<Step>> = [] }
