@@ -2,6 +2,7 @@
 import random
 import extra/term_ui as ui
 import ./effects { Change }
+import ./growth { accounts_for }
 import ./main { file, files, put_plan }
 import ./plan_file
 import ./saving
@@ -213,7 +214,7 @@ test "after any keys, what's shown is real, and what's written opens with the aw
     if keys == "w" and app.panel is not :preview(_) {
       saving.carry_out(:plan, files(), edit desk.app)
       expect not desk.app.has_unsaved()
-      expect plan_file.parse(file("plan.csv")).accounts() == desk.app.outcome.university
+      expect accounts_for(plan_file.parse(file("plan.csv"))) == desk.app.outcome.university
     }
   }
 }

@@ -4,7 +4,8 @@ part proofs/effects
 import ./division { Credits }
 import ./lineage { Naming, first_keys, has_become }
 import ./outcome { Outcome, projects_get_everything }
-import ./plan { Plan, is_once_in_range }
+import ./plan { Plan }
+import ./proofs/counting { is_once_in_range }
 import ./tree { Id, figure_at }
 import ./unit { Key, are_distinct }
 

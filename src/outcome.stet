@@ -3,7 +3,8 @@ part proofs/outcome
 
 import ./allocation { Account }
 import ./division { Credits }
-import ./plan { Plan, adds_up_by_tree, children_of, is_the_same_tree, is_tree_of }
+import ./growth { accounts_for, adds_up_by_tree, children_of, is_the_same_tree, is_tree_of }
+import ./plan { Plan }
 import ./tree { Id, depth }
 import ./unit { Unit }
 
@@ -13,8 +14,8 @@ pub type Outcome {
   pub readonly largest_weight: Size,
 }
   // The awards are never left over from another plan.
-  claim @plan.accounts() returns _
-  claim identical(@university, @plan.accounts())
+  claim accounts_for(@plan) returns _
+  claim identical(@university, accounts_for(@plan))
   claim @largest_weight == largest_weight_in(@plan)
   claim is_tree_of(@university.node, @plan.units) and @university.node.id == @plan.university
   claim @university.award == min(@plan.credits, @plan.capacity())
@@ -22,7 +23,7 @@ pub type Outcome {
 pub fn Outcome.new(take plan: Plan) -> Outcome {
   claim identical(result.plan, plan)
 
-  Outcome { university: plan.accounts(), largest_weight: largest_weight_in(plan), plan }
+  Outcome { university: accounts_for(plan), largest_weight: largest_weight_in(plan), plan }
 }
 
 fn largest_weight_in(plan: Plan) -> Size {

@@ -1,6 +1,6 @@
 // The tree as rows, from top to bottom.
+import ./growth { has_each_unit_once }
 import ./outcome { Outcome }
-import ./plan { has_each_unit_once }
 import ./tree { Id, Node }
 
 // `guide` is the lines that are drawn before the name.

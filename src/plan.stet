@@ -1,15 +1,14 @@
 // What the university has agreed: its credits, and who sits under whom with what weight and needs.
-part revisions, proofs/plan
+part revisions, proofs/revisions
 
-import ./allocation { Account, allocate }
 import ./division { Credits, Weight }
 import ./renumbering { id_after_insertion, id_after_removal }
-import ./tree { Id, Kind, Node, Role, can_hold, depth, figure_at }
+import ./tree { Id, Kind, Role, can_hold, depth }
 import ./unit { Key, Unit, are_distinct, has_distinct_names, key_of }
 
 // Whether there's one unit with no parent, and every other is one level below its parent. That
 // leaves no room for a cycle or an orphan.
-fn is_one_tree(units: [Unit], university: Id) -> Bool {
+pub fn is_one_tree(units: [Unit], university: Id) -> Bool {
   university < units.size
     and units[university].role is :branch(:university)
     and every id, unit in units {
@@ -33,7 +32,7 @@ pub type Plan {
   claim @units.sum(unit => requested_by(unit.role)) <= Int.max_value()
 
 // A project's minimum, or its whole request if that's less.
-spec fn guaranteed_to(role: Role) -> Int {
+pub spec fn guaranteed_to(role: Role) -> Int {
   if role is :project(needs) { min(needs.minimum, needs.request) } else { 0 }
 }
 
@@ -41,7 +40,7 @@ spec fn requested_by(role: Role) -> Int {
   if role is :project(needs) { needs.request } else { 0 }
 }
 
-spec fn acceptable_to(role: Role) -> Int {
+pub spec fn acceptable_to(role: Role) -> Int {
   if role is :project(needs) { min(needs.request, needs.ceiling else needs.request) } else { 0 }
 }
 
@@ -109,18 +108,6 @@ pub fn Plan.says_the_same(self, id: Id, other: Plan, was: Id) -> Bool {
     }
 }
 
-// Returns the university's account, which holds all the others.
-pub fn Plan.accounts(self) -> Account {
-  claim is_tree_of(result.node, @units) and result.node.id == @university
-  claim result.award == min(@credits, result.node.capacity)
-  claim result.node.capacity == @capacity() and result.share == @credits
-  claim identical(result, allocate(result.node, @credits))
-
-  university = grow(@units, families(@units), @university)
-  proof has_the_same_totals(university, self)
-  allocate(university, @credits)
-}
-
 // Whether each unit has the same row, figures and parent in both, whatever it's called.
 pub spec fn Plan.has_figures_of(self, other: Plan) -> Bool {
   @credits == other.credits
@@ -128,90 +115,7 @@ pub spec fn Plan.has_figures_of(self, other: Plan) -> Bool {
     and differ_only_in_names(@units, other.units)
 }
 
-spec fn differ_only_in_names(units: [Unit], others: [Unit]) -> Bool {
+pub spec fn differ_only_in_names(units: [Unit], others: [Unit]) -> Bool {
   units.size == others.size
     and every id, unit in units { Unit { ..others[id], name: unit.name } == unit }
-}
-
-// The tree has every unit of the plan once, and nothing else.
-pub proof fn has_each_unit_once(university: Node, plan: Plan) {
-  require is_tree_of(university, plan.units) and university.id == plan.university
-
-  claim is_permutation(university.ids(), range_list(0, plan.units.size))
-
-  holds_all(university, plan.units)
-}
-
-// So a figure for each unit adds up to the same, whether by the tree or by the plan's order.
-pub proof fn adds_up_by_tree(university: Node, plan: Plan, figures: [Int]) {
-  require is_tree_of(university, plan.units) and university.id == plan.university
-  require figures.size == plan.units.size
-
-  claim university.total(figures) == figures.sum()
-
-  has_each_unit_once(university, plan)
-  total_is_a_sum(university, figures)
-}
-
-spec fn is_well_placed(unit: Unit, units: [Unit]) -> Bool {
-  if unit.parent is some(parent) {
-    parent < units.size and can_hold(units[parent].role, unit.role)
-  }
-}
-
-// Whether each node from here down has its unit's figures, and exactly its unit's children.
-pub spec fn is_tree_of(node: Node, units: [Unit]) -> Bool {
-  node.id < units.size
-    and node.weight == units[node.id].weight
-    and node.role == units[node.id].role
-    and (node.role is :project(_)
-      or node.children.map(child => child.id) == children_of(node.id, units))
-    and every child in node.children { is_tree_of(child, units) }
-}
-
-pub spec fn children_of(parent: Int, units: [Unit]) -> [Int] {
-  range_list(0, units.size).filter(id => units[id].parent is some(found) and found == parent)
-}
-
-// Returns the children of each unit, in the plan's order.
-fn families(units: [Unit]) -> List<List<Id>> {
-  claim result.size == units.size
-  claim every parent, children in result { children == children_of(parent, units) }
-
-  var lists = List.filled(units.size, List<Id>())
-  for id, unit in units {
-    invariant every parent, children in lists {
-      children
-        == range_list(0, id).filter(each => units[each].parent is some(found) and found == parent)
-    }
-
-    if unit.parent is some(parent) { lists[parent].push(id) }
-  }
-
-  lists
-}
-
-fn grow(units: [Unit], child_lists: [List<Id>], id: Id) -> Frozen<Node> {
-  proved require every unit in units { is_well_placed(unit, units) }
-  proved require child_lists.size == units.size
-  proved require every parent, children in child_lists { children == children_of(parent, units) }
-
-  claim is_tree_of(result, units) and result.id == id
-
-  unit = units[id]
-  Frozen.of(match unit.role {
-    :project(needs) => Node.project(id, unit.weight, needs)
-    :branch(level) => {
-      var children = List<Frozen<Node>>()
-      for done, child in child_lists[id] {
-        invariant every each in children { can_hold(unit.role, each.role) }
-        invariant children.map(each => each.id) == child_lists[id][..done]
-        invariant every each in children { is_tree_of(each, units) }
-
-        children.push(grow(units, child_lists, child))
-      }
-
-      Node.branch(id, unit.weight, level, children)
-    }
-  })
 }

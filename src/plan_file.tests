@@ -1,3 +1,4 @@
+import ./growth { accounts_for }
 import ./tree { Needs }
 import ./testing/plan_texts { header, northfield_csv, one_lab_csv }
 import ./testing/samples { id_of, northfield }
@@ -81,7 +82,7 @@ test "a damaged file is refused or allocated, and never panics" (edits: List<(u1
   }
 
   plan = parse(bytes.utf8_lossy()) catch _ { return }
-  expect plan.accounts().award <= plan.credits
+  expect accounts_for(plan).award <= plan.credits
 }
 
 test "a sheet holds no plan but its own" {

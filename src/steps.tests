@@ -1,5 +1,6 @@
 import random
 import ./effects { Change }
+import ./growth { accounts_for }
 import ./unit { Serial }
 import ./testing/changes_model { changes_by_name, changes_in }
 import ./testing/samples { Sketch, accounts_in, id_of, northfield }
@@ -35,7 +36,7 @@ test "a lab takes its projects and its weight with it" {
 
 // Every unit's award, by its id, for a plan that's made afresh from these units.
 fn fresh_awards(plan: Plan, units: [Unit]) -> List<Int> {
-  university = Plan.new(plan.credits, units, plan.university).accounts()
+  university = accounts_for(Plan.new(plan.credits, units, plan.university))
   accounts_in(university).sorted_by(account => account.node.id).map(account => account.award)
 }
 

@@ -1,5 +1,6 @@
 // A slow model of the winners and losers, which shares no code with effects.stet or lineage.stet.
 import ../effects { Effect }
+import ../growth { accounts_for }
 import ../plan { Plan }
 import ../unit { Serial, Unit }
 import ./samples { accounts_in }
@@ -7,10 +8,12 @@ import ./samples { accounts_in }
 data Awarded { serial: Serial, name: Text, award: Int }
 
 fn projects_in(plan: Plan) -> List<Awarded> {
-  accounts_in(plan.accounts()).filter(account => account.node.role is :project(_)).map(account => {
-    unit = plan.units[account.node.id]
-    Awarded { serial: unit.serial, name: unit.name, award: account.award }
-  })
+  accounts_in(accounts_for(plan))
+    .filter(account => account.node.role is :project(_))
+    .map(account => {
+      unit = plan.units[account.node.id]
+      Awarded { serial: unit.serial, name: unit.name, award: account.award }
+    })
 }
 
 fn only_in(plan: Plan, other: Plan) -> List<Unit> {

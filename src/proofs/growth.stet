@@ -1,5 +1,25 @@
 // Why the tree that grows from a plan has all of its units, and so the same totals.
-part of plan
+part of growth
+
+// The tree has every unit of the plan once, and nothing else.
+pub proof fn has_each_unit_once(university: Node, plan: Plan) {
+  require is_tree_of(university, plan.units) and university.id == plan.university
+
+  claim is_permutation(university.ids(), range_list(0, plan.units.size))
+
+  holds_all(university, plan.units)
+}
+
+// So a figure for each unit adds up to the same, whether by the tree or by the plan's order.
+pub proof fn adds_up_by_tree(university: Node, plan: Plan, figures: [Int]) {
+  require is_tree_of(university, plan.units) and university.id == plan.university
+  require figures.size == plan.units.size
+
+  claim university.total(figures) == figures.sum()
+
+  has_each_unit_once(university, plan)
+  total_is_a_sum(university, figures)
+}
 
 proof fn holds_all(university: Node, units: [Unit]) {
   require is_one_tree(units, university.id), is_tree_of(university, units)
@@ -83,14 +103,6 @@ proof fn counts_add_up(nodes: [Frozen<Node>], id: Int) {
     == nodes.sum(node => node.ids().count_of(id))
 }
 
-pub proof fn is_once_in_range(id: Int, size: Int) {
-  require 0 <= size
-
-  claim range_list(0, size).count_of(id) == Int(0 <= id < size)
-
-  if size > 0 { is_once_in_range(id, size - 1) }
-}
-
 proof fn is_one_child(parent: Int, units: [Unit], id: Int) {
   require 0 <= id < units.size
 
@@ -144,20 +156,6 @@ proof fn total_is_a_sum(node: Node, figures: [Int]) {
 proof fn sums_add_up(nodes: [Frozen<Node>], figures: [Int]) {
   claim nodes.flat_map(node => node.ids()).sum(id => figure_at(figures, id))
     == nodes.sum(node => node.ids().sum(id => figure_at(figures, id)))
-}
-
-pub proof fn has_one_way_in(smaller: Plan, gap: Int, one: Plan, other: Plan) {
-  require one.has_one_more(smaller, gap), other.has_one_more(smaller, gap)
-  require one.units[gap] == other.units[gap]
-
-  claim identical(one, other)
-
-  prove every id in 0..one.units.size { one.units[id] == other.units[id] } by {
-    if id != gap {
-      was = id - Int(id > gap)
-      prove is_shifted(one.units[shifted(gap, was)], smaller.units[was], gap)
-    }
-  }
 }
 
 // The tree has no names, so plans that differ only in those grow the same one.
