@@ -1,7 +1,8 @@
 // The state of the interface, and what the administrator can do to it. It uses no ports.
 import ./cells { Mistake }
-import ./effects { Effect, counterparts }
+import ./effects { Effect }
 import ./forms { Field, Form }
+import ./lineage { counterparts }
 import ./outcome { Outcome }
 import ./outline { Row, ids_of }
 import ./plan { NameTaken, Plan, Unaffordable }

@@ -2,12 +2,11 @@
 part proofs/effects
 
 import ./division { Credits }
-import ./lineage { Naming, first_keys, has_become }
+import ./lineage { Naming, are_origins, counterparts, is_origin, is_same_id, left_out, unclaimed }
 import ./outcome { Outcome, projects_get_everything }
 import ./plan { Plan }
 import ./proofs/counting { is_once_in_range }
 import ./tree { Id, figure_at }
-import ./unit { Key, are_distinct }
 
 // `was` and `now` are the project's ids in the two plans. In a plan that lacks it, its award is 0.
 pub data Change { name: Text, was: Id?, now: Id?, before: Credits, after: Credits }
@@ -95,129 +94,15 @@ pub fn net(opened: Outcome, now: Outcome, namings: [Naming]) -> Effect {
   between(opened, now, counterparts(opened.plan, now.plan, namings))
 }
 
-// For each unit of `after`, the unit of `before` that has come to be it. Failing that, it's one
-// that had its name at first, ignoring case, and is nobody else's.
-pub fn counterparts(before: Plan, after: Plan, namings: [Naming]) -> List<Id?> {
-  claim are_origins(result, before, after)
-  claim are_matched(result, before.keys(), namings, after.keys())
-
-  // If nothing has been renamed, names alone decide.
-  claim if every naming in namings { naming is not :rename(_) } {
-    every id, unit in after.units {
-      every was, earlier in before.units {
-        is_same_id(result[id], was) == earlier.is_namesake_of(unit)
-      }
-    }
-  }
-
-  (keys, wanted) = (before.keys(), after.keys())
-  followed = positions(keys, namings, wanted)
-  var spare = Map<Key, Id>()
-  unfollowed = left_out(followed, keys.size)
-  for done, id in unfollowed {
-    invariant every key, found in spare {
-      found < keys.size and keys[found] == key and not is_origin(found, followed)
-    }
-
-    invariant every each in unfollowed[..done] { is_same_id(spare.get(keys[each]), each) }
-
-    spare[keys[id]] = id
-  }
-
-  prove every was in 0..keys.size {
-    if not is_origin(was, followed) { is_same_id(spare.get(keys[was]), was) }
-  } by {
-    prove unfollowed.has(was)
-  }
-
-  List.filled_by(wanted.size, id => followed[id] else spare.get(wanted[id]))
-}
-
-spec fn are_matched(origins: [Id?], keys: [Key], namings: [Naming], wanted: [Key]) -> Bool {
-  origins.size == wanted.size and every id, now in wanted {
-    every was, key in keys {
-      is_same_id(origins[id], was)
-        == if any each in keys { has_become(each, namings, now) } {
-          has_become(key, namings, now)
-        } else {
-          key == now and every each in wanted { not has_become(key, namings, each) }
-        }
-    }
-  }
-}
-
-// Where the unit that now has each wanted key was among the first keys.
-fn positions(keys: [Key], namings: [Naming], wanted: [Key]) -> List<Id?> {
-  proved require are_distinct(keys), are_distinct(wanted)
-
-  claim result.size == wanted.size
-  claim every i, found in result {
-    every id, key in keys { is_same_id(found, id) == has_become(key, namings, wanted[i]) }
-  }
-
-  claim every i, found in result {
-    if found is some(id) {
-      id < keys.size
-        and keys[id].kind == wanted[i].kind
-        and every other in 0..i { result[other] != id }
-    }
-  }
-
-  var ids = Map<Key, Id>()
-  for id, key in keys {
-    invariant every each, found in ids { found < id and keys[found] == each }
-    invariant every done in 0..id { is_same_id(ids.get(keys[done]), done) }
-
-    ids[key] = id
-  }
-
-  first_keys(wanted, namings).map(first => ids.get(try first))
-}
-
 fn Change.is_of_project(self, before: Plan, after: Plan) -> Bool {
   if @now is some(id) { return after.units.get(id)?.role is some(:project(_)) }
 
   @was is some(id) and before.units.get(id)?.role is some(:project(_))
 }
 
-// The ids below `count` that aren't any unit's origin.
-pub fn left_out(origins: [Id?], count: Size) -> List<Id> {
-  claim result == unclaimed(origins, count)
-
-  var is_kept = List.filled(count, false)
-  for done, origin in origins {
-    invariant every id in 0..count { is_kept[id] == is_origin(id, origins[..done]) }
-
-    if origin is some(id) { is_kept[id] = true }
-  }
-
-  List.filled_by(count, id => Id(id)).filter(id => not is_kept[id])
-}
-
-pub spec fn unclaimed(origins: [Id?], count: Int) -> [Int] {
-  range_list(0, count).filter(id => not is_origin(id, origins))
-}
-
-spec fn is_origin(id: Int, origins: [Id?]) -> Bool {
-  any origin in origins { is_same_id(origin, id) }
-}
-
-spec fn is_same_id(known: Id?, id: Int) -> Bool { known is some(found) and found == id }
-
 spec fn Change.is_present_as(self, id: Int) -> Bool { is_same_id(@now, id) }
 
 spec fn Change.is_withdrawn_as(self, id: Int) -> Bool { @now is none and is_same_id(@was, id) }
-
-// Whether each unit comes from one of its own kind, if from any, and no two from the same one.
-pub spec fn are_origins(origins: [Id?], before: Plan, after: Plan) -> Bool {
-  origins.size == after.units.size and every id, origin in origins {
-    if origin is some(was) {
-      was < before.units.size
-        and (before.units[was].role is :project(_)) == (after.units[id].role is :project(_))
-        and every other in 0..id { origins[other] != was }
-    }
-  }
-}
 
 // Whether it tells the truth about what happened between two outcomes.
 pub spec fn Effect.is_between(self, before: Outcome, after: Outcome, origins: [Id?]) -> Bool {

@@ -1,6 +1,6 @@
 // What a plan has that its file lacks, however many steps and undos led there.
-import ./effects { left_out }
 import ./figures
+import ./lineage { left_out }
 import ./plan { Plan }
 import ./tree { Id }
 import ./unit { Serial }
