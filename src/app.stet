@@ -8,7 +8,7 @@ import ./outline { Row, ids_of }
 import ./plan { NameTaken, Plan, Unaffordable }
 import ./renumbering { id_after_removal }
 import ./rewriting { Memory }
-import ./steps { Action, Step, namings }
+import ./steps { Action, Step, name_events }
 import ./tree { Id, depth }
 import ./unit { Serial }
 
@@ -105,7 +105,7 @@ pub type App {
     effect.is_between(
       @opened,
       @outcome,
-      counterparts(@opened.plan, @outcome.plan, namings(@history)),
+      counterparts(@opened.plan, @outcome.plan, name_events(@history)),
     )
   }
 
@@ -385,7 +385,7 @@ pub fn App.toggle_net(edit self) {
   @panel = if @panel is :net(_) {
     :why
   } else {
-    :net(Frozen.of(effects.net(@opened, @outcome, namings(@history))))
+    :net(Frozen.of(effects.net(@opened, @outcome, name_events(@history))))
   }
 }
 

@@ -2,7 +2,9 @@
 part proofs/effects
 
 import ./division { Credits }
-import ./lineage { Naming, are_origins, counterparts, is_origin, is_same_id, left_out, unclaimed }
+import ./lineage {
+  NameEvent, are_origins, counterparts, is_origin, is_same_id, left_out, unclaimed,
+}
 import ./outcome { Outcome, projects_get_everything }
 import ./plan { Plan }
 import ./proofs/counting { is_once_in_range }
@@ -87,11 +89,11 @@ pub fn between(before: Outcome, after: Outcome, origins: [Id?]) -> Effect {
   }
 }
 
-// What any number of steps come to together. `namings` has what they did to names, oldest first.
-pub fn net(opened: Outcome, now: Outcome, namings: [Naming]) -> Effect {
-  claim result.is_between(opened, now, counterparts(opened.plan, now.plan, namings))
+// What any number of steps come to together. `events` has what they did to names, oldest first.
+pub fn net(opened: Outcome, now: Outcome, events: [NameEvent]) -> Effect {
+  claim result.is_between(opened, now, counterparts(opened.plan, now.plan, events))
 
-  between(opened, now, counterparts(opened.plan, now.plan, namings))
+  between(opened, now, counterparts(opened.plan, now.plan, events))
 }
 
 fn Change.is_of_project(self, before: Plan, after: Plan) -> Bool {

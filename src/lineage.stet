@@ -1,24 +1,23 @@
+// Which unit is which, after renames, withdrawals and additions. The answer is a list of origins,
+// which has the id that each unit of the later plan had in the earlier one, or none if it's new.
 import ./plan { Plan }
 import ./tree { Id }
 import ./unit { Key, are_distinct }
 
-// Which unit is which, after renames, withdrawals and additions. The answer is a list of origins,
-// which has the id that each unit of the later plan had in the earlier one, or none if it's new.
-
 // A unit's key before and after it was renamed.
-pub data Renaming { was: Key, now: Key } where was.kind == now.kind
+pub data KeyChange { was: Key, now: Key } where was.kind == now.kind
 
 // What a step did to the names that are in use.
-pub type Naming = rename(Renaming) | withdrawal(Key) | addition(Key)
+pub type NameEvent = rename(KeyChange) | withdrawal(Key) | addition(Key)
 
 // For each unit of `after`, the unit of `before` that has come to be it. Failing that, it's one
 // that had its name at first, ignoring case, and is nobody else's.
-pub fn counterparts(before: Plan, after: Plan, namings: [Naming]) -> List<Id?> {
+pub fn counterparts(before: Plan, after: Plan, events: [NameEvent]) -> List<Id?> {
   claim are_origins(result, before, after)
-  claim are_matched(result, before.keys(), namings, after.keys())
+  claim are_matched(result, before.keys(), events, after.keys())
 
   // If nothing has been renamed, names alone decide.
-  claim if every naming in namings { naming is not :rename(_) } {
+  claim if every event in events { event is not :rename(_) } {
     every id, unit in after.units {
       every was, earlier in before.units {
         is_same_id(result[id], was) == earlier.is_namesake_of(unit)
@@ -27,7 +26,7 @@ pub fn counterparts(before: Plan, after: Plan, namings: [Naming]) -> List<Id?> {
   }
 
   (keys, wanted) = (before.keys(), after.keys())
-  followed = positions(keys, namings, wanted)
+  followed = positions(keys, events, wanted)
   var spare = Map<Key, Id>()
   unfollowed = left_out(followed, keys.size)
   for done, id in unfollowed {
@@ -49,26 +48,26 @@ pub fn counterparts(before: Plan, after: Plan, namings: [Naming]) -> List<Id?> {
   List.filled_by(wanted.size, id => followed[id] else spare.get(wanted[id]))
 }
 
-spec fn are_matched(origins: [Id?], keys: [Key], namings: [Naming], wanted: [Key]) -> Bool {
+spec fn are_matched(origins: [Id?], keys: [Key], events: [NameEvent], wanted: [Key]) -> Bool {
   origins.size == wanted.size and every id, now in wanted {
     every was, key in keys {
       is_same_id(origins[id], was)
-        == if any each in keys { has_become(each, namings, now) } {
-          has_become(key, namings, now)
+        == if any each in keys { has_become(each, events, now) } {
+          has_become(key, events, now)
         } else {
-          key == now and every each in wanted { not has_become(key, namings, each) }
+          key == now and every each in wanted { not has_become(key, events, each) }
         }
     }
   }
 }
 
 // Where the unit that now has each wanted key was among the first keys.
-fn positions(keys: [Key], namings: [Naming], wanted: [Key]) -> List<Id?> {
+fn positions(keys: [Key], events: [NameEvent], wanted: [Key]) -> List<Id?> {
   proved require are_distinct(keys), are_distinct(wanted)
 
   claim result.size == wanted.size
   claim every i, found in result {
-    every id, key in keys { is_same_id(found, id) == has_become(key, namings, wanted[i]) }
+    every id, key in keys { is_same_id(found, id) == has_become(key, events, wanted[i]) }
   }
 
   claim every i, found in result {
@@ -87,50 +86,50 @@ fn positions(keys: [Key], namings: [Naming], wanted: [Key]) -> List<Id?> {
     ids[key] = id
   }
 
-  first_keys(wanted, namings).map(first => ids.get(try first))
+  first_keys(wanted, events).map(first => ids.get(try first))
 }
 
-// For the unit that now has each key, the key that it had before the namings, or none if it's new.
-fn first_keys(keys: [Key], namings: [Naming]) -> List<Key?> {
+// For the unit that now has each key, the key that it had before the events, or none if it's new.
+fn first_keys(keys: [Key], events: [NameEvent]) -> List<Key?> {
   claim result.size == keys.size
   claim every i, now in keys {
-    every first: Key { (result[i] == first) == has_become(first, namings, now) }
+    every first: Key { (result[i] == first) == has_become(first, events, now) }
   }
 
   // Most of a large plan's names have had no part in any step.
   var used = Set<Key>()
-  for done, naming in namings {
+  for done, event in events {
     invariant every first: Key {
       if used.has(first) {
-        used.has(place_after(first, namings[..done]).key)
+        used.has(place_after(first, events[..done]).key)
       } else {
-        place_after(first, namings[..done]) == Place { key: first, turn: 0 }
+        place_after(first, events[..done]) == Place { key: first, turn: 0 }
       }
     }
 
-    match naming {
-      :rename(renaming) => used.extend([renaming.was, renaming.now])
+    match event {
+      :rename(change) => used.extend([change.was, change.now])
       :withdrawal(key) | :addition(key) => used.add(key)
     }
   }
 
-  keys.map(key => if used.has(key) { first_key(key, namings) } else { key })
+  keys.map(key => if used.has(key) { first_key(key, events) } else { key })
 }
 
-// Follows one unit back through the namings. Going that way, an addition takes it out of the plan,
+// Follows one unit back through the events. Going that way, an addition takes it out of the plan,
 // and the withdrawal that pairs with it, as brackets pair, puts it back.
-fn first_key(now: Key, namings: [Naming]) -> Key? {
-  claim every first: Key { (result == first) == has_become(first, namings, now) }
+fn first_key(now: Key, events: [NameEvent]) -> Key? {
+  claim every first: Key { (result == first) == has_become(first, events, now) }
 
   var key = now, unpaired = 0
-  for at, naming in reverse namings {
+  for at, event in reverse events {
     invariant every first: Key {
-      has_become(first, namings, now)
-        == (place_after(first, namings[..at]) == Place { key, turn: unpaired })
+      has_become(first, events, now)
+        == (place_after(first, events[..at]) == Place { key, turn: unpaired })
     }
 
-    match naming {
-      :rename(renaming) => if unpaired == 0 { key = renaming.swap(key) }
+    match event {
+      :rename(change) => if unpaired == 0 { key = change.swap(key) }
       :addition(added) => if added == key { unpaired += 1 }
       :withdrawal(withdrawn) => if withdrawn == key { unpaired -= 1 }
     }
@@ -140,23 +139,23 @@ fn first_key(now: Key, namings: [Naming]) -> Key? {
 }
 
 // No unit had the new key before, and none has the old one after, so it works in both directions.
-fn Renaming.swap(self, key: Key) -> Key {
+fn KeyChange.swap(self, key: Key) -> Key {
   if key == @was { return @now }
 
   if key == @now { @was } else { key }
 }
 
 // Whether the unit that began with the key `first` is the one that's now in the plan as `now`.
-spec fn has_become(first: Key, namings: [Naming], now: Key) -> Bool {
-  place_after(first, namings) == Place { key: now, turn: 0 }
+spec fn has_become(first: Key, events: [NameEvent], now: Key) -> Bool {
+  place_after(first, events) == Place { key: now, turn: 0 }
 }
 
 // Renaming a unit and renaming it straight back, at any point, never changes which unit is which.
 pub proof fn renaming_back_changes_nothing(
-  earlier: [Naming],
-  there: Renaming,
-  back: Renaming,
-  later: [Naming],
+  earlier: [NameEvent],
+  there: KeyChange,
+  back: KeyChange,
+  later: [NameEvent],
   first: Key,
 ) {
   require back.was == there.now and back.now == there.was
@@ -171,19 +170,23 @@ pub proof fn renaming_back_changes_nothing(
 
 // A unit's latest key, and its turn to come back under that key. That's 0 while it's in the plan, 1
 // if it's the last that was withdrawn with that key, 2 if it's the one before, and so on.
+//
+// A place with a negative turn is no unit's. Every key starts at turn 0, even one that's free, and
+// adding a project under a free key pushes that empty place to -1, until a withdrawal brings it
+// back. If turns stopped at 0, two places could become one, and events couldn't be followed back.
 spec data Place { key: Key, turn: Int }
 
-spec fn place_after(first: Key, namings: [Naming]) -> Place {
+spec fn place_after(first: Key, events: [NameEvent]) -> Place {
   claim result.key.kind == first.kind
-  claim if every naming in namings { naming is not :rename(_) } { result.key == first }
+  claim if every event in events { event is not :rename(_) } { result.key == first }
 
-  last = namings.last() else return Place { key: first, turn: 0 }
-  place_after(first, namings[..namings.size - 1]).after(last)
+  last = events.last() else return Place { key: first, turn: 0 }
+  place_after(first, events[..events.size - 1]).after(last)
 }
 
 // A rename does nothing to a withdrawn project, even one whose name it takes.
-spec fn Place.after(self, naming: Naming) -> Place {
-  match naming {
+spec fn Place.after(self, event: NameEvent) -> Place {
+  match event {
     :rename(keys) if self == Place { key: keys.was, turn: 0 } => Place { key: keys.now, turn: 0 }
     // This one isn't a unit, since the new key was free. Moving it keeps the places distinct.
     :rename(keys) if self == Place { key: keys.now, turn: 0 } => Place { key: keys.was, turn: 0 }

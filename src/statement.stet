@@ -5,7 +5,7 @@ import ./explanation
 import ./flows
 import ./outcome { Outcome }
 import ./outline { Row }
-import ./steps { Step, namings }
+import ./steps { Step, name_events }
 import ./tree { Id }
 import ./wording { signed }
 
@@ -44,7 +44,7 @@ fn session(opened: Outcome, outcome: Outcome, history: [Frozen<Step>]) -> Text {
   }
 
   text.add("\nNET EFFECT\n\nAgainst the plan as it was opened\n")
-  text + winners_and_losers(effects.net(opened, outcome, namings(history)))
+  text + winners_and_losers(effects.net(opened, outcome, name_events(history)))
 }
 
 fn totals(outcome: Outcome) -> Text {

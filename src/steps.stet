@@ -1,7 +1,7 @@
 // The steps by which a plan is revised, and who gains and loses by each.
 import ./division { Credits, Weight }
 import ./effects { Effect, lists_nobody }
-import ./lineage { Naming, Renaming }
+import ./lineage { KeyChange, NameEvent }
 import ./outcome { Outcome, names_change_no_award }
 import ./plan { Plan, has_one_way_in }
 import ./renumbering { id_after_removal, id_after_insertion }
@@ -25,10 +25,12 @@ pub data Step {
   phrase: Phrase,
   effect: Frozen<Effect>,
   // What the net effect has to follow, unless it's a move or an edit.
-  naming: Naming?,
+  name_event: NameEvent?,
 }
 
-pub fn namings(history: [Frozen<Step>]) -> List<Naming> { history.filter_map(step => step.naming) }
+pub fn name_events(history: [Frozen<Step>]) -> List<NameEvent> {
+  history.filter_map(step => step.name_event)
+}
 
 // Whether a step tells the truth about what happened between two outcomes.
 pub spec fn Step.is_between(self, before: Outcome, after: Outcome) -> Bool {
@@ -36,12 +38,12 @@ pub spec fn Step.is_between(self, before: Outcome, after: Outcome) -> Bool {
     and @opposite.leads(after.plan, before.plan)
     and @effect.is_between(before, after, @action.origins(after.plan))
     and match @action {
-      :rename(id, _) => @naming is some(:rename(keys))
+      :rename(id, _) => @name_event is some(:rename(keys))
         and before.plan.units[id].has_key(keys.was)
         and after.plan.units[id].has_key(keys.now)
-      :withdraw(id) => @naming is some(:withdrawal(key)) and before.plan.units[id].has_key(key)
-      :add(_, project) => @naming is some(:addition(key)) and project.has_key(key)
-      else => @naming is none
+      :withdraw(id) => @name_event is some(:withdrawal(key)) and before.plan.units[id].has_key(key)
+      :add(_, project) => @name_event is some(:addition(key)) and project.has_key(key)
+      else => @name_event is none
     }
 }
 
@@ -131,7 +133,7 @@ pub fn make(before: Outcome, action: Action) -> (Outcome, Step) {
     opposite: action.opposite(before.plan),
     phrase: action.difference(before.plan).phrase(before.plan, after.plan, :step),
     effect: Frozen.of(effects.between(before, after, action.origins(after.plan))),
-    naming: action.naming(before.plan, after.plan),
+    name_event: action.name_event(before.plan, after.plan),
   }
 
   prove if action is :rename(_, _) { step.effect.is_empty() } by {
@@ -192,9 +194,9 @@ fn Action.opposite(self, before: Plan) -> Action {
   }
 }
 
-fn Action.naming(self, before: Plan, after: Plan) -> Naming? {
+fn Action.name_event(self, before: Plan, after: Plan) -> NameEvent? {
   match self {
-    :rename(id, _) => :rename(Renaming { was: before.units[id].key(), now: after.units[id].key() })
+    :rename(id, _) => :rename(KeyChange { was: before.units[id].key(), now: after.units[id].key() })
     :withdraw(id) => :withdrawal(before.units[id].key())
     :add(_, project) => :addition(project.key())
     :move(_, _) | :set_credits(_) | :set_figures(_, _, _) => none

@@ -25,7 +25,7 @@ pub fn Session.last(self) -> (Outcome, Step, Outcome) {
 
 pub fn Session.plans(self) -> List<Plan> { @outcomes.map(outcome => outcome.plan) }
 
-pub fn Session.net(self) -> Effect { effects.net(@opened(), @now(), steps.namings(@history)) }
+pub fn Session.net(self) -> Effect { effects.net(@opened(), @now(), steps.name_events(@history)) }
 
 pub fn Session.make(edit self, action: Action) {
   (after, step) = steps.make(@now(), action)
