@@ -78,7 +78,8 @@ test "unused credit first repays those who paid for a guarantee" {
   expect awards(allocated(90, [faculty([lab(projects)])])) == [60, 30, 0]
 }
 
-// This is the example in NOTES.md's first question.
+// The second faculty leaves 20 unused. If the lab that paid 20 got it all, the first faculty would
+// have 120 to the third's 100 at equal weights, so a faculty could gain by granting guarantees.
 test "another faculty's unused credit goes by weight, though a lab has paid for a guarantee" {
   university = allocated(300, [
     faculty([lab([project(1, 70, minimum: 70)]), lab([project(1, 999)])]),

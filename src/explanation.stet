@@ -5,28 +5,30 @@ import ./tree { Id, Level, Needs }
 import ./wording { name_and_kind, signed }
 
 type Reason = weight | guarantees | passed_on | received(Level)
-data Step { reason: Reason, credits: Int }
 
-// The steps from nothing to the award. The first is by weight, and the rest are never 0.
-fn steps(account: Account) -> List<Step> {
-  claim result.sum(step => step.credits) == account.award
+// A line of the working.
+data Amount { reason: Reason, credits: Int }
+
+// The amounts that add up to the award. The first is by weight, and the rest are never 0.
+fn amounts(account: Account) -> List<Amount> {
+  claim result.sum(amount => amount.credits) == account.award
 
   // Each figure is given under its own reason, and none is left out.
-  claim every step in result { step.credits == figure_for(step.reason, account) }
+  claim every amount in result { amount.credits == figure_for(amount.reason, account) }
   claim every reason: Reason {
-    figure_for(reason, account) == 0 or result.any(step => step.reason == reason)
+    figure_for(reason, account) == 0 or result.any(amount => amount.reason == reason)
   }
 
   adjustments = [
-    Step { reason: :guarantees, credits: account.share - account.by_weight },
-    Step { reason: :passed_on, credits: -account.unused() },
-    Step { reason: :received(:lab), credits: account.received.lab },
-    Step { reason: :received(:faculty), credits: account.received.faculty },
-    Step { reason: :received(:university), credits: account.received.university },
+    Amount { reason: :guarantees, credits: account.share - account.by_weight },
+    Amount { reason: :passed_on, credits: -account.unused() },
+    Amount { reason: :received(:lab), credits: account.received.lab },
+    Amount { reason: :received(:faculty), credits: account.received.faculty },
+    Amount { reason: :received(:university), credits: account.received.university },
   ]
 
-  var found: List<Step> = [Step { reason: :weight, credits: account.by_weight }]
-  found.extend(adjustments.filter(step => step.credits != 0))
+  var found: List<Amount> = [Amount { reason: :weight, credits: account.by_weight }]
+  found.extend(adjustments.filter(amount => amount.credits != 0))
   found
 }
 
@@ -43,24 +45,29 @@ spec fn figure_for(reason: Reason, account: Account) -> Int {
 pub fn working(outcome: Outcome, id: Id) -> List<Text> {
   account = outcome.account(id)
   width = signed(outcome.plan.credits).size + 2
-  var lines = steps(account).map(step => {
-    figure = if step.reason is :weight { step.credits.with_commas() } else { signed(step.credits) }
-    "{figure.pad_start(width)}  {describe(outcome, account, step)}"
+  var lines = amounts(account).map(amount => {
+    figure = if amount.reason is :weight {
+      amount.credits.with_commas()
+    } else {
+      signed(amount.credits)
+    }
+
+    "{figure.pad_start(width)}  {describe(outcome, account, amount)}"
   })
 
   lines.push("= {account.award.with_commas().pad_start(width - 2)}  awarded, {verdict(account)}")
   lines
 }
 
-fn describe(outcome: Outcome, account: Account, step: Step) -> Text {
+fn describe(outcome: Outcome, account: Account, amount: Amount) -> Text {
   node = account.node
-  match step.reason {
+  match amount.reason {
     :weight => {
       parent = outcome.account(outcome.plan.units[node.id].parent else return "to divide")
       part = "{node.weight.with_commas()} of {parent.node.total_weight.with_commas()}"
       "by weight, {part} parts of the {parent.by_weight.with_commas()} for {outcome.name(parent.node.id)}"
     }
-    :guarantees if step.credits < 0 => "paid toward relatives' guarantees"
+    :guarantees if amount.credits < 0 => "paid toward relatives' guarantees"
     :guarantees if node.role is :project(_) => "added to meet its guarantee"
     :guarantees => "added to meet its projects' guarantees"
     :passed_on => match node.role {

@@ -37,7 +37,7 @@ test "credit that a ceiling turns away is kept back if nobody else wants it" {
     """
 }
 
-test "in any plan, the first step is the fraction that its words give, rounded" (sketch: Sketch) {
+test "in any plan, the first amount is the fraction that its words give, rounded" (sketch: Sketch) {
   outcome = Outcome.new(sketch.plan())
   for id, unit in outcome.plan.units {
     parent = unit.parent else continue

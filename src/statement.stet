@@ -89,6 +89,8 @@ fn entry(outcome: Outcome, id: Id) -> Text {
   text
 }
 
+// It only appends, and is here for its claims. With a plain `add` in its place, the prover doesn't
+// find that the text still contains the earlier entries.
 fn add_between(edit text: Text, before: Str, piece: Str, after: Str) {
   claim text.contains(piece) and text.starts_with(old text)
   claim every earlier: Text {

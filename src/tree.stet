@@ -1,7 +1,8 @@
 // The university as a tree, in which each branch knows the totals of the projects inside it.
 import ./division { Credits, Weight }
 
-// A row's position in the plan. It stays the same when its lab or project moves.
+// A row's position in the plan. A move, an edit or a rename changes no id, but a withdrawal lowers
+// those of all the later rows, and its undo raises them again. A Serial never changes.
 pub type Id = Size
 
 pub type Level = university | faculty | lab
