@@ -1,10 +1,12 @@
 // The steps by which a plan is revised, and who gains and loses by each.
+part proofs/steps
+
 import ./division { Credits, Weight }
 import ./effects { Effect, lists_nobody }
 import ./lineage { KeyChange, NameEvent }
 import ./outcome { Outcome, names_change_no_award }
 import ./plan { Plan, has_one_way_in }
-import ./renumbering { id_after_removal, id_after_insertion }
+import ./renumbering { id_after_insertion, id_after_removal }
 import ./tree { Id, Role }
 import ./unit { Unit }
 import ./wording { Difference, Phrase }
@@ -157,16 +159,6 @@ pub fn Step.undo(self, after: Outcome) -> Outcome {
   }
 
   Outcome.new(plan)
-}
-
-proof fn leads_to_one_plan(action: Action, before: Plan, one: Plan, other: Plan) {
-  require action.leads(before, one)
-
-  claim if action.leads(before, other) { identical(one, other) }
-
-  if action.leads(before, other) {
-    if action is :add(gap, _) { has_one_way_in(before, gap, one, other) }
-  }
 }
 
 fn Action.apply(self, plan: Plan) -> Plan {
