@@ -1,9 +1,8 @@
+// Esc counts however soon another key follows it. These tests run the real main, which reads the
+// keys.
 import ./main { file, run_typing }
 import ./testing/keys { back_tab, ctrl_c, ctrl_z, down, end, escape, page_down, tab, up }
 import ./testing/plan_texts { three_with_notes }
-
-// Esc counts however soon another key follows it. These tests run the real main, which reads the
-// keys.
 
 with main
 

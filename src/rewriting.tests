@@ -1,5 +1,4 @@
 import random
-import ./app { App }
 import ./main { file, put_plan, run_typing }
 import ./outcome { Outcome }
 import ./tree { Needs }
@@ -201,6 +200,8 @@ test "withdrawals that were written one at a time are undone byte for byte" (ske
 
 // The tests from here on run the whole program.
 
+fn reopen() -> Outcome { Outcome.new(plan_file.parse(file("plan.csv"))) }
+
 test "w writes the moves into the plan, and an undo after that can be written too" {
   expect run_typing([move_arm, "w", "q"]) == 0 and file("plan.csv") == with_arm_moved
 
@@ -236,7 +237,7 @@ test "an added project opens again with its name and its award" {
     == northfield_csv + `project,"Folk Songs, ""quux""",Digital Archives,1,10000,,,` + "\n"
   expect not Fs.files.has("award-statement.txt")
 
-  reopened = App.new(plan_file.parse(file("plan.csv"))).outcome
+  reopened = reopen()
   expect [name, "Dark Matter Map", "Drone Swarms", "Pulsar Timing"].map(
     each => reopened.award(id_of(reopened.plan, each))
   ) == [8_000, 32_250, 15_000, 10_750]
@@ -248,13 +249,13 @@ test "a new name's letters aren't commands, and it opens again without the space
   expect not Fs.files.has("award-statement.txt")
   expect file("plan.csv") == northfield_csv.replace("Oral Histories", `"Songs, ""quux"" and tales"`)
 
-  reopened = App.new(plan_file.parse(file("plan.csv"))).outcome
+  reopened = reopen()
   expect reopened.award(id_of(reopened.plan, name)) == 7_000
 }
 
 // The projects' awards, in the order of the file's rows.
 fn awards_in_file() -> List<Int> {
-  reopened = App.new(plan_file.parse(file("plan.csv"))).outcome
+  reopened = reopen()
   reopened.plan.ids()[3..].map(id => reopened.award(id))
 }
 

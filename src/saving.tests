@@ -138,11 +138,11 @@ test "moves aren't saved into a file that holds another plan, or none" {
   expect file("plan.csv") == theirs and app.has_unsaved()
 }
 
-const with_notes = northfield_csv.replace("\n", ",note\n")
+const northfield_with_notes = northfield_csv.replace("\n", ",note\n")
 
 // Before and after the two steps, the file's units and figures are the same.
 test "a withdrawn row keeps its notes through failed writes, though it was added again" {
-  put_plan(with_notes)
+  put_plan(northfield_with_notes)
   var app = App.new(northfield())
   withdraw(edit app, "Oral Histories")
   app.start_addition()
@@ -152,24 +152,24 @@ test "a withdrawn row keeps its notes through failed writes, though it was added
   Fs.failing_changes = []
   if each(true, false) {
     carry_out(:plan, files(), edit app)
-    expect file("plan.csv") == with_notes.replace("7000,2000,,,note", "7000,2000,,,")
+    expect file("plan.csv") == northfield_with_notes.replace("7000,2000,,,note", "7000,2000,,,")
   }
 
   app.undo()
   app.undo()
   carry_out(:plan, files(), edit app)
-  expect file("plan.csv") == with_notes and not app.has_unsaved()
+  expect file("plan.csv") == northfield_with_notes and not app.has_unsaved()
 }
 
 test "notes that somebody else has changed are kept, in a withdrawn row too" {
   var app = App.new(northfield())
   withdraw(edit app, "Whale Song")
-  put_plan(with_notes)
+  put_plan(northfield_with_notes)
   carry_out(:plan, files(), edit app)
   put_plan(file("plan.csv").replace("4000,,,,note", "4000,,,,theirs"))
   app.undo()
   carry_out(:plan, files(), edit app)
-  expect file("plan.csv") == with_notes.replace("4000,,,,note", "4000,,,,theirs")
+  expect file("plan.csv") == northfield_with_notes.replace("4000,,,,note", "4000,,,,theirs")
 }
 
 test "a plan isn't written if it would then be read with another separator" {

@@ -1,4 +1,5 @@
-// A slow model of the winners and losers, which shares no code with effects.stet or lineage.stet.
+// A slow model of the winners and losers. It follows rows by their serials, and has to stay apart
+// from effects.stet and lineage.stet, which it checks.
 import ../effects { Effect }
 import ../growth { accounts_for }
 import ../plan { Plan }
